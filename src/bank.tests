@@ -1,0 +1,14 @@
+// The people and steps that the scenario tests share.
+import server/scenarios { TestClient, as_user }
+
+pub const staff_settings: List<Text> = [
+  "BOTANIST_TOKENS=bea:botanist-token-for-tests",
+  "TECHNICIAN_TOKENS=tom:technician-token-for-tests",
+]
+
+pub fn bearer(name: Str, token: Str) -> TestClient {
+  as_user(name).with_header("authorization", "Bearer {token}")
+}
+
+pub fn botanist() -> TestClient { bearer("bea", "botanist-token-for-tests") }
+pub fn technician() -> TestClient { bearer("tom", "technician-token-for-tests") }
