@@ -1,5 +1,7 @@
 // The people and steps that the scenario tests share.
+import json
 import server/scenarios { TestClient, as_user }
+import ./samples { any_climate }
 
 pub const staff_settings: List<Text> = [
   "BOTANIST_TOKENS=bea:botanist-token-for-tests",
@@ -12,3 +14,7 @@ pub fn bearer(name: Str, token: Str) -> TestClient {
 
 pub fn botanist() -> TestClient { bearer("bea", "botanist-token-for-tests") }
 pub fn technician() -> TestClient { bearer("tom", "technician-token-for-tests") }
+
+pub fn cabinet_body(name: Str, places: Int) -> Text {
+  json.object().put("name", name).put("places", places).put("limits", any_climate).finish()
+}

@@ -1,6 +1,6 @@
 // These tests run the real server on a simulated network, disk and clock.
 import server/scenarios { anonymous, kill, start }
-import ./bank { botanist, technician }
+import ./bank { botanist, cabinet_body, technician }
 
 with scenarios
 
@@ -10,7 +10,7 @@ fn with_server(scene: fn()) { scenarios.run(main, settings: bank.staff_settings,
 
 test "a technician adds a cabinet, and its name stays taken after a crash" {
   with_server(() => {
-    body = `{"name":"A","places":4}`
+    body = cabinet_body("A", 4)
     expect anonymous().post("/cabinets", body).status() == 401
     expect botanist().post("/cabinets", body).status() == 403
     expect technician().post("/cabinets", body).status() == 201
@@ -22,7 +22,16 @@ test "a technician adds a cabinet, and its name stays taken after a crash" {
 
 test "a cabinet needs a place, and a name that can go in a path" {
   with_server(() => {
-    for body in [`{"name":"A","places":0}`, `{"name":"","places":1}`, `{"name":"a/b","places":1}`] {
+    for body in [cabinet_body("A", 0), cabinet_body("", 1), cabinet_body("a/b", 1)] {
+      expect technician().post("/cabinets", body).status() == 400
+    }
+  })
+}
+
+test "a range can't be upside down, or have more hours than a day" {
+  with_server(() => {
+    for mistake in [`"max":-1.0`, `"max":24.1`] {
+      body = cabinet_body("A", 4).replace(`"max":24.0`, mistake)
       expect technician().post("/cabinets", body).status() == 400
     }
   })
