@@ -26,6 +26,30 @@ pub fn sign_in(tokens: StaffTokens, request: http.SignInRequest) -> auth.SignIn<
   auth.by_proof(auth.verify_token(request.bearer(), tokens.technicians), technician_role)
 }
 
+// A botanist or a technician.
+pub check Staff {}
+
+pub Staff is verbs.Caller<Text> {
+  checks = ["staff"]
+  fn admit(take by: SignedIn<Text>, _given: (), edit _tx: NoDatabase) -> Staff {
+    if by.role != botanist_role and by.role != technician_role {
+      fail error.forbidden(code: "staff_only")
+    }
+
+    Staff {}
+  }
+}
+
+pub check Botanist { pub by: SignedIn<Text> }
+
+pub Botanist is verbs.Caller<Text> {
+  checks = ["botanist"]
+  fn admit(take by: SignedIn<Text>, _given: (), edit _tx: NoDatabase) -> Botanist {
+    if by.role != botanist_role { fail error.forbidden(code: "botanists_only") }
+    Botanist { by }
+  }
+}
+
 pub check Technician { pub by: SignedIn<Text> }
 
 pub Technician is verbs.Caller<Text> {

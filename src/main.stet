@@ -10,9 +10,11 @@ import server/saved_state
 import ./access
 import ./cabinet_routes
 import ./state { database }
+import ./tray_routes
 
 fn add_routes(edit router: http.Router<Text>) {
   cabinet_routes.add_routes(edit router)
+  tray_routes.add_routes(edit router)
   router.health("/healthz", () => true)
 }
 
@@ -21,7 +23,7 @@ fn main() {
   host = settings.host("HOST") else "127.0.0.1"
   port = settings.port("PORT") else 8080
   tokens = access.staff_tokens()
-  http_config = http.Config { max_body: 65_536, logged_params: ["name"] }
+  http_config = http.Config { max_body: 65_536, logged_params: ["name", "label"] }
 
   // Check the settings first, since opening the data may upgrade it, and that can't be undone.
   http_config.validate(host)

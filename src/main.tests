@@ -1,6 +1,7 @@
 // These tests run the real server on a simulated network, disk and clock.
 import server/scenarios { anonymous, kill, start }
-import ./bank { botanist, cabinet_body, technician }
+import ./bank { add_tray, botanist, cabinet_body, technician, tray_body }
+import ./samples { cold, stage, warm }
 
 with scenarios
 
@@ -34,5 +35,41 @@ test "a range can't be upside down, or have more hours than a day" {
       body = cabinet_body("A", 4).replace(`"max":24.0`, mistake)
       expect technician().post("/cabinets", body).status() == 400
     }
+  })
+}
+
+// ## Trays
+
+test "a botanist gives a tray its stages, and can remove it" {
+  with_server(() => {
+    body = tray_body("t1", [stage(1344, cold), stage(672, warm)])
+    expect technician().post("/trays", body).status() == 403
+    expect botanist().post("/trays", body).status() == 201
+    expect botanist().post("/trays", body).text_at("error") == "label_taken"
+
+    shown = technician().get("/trays/t1")
+    expect shown.int_at("stage") == 0 and shown.int_at("earned_seconds") == 0
+    expect shown.int_at("stages.1.hours") == 672
+
+    expect botanist().delete("/trays/t1").status() == 204
+    expect botanist().get("/trays/t1").text_at("error") == "no_such_tray"
+  })
+}
+
+test "a tray needs a stage, and a stage needs some time" {
+  with_server(() => {
+    expect botanist().post("/trays", tray_body("t1", [])).status() == 400
+    no_time = tray_body("t1", [stage(1, cold)]).replace(`"hours":1`, `"hours":0`)
+    expect botanist().post("/trays", no_time).status() == 400
+  })
+}
+
+test "trays are listed a page at a time" {
+  with_server(() => {
+    for label in ["t3", "t1", "t2"] { add_tray(label, [stage(1, cold)]) }
+    first = botanist().get("/trays?limit=2")
+    expect first.int_at("trays.size") == 2 and first.text_at("trays.0.label") == "t1"
+    second = botanist().get("/trays?limit=2&from={first.text_at("next")}")
+    expect second.text_at("trays.0.label") == "t3" and second.json_at("next") == "null"
   })
 }

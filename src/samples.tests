@@ -1,5 +1,6 @@
-// Ranges that several test files use.
+// Ranges and stages that several test files use.
 import ./climate { Level, Range, Ranges }
+import ./tray { Hours, Stage }
 
 // The same range of temperatures by day and by night, with any humidity, light and length of day.
 pub fn between(low: Level, high: Level) -> Ranges {
@@ -12,3 +13,5 @@ pub fn between(low: Level, high: Level) -> Ranges {
 pub const any_climate = between(0, 40)
 pub const cold = between(3, 7)
 pub const warm = between(18, 26)
+
+pub fn stage(hours: Hours, needs: Ranges) -> Stage { Stage { name: "stage", hours, needs } }
