@@ -1,6 +1,7 @@
 // The people and steps that the scenario tests share.
 import json
-import server/scenarios { TestClient, as_user }
+import server/scenarios { Reply, TestClient, as_user }
+import ./climate { Level }
 import ./samples { any_climate }
 import ./tray { Stage }
 
@@ -18,6 +19,16 @@ pub fn technician() -> TestClient { bearer("tom", "technician-token-for-tests") 
 
 pub fn cabinet_body(name: Str, places: Int) -> Text {
   json.object().put("name", name).put("places", places).put("limits", any_climate).finish()
+}
+
+// Returns the cabinet as a client, which has yet to report.
+pub fn add_cabinet(name: Str, places: Int) -> TestClient {
+  bearer(name, technician().post("/cabinets", cabinet_body(name, places)).text_at("key"))
+}
+
+// Reports this temperature, with the lamps off.
+pub fn report(cabinet: TestClient, celsius: Level) -> Reply {
+  cabinet.post("/cabinets/{cabinet.name}/reports", json.encode(samples.reading(celsius)))
 }
 
 pub fn tray_body(label: Str, stages: List<Stage>) -> Text {

@@ -1,6 +1,9 @@
 // These tests run the real server on a simulated network, disk and clock.
+import json
 import server/scenarios { anonymous, kill, start }
-import ./bank { add_tray, botanist, cabinet_body, technician, tray_body }
+import ./bank {
+  add_cabinet, add_tray, bearer, botanist, cabinet_body, report, technician, tray_body,
+}
 import ./samples { cold, stage, warm }
 
 with scenarios
@@ -71,5 +74,41 @@ test "trays are listed a page at a time" {
     expect first.int_at("trays.size") == 2 and first.text_at("trays.0.label") == "t1"
     second = botanist().get("/trays?limit=2&from={first.text_at("next")}")
     expect second.text_at("trays.0.label") == "t3" and second.json_at("next") == "null"
+  })
+}
+
+// ## Reports
+
+test "a cabinet reports its conditions and collects a program" {
+  with_server(() => {
+    a = add_cabinet("A", 4)
+    expect botanist().get("/cabinets/A").json_at("program") == "null"
+    expect report(a, 21.5).json_at("program.day_celsius") == "20.0"
+
+    shown = botanist().get("/cabinets")
+    expect shown.json_at("cabinets.0.last_report.reading.celsius") == "21.5"
+    expect shown.json_at("cabinets.0.program.night_celsius") == "20.0"
+  })
+}
+
+test "only a cabinet reports its own conditions, and that's all it may do" {
+  with_server(() => {
+    (a, b) = (add_cabinet("A", 4), add_cabinet("B", 4))
+    body = json.encode(samples.reading(5))
+    for other in [b, botanist(), technician()] {
+      expect other.post("/cabinets/A/reports", body).status() == 403
+    }
+
+    expect a.get("/cabinets").status() == 403
+    expect a.post("/cabinets/A/key", "").status() == 403
+  })
+}
+
+test "a new key ends the old one" {
+  with_server(() => {
+    a = add_cabinet("A", 4)
+    key = technician().post("/cabinets/A/key", "").text_at("key")
+    expect report(a, 20).status() == 401
+    expect report(bearer("A", key), 20).status() == 200
   })
 }

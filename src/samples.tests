@@ -1,5 +1,6 @@
-// Ranges and stages that several test files use.
+// Ranges, stages and readings that several test files use.
 import ./climate { Level, Range, Ranges }
+import ./reading { Reading }
 import ./tray { Hours, Stage }
 
 // The same range of temperatures by day and by night, with any humidity, light and length of day.
@@ -15,3 +16,7 @@ pub const cold = between(3, 7)
 pub const warm = between(18, 26)
 
 pub fn stage(hours: Hours, needs: Ranges) -> Stage { Stage { name: "stage", hours, needs } }
+
+pub fn reading(celsius: Level) -> Reading {
+  Reading { celsius, humidity_percent: 50, light_percent: 0 }
+}
