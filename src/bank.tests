@@ -38,3 +38,19 @@ pub fn tray_body(label: Str, stages: List<Stage>) -> Text {
 pub fn add_tray(label: Str, stages: List<Stage>) {
   expect botanist().post("/trays", tray_body(label, stages)).status() == 201
 }
+
+// Adds a cabinet that has reported once.
+pub fn start_cabinet(name: Str, places: Int) -> TestClient {
+  cabinet = add_cabinet(name, places)
+  expect report(cabinet, 20).status() == 200
+  cabinet
+}
+
+pub fn put_in(label: Str, name: Str) -> Reply {
+  technician().put("/trays/{label}/cabinet", json.object().put("cabinet", name).finish())
+}
+
+pub fn add_tray_in(name: Str, label: Str, stages: List<Stage>) {
+  add_tray(label, stages)
+  expect put_in(label, name).status() == 204
+}

@@ -17,6 +17,7 @@ pub fn add_routes(edit router: http.Router<Text>) {
   router.read("GET /cabinets", list)
   router.read("GET /cabinets/:name", show)
   router.write("POST /cabinets/:name/key", replace_key)
+  router.write("DELETE /cabinets/:name", remove)
 }
 
 data CabinetView {
@@ -25,6 +26,7 @@ data CabinetView {
   limits: Ranges,
   program: Program?,
   last_report: Report?,
+  trays: List<Text>,
 }
 
 CabinetView is Json { writes_null = true }
@@ -37,6 +39,7 @@ fn view(state: State, name: Str) -> CabinetView {
     limits: cabinet.limits,
     program: cabinet.program,
     last_report: cabinet.last_report,
+    trays: state.labels_in(name),
   }
 }
 
@@ -74,4 +77,11 @@ fn replace_key(technician: Technician, request: Request, name: Str) -> Response 
       http.empty(200)
     })
     .with_token("key", key)
+}
+
+fn remove(technician: Technician, request: Request, name: Str) -> Response {
+  database.write(request, technician.by, (state, _) => {
+    state.remove_cabinet(name)
+    http.empty(204)
+  })
 }

@@ -1,10 +1,12 @@
 // These tests run the real server on a simulated network, disk and clock.
 import json
+import tasks
 import server/scenarios { anonymous, kill, start }
 import ./bank {
-  add_cabinet, add_tray, bearer, botanist, cabinet_body, report, technician, tray_body,
+  add_cabinet, add_tray, add_tray_in, put_in, start_cabinet, bearer, botanist, cabinet_body, report,
+  technician, tray_body,
 }
-import ./samples { cold, stage, warm }
+import ./samples { between, cold, stage, warm }
 
 with scenarios
 
@@ -110,5 +112,66 @@ test "a new key ends the old one" {
     key = technician().post("/cabinets/A/key", "").text_at("key")
     expect report(a, 20).status() == 401
     expect report(bearer("A", key), 20).status() == 200
+  })
+}
+
+// ## Placing trays
+
+test "a cabinet's program suits the trays that are in it now" {
+  with_server(() => {
+    a = start_cabinet("A", 4)
+    add_tray_in("A", "t1", [stage(1, between(15, 25))])
+    add_tray_in("A", "t2", [stage(1, between(20, 30))])
+    expect report(a, 20).json_at("program.day_celsius") == "22.5"
+
+    expect technician().delete("/trays/t1/cabinet").status() == 204
+    expect report(a, 20).json_at("program.day_celsius") == "25.0"
+    expect botanist().get("/cabinets/A").json_at("trays") == `["t2"]`
+  })
+}
+
+test "a repeated idempotency key doesn't bring back an old program" {
+  with_server(() => {
+    a = start_cabinet("A", 4).with_header("idempotency-key", "same")
+    _ = report(a, 20)
+    add_tray_in("A", "t1", [stage(1, cold)])
+    expect report(a, 20).json_at("program.day_celsius") == "5.0"
+  })
+}
+
+test "a tray can't go where there's no place or no program for it" {
+  with_server(() => {
+    _ = start_cabinet("A", 2)
+    add_tray_in("A", "t1", [stage(1, cold)])
+    add_tray("warm", [stage(1, warm)])
+    expect put_in("warm", "A").text_at("error") == "no_shared_program"
+    expect put_in("warm", "B").text_at("error") == "no_such_cabinet"
+
+    add_tray_in("A", "t2", [stage(1, cold)])
+    add_tray("t3", [stage(1, cold)])
+    expect put_in("t3", "A").text_at("error") == "cabinet_full"
+    expect put_in("t2", "A").status() == 204  // It's already there.
+  })
+}
+
+test "when two technicians want the last place, only one gets it" {
+  with_server(() => {
+    _ = start_cabinet("A", 1)
+    for i in 0..2 { add_tray("t{i}", [stage(1, cold)]) }
+    statuses = simulate(only: [], () => tasks.map_index(2, i => put_in("t{i}", "A").status()))
+    expect statuses.sorted() == [204, 409]
+  })
+}
+
+test "neither a tray nor its cabinet can be removed until the tray is taken out" {
+  with_server(() => {
+    a = start_cabinet("A", 1)
+    add_tray_in("A", "t1", [stage(1, cold)])
+    expect botanist().delete("/trays/t1").text_at("error") == "tray_in_cabinet"
+    expect technician().delete("/cabinets/A").text_at("error") == "cabinet_not_empty"
+
+    expect technician().delete("/trays/t1/cabinet").status() == 204
+    expect technician().delete("/cabinets/A").status() == 204
+    expect report(a, 20).status() == 401
   })
 }

@@ -5,6 +5,7 @@ import server/store
 import ./cabinet { Cabinet }
 import ./climate { Program }
 import ./reading { Report }
+import ./room { Room }
 import ./tray { Tray }
 
 const max_cabinets = 200
@@ -12,7 +13,7 @@ const max_cabinets = 200
 pub type State {
   // by name
   pub cabinets: store.Table<Text, Cabinet, store.InMemory, CabinetIndexes> = store.Table(),
-  pub trays: store.Table<Text, Tray> = store.Table(),  // by label
+  pub trays: store.Table<Text, Tray, store.InMemory, TrayIndexes> = store.Table(),  // by label
 }
 
 pub State is store.Tables
@@ -23,6 +24,14 @@ pub data CabinetIndexes { key_hash: store.Index<Text> }
 
 CabinetIndexes is store.Indexes<Text, Cabinet> {
   fn add_keys(edit self, _name: Text, cabinet: Cabinet) { @key_hash.add_unique(cabinet.key_hash) }
+}
+
+pub data TrayIndexes { cabinet: store.Index<Text> }
+
+TrayIndexes is store.Indexes<Text, Tray> {
+  fn add_keys(edit self, _label: Text, tray: Tray) {
+    if tray.cabinet is some(name) { @cabinet.add(name) }
+  }
 }
 
 pub fn State.cabinet(self, name: Str) -> Cabinet {
@@ -38,11 +47,46 @@ pub fn State.tray(self, label: Str) -> Tray {
   @trays.get(label) else fail error.new(404, code: "no_such_tray")
 }
 
+// Returns the labels of the trays in a cabinet.
+pub fn State.labels_in(self, name: Str) -> List<Text> {
+  @trays.all_with_key(it => it.cabinet, name).keys()
+}
+
+fn State.trays_in(self, name: Str) -> List<Tray> {
+  @trays.all_with_key(it => it.cabinet, name).values()
+}
+
+fn State.has_enough_places(self, name: Str) -> Bool {
+  @trays.count_by(it => it.cabinet, name) <= (@cabinets.get(name)?.places else 0)
+}
+
+// Records that a tray goes into a cabinet, from the bench or from another.
+pub fn State.put_in(edit self, label: Str, name: Str) {
+  var tray = @tray(label)
+  if tray.cabinet == name { return }
+  if tray.is_finished() { fail error.conflict(code: "tray_finished") }
+  room = Room(@cabinet(name), @trays_in(name))
+  if room.refusal(tray.needs()) is some(refusal) { fail error.conflict(code: "{refusal}") }
+  tray.cabinet = name
+  @trays.put(label, tray)
+}
+
+// Records that a tray goes on the bench.
+pub fn State.take_out(edit self, label: Str) {
+  @trays.put(label, Tray { ..@tray(label), cabinet: none })
+}
+
+pub fn State.remove_cabinet(edit self, name: Str) {
+  _ = @cabinet(name)
+  if not @labels_in(name).is_empty() { fail error.conflict(code: "cabinet_not_empty") }
+  @cabinets.remove(name)
+}
+
 // Records a cabinet's report, and returns its next program.
 pub fn State.take_report(edit self, name: Str, report: Report) -> Program? {
   var cabinet = @cabinet(name)
   cabinet.last_report = report
-  program = climate.choose_program(cabinet.limits, [])
+  program = climate.choose_program(cabinet.limits, @trays_in(name).map(tray => tray.needs()))
   cabinet.program = program else cabinet.program
   @cabinets.put(name, cabinet)
   program
@@ -55,8 +99,24 @@ pub State is saved_state.Stored {
     if @cabinet_with_key(hash) is none { fail error.new(401, code: "key_replaced") }
   }
 
-  fn rules(_before: State, after: State, edit tx: Tx) {
-    State { cabinets, trays: _ } = after
+  fn rules(before: State, after: State, edit tx: Tx) {
+    State { cabinets, trays } = after
+
+    programs_suit = cabinets.all_changes(before.cabinets, (name, old_cabinet, cabinet) => {
+      program = cabinet?.program else return true
+      old_cabinet?.program == program
+        or after.trays_in(name).all(tray => tray.needs().allow(program))
+    })
+
+    tx.guard_rule("a new program suits every tray in the cabinet", programs_suit)
+
+    trays_fit = trays.all_new_values(
+      before.trays,
+      tray => tray.cabinet,
+      cabinet => { after.has_enough_places(cabinet else return true) },
+    ) and cabinets.all_changes(before.cabinets, (name, _, _) => after.has_enough_places(name))
+
+    tx.guard_rule("a cabinet has a place for each of its trays", trays_fit)
 
     tx.guard_rule(
       "there are at most 200 cabinets",

@@ -15,6 +15,7 @@ pub data Tray {
   stages: Stages,
   stage: Size = 0,
   earned: Duration = 0s,  // toward the current stage
+  cabinet: Text? = none,  // Where it is, unless it's on the bench.
 } where stage < stages.size and 0s <= earned <= stages[stage].duration()
 
 // A finished tray keeps its last stage's needs until it's taken out.

@@ -3,7 +3,7 @@ import error
 import json { Json }
 import server/http { Created, Reply, Request, Response }
 import server/verbs { Verbs }
-import ./access { Botanist, Staff }
+import ./access { Botanist, Staff, Technician }
 import ./label { Label }
 import ./state { database }
 import ./tray { Description, Stage, Stages, Tray }
@@ -13,11 +13,14 @@ pub fn add_routes(edit router: http.Router<Text>) {
   router.read("GET /trays", list)
   router.read("GET /trays/:label", show)
   router.write("DELETE /trays/:label", remove)
+  router.write("PUT /trays/:label/cabinet", put_in)
+  router.write("DELETE /trays/:label/cabinet", take_out)
 }
 
 data TrayView {
   label: Text,
   sample: Text,
+  cabinet: Text?,
   is_finished: Bool,
   stage: Int,
   earned_seconds: Int,
@@ -30,6 +33,7 @@ fn view(label: Str, tray: Tray) -> TrayView {
   TrayView {
     label,
     sample: tray.sample,
+    cabinet: tray.cabinet,
     is_finished: tray.is_finished(),
     stage: tray.stage,
     earned_seconds: tray.earned.seconds(),
@@ -68,8 +72,24 @@ fn show(_: Staff, request: Request, label: Str) -> TrayView {
 
 fn remove(botanist: Botanist, request: Request, label: Str) -> Response {
   database.write(request, botanist.by, (state, _) => {
-    _ = state.tray(label)
+    if state.tray(label).cabinet is not none { fail error.conflict(code: "tray_in_cabinet") }
     state.trays.remove(label)
+    http.empty(204)
+  })
+}
+
+data Placing is Json { cabinet: Label }
+
+fn put_in(technician: Technician, request: Request, label: Str, placing: Placing) -> Response {
+  database.write(request, technician.by, (state, _) => {
+    state.put_in(label, placing.cabinet)
+    http.empty(204)
+  })
+}
+
+fn take_out(technician: Technician, request: Request, label: Str) -> Response {
+  database.write(request, technician.by, (state, _) => {
+    state.take_out(label)
     http.empty(204)
   })
 }

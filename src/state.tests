@@ -1,0 +1,35 @@
+// These tests break each rule in `State.rules` on purpose. The routes never do, so nothing else
+// would notice if a rule were weakened.
+import ./climate { Ranges }
+import ./samples { any_climate, cold, stage, warm }
+
+fn tray_in(name: Str, needs: Ranges) -> Tray {
+  Tray { sample: "", stages: [stage(1, needs)], cabinet: name }
+}
+
+// Tries an edit on a State in which cabinet A has two places, and holds the cold tray t1.
+fn is_allowed(make_edit: fn(edit State)) -> Bool {
+  var before = State {}
+  before.cabinets.insert("A", Cabinet { places: 2, limits: any_climate, key_hash: "a" })
+  before.trays.insert("t1", tray_in("A", cold))
+  var after = copy before, tx = saved_state.fake_tx("", Moment.epoch())
+  make_edit(edit after)
+  saved_state.run_rules(before, after, edit tx)
+  tx.broken_rule is none
+}
+
+fn State.edit_a(edit self, change: fn(edit Cabinet)) { expect @cabinets.update("A", change) }
+
+test "a new program suits every tray in the cabinet" {
+  expect is_allowed(state => state.edit_a(a => { a.program = cold.middle() }))
+  expect not is_allowed(state => state.edit_a(a => { a.program = warm.middle() }))
+}
+
+test "a cabinet has a place for each of its trays" {
+  expect is_allowed(state => state.trays.insert("t2", tray_in("A", cold)))
+  expect not is_allowed(
+    state => for label in ["t2", "t3"] { state.trays.insert(label, tray_in("A", cold)) }
+  )
+  expect not is_allowed(state => state.trays.insert("t2", tray_in("B", cold)))
+  expect not is_allowed(state => state.cabinets.remove("A"))
+}
