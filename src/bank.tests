@@ -1,6 +1,6 @@
 // The people and steps that the scenario tests share.
 import json
-import server/scenarios { Reply, TestClient, as_user }
+import server/scenarios { Reply, TestClient, as_user, wait }
 import ./climate { Level }
 import ./samples { any_climate }
 import ./tray { Stage }
@@ -53,4 +53,12 @@ pub fn put_in(label: Str, name: Str) -> Reply {
 pub fn add_tray_in(name: Str, label: Str, stages: List<Stage>) {
   add_tray(label, stages)
   expect put_in(label, name).status() == 204
+}
+
+// Has each cabinet report its temperature now, and then every ten minutes for this long.
+pub fn run_for(time: Duration, cabinets: [(TestClient, Level)]) {
+  for step in 0..=time / 10m {
+    if step > 0 { wait(10m) }
+    for (cabinet, celsius) in cabinets { expect report(cabinet, celsius).status() == 200 }
+  }
 }

@@ -36,7 +36,7 @@ pub spec fn is_within(program: Program, ranges: Ranges) -> Bool {
     and ranges.day_hours.min <= program.day_hours <= ranges.day_hours.max
 }
 
-fn Range.has(self, level: Level) -> Bool { @min <= level <= @max }
+pub fn Range.has(self, level: Level) -> Bool { @min <= level <= @max }
 
 fn Range.overlap(self, other: Range) -> Range? {
   (low, high) = (max(@min, other.min), min(@max, other.max))

@@ -1,10 +1,10 @@
 // These tests run the real server on a simulated network, disk and clock.
 import json
 import tasks
-import server/scenarios { anonymous, kill, start }
+import server/scenarios { anonymous, kill, start, wait }
 import ./bank {
-  add_cabinet, add_tray, add_tray_in, put_in, start_cabinet, bearer, botanist, cabinet_body, report,
-  technician, tray_body,
+  add_cabinet, add_tray, add_tray_in, put_in, run_for, start_cabinet, bearer, botanist,
+  cabinet_body, report, technician, tray_body,
 }
 import ./samples { between, cold, stage, warm }
 
@@ -173,5 +173,43 @@ test "neither a tray nor its cabinet can be removed until the tray is taken out"
     expect technician().delete("/trays/t1/cabinet").status() == 204
     expect technician().delete("/cabinets/A").status() == 204
     expect report(a, 20).status() == 401
+  })
+}
+
+// ## Earning time
+
+test "a tray is chilled, and then warmed, and then it's finished" {
+  with_server(() => {
+    a = start_cabinet("A", 1)
+    add_tray_in("A", "t1", [stage(2, cold), stage(1, warm)])
+    run_for(30m, [(a, 12)])
+    expect botanist().get("/trays/t1").int_at("earned_seconds") == 0
+
+    run_for(110m, [(a, 5)])
+    expect botanist().get("/trays/t1").int_at("earned_seconds") / 60 == 110
+
+    // The report that ends a stage is answered with the next stage's program.
+    wait(10m)
+    expect report(a, 5).json_at("program.day_celsius") == "22.0"
+    run_for(1h, [(a, 22)])
+    expect botanist().get("/trays/t1").json_at("is_finished") == "true"
+
+    expect technician().delete("/trays/t1/cabinet").status() == 204
+    expect put_in("t1", "A").text_at("error") == "tray_finished"
+  })
+}
+
+test "when stages diverge, the cabinet is sent no program and keeps its old one" {
+  with_server(() => {
+    a = start_cabinet("A", 2)
+    add_tray_in("A", "quick", [stage(1, cold), stage(1, warm)])
+    add_tray_in("A", "slow", [stage(9, cold)])
+    run_for(90m, [(a, 5)])
+    expect report(a, 5).json_at("program") == "null"
+    expect botanist().get("/cabinets/A").json_at("program.day_celsius") == "5.0"
+
+    quick = botanist().get("/trays/quick")
+    expect quick.int_at("stage") == 1 and quick.int_at("earned_seconds") == 0
+    expect botanist().get("/trays/slow").int_at("earned_seconds") / 60 == 90
   })
 }

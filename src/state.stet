@@ -67,13 +67,15 @@ pub fn State.put_in(edit self, label: Str, name: Str) {
   if tray.is_finished() { fail error.conflict(code: "tray_finished") }
   room = Room(@cabinet(name), @trays_in(name))
   if room.refusal(tray.needs()) is some(refusal) { fail error.conflict(code: "{refusal}") }
-  tray.cabinet = name
+  tray.move_to(name)
   @trays.put(label, tray)
 }
 
 // Records that a tray goes on the bench.
 pub fn State.take_out(edit self, label: Str) {
-  @trays.put(label, Tray { ..@tray(label), cabinet: none })
+  var tray = @tray(label)
+  tray.move_to(none)
+  @trays.put(label, tray)
 }
 
 pub fn State.remove_cabinet(edit self, name: Str) {
@@ -86,6 +88,9 @@ pub fn State.remove_cabinet(edit self, name: Str) {
 pub fn State.take_report(edit self, name: Str, report: Report) -> Program? {
   var cabinet = @cabinet(name)
   cabinet.last_report = report
+  for label in @labels_in(name) { _ = @trays.update(label, tray => tray.observe(report)) }
+
+  // This comes second, since the report may have moved some trays on to their next stage.
   program = climate.choose_program(cabinet.limits, @trays_in(name).map(tray => tray.needs()))
   cabinet.program = program else cabinet.program
   @cabinets.put(name, cabinet)
@@ -117,6 +122,17 @@ pub State is saved_state.Stored {
     ) and cabinets.all_changes(before.cabinets, (name, _, _) => after.has_enough_places(name))
 
     tx.guard_rule("a cabinet has a place for each of its trays", trays_fit)
+
+    time_is_earned = trays.all_changes(before.trays, (_, old_tray, new_tray) => {
+      tray = new_tray else return true
+      was = old_tray else return tray.stage == 0 and tray.earned == 0s
+      if tray.stage == was.stage and tray.earned == was.earned { return true }
+      name = was.cabinet else return false
+      report = cabinets.get(name)?.last_report else return false
+      report.at == tx.now and report.meets(was.needs())
+    })
+
+    tx.guard_rule("a tray earns time only from a report that meets its needs", time_is_earned)
 
     tx.guard_rule(
       "there are at most 200 cabinets",

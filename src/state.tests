@@ -1,6 +1,6 @@
 // These tests break each rule in `State.rules` on purpose. The routes never do, so nothing else
 // would notice if a rule were weakened.
-import ./climate { Ranges }
+import ./climate { Level, Ranges }
 import ./samples { any_climate, cold, stage, warm }
 
 fn tray_in(name: Str, needs: Ranges) -> Tray {
@@ -32,4 +32,21 @@ test "a cabinet has a place for each of its trays" {
   )
   expect not is_allowed(state => state.trays.insert("t2", tray_in("B", cold)))
   expect not is_allowed(state => state.cabinets.remove("A"))
+}
+
+fn State.earn_after_report(edit self, at: Moment, celsius: Level) {
+  @edit_a(a => {
+    a.last_report = Report { at, reading: samples.reading(celsius) }
+  })
+
+  @trays.put("t1", Tray { ..@tray("t1"), earned: 1m })
+}
+
+test "a tray earns time only from a report that meets its needs" {
+  now = Moment.epoch()
+  expect is_allowed(state => state.earn_after_report(now, 5))
+  expect not is_allowed(state => state.earn_after_report(now, 20))
+  expect not is_allowed(state => state.earn_after_report(now - 1m, 5))
+  expect not is_allowed(state => state.trays.put("t1", Tray { ..state.tray("t1"), earned: 1m }))
+  expect not is_allowed(state => state.trays.put("t2", Tray { ..state.tray("t1"), earned: 1m }))
 }
