@@ -62,3 +62,10 @@ pub fn run_for(time: Duration, cabinets: [(TestClient, Level)]) {
     for (cabinet, celsius) in cabinets { expect report(cabinet, celsius).status() == 200 }
   }
 }
+
+pub fn status_of(name: Str) -> Text { botanist().get("/cabinets/{name}").text_at("status") }
+
+pub fn set_service(name: Str, in_service: Bool) {
+  body = json.object().put("in_service", in_service).finish()
+  expect technician().put("/cabinets/{name}/service", body).status() == 204
+}

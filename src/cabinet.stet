@@ -1,8 +1,20 @@
-// A climate cabinet.
+// A climate cabinet, and whether it can be trusted with trays.
+import json { Json }
 import ./climate { Program, Ranges }
+import ./lapse { Lapse }
 import ./reading { Report }
+import ./tray { Description }
+
+const longest_silence = 30m
 
 pub type Places = Int where 1 <= it <= 500
+
+// Each of these lasts until a technician ends it. A broken heater looks fine every night, so good
+// reports aren't enough.
+pub type Outage = drifted | failed(Description) | withdrawn
+
+pub type Status = working | silent | drifted | failed | withdrawn
+pub Status is Json
 
 pub data Cabinet {
   places: Places,
@@ -10,4 +22,35 @@ pub data Cabinet {
   key_hash: Text,
   program: Program? = none,  // The last one that it was sent.
   last_report: Report? = none,
+  off_program: Lapse? = none,
+  outage: Outage? = none,
+}
+
+pub fn Cabinet.status(self, now: Moment) -> Status {
+  match @outage {
+    some(:drifted) => :drifted
+    some(:failed(_)) => :failed
+    some(:withdrawn) => :withdrawn
+    none => {
+      is_heard = @last_report is some(report) and (now - report.at).abs() <= longest_silence
+      if is_heard { :working } else { :silent }
+    }
+  }
+}
+
+pub fn Cabinet.observe(edit self, report: Report) {
+  @last_report = report
+  is_off = @program is some(program) and not report.follows(program)
+  @off_program = if is_off { lapse.extended(@off_program, report.at) } else { none }
+  if lapse.is_long(@off_program) { @outage = @outage else :drifted }
+}
+
+pub fn Cabinet.report_fault(edit self, description: Description) { @outage = :failed(description) }
+
+pub fn Cabinet.withdraw(edit self) { @outage = @outage else :withdrawn }
+
+pub fn Cabinet.return_to_service(edit self) {
+  if @outage is none { return }
+  @outage = none
+  @off_program = none
 }

@@ -6,7 +6,7 @@ import server/auth
 import server/http { Created, Reply, Request, Response }
 import server/verbs { Verbs }
 import ./access { Staff, Technician }
-import ./cabinet { Cabinet, Places }
+import ./cabinet { Cabinet, Places, Status }
 import ./climate { Program, Ranges }
 import ./label { Label }
 import ./reading { Report }
@@ -17,11 +17,14 @@ pub fn add_routes(edit router: http.Router<Text>) {
   router.read("GET /cabinets", list)
   router.read("GET /cabinets/:name", show)
   router.write("POST /cabinets/:name/key", replace_key)
+  router.write("PUT /cabinets/:name/service", set_service)
   router.write("DELETE /cabinets/:name", remove)
 }
 
 data CabinetView {
   name: Text,
+  status: Status,
+  fault: Text?,
   places: Int,
   limits: Ranges,
   program: Program?,
@@ -31,10 +34,12 @@ data CabinetView {
 
 CabinetView is Json { writes_null = true }
 
-fn view(state: State, name: Str) -> CabinetView {
+fn view(state: State, name: Str, now: Moment) -> CabinetView {
   cabinet = state.cabinet(name)
   CabinetView {
     name,
+    status: cabinet.status(now),
+    fault: if cabinet.outage is some(:failed(description)) { description } else { none },
     places: cabinet.places,
     limits: cabinet.limits,
     program: cabinet.program,
@@ -48,11 +53,11 @@ data NewCabinet is Json { name: Label, places: Places, limits: Ranges }
 fn add(technician: Technician, request: Request, new: NewCabinet) -> Response {
   key = auth.new_token()
   database
-    .write(request, technician.by, (state, _) => {
+    .write(request, technician.by, (state, tx) => {
       if state.cabinets.has(new.name) { fail error.conflict(code: "name_taken") }
       cabinet = Cabinet { places: new.places, limits: new.limits, key_hash: codec.hex(key.hash) }
       state.cabinets.insert(new.name, cabinet)
-      Created(view(state, new.name)).respond()
+      Created(view(state, new.name, tx.now)).respond()
     })
     .with_token("key", key)
 }
@@ -60,23 +65,37 @@ fn add(technician: Technician, request: Request, new: NewCabinet) -> Response {
 data CabinetList is Json { cabinets: List<CabinetView> }
 
 fn list(_: Staff, request: Request) -> CabinetList {
+  now = Clock.now()
   database.read(request, state => {
-    CabinetList { cabinets: state.cabinets.all().keys().map(name => view(state, name)) }
+    CabinetList { cabinets: state.cabinets.all().keys().map(name => view(state, name, now)) }
   })
 }
 
 fn show(_: Staff, request: Request, name: Str) -> CabinetView {
-  database.read(request, state => view(state, name))
+  now = Clock.now()
+  database.read(request, state => view(state, name, now))
 }
 
 fn replace_key(technician: Technician, request: Request, name: Str) -> Response {
   key = auth.new_token()
   database
     .write(request, technician.by, (state, _) => {
-      state.cabinets.put(name, Cabinet { ..state.cabinet(name), key_hash: codec.hex(key.hash) })
+      state.edit_cabinet(name, cabinet => { cabinet.key_hash = codec.hex(key.hash) })
       http.empty(200)
     })
     .with_token("key", key)
+}
+
+data Service is Json { in_service: Bool }
+
+fn set_service(technician: Technician, request: Request, name: Str, service: Service) -> Response {
+  database.write(request, technician.by, (state, _) => {
+    state.edit_cabinet(name, cabinet => {
+      if service.in_service { cabinet.return_to_service() } else { cabinet.withdraw() }
+    })
+
+    http.empty(204)
+  })
 }
 
 fn remove(technician: Technician, request: Request, name: Str) -> Response {

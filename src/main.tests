@@ -3,8 +3,8 @@ import json
 import tasks
 import server/scenarios { anonymous, kill, start, wait }
 import ./bank {
-  add_cabinet, add_tray, add_tray_in, put_in, run_for, start_cabinet, bearer, botanist,
-  cabinet_body, report, technician, tray_body,
+  add_cabinet, add_tray, add_tray_in, put_in, run_for, set_service, status_of, start_cabinet,
+  bearer, botanist, cabinet_body, report, technician, tray_body,
 }
 import ./samples { between, cold, stage, warm }
 
@@ -211,5 +211,38 @@ test "when stages diverge, the cabinet is sent no program and keeps its old one"
     quick = botanist().get("/trays/quick")
     expect quick.int_at("stage") == 1 and quick.int_at("earned_seconds") == 0
     expect botanist().get("/trays/slow").int_at("earned_seconds") / 60 == 90
+  })
+}
+
+// ## Drift and failure
+
+test "a cabinet that drifts takes no trays until a technician returns it to service" {
+  with_server(() => {
+    a = start_cabinet("A", 2)
+    add_tray("t1", [stage(1, warm)])
+    run_for(2h, [(a, 30)])
+    expect status_of("A") == "drifted"
+    expect put_in("t1", "A").text_at("error") == "cabinet_not_working"
+
+    set_service("A", true)
+    expect put_in("t1", "A").status() == 204
+  })
+}
+
+test "a cabinet can fall silent, report a fault, or be withdrawn" {
+  with_server(() => {
+    a = start_cabinet("A", 2)
+    wait(31m)
+    expect status_of("A") == "silent"
+    _ = report(a, 20)
+    expect status_of("A") == "working"
+
+    set_service("A", false)
+    expect status_of("A") == "withdrawn"
+
+    expect a.post("/cabinets/A/faults", `{"description":"compressor"}`).status() == 204
+    _ = report(a, 20)
+    expect status_of("A") == "failed"
+    expect botanist().get("/cabinets/A").text_at("fault") == "compressor"
   })
 }

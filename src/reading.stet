@@ -1,4 +1,4 @@
-// What a cabinet measures, and whether that meets a stage's needs.
+// What a cabinet measures, and whether that follows its program and meets a stage's needs.
 import json { Json }
 import ./climate { Level, Program, Ranges }
 
@@ -36,8 +36,16 @@ pub fn Report.meets(self, needs: Ranges) -> Bool {
   needs.humidity_percent.has(humidity_percent) and (is_good_day or is_good_night)
 }
 
-// What a program asks for at the time of this report.
-spec fn Report.target(self, program: Program) -> (Level, Level, Level) {
+// Whether the cabinet is as close to its program as a sound one would be.
+pub fn Report.follows(self, program: Program) -> Bool {
+  (celsius, humidity_percent, light_percent) = @target(program)
+  (@reading.celsius - celsius).abs() <= 2
+    and (@reading.humidity_percent - humidity_percent).abs() <= 10
+    and (@reading.light_percent - light_percent).abs() <= 10
+}
+
+// The temperature, humidity and light that a program asks for at the time of this report.
+fn Report.target(self, program: Program) -> (Level, Level, Level) {
   if @is_daytime(program.day_hours) {
     (program.day_celsius, program.humidity_percent, program.light_percent)
   } else {

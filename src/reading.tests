@@ -38,3 +38,17 @@ test "a stage that only asks for cold is met by cold at any time" (at: Moment) {
   expect Report { at, reading: samples.reading(5) }.meets(cold)
   expect not Report { at, reading: samples.reading(8) }.meets(cold)
 }
+
+test "a cabinet follows its program only if it keeps time, and holds its humidity and light" {
+  sample = each(
+    (15h, day, true),
+    (16h, day, false),
+    (16h, night, true),
+    (16h, Reading { ..night, humidity_percent: 80 }, true),
+    (16h, Reading { ..night, humidity_percent: 79.9 }, false),
+    (15h, Reading { ..day, light_percent: 64.9 }, false),
+  )
+
+  (utc, reading, expected) = sample
+  expect Report { at: Moment.epoch() + utc, reading }.follows(alternating.middle()) == expected
+}

@@ -38,6 +38,12 @@ pub fn State.cabinet(self, name: Str) -> Cabinet {
   @cabinets.get(name) else fail error.new(404, code: "no_such_cabinet")
 }
 
+pub fn State.edit_cabinet(edit self, name: Str, change: fn(edit Cabinet)) {
+  var cabinet = @cabinet(name)
+  change(edit cabinet)
+  @cabinets.put(name, cabinet)
+}
+
 pub fn State.cabinet_with_key(self, hash: Str) -> Text? {
   (name, _) = try @cabinets.find(it => it.key_hash, hash)
   name
@@ -61,11 +67,11 @@ fn State.has_enough_places(self, name: Str) -> Bool {
 }
 
 // Records that a tray goes into a cabinet, from the bench or from another.
-pub fn State.put_in(edit self, label: Str, name: Str) {
+pub fn State.put_in(edit self, label: Str, name: Str, now: Moment) {
   var tray = @tray(label)
   if tray.cabinet == name { return }
   if tray.is_finished() { fail error.conflict(code: "tray_finished") }
-  room = Room(@cabinet(name), @trays_in(name))
+  room = Room(@cabinet(name), @trays_in(name), now)
   if room.refusal(tray.needs()) is some(refusal) { fail error.conflict(code: "{refusal}") }
   tray.move_to(name)
   @trays.put(label, tray)
@@ -87,7 +93,7 @@ pub fn State.remove_cabinet(edit self, name: Str) {
 // Records a cabinet's report, and returns its next program.
 pub fn State.take_report(edit self, name: Str, report: Report) -> Program? {
   var cabinet = @cabinet(name)
-  cabinet.last_report = report
+  cabinet.observe(report)
   for label in @labels_in(name) { _ = @trays.update(label, tray => tray.observe(report)) }
 
   // This comes second, since the report may have moved some trays on to their next stage.

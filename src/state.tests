@@ -18,11 +18,9 @@ fn is_allowed(make_edit: fn(edit State)) -> Bool {
   tx.broken_rule is none
 }
 
-fn State.edit_a(edit self, change: fn(edit Cabinet)) { expect @cabinets.update("A", change) }
-
 test "a new program suits every tray in the cabinet" {
-  expect is_allowed(state => state.edit_a(a => { a.program = cold.middle() }))
-  expect not is_allowed(state => state.edit_a(a => { a.program = warm.middle() }))
+  expect is_allowed(state => state.edit_cabinet("A", a => { a.program = cold.middle() }))
+  expect not is_allowed(state => state.edit_cabinet("A", a => { a.program = warm.middle() }))
 }
 
 test "a cabinet has a place for each of its trays" {
@@ -35,7 +33,7 @@ test "a cabinet has a place for each of its trays" {
 }
 
 fn State.earn_after_report(edit self, at: Moment, celsius: Level) {
-  @edit_a(a => {
+  @edit_cabinet("A", a => {
     a.last_report = Report { at, reading: samples.reading(celsius) }
   })
 

@@ -81,8 +81,8 @@ fn remove(botanist: Botanist, request: Request, label: Str) -> Response {
 data Placing is Json { cabinet: Label }
 
 fn put_in(technician: Technician, request: Request, label: Str, placing: Placing) -> Response {
-  database.write(request, technician.by, (state, _) => {
-    state.put_in(label, placing.cabinet)
+  database.write(request, technician.by, (state, tx) => {
+    state.put_in(label, placing.cabinet, tx.now)
     http.empty(204)
   })
 }

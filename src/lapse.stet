@@ -1,0 +1,12 @@
+// Long enough for a door to be opened, or for a cabinet to reach a new temperature.
+const grace = 2h
+
+// An unbroken run of bad reports, from the first to the latest.
+pub data Lapse { since: Moment, until: Moment }
+
+// Adds a bad report to a run, or starts one. `at` may be earlier if the clock has been set back.
+pub fn extended(lapse: Lapse?, at: Moment) -> Lapse {
+  Lapse { since: min(lapse?.since else at, at), until: at }
+}
+
+pub fn is_long(lapse: Lapse?) -> Bool { lapse is some(run) and run.until - run.since >= grace }
