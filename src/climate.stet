@@ -14,7 +14,7 @@ pub data Program is Json {
   humidity_percent: Level,
   light_percent: Level,
   day_hours: Level,
-}
+} where humidity_percent >= 0 and light_percent >= 0 and 0 <= day_hours <= 24
 
 // The programs that a stage accepts, or that a cabinet can run.
 pub data Ranges is Json {
@@ -35,6 +35,8 @@ pub spec fn is_within(program: Program, ranges: Ranges) -> Bool {
     and ranges.light_percent.min <= program.light_percent <= ranges.light_percent.max
     and ranges.day_hours.min <= program.day_hours <= ranges.day_hours.max
 }
+
+fn exactly(level: Level) -> Range { Range { min: level, max: level } }
 
 pub fn Range.has(self, level: Level) -> Bool { @min <= level <= @max }
 
@@ -81,6 +83,19 @@ pub fn Ranges.middle(self) -> Program {
     humidity_percent: @humidity_percent.middle(),
     light_percent: @light_percent.middle(),
     day_hours: @day_hours.middle(),
+  }
+}
+
+// Returns the ranges that allow this program and no other.
+pub fn Program.alone(self) -> Ranges {
+  claim every program: Program { is_within(program, result) == (program == self) }
+
+  Ranges {
+    day_celsius: exactly(@day_celsius),
+    night_celsius: exactly(@night_celsius),
+    humidity_percent: exactly(@humidity_percent),
+    light_percent: exactly(@light_percent),
+    day_hours: exactly(@day_hours),
   }
 }
 

@@ -1,30 +1,88 @@
-// What a cabinet can still take in.
+// What a cabinet can still take in. Places are booked only through this module, so its claims hold
+// however the planner searches.
 import ./cabinet { Cabinet }
-import ./climate { Ranges }
-import ./tray { Tray }
+import ./climate { is_within, Program, Ranges }
+import ./tray { Summary }
 
 pub type Refusal = cabinet_not_working | cabinet_full | no_shared_program
 
+// A tray that's leaving counts as held, so the moves can be made in any order.
 pub type Room {
-  is_working: Bool,
-  places: Size,
-  held: Size,
-  window: Ranges?,  // A newcomer has to accept one of these programs.
+  pub readonly is_working: Bool,
+  pub readonly places: Size,
+  pub readonly held: Size,
+  pub readonly booked: Size = 0,
+  pub readonly has_diverged: Bool,  // No program suits all of the trays that it holds.
+  pub readonly window: Ranges?,     // A newcomer has to accept one of these programs.
 }
+  claim @booked == 0 or (@is_working and @held + @booked <= @places)
 
-pub fn Room.new(cabinet: Cabinet, held: [Tray], now: Moment) -> Room {
-  window = climate.common_ranges(cabinet.limits, held.map(tray => tray.needs()))
+pub fn Room.new(cabinet: Cabinet, held: [Summary], now: Moment) -> Room {
+  claim result.places == cabinet.places and result.held == held.size and result.booked == 0
+  claim if result.is_working { cabinet.outage is none }
+  claim every program: Program {
+    if result.offers(program) {
+      (result.has_diverged and cabinet.program == program)
+        or (is_within(program, cabinet.limits)
+          and every tray in held { is_within(program, tray.needs) })
+    }
+  }
+
+  common = climate.common_ranges(cabinet.limits, held.map(tray => tray.needs))
   Room {
     is_working: cabinet.status(now) == :working,
     places: cabinet.places,
     held: held.size,
-    window,
+    has_diverged: common is none,
+    window: common else kept_program(cabinet, held),
   }
 }
 
+// A cabinet whose trays have diverged keeps its program. While that's of use to one of them, it can
+// take others that the program suits. Without this, two such cabinets could never trade trays.
+fn kept_program(cabinet: Cabinet, held: [Summary]) -> Ranges? {
+  program = try cabinet.program
+  if held.any(tray => not tray.is_finished and tray.needs.allow(program)) {
+    program.alone()
+  } else {
+    none
+  }
+}
+
+pub spec fn Room.offers(self, program: Program) -> Bool {
+  @window is some(window) and is_within(program, window)
+}
+
+pub fn Room.free_places(self) -> Int { @places - @held - @booked }
+
 pub fn Room.refusal(self, needs: Ranges) -> Refusal? {
   if not @is_working { return :cabinet_not_working }
-  if @held >= @places { return :cabinet_full }
+  if @free_places() <= 0 { return :cabinet_full }
   if @window?.overlap(needs) is none { return :no_shared_program }
   none
+}
+
+// Books a place for a tray, unless it's refused.
+pub fn Room.book(edit self, needs: Ranges) -> Bool {
+  claim @places == old @places and @held == old @held and @is_working == old @is_working
+  claim if result { @booked == old @booked + 1 and @window is not none } else { self == old self }
+
+  // What's left on offer suits this tray, and all that it suited before.
+  claim every program: Program {
+    if result {
+      @offers(program) == ((old self).offers(program) and is_within(program, needs))
+    }
+  }
+
+  // A tray isn't turned away from a free place that could suit it.
+  claim every program: Program {
+    if @is_working and @held + old @booked < @places {
+      if (old self).offers(program) and is_within(program, needs) { result }
+    }
+  }
+
+  if @refusal(needs) is not none { return false }
+  @window = @window?.overlap(needs)
+  @booked += 1
+  true
 }

@@ -6,7 +6,7 @@ import ./cabinet { Cabinet }
 import ./climate { Program }
 import ./reading { Report }
 import ./room { Room }
-import ./tray { Tray }
+import ./tray { Summary, Tray }
 
 const max_cabinets = 200
 
@@ -58,8 +58,8 @@ pub fn State.labels_in(self, name: Str) -> List<Text> {
   @trays.all_with_key(it => it.cabinet, name).keys()
 }
 
-fn State.trays_in(self, name: Str) -> List<Tray> {
-  @trays.all_with_key(it => it.cabinet, name).values()
+fn State.trays_in(self, name: Str) -> List<Summary> {
+  @trays.all_with_key(it => it.cabinet, name).map(row => row.value().summary(row.key()))
 }
 
 fn State.has_enough_places(self, name: Str) -> Bool {
@@ -97,7 +97,7 @@ pub fn State.take_report(edit self, name: Str, report: Report) -> Program? {
   for label in @labels_in(name) { _ = @trays.update(label, tray => tray.observe(report)) }
 
   // This comes second, since the report may have moved some trays on to their next stage.
-  program = climate.choose_program(cabinet.limits, @trays_in(name).map(tray => tray.needs()))
+  program = climate.choose_program(cabinet.limits, @trays_in(name).map(tray => tray.needs))
   cabinet.program = program else cabinet.program
   @cabinets.put(name, cabinet)
   program
@@ -115,8 +115,7 @@ pub State is saved_state.Stored {
 
     programs_suit = cabinets.all_changes(before.cabinets, (name, old_cabinet, cabinet) => {
       program = cabinet?.program else return true
-      old_cabinet?.program == program
-        or after.trays_in(name).all(tray => tray.needs().allow(program))
+      old_cabinet?.program == program or after.trays_in(name).all(tray => tray.needs.allow(program))
     })
 
     tx.guard_rule("a new program suits every tray in the cabinet", programs_suit)

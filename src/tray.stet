@@ -81,3 +81,10 @@ fn Tray.earn(edit self, time: Duration) {
     @earned = min(@earned + time, wanted)
   }
 }
+
+// What it takes to find a tray a cabinet.
+pub data Summary { label: Text, needs: Ranges, is_finished: Bool }
+
+pub fn Tray.summary(self, label: Str) -> Summary {
+  Summary { label, needs: @needs(), is_finished: @is_finished() }
+}

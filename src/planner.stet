@@ -1,0 +1,91 @@
+// Decides which trays have to move, and where to.
+import json { Json }
+import ./cabinet { Cabinet }
+import ./room { Room }
+import ./tray { Summary }
+
+// A cabinet and the trays in it.
+pub data Site { name: Text, cabinet: Cabinet, trays: List<Summary> }
+
+pub type Reason = cabinet_not_working | on_bench | finished
+
+// A null stands for the bench in `from`, and for no cabinet in `to`.
+pub data Move { tray: Text, from: Text?, to: Text?, reason: Reason }
+pub Move is Json { writes_null = true }
+
+pub data Plan is Json {
+  moves: List<Move>,     // from cabinets first, and then from the bench
+  stranded: List<Move>,  // These have to move, but no cabinet can take them.
+  take_out: List<Move>,  // These have finished.
+}
+
+// A tray that has to move. `site` is the position of its cabinet.
+data Leaver { tray: Summary, site: Size?, reason: Reason }
+
+// The plan so far. There's a room for each site.
+type Draft { sites: [Site], rooms: List<Room>, moves: List<Move> = [] }
+
+pub fn plan(sites: [Site], bench: [Summary], now: Moment) -> Plan {
+  var draft = Draft { sites, rooms: sites.map(site => Room(site.cabinet, site.trays, now)) }
+  var evacuees = List<Leaver>(), take_out = List<Move>()
+  for at, site in sites {
+    for tray in site.trays {
+      if tray.is_finished {
+        take_out.push(Move { tray: tray.label, from: site.name, to: none, reason: :finished })
+      } else if not draft.rooms[at].is_working {
+        evacuees.push(Leaver { tray, site: at, reason: :cabinet_not_working })
+      }
+    }
+  }
+
+  draft.place(evacuees)
+  draft.place(bench.map(tray => Leaver { tray, site: none, reason: :on_bench }))
+  Plan {
+    moves: draft.moves.filter(move => move.to is not none),
+    stranded: draft.moves.filter(move => move.to is none),
+    take_out,
+  }
+}
+
+// Those with the fewest cabinets to choose from go first.
+fn Draft.place(edit self, leavers: [Leaver]) {
+  choices = leavers.map(leaver => @rooms.count(room => room.refusal(leaver.tray.needs) is none))
+  var order = List.filled_by(leavers.size, i => i)
+  order.sort_by_int(i => choices[i])
+  for i in order {
+    leaver = leavers[i]
+    if not (@best_refuge(leaver) is some(to) and @send(leaver, to)) { @note(leaver, none) }
+  }
+}
+
+// An empty cabinet can run any program, so it's saved for a tray that nothing else suits. After
+// that, the best is one that needn't change its program, and then the one with most places to
+// spare.
+fn Draft.best_refuge(self, leaver: Leaver) -> Size? {
+  var best: ((Bool, Bool, Bool, Int), Size)? = none
+  for at, room in @rooms {
+    if at == leaver.site or room.refusal(leaver.tray.needs) is not none { continue }
+    is_ready = @sites[at].cabinet.program is some(program) and leaver.tray.needs.allow(program)
+    cost = (room.held + room.booked == 0, room.has_diverged, not is_ready, -room.free_places())
+    if not (best is some((lowest, _)) and lowest <= cost) { best = (cost, at) }
+  }
+
+  (try best).1
+}
+
+fn Draft.send(edit self, leaver: Leaver, to: Size) -> Bool {
+  if not @rooms[to].book(leaver.tray.needs) { return false }
+  @note(leaver, to)
+  true
+}
+
+fn Draft.note(edit self, leaver: Leaver, to: Size?) {
+  move = Move {
+    tray: leaver.tray.label,
+    from: leaver.site.map(at => copy @sites[at].name),
+    to: to.map(at => copy @sites[at].name),
+    reason: leaver.reason,
+  }
+
+  @moves.push(move)
+}

@@ -1,0 +1,67 @@
+import ./cabinet { Places }
+import ./climate { Ranges }
+import ./reading { Report }
+import ./samples { any_climate, between, cold, warm }
+
+const now = Moment.epoch()
+
+fn tray(label: Str, needs: Ranges) -> Summary { Summary { label, needs, is_finished: false } }
+
+// A working cabinet whose program is in the middle of `running`.
+fn site(name: Str, places: Places, running: Ranges, trays: List<Summary>) -> Site {
+  cabinet = Cabinet {
+    places,
+    limits: any_climate,
+    key_hash: name,
+    program: running.middle(),
+    last_report: Report { at: now, reading: samples.reading(20) },
+  }
+
+  Site { name, cabinet, trays }
+}
+
+fn Site.drifted(self) -> Site {
+  Site { ..self, cabinet: Cabinet { ..@cabinet, outage: :drifted } }
+}
+
+// Lists the moves as in "t1>B t2>?", where t2 is stranded.
+fn outline(sites: [Site], bench: [Summary] = []) -> Text {
+  made = plan(sites, bench, now)
+  (made.moves + made.stranded).map(move => "{move.tray}>{move.to else "?"}").join(" ")
+}
+
+test "nothing moves while all is well" {
+  expect outline([site("A", 2, cold, [tray("c", cold)]), site("B", 2, cold, [])]) == ""
+  expect outline([]) == ""
+}
+
+test "a failed cabinet's trays go where they're suited, while there are places" {
+  failed = site("A", 3, cold, [tray("c1", cold), tray("c2", cold), tray("c3", cold)]).drifted()
+  (b, c) = (site("B", 9, warm, [tray("w", warm)]), site("C", 3, cold, [tray("c4", cold)]))
+  expect outline([failed, b, c]) == "c1>C c2>C c3>?"
+}
+
+test "trays that share no program aren't sent to the same empty cabinet" {
+  expect outline([site("A", 9, cold, [])], [tray("c", cold), tray("w", warm)]) == "c>A w>?"
+}
+
+test "an empty cabinet is saved for a tray that needs it" {
+  sites = [site("A", 9, cold, []), site("B", 2, cold, [tray("c1", cold)])]
+  expect outline(sites, [tray("c2", cold)]) == "c2>B"
+}
+
+test "a tray that could go anywhere doesn't take another's only refuge" {
+  sites = [site("A", 2, cold, [tray("c1", cold)]), site("B", 2, warm, [tray("w", warm)])]
+  expect outline(sites, [tray("any", between(0, 30)), tray("c2", cold)]) == "c2>A any>B"
+}
+
+test "a tray in a failed cabinet comes before one on the bench" {
+  sites = [site("A", 1, cold, [tray("c1", cold)]).drifted(), site("B", 1, cold, [])]
+  expect outline(sites, [tray("c2", cold)]) == "c1>B c2>?"
+}
+
+test "a finished tray is listed to be taken out, and has its place until then" {
+  sites = [site("A", 1, cold, [Summary { ..tray("done", cold), is_finished: true }])]
+  expect plan(sites, [], now).take_out.map(move => move.tray) == ["done"]
+  expect outline(sites, [tray("c", cold)]) == "c>?"
+}
