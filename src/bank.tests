@@ -69,3 +69,5 @@ pub fn set_service(name: Str, in_service: Bool) {
   body = json.object().put("in_service", in_service).finish()
   expect technician().put("/cabinets/{name}/service", body).status() == 204
 }
+
+pub fn replan() -> Reply { technician().post("/plan", "") }

@@ -30,6 +30,7 @@ data CabinetView {
   program: Program?,
   last_report: Report?,
   trays: List<Text>,
+  expected_trays: List<Text>,
 }
 
 CabinetView is Json { writes_null = true }
@@ -45,6 +46,7 @@ fn view(state: State, name: Str, now: Moment) -> CabinetView {
     program: cabinet.program,
     last_report: cabinet.last_report,
     trays: state.labels_in(name),
+    expected_trays: state.labels_expected_in(name),
   }
 }
 

@@ -119,8 +119,9 @@ pub fn common_ranges(limits: Ranges, needs: [Ranges]) -> Ranges? {
   common
 }
 
-// Returns a program for a cabinet with these limits, whose trays have these needs.
-pub fn choose_program(limits: Ranges, held: [Ranges]) -> Program? {
+// Returns a program for a cabinet with these limits, whose trays have these needs. If it can, it
+// also suits the trays that are `expected`, so that their refuge is ready when they arrive.
+pub fn choose_program(limits: Ranges, held: [Ranges], expected: [Ranges] = []) -> Program? {
   claim if result is some(program) {
     is_within(program, limits) and every need in held { is_within(program, need) }
   }
@@ -132,5 +133,6 @@ pub fn choose_program(limits: Ranges, held: [Ranges]) -> Program? {
     }
   }
 
-  (try common_ranges(limits, held)).middle()
+  common = try common_ranges(limits, held)
+  (common_ranges(common, expected) else common).middle()
 }

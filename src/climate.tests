@@ -26,4 +26,9 @@ test "trays that differ only in light have no program" {
   expect choose_program(any_climate, [dark, lit]) is none
 }
 
+test "a tray that's expected is suited too, but never at the cost of one that's there" {
+  expect choose_program(any_climate, [between(0, 20)], expected: [cold])?.day_celsius == 5
+  expect choose_program(any_climate, [warm], expected: [cold])?.day_celsius == 22
+}
+
 expect choose_program(between(-0.2, -0.1), [])?.day_celsius == -0.1

@@ -3,8 +3,8 @@ import json
 import tasks
 import server/scenarios { anonymous, kill, start, wait }
 import ./bank {
-  add_cabinet, add_tray, add_tray_in, put_in, run_for, set_service, status_of, start_cabinet,
-  bearer, botanist, cabinet_body, report, technician, tray_body,
+  add_cabinet, add_tray, add_tray_in, put_in, run_for, replan, set_service, status_of,
+  start_cabinet, bearer, botanist, cabinet_body, report, technician, tray_body,
 }
 import ./samples { between, cold, stage, warm }
 
@@ -244,5 +244,83 @@ test "a cabinet can fall silent, report a fault, or be withdrawn" {
     _ = report(a, 20)
     expect status_of("A") == "failed"
     expect botanist().get("/cabinets/A").text_at("fault") == "compressor"
+  })
+}
+
+// ## The list of moves
+
+const nothing_to_do = `{"moves":[],"stranded":[],"take_out":[]}`
+
+test "a failed cabinet's tray is sent to a refuge, which gets ready for it" {
+  with_server(() => {
+    (a, b) = (start_cabinet("A", 2), start_cabinet("B", 1))
+    for label in ["t1", "t2"] { add_tray_in("A", label, [stage(9, cold)]) }
+    run_for(30m, [(a, 5), (b, 20)])
+    expect replan().body.trim() == nothing_to_do
+
+    _ = a.post("/cabinets/A/faults", `{"description":"compressor"}`)
+    plan = replan()
+    expect plan.json_at("moves")
+      == `[{"tray":"t1","from":"A","to":"B","reason":"cabinet_not_working"}]`
+    expect plan.json_at("stranded")
+      == `[{"tray":"t2","from":"A","to":null,"reason":"cabinet_not_working"}]`
+    expect report(b, 20).json_at("program.day_celsius") == "5.0"
+
+    expect put_in("t1", "B").status() == 204
+    expect replan().json_at("moves") == "[]"
+    run_for(20m, [(b, 5)])
+    expect botanist().get("/trays/t1").int_at("earned_seconds") / 60 == 50
+  })
+}
+
+test "a reserved place can't be taken or spoiled by another tray, even after a crash" {
+  with_server(() => {
+    _ = start_cabinet("A", 2)
+    add_tray("t1", [stage(1, cold)])
+    expect replan().text_at("moves.0.to") == "A"
+    kill()
+    start([])
+
+    add_tray("warm", [stage(1, warm)])
+    expect put_in("warm", "A").text_at("error") == "no_shared_program"
+    add_tray_in("A", "t2", [stage(1, cold)])
+    add_tray("t3", [stage(1, cold)])
+    expect put_in("t3", "A").text_at("error") == "cabinet_full"
+    expect put_in("t1", "A").status() == 204
+  })
+}
+
+test "a reservation ends with its tray, its cabinet, or the need for it" {
+  with_server(() => {
+    _ = start_cabinet("A", 2)
+    for label in ["t1", "t2"] { add_tray(label, [stage(1, cold)]) }
+    _ = replan()
+    expect botanist().delete("/trays/t1").status() == 204
+    expect botanist().get("/cabinets/A").json_at("expected_trays") == `["t2"]`
+    expect technician().delete("/cabinets/A").status() == 204
+
+    _ = start_cabinet("A", 2)
+    expect botanist().get("/cabinets/A").json_at("expected_trays") == "[]"
+    _ = start_cabinet("B", 2)
+    expect put_in("t2", "B").status() == 204
+    set_service("B", false)
+    expect replan().text_at("moves.0.to") == "A"
+    set_service("B", true)
+    expect replan().body.trim() == nothing_to_do
+    expect botanist().get("/cabinets/A").json_at("expected_trays") == "[]"
+  })
+}
+
+test "a plan and a technician can't both have the last place" {
+  with_server(() => {
+    _ = start_cabinet("A", 1)
+    for label in ["t1", "t2"] { add_tray(label, [stage(1, cold)]) }
+    replies = simulate(only: [], () => tasks.map_index(2, i => if i == 0 {
+      replan()
+    } else {
+      put_in("t2", "A")
+    }))
+
+    expect (replies[0].int_at("moves.size"), replies[1].status()) is (1, 409) | (0, 204)
   })
 }

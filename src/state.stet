@@ -4,6 +4,7 @@ import server/saved_state { Tx }
 import server/store
 import ./cabinet { Cabinet }
 import ./climate { Program }
+import ./planner { Plan, Site }
 import ./reading { Report }
 import ./room { Room }
 import ./tray { Summary, Tray }
@@ -14,6 +15,8 @@ pub type State {
   // by name
   pub cabinets: store.Table<Text, Cabinet, store.InMemory, CabinetIndexes> = store.Table(),
   pub trays: store.Table<Text, Tray, store.InMemory, TrayIndexes> = store.Table(),  // by label
+  // The cabinet that the last plan sends each tray to, by the tray's label.
+  pub reservations: store.Table<Text, Text, store.InMemory, ReservationIndexes> = store.Table(),
 }
 
 pub State is store.Tables
@@ -26,12 +29,19 @@ CabinetIndexes is store.Indexes<Text, Cabinet> {
   fn add_keys(edit self, _name: Text, cabinet: Cabinet) { @key_hash.add_unique(cabinet.key_hash) }
 }
 
-pub data TrayIndexes { cabinet: store.Index<Text> }
+pub data TrayIndexes { cabinet: store.Index<Text>, is_waiting: store.Index<Bool> }
 
 TrayIndexes is store.Indexes<Text, Tray> {
   fn add_keys(edit self, _label: Text, tray: Tray) {
     if tray.cabinet is some(name) { @cabinet.add(name) }
+    if tray.cabinet is none and not tray.is_finished() { @is_waiting.add(true) }
   }
+}
+
+pub data ReservationIndexes { cabinet: store.Index<Text> }
+
+ReservationIndexes is store.Indexes<Text, Text> {
+  fn add_keys(edit self, _label: Text, name: Text) { @cabinet.add(name) }
 }
 
 pub fn State.cabinet(self, name: Str) -> Cabinet {
@@ -62,8 +72,14 @@ fn State.trays_in(self, name: Str) -> List<Summary> {
   @trays.all_with_key(it => it.cabinet, name).map(row => row.value().summary(row.key()))
 }
 
+// Returns the labels of the trays that have a place reserved in a cabinet.
+pub fn State.labels_expected_in(self, name: Str) -> List<Text> {
+  @reservations.all_with_key(it => it.cabinet, name).keys()
+}
+
 fn State.has_enough_places(self, name: Str) -> Bool {
-  @trays.count_by(it => it.cabinet, name) <= (@cabinets.get(name)?.places else 0)
+  taken = @trays.count_by(it => it.cabinet, name) + @reservations.count_by(it => it.cabinet, name)
+  taken <= (@cabinets.get(name)?.places else 0)
 }
 
 // Records that a tray goes into a cabinet, from the bench or from another.
@@ -71,7 +87,14 @@ pub fn State.put_in(edit self, label: Str, name: Str, now: Moment) {
   var tray = @tray(label)
   if tray.cabinet == name { return }
   if tray.is_finished() { fail error.conflict(code: "tray_finished") }
-  room = Room(@cabinet(name), @trays_in(name), now)
+
+  // The others that are expected keep their places, unless the cabinet can no longer take them.
+  @reservations.remove(label)
+  var room = Room(@cabinet(name), @trays_in(name), now)
+  for other in @labels_expected_in(name) {
+    if not room.book(@tray(other).needs()) { @reservations.remove(other) }
+  }
+
   if room.refusal(tray.needs()) is some(refusal) { fail error.conflict(code: "{refusal}") }
   tray.move_to(name)
   @trays.put(label, tray)
@@ -87,7 +110,35 @@ pub fn State.take_out(edit self, label: Str) {
 pub fn State.remove_cabinet(edit self, name: Str) {
   _ = @cabinet(name)
   if not @labels_in(name).is_empty() { fail error.conflict(code: "cabinet_not_empty") }
+  for label in @labels_expected_in(name) { @reservations.remove(label) }
   @cabinets.remove(name)
+}
+
+pub fn State.remove_tray(edit self, label: Str) {
+  if @tray(label).cabinet is not none { fail error.conflict(code: "tray_in_cabinet") }
+  @reservations.remove(label)
+  @trays.remove(label)
+}
+
+// Brings the list of moves up to date, and reserves a place for each.
+pub fn State.replan(edit self, now: Moment) -> Plan {
+  sites = @cabinets.all()
+    .map(row => Site { name: row.key(), cabinet: row.value(), trays: @trays_in(row.key()) })
+  bench = @trays.all_with_key(it => it.is_waiting, true).map(row => row.value().summary(row.key()))
+  earlier = @reservations.all().to_map()
+  plan = planner.plan(sites, bench, now)
+
+  // Only what has changed is written, since technicians may ask often.
+  planned = Map.of(plan.moves, move => (move.tray, move.to else panic("a move has a destination")))
+  for label, _ in earlier {
+    if not planned.has(label) { @reservations.remove(label) }
+  }
+
+  for label, name in planned {
+    if earlier.get(label) != name { @reservations.put(label, name) }
+  }
+
+  plan
 }
 
 // Records a cabinet's report, and returns its next program.
@@ -97,7 +148,9 @@ pub fn State.take_report(edit self, name: Str, report: Report) -> Program? {
   for label in @labels_in(name) { _ = @trays.update(label, tray => tray.observe(report)) }
 
   // This comes second, since the report may have moved some trays on to their next stage.
-  program = climate.choose_program(cabinet.limits, @trays_in(name).map(tray => tray.needs))
+  held = @trays_in(name).map(tray => tray.needs)
+  expected = @labels_expected_in(name).map(label => @tray(label).needs())
+  program = climate.choose_program(cabinet.limits, held, expected)
   cabinet.program = program else cabinet.program
   @cabinets.put(name, cabinet)
   program
@@ -111,7 +164,7 @@ pub State is saved_state.Stored {
   }
 
   fn rules(before: State, after: State, edit tx: Tx) {
-    State { cabinets, trays } = after
+    State { cabinets, trays, reservations } = after
 
     programs_suit = cabinets.all_changes(before.cabinets, (name, old_cabinet, cabinet) => {
       program = cabinet?.program else return true
@@ -124,9 +177,14 @@ pub State is saved_state.Stored {
       before.trays,
       tray => tray.cabinet,
       cabinet => { after.has_enough_places(cabinet else return true) },
-    ) and cabinets.all_changes(before.cabinets, (name, _, _) => after.has_enough_places(name))
+    )
+      and reservations.all_changes(
+        before.reservations,
+        (_, _, name) => after.has_enough_places(name else return true),
+      )
+      and cabinets.all_changes(before.cabinets, (name, _, _) => after.has_enough_places(name))
 
-    tx.guard_rule("a cabinet has a place for each of its trays", trays_fit)
+    tx.guard_rule("a cabinet has a place for each tray that it holds or expects", trays_fit)
 
     time_is_earned = trays.all_changes(before.trays, (_, old_tray, new_tray) => {
       tray = new_tray else return true

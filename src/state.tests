@@ -23,13 +23,15 @@ test "a new program suits every tray in the cabinet" {
   expect not is_allowed(state => state.edit_cabinet("A", a => { a.program = warm.middle() }))
 }
 
-test "a cabinet has a place for each of its trays" {
+test "a cabinet has a place for each tray that it holds or expects" {
   expect is_allowed(state => state.trays.insert("t2", tray_in("A", cold)))
   expect not is_allowed(
     state => for label in ["t2", "t3"] { state.trays.insert(label, tray_in("A", cold)) }
   )
   expect not is_allowed(state => state.trays.insert("t2", tray_in("B", cold)))
   expect not is_allowed(state => state.cabinets.remove("A"))
+  expect is_allowed(state => state.reservations.put("t2", "A"))
+  expect not is_allowed(state => for label in ["t2", "t3"] { state.reservations.put(label, "A") })
 }
 
 fn State.earn_after_report(edit self, at: Moment, celsius: Level) {

@@ -72,8 +72,7 @@ fn show(_: Staff, request: Request, label: Str) -> TrayView {
 
 fn remove(botanist: Botanist, request: Request, label: Str) -> Response {
   database.write(request, botanist.by, (state, _) => {
-    if state.tray(label).cabinet is not none { fail error.conflict(code: "tray_in_cabinet") }
-    state.trays.remove(label)
+    state.remove_tray(label)
     http.empty(204)
   })
 }

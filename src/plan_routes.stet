@@ -1,0 +1,14 @@
+// The route by which technicians get their list of moves.
+import server/http { Request, Response }
+import server/rules
+import server/verbs { Verbs }
+import ./access { Technician }
+import ./state { database }
+
+pub fn add_routes(edit router: http.Router<Text>) { router.write("POST /plan", replan) }
+
+fn replan(technician: Technician, request: Request) -> Response {
+  // A stored reply could list places that are no longer reserved, and a repeat is harmless.
+  by = rules.caller(technician.by).ignore_idempotency_key()
+  database.write(request, by, (state, tx) => http.json_of(200, state.replan(tx.now)))
+}
