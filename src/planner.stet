@@ -25,26 +25,63 @@ data Leaver { tray: Summary, site: Size?, reason: Reason }
 // The plan so far. There's a room for each site.
 type Draft { sites: [Site], rooms: List<Room>, moves: List<Move> = [] }
 
-pub fn plan(sites: [Site], bench: [Summary], now: Moment) -> Plan {
+// `earlier` has the cabinet that the last plan sent each tray to.
+pub fn plan(sites: [Site], bench: [Summary], earlier: Map<Text, Text>, now: Moment) -> Plan {
   var draft = Draft { sites, rooms: sites.map(site => Room(site.cabinet, site.trays, now)) }
-  var evacuees = List<Leaver>(), take_out = List<Move>()
+  promised = positions(sites, earlier)
+
+  var evacuees = List<Leaver>()
   for at, site in sites {
-    for tray in site.trays {
-      if tray.is_finished {
-        take_out.push(Move { tray: tray.label, from: site.name, to: none, reason: :finished })
-      } else if not draft.rooms[at].is_working {
-        evacuees.push(Leaver { tray, site: at, reason: :cabinet_not_working })
-      }
+    if not draft.rooms[at].is_working {
+      evacuees.append(draft.keep(unfinished(site, at, :cabinet_not_working), promised))
     }
   }
 
   draft.place(evacuees)
-  draft.place(bench.map(tray => Leaver { tray, site: none, reason: :on_bench }))
+
+  // The bench comes last, even for places that it was promised.
+  waiting = bench.map(tray => Leaver { tray, site: none, reason: :on_bench })
+  draft.place(draft.keep(waiting, promised))
+
   Plan {
     moves: draft.moves.filter(move => move.to is not none),
     stranded: draft.moves.filter(move => move.to is none),
-    take_out,
+    take_out: sites.flat_map(site => finished(site)),
   }
+}
+
+// Replaces each cabinet's name with its position.
+fn positions(sites: [Site], destinations: Map<Text, Text>) -> Map<Text, Size> {
+  var by_name = Map<Text, Size>(), found = Map<Text, Size>()
+  for at, site in sites { by_name[site.name] = at }
+  for label, name in destinations {
+    found[label] = by_name.get(name) else panic("a reserved cabinet exists")
+  }
+
+  found
+}
+
+fn unfinished(site: Site, at: Size, reason: Reason) -> List<Leaver> {
+  site.trays.filter(tray => not tray.is_finished).map(tray => Leaver { tray, site: at, reason })
+}
+
+fn finished(site: Site) -> List<Move> {
+  site.trays
+    .filter(tray => tray.is_finished)
+    .map(tray => Move { tray: tray.label, from: site.name, to: none, reason: :finished })
+}
+
+// Sends trays where the last plan did, if they can still go there, since someone may be working
+// from that list. Returns the others.
+fn Draft.keep(edit self, leavers: [Leaver], promised: Map<Text, Size>) -> List<Leaver> {
+  var others = List<Leaver>()
+  for leaver in leavers {
+    if not (promised.get(leaver.tray.label) is some(to) and @send(leaver, to)) {
+      others.push(leaver)
+    }
+  }
+
+  others
 }
 
 // Those with the fewest cabinets to choose from go first.

@@ -25,8 +25,8 @@ fn Site.drifted(self) -> Site {
 }
 
 // Lists the moves as in "t1>B t2>?", where t2 is stranded.
-fn outline(sites: [Site], bench: [Summary] = []) -> Text {
-  made = plan(sites, bench, now)
+fn outline(sites: [Site], bench: [Summary] = [], earlier: [(Text, Text)] = []) -> Text {
+  made = plan(sites, bench, Map.of_pairs(earlier), now)
   (made.moves + made.stranded).map(move => "{move.tray}>{move.to else "?"}").join(" ")
 }
 
@@ -62,6 +62,19 @@ test "a tray in a failed cabinet comes before one on the bench" {
 
 test "a finished tray is listed to be taken out, and has its place until then" {
   sites = [site("A", 1, cold, [Summary { ..tray("done", cold), is_finished: true }])]
-  expect plan(sites, [], now).take_out.map(move => move.tray) == ["done"]
+  expect plan(sites, [], Map(), now).take_out.map(move => move.tray) == ["done"]
   expect outline(sites, [tray("c", cold)]) == "c>?"
+}
+
+test "a tray keeps the destination that it was given, unless that has become unfit" {
+  failed = site("A", 1, cold, [tray("c", cold)]).drifted()
+  (b, c) = (site("B", 9, cold, []), site("C", 1, cold, []))
+  expect outline([failed, b, c]) == "c>B"
+  expect outline([failed, b, c], earlier: [("c", "C")]) == "c>C"
+  expect outline([failed, b, c.drifted()], earlier: [("c", "C")]) == "c>B"
+}
+
+test "a tray on the bench gives up its place to one in a failed cabinet" {
+  sites = [site("A", 1, cold, [tray("c1", cold)]).drifted(), site("B", 1, cold, [])]
+  expect outline(sites, [tray("c2", cold)], earlier: [("c2", "B")]) == "c1>B c2>?"
 }

@@ -126,7 +126,7 @@ pub fn State.replan(edit self, now: Moment) -> Plan {
     .map(row => Site { name: row.key(), cabinet: row.value(), trays: @trays_in(row.key()) })
   bench = @trays.all_with_key(it => it.is_waiting, true).map(row => row.value().summary(row.key()))
   earlier = @reservations.all().to_map()
-  plan = planner.plan(sites, bench, now)
+  plan = planner.plan(sites, bench, earlier, now)
 
   // Only what has changed is written, since technicians may ask often.
   planned = Map.of(plan.moves, move => (move.tray, move.to else panic("a move has a destination")))
