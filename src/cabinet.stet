@@ -38,6 +38,11 @@ pub fn Cabinet.status(self, now: Moment) -> Status {
   }
 }
 
+// Whether the program that it has now is within these needs.
+pub fn Cabinet.suits(self, needs: Ranges) -> Bool {
+  @program is some(program) and needs.allow(program)
+}
+
 pub fn Cabinet.observe(edit self, report: Report) {
   @last_report = report
   is_off = @program is some(program) and not report.follows(program)

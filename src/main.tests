@@ -324,3 +324,26 @@ test "a plan and a technician can't both have the last place" {
     expect (replies[0].int_at("moves.size"), replies[1].status()) is (1, 409) | (0, 204)
   })
 }
+
+test "two cabinets whose stages have diverged trade trays, and each gets a program again" {
+  with_server(() => {
+    (a, b) = (start_cabinet("A", 3), start_cabinet("B", 3))
+    for name in ["A", "B"] {
+      add_tray_in(name, "quick-{name}", [stage(1, cold), stage(9, warm)])
+      add_tray_in(name, "slow-{name}", [stage(9, cold)])
+    }
+
+    run_for(1h, [(a, 5), (b, 5)])
+    for (label, name) in [("slow-A", "B"), ("quick-B", "A")] {
+      plan = replan()
+      expect plan.int_at("moves.size") == 1
+        and plan.text_at("moves.0.reason") == "no_shared_program"
+      expect plan.text_at("moves.0.tray") == label and plan.text_at("moves.0.to") == name
+      expect put_in(label, name).status() == 204
+    }
+
+    expect replan().body.trim() == nothing_to_do
+    expect report(a, 5).json_at("program.day_celsius") == "22.0"
+    expect report(b, 5).json_at("program.day_celsius") == "5.0"
+  })
+}

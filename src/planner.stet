@@ -1,13 +1,14 @@
 // Decides which trays have to move, and where to.
 import json { Json }
 import ./cabinet { Cabinet }
+import ./climate { Ranges }
 import ./room { Room }
 import ./tray { Summary }
 
 // A cabinet and the trays in it.
 pub data Site { name: Text, cabinet: Cabinet, trays: List<Summary> }
 
-pub type Reason = cabinet_not_working | on_bench | finished
+pub type Reason = cabinet_not_working | no_shared_program | on_bench | finished
 
 // A null stands for the bench in `from`, and for no cabinet in `to`.
 pub data Move { tray: Text, from: Text?, to: Text?, reason: Reason }
@@ -30,14 +31,17 @@ pub fn plan(sites: [Site], bench: [Summary], earlier: Map<Text, Text>, now: Mome
   var draft = Draft { sites, rooms: sites.map(site => Room(site.cabinet, site.trays, now)) }
   promised = positions(sites, earlier)
 
-  var evacuees = List<Leaver>()
+  var evacuees = List<Leaver>(), diverged = List<(Size, List<Leaver>)>()
   for at, site in sites {
     if not draft.rooms[at].is_working {
       evacuees.append(draft.keep(unfinished(site, at, :cabinet_not_working), promised))
+    } else if draft.rooms[at].has_diverged {
+      diverged.push((at, draft.keep(unfinished(site, at, :no_shared_program), promised)))
     }
   }
 
   draft.place(evacuees)
+  for (at, trays) in diverged { draft.separate(at, trays) }
 
   // The bench comes last, even for places that it was promised.
   waiting = bench.map(tray => Leaver { tray, site: none, reason: :on_bench })
@@ -84,6 +88,55 @@ fn Draft.keep(edit self, leavers: [Leaver], promised: Map<Text, Size>) -> List<L
   others
 }
 
+// Moves enough of a cabinet's trays for the rest to share a program. Either the trays that its
+// program doesn't suit leave, or they stay and the cabinet changes over to them.
+fn Draft.separate(edit self, at: Size, trays: [Leaver]) {
+  cabinet = @sites[at].cabinet
+  suited = trays.filter(leaver => cabinet.suits(leaver.tray.needs))
+  unsuited = trays.filter(leaver => not cabinet.suits(leaver.tray.needs))
+  var best = @trial(unsuited)
+
+  // A tray that's on its way in counts on the program that the cabinet has now.
+  if @rooms[at].booked == 0 {
+    var changeover = @trial(misfits(cabinet.limits, commonest_first(unsuited) + suited))
+    changeover.rooms[at].close()
+    is_shorter = changeover.moves.size < best.moves.size
+    if changeover.places_all() and (is_shorter or not best.places_all()) { best = changeover }
+  }
+
+  @rooms = best.rooms
+  @moves.append(best.moves)
+}
+
+// Returns what placing these trays would do, with just their moves.
+fn Draft.trial(self, leavers: [Leaver]) -> Draft {
+  var trial = Draft { sites: @sites, rooms: @rooms }
+  trial.place(leavers)
+  trial
+}
+
+fn Draft.places_all(self) -> Bool { @moves.all(move => move.to is not none) }
+
+// Returns the trays that can't share a program with those before them that stay.
+fn misfits(limits: Ranges, trays: [Leaver]) -> List<Leaver> {
+  var shared = limits, found = List<Leaver>()
+  for leaver in trays {
+    if shared.overlap(leaver.tray.needs) is some(narrower) {
+      shared = narrower
+    } else {
+      found.push(leaver)
+    }
+  }
+
+  found
+}
+
+fn commonest_first(trays: [Leaver]) -> List<Leaver> {
+  var counts = Map<Ranges, Int>()
+  for leaver in trays { counts.increment(leaver.tray.needs) }
+  trays.sorted_by(leaver => -counts[leaver.tray.needs])
+}
+
 // Those with the fewest cabinets to choose from go first.
 fn Draft.place(edit self, leavers: [Leaver]) {
   choices = leavers.map(leaver => @rooms.count(room => room.refusal(leaver.tray.needs) is none))
@@ -102,7 +155,7 @@ fn Draft.best_refuge(self, leaver: Leaver) -> Size? {
   var best: ((Bool, Bool, Bool, Int), Size)? = none
   for at, room in @rooms {
     if at == leaver.site or room.refusal(leaver.tray.needs) is not none { continue }
-    is_ready = @sites[at].cabinet.program is some(program) and leaver.tray.needs.allow(program)
+    is_ready = @sites[at].cabinet.suits(leaver.tray.needs)
     cost = (room.held + room.booked == 0, room.has_diverged, not is_ready, -room.free_places())
     if not (best is some((lowest, _)) and lowest <= cost) { best = (cost, at) }
   }

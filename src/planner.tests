@@ -78,3 +78,37 @@ test "a tray on the bench gives up its place to one in a failed cabinet" {
   sites = [site("A", 1, cold, [tray("c1", cold)]).drifted(), site("B", 1, cold, [])]
   expect outline(sites, [tray("c2", cold)], earlier: [("c2", "B")]) == "c1>B c2>?"
 }
+
+// ## Stages that diverge
+
+test "the tray that has moved on to another stage leaves" {
+  sites = [site("A", 3, cold, [tray("c", cold), tray("w", warm)]), site("B", 3, cold, [])]
+  expect outline(sites) == "w>B"
+  expect outline(sites[..1]) == "w>?"
+}
+
+test "if most have moved on, the others leave instead" {
+  a = site("A", 4, cold, [tray("c", cold), tray("w1", warm), tray("w2", warm)])
+  expect outline([a, site("B", 3, cold, [])]) == "c>B"
+}
+
+test "the others also leave if only they have somewhere to go" {
+  a = site("A", 4, cold, [tray("c1", cold), tray("c2", cold), tray("w", warm)])
+  expect outline([a, site("B", 3, cold, [tray("c3", cold)])]) == "c1>B c2>B"
+}
+
+test "a cabinet that's changing over takes no tray for its old program" {
+  a = site("A", 9, cold, [tray("c1", cold), tray("w1", warm), tray("w2", warm)])
+  expect outline([a, site("B", 1, cold, [])], [tray("c2", cold)]) == "c1>B c2>?"
+}
+
+test "a tray leaves a cabinet that can't run its next stage" {
+  var chiller = site("A", 1, cold, [tray("w", warm)])
+  chiller.cabinet.limits = between(0, 10)
+  expect outline([chiller, site("B", 1, cold, [])]) == "w>B"
+}
+
+test "nothing has to move because of a finished tray" {
+  a = site("A", 2, cold, [Summary { ..tray("done", cold), is_finished: true }, tray("w", warm)])
+  expect outline([a, site("B", 1, cold, [])]) == ""
+}

@@ -86,3 +86,6 @@ pub fn Room.book(edit self, needs: Ranges) -> Bool {
   @booked += 1
   true
 }
+
+// Turns away any more trays.
+pub fn Room.close(edit self) { @window = none }
