@@ -1,7 +1,7 @@
 // The people and steps that the scenario tests share.
 import json
 import server/scenarios { Reply, TestClient, as_user, wait }
-import ./climate { Level }
+import ./climate { Level, Range, Ranges }
 import ./samples { any_climate }
 import ./tray { Stage }
 
@@ -17,8 +17,10 @@ pub fn bearer(name: Str, token: Str) -> TestClient {
 pub fn botanist() -> TestClient { bearer("bea", "botanist-token-for-tests") }
 pub fn technician() -> TestClient { bearer("tom", "technician-token-for-tests") }
 
+// These cabinets have no lamps, so one that reports darkness by day is following its program.
 pub fn cabinet_body(name: Str, places: Int) -> Text {
-  json.object().put("name", name).put("places", places).put("limits", any_climate).finish()
+  limits = Ranges { ..any_climate, light_percent: Range { min: 0, max: 0 } }
+  json.object().put("name", name).put("places", places).put("limits", limits).finish()
 }
 
 // Returns the cabinet as a client, which has yet to report.

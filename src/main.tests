@@ -347,3 +347,33 @@ test "two cabinets whose stages have diverged trade trays, and each gets a progr
     expect report(b, 5).json_at("program.day_celsius") == "5.0"
   })
 }
+
+test "a tray whose narrow range is missed for two hours moves, and the others stay" {
+  with_server(() => {
+    (a, b) = (start_cabinet("A", 2), start_cabinet("B", 2))
+    add_tray_in("A", "narrow", [stage(9, between(4, 6))])
+    add_tray_in("A", "wide", [stage(9, cold)])
+    run_for(110m, [(a, 6.5), (b, 20)])
+    expect replan().body.trim() == nothing_to_do
+
+    run_for(20m, [(a, 6.5), (b, 20)])
+    expect status_of("A") == "working"
+    expect replan().json_at("moves")
+      == `[{"tray":"narrow","from":"A","to":"B","reason":"needs_not_met"}]`
+    expect put_in("narrow", "B").status() == 204
+    expect replan().body.trim() == nothing_to_do
+  })
+}
+
+test "a tray that has waited for its program isn't moved while the cabinet gets there" {
+  with_server(() => {
+    a = start_cabinet("A", 2)
+    add_tray_in("A", "quick", [stage(1, cold), stage(1, warm)])
+    add_tray_in("A", "slow", [stage(9, cold)])
+    run_for(4h, [(a, 5)])
+    expect technician().delete("/trays/slow/cabinet").status() == 204
+    expect botanist().delete("/trays/slow").status() == 204
+    run_for(1h, [(a, 10)])
+    expect replan().body.trim() == nothing_to_do
+  })
+}

@@ -8,7 +8,7 @@ import ./tray { Summary }
 // A cabinet and the trays in it.
 pub data Site { name: Text, cabinet: Cabinet, trays: List<Summary> }
 
-pub type Reason = cabinet_not_working | no_shared_program | on_bench | finished
+pub type Reason = cabinet_not_working | no_shared_program | needs_not_met | on_bench | finished
 
 // A null stands for the bench in `from`, and for no cabinet in `to`.
 pub data Move { tray: Text, from: Text?, to: Text?, reason: Reason }
@@ -31,17 +31,21 @@ pub fn plan(sites: [Site], bench: [Summary], earlier: Map<Text, Text>, now: Mome
   var draft = Draft { sites, rooms: sites.map(site => Room(site.cabinet, site.trays, now)) }
   promised = positions(sites, earlier)
 
-  var evacuees = List<Leaver>(), diverged = List<(Size, List<Leaver>)>()
+  var evacuees = List<Leaver>(), stalled = List<Leaver>()
+  var diverged = List<(Size, List<Leaver>)>()
   for at, site in sites {
     if not draft.rooms[at].is_working {
       evacuees.append(draft.keep(unfinished(site, at, :cabinet_not_working), promised))
     } else if draft.rooms[at].has_diverged {
       diverged.push((at, draft.keep(unfinished(site, at, :no_shared_program), promised)))
+    } else {
+      stalled.append(draft.keep(only_stalled(unfinished(site, at, :needs_not_met)), promised))
     }
   }
 
   draft.place(evacuees)
-  for (at, trays) in diverged { draft.separate(at, trays) }
+  for (at, trays) in diverged { stalled.append(only_stalled(draft.separate(at, trays))) }
+  draft.place(stalled)
 
   // The bench comes last, even for places that it was promised.
   waiting = bench.map(tray => Leaver { tray, site: none, reason: :on_bench })
@@ -69,6 +73,12 @@ fn unfinished(site: Site, at: Size, reason: Reason) -> List<Leaver> {
   site.trays.filter(tray => not tray.is_finished).map(tray => Leaver { tray, site: at, reason })
 }
 
+fn only_stalled(trays: [Leaver]) -> List<Leaver> {
+  trays
+    .filter(leaver => leaver.tray.is_stalled)
+    .map(leaver => Leaver { ..leaver, reason: :needs_not_met })
+}
+
 fn finished(site: Site) -> List<Move> {
   site.trays
     .filter(tray => tray.is_finished)
@@ -89,8 +99,9 @@ fn Draft.keep(edit self, leavers: [Leaver], promised: Map<Text, Size>) -> List<L
 }
 
 // Moves enough of a cabinet's trays for the rest to share a program. Either the trays that its
-// program doesn't suit leave, or they stay and the cabinet changes over to them.
-fn Draft.separate(edit self, at: Size, trays: [Leaver]) {
+// program doesn't suit leave, or they stay and the cabinet changes over to them. Returns
+// those that stay.
+fn Draft.separate(edit self, at: Size, trays: [Leaver]) -> List<Leaver> {
   cabinet = @sites[at].cabinet
   suited = trays.filter(leaver => cabinet.suits(leaver.tray.needs))
   unsuited = trays.filter(leaver => not cabinet.suits(leaver.tray.needs))
@@ -104,8 +115,10 @@ fn Draft.separate(edit self, at: Size, trays: [Leaver]) {
     if changeover.places_all() and (is_shorter or not best.places_all()) { best = changeover }
   }
 
+  leaving = Set.of(best.moves.map(move => move.tray))
   @rooms = best.rooms
   @moves.append(best.moves)
+  trays.filter(leaver => not leaving.has(leaver.tray.label))
 }
 
 // Returns what placing these trays would do, with just their moves.

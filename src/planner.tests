@@ -112,3 +112,10 @@ test "nothing has to move because of a finished tray" {
   a = site("A", 2, cold, [Summary { ..tray("done", cold), is_finished: true }, tray("w", warm)])
   expect outline([a, site("B", 1, cold, [])]) == ""
 }
+
+test "a tray that's earning nothing leaves, whether or not the others have diverged" {
+  (stalled, refuge) = (Summary { ..tray("c", cold), is_stalled: true }, site("B", 2, cold, []))
+  expect outline([site("A", 3, cold, [stalled])]) == "c>?"
+  expect outline([site("A", 3, cold, [stalled]), refuge]) == "c>B"
+  expect outline([site("A", 3, cold, [stalled, tray("w", warm)]), refuge]) == "w>B c>?"
+}

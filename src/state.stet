@@ -145,7 +145,12 @@ pub fn State.replan(edit self, now: Moment) -> Plan {
 pub fn State.take_report(edit self, name: Str, report: Report) -> Program? {
   var cabinet = @cabinet(name)
   cabinet.observe(report)
-  for label in @labels_in(name) { _ = @trays.update(label, tray => tray.observe(report)) }
+  for label in @labels_in(name) {
+    _ = @trays.update(label, tray => {
+      tray.observe(report)
+      tray.watch_for_stall(report, cabinet.program)
+    })
+  }
 
   // This comes second, since the report may have moved some trays on to their next stage.
   held = @trays_in(name).map(tray => tray.needs)

@@ -1,6 +1,7 @@
 // A tray of seeds, and how far it has come through its stages.
 import json { Json }
-import ./climate { Ranges }
+import ./climate { Program, Ranges }
+import ./lapse { Lapse }
 import ./reading { Report }
 
 // Two reports that are further apart than this don't show what happened between them.
@@ -21,6 +22,7 @@ pub data Tray {
   earned: Duration = 0s,   // toward the current stage
   cabinet: Text? = none,   // Where it is, unless it's on the bench.
   met_at: Moment? = none,  // When its cabinet last reported, if that met the current stage's needs.
+  unmet: Lapse? = none,    // Reports that missed its needs under a program that suits them.
 }
   where stage < stages.size and 0s <= earned <= stages[stage].duration(),
     earned < stages[stage].duration() or stage == stages.size - 1
@@ -34,10 +36,11 @@ pub fn Tray.is_finished(self) -> Bool {
 
 // What one cabinet reported says nothing about the next, or about the way there.
 pub fn Tray.move_to(edit self, cabinet: Text?) {
-  claim self == Tray { ..old self, cabinet, met_at: none }
+  claim self == Tray { ..old self, cabinet, met_at: none, unmet: none }
 
   @cabinet = cabinet
   @met_at = none
+  @unmet = none
 }
 
 // The time for which a report, together with the one before it, shows that the needs were met.
@@ -82,9 +85,16 @@ fn Tray.earn(edit self, time: Duration) {
   }
 }
 
+// A cabinet can be close enough to its program to count as sound, and still miss a narrow range.
+// `running` is the program that the cabinet had when it made this report.
+pub fn Tray.watch_for_stall(edit self, report: Report, running: Program?) {
+  is_let_down = running is some(program) and @needs().allow(program) and not report.meets(@needs())
+  @unmet = if is_let_down { lapse.extended(@unmet, report.at) } else { none }
+}
+
 // What it takes to find a tray a cabinet.
-pub data Summary { label: Text, needs: Ranges, is_finished: Bool }
+pub data Summary { label: Text, needs: Ranges, is_finished: Bool, is_stalled: Bool = false }
 
 pub fn Tray.summary(self, label: Str) -> Summary {
-  Summary { label, needs: @needs(), is_finished: @is_finished() }
+  Summary { label, needs: @needs(), is_finished: @is_finished(), is_stalled: lapse.is_long(@unmet) }
 }
