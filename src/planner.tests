@@ -1,5 +1,5 @@
 import ./cabinet { Places }
-import ./climate { Ranges }
+import ./climate { Level, Ranges }
 import ./reading { Report }
 import ./samples { any_climate, between, cold, warm }
 
@@ -118,4 +118,135 @@ test "a tray that's earning nothing leaves, whether or not the others have diver
   expect outline([site("A", 3, cold, [stalled])]) == "c>?"
   expect outline([site("A", 3, cold, [stalled]), refuge]) == "c>B"
   expect outline([site("A", 3, cold, [stalled, tray("w", warm)]), refuge]) == "w>B c>?"
+}
+
+// ## Generated banks
+
+// Small numbers make ranges overlap, and cabinets fill up. A band is a range of whole degrees.
+type Small = Int where 0 <= it <= 3
+data Band { low: Small, extra: Small }
+data DrawnTray { band: Band, site: Small?, state: TrayState }
+type DrawnTrays = List<DrawnTray> where it.size <= 40
+data DrawnSite { spare_places: Small, running: Small, headroom: Small?, is_broken: Bool }
+type TrayState = growing | stalled | finished
+data DrawnBank { sites: [DrawnSite; 4], trays: DrawnTrays }
+
+data Bank { sites: List<Site>, bench: List<Summary> }
+
+fn DrawnBank.build(self) -> Bank {
+  var held = List.filled(4, List<Summary>()), bench = List<Summary>()
+  for i, drawn in @trays {
+    low = drawn.band.low * 2
+    made = tray("t{i}", between(degrees(low), degrees(low + drawn.band.extra)))
+    if drawn.site is some(at) {
+      held[at].push(Summary {
+        ..made,
+        is_finished: drawn.state == :finished,
+        is_stalled: drawn.state == :stalled,
+      })
+    } else {
+      bench.push(made)
+    }
+  }
+
+  sites = List.filled_by(4, at => {
+    drawn = @sites[at]
+    running = between(degrees(drawn.running * 2), degrees(drawn.running * 2))
+    var made = site("s{at}", max(held[at].size + drawn.spare_places, 1), running, held[at])
+    if drawn.headroom is some(extra) {
+      made.cabinet.limits = between(0, degrees(drawn.running * 2 + extra))
+    }
+
+    if drawn.is_broken { made.drifted() } else { made }
+  })
+
+  Bank { sites, bench }
+}
+
+fn degrees(n: Int) -> Level { Level.units(n * 10) }
+
+// Tries each whole degree, so that it shares nothing with the code that it checks.
+fn has_program(at: Site, trays: [Summary]) -> Bool {
+  ranges = trays.map(held => held.needs.day_celsius) + [at.cabinet.limits.day_celsius]
+  List
+    .filled_by(10, n => degrees(n))
+    .any(level => ranges.all(range => range.min <= level <= range.max))
+}
+
+fn Bank.all_trays(self) -> List<Summary> { @sites.flat_map(at => at.trays) + @bench }
+
+fn Plan.listed(self) -> List<Text> { (@moves + @stranded + @take_out).map(move => move.tray) }
+
+fn Bank.arriving(self, made: Plan, at: Site) -> List<Summary> {
+  labels = made.moves.filter(move => move.to == at.name).map(move => move.tray)
+  @all_trays()
+    .filter(other => labels.has(other.label))
+    .map(other => Summary { ..other, is_stalled: false })
+}
+
+// The trays in a cabinet once all that's listed has left it, and its newcomers have arrived.
+fn Bank.held_after(self, made: Plan, at: Site) -> List<Summary> {
+  listed = made.listed()
+  at.trays.filter(held => not listed.has(held.label)) + @arriving(made, at)
+}
+
+test "a plan overfills nothing, and leaves no tray in trouble off the list" (drawn: DrawnBank) {
+  bank = drawn.build()
+  made = plan(bank.sites, bank.bench, Map(), now)
+  listed = made.listed()
+  expect Set.of(listed).size == listed.size
+  expect bank.bench.all(waiting => listed.has(waiting.label))
+  expect made.moves.all(move => move.from != move.to)
+
+  for at in bank.sites {
+    expect at.trays.size + made.moves.count(move => move.to == at.name) <= at.cabinet.places
+    after = bank.held_after(made, at)
+    expect after.all(held => not held.is_finished and not held.is_stalled)
+    expect if at.cabinet.outage is none { has_program(at, after) } else { after.is_empty() }
+  }
+}
+
+test "no tray is stranded while an untroubled cabinet could take it" (drawn: DrawnBank) {
+  bank = drawn.build()
+  made = plan(bank.sites, bank.bench, Map(), now)
+  for move in made.stranded {
+    stranded = bank.all_trays().filter(other => other.label == move.tray)
+    for at in bank.sites {
+      if at.cabinet.outage is not none or at.name == move.from { continue }
+      together = at.trays + bank.arriving(made, at) + stranded
+      expect together.size > at.cabinet.places or not has_program(at, together)
+    }
+  }
+}
+
+test "asking again doesn't send a cabinet's tray somewhere else" (drawn: DrawnBank) {
+  bank = drawn.build()
+  first = plan(bank.sites, bank.bench, Map(), now)
+  earlier = Map.of(first.moves, move => (move.tray, move.to else panic("a move has a destination")))
+  second = plan(bank.sites, bank.bench, earlier, now)
+  for move in first.moves.filter(move => move.from is not none) {
+    expect second.moves.any(again => again.tray == move.tray and again.to == move.to)
+  }
+}
+
+test "following one list after another comes to an end" (drawn: DrawnBank) {
+  var bank = drawn.build()
+  for _ in 0..50 {
+    made = plan(bank.sites, bank.bench, Map(), now)
+    if made.moves.is_empty() and made.take_out.is_empty() { return }
+
+    // Stranded trays stay where they are.
+    done = Plan { ..made, stranded: [] }
+    bank = Bank {
+      sites: bank.sites.map(at => Site { ..at, trays: bank.held_after(done, at) }),
+      bench: bank.bench.filter(waiting => made.moves.all(move => move.tray != waiting.label)),
+    }
+
+    for edit at in bank.sites {
+      chosen = climate.choose_program(at.cabinet.limits, at.trays.map(held => held.needs))
+      at.cabinet.program = chosen else at.cabinet.program
+    }
+  }
+
+  panic("trays are still being moved")
 }
