@@ -1,6 +1,9 @@
 // These tests run the real server on a simulated network, disk and clock.
 import json
 import tasks
+import time
+import server/access_test { Customer }
+import server/request_search
 import server/scenarios { anonymous, kill, start, wait }
 import ./bank {
   add_cabinet, add_tray, add_tray_in, put_in, run_for, replan, set_service, status_of,
@@ -376,4 +379,91 @@ test "a tray that has waited for its program isn't moved while the cabinet gets 
     run_for(1h, [(a, 10)])
     expect replan().body.trim() == nothing_to_do
   })
+}
+
+// ## Failures and hostile requests
+
+fn last_report_time() -> Moment {
+  time.parse(botanist().get("/cabinets/A").text_at("last_report.at")) else panic("that's a time")
+}
+
+// This runs many times, each with a different fault: a crash, a power loss, a full disk or a failed
+// sync, at each write and sync in turn. The date may jump too, so the time that's due is worked out
+// from when the server says that each report arrived.
+test "whatever fails, a report that's sent again earns its time once" {
+  with_server(() => {
+    a = start_cabinet("A", 2)
+    for label in ["t1", "t2"] { add_tray_in("A", label, [stage(9, cold)]) }
+    _ = report(a, 5)
+    first = last_report_time()
+    wait(10m)
+
+    reply = simulate(() => report(a, 5))
+    second = last_report_time()
+    if reply.end is :status(200) { expect second != first }
+    expect report(a, 5).status() == 200
+    third = last_report_time()
+
+    var due = 0s
+    for gap in [second - first, third - second] {
+      if 0s < gap <= 15m { due += gap }
+    }
+
+    for label in ["t1", "t2"] {
+      expect botanist().get("/trays/{label}").int_at("earned_seconds") == due.seconds()
+    }
+  })
+}
+
+test "whatever fails, a tray that's being moved is in one cabinet, and a retry finishes the move" {
+  with_server(() => {
+    (_, b) = (start_cabinet("A", 1), start_cabinet("B", 1))
+    add_tray_in("A", "t1", [stage(9, cold)])
+    set_service("A", false)
+    expect replan().text_at("moves.0.to") == "B"
+
+    reply = simulate(() => put_in("t1", "B"))
+    shown = botanist().get("/cabinets")
+    counts = (
+      shown.int_at("cabinets.0.trays.size"),
+      shown.int_at("cabinets.1.trays.size"),
+      shown.int_at("cabinets.1.expected_trays.size"),
+    )
+
+    expect counts == (0, 1, 0) or (counts == (1, 0, 1) and reply.end is not :status(204))
+    _ = report(b, 20)
+    expect put_in("t1", "B").status() == 204
+  })
+}
+
+// Everyone works for one bank and shares its data, so a "customer" here is just some of it.
+fn set_up(name: Str) -> Customer {
+  (main_cabinet, spare) = (start_cabinet("{name}-1", 2), start_cabinet("{name}-2", 1))
+  add_tray_in(main_cabinet.name, "{name}-a", [stage(1, cold), stage(1, warm)])
+  add_tray_in(main_cabinet.name, "{name}-b", [stage(2, cold)])
+  add_tray("{name}-c", [stage(1, warm)])
+  _ = report(main_cabinet, 5)
+  _ = spare.post("/cabinets/{spare.name}/faults", `{"description":"fan"}`)
+  set_service(spare.name, true)
+  _ = replan()
+
+  Customer {
+    people: [technician(), botanist(), main_cabinet, spare],
+    refused: [
+      (botanist(), "POST PUT DELETE /cabinets/* /plan /trays/:label/cabinet"),
+      (technician(), "POST /trays /cabinets/:name/reports /cabinets/:name/faults"),
+      (technician(), "DELETE /trays/:label"),
+      (main_cabinet, "/* except /cabinets/:name/reports /cabinets/:name/faults"),
+    ],
+  }
+}
+
+test "each route is kept to its role" {
+  set_time_limit(5m)
+  access_test.run(with_server, set_up, [:shared("/*")])
+}
+
+test "no sequence of requests breaks a rule" (seed: request_search.Seed) {
+  set_time_limit(5m)
+  request_search.run(with_server, seed, set_up, requests: 300)
 }
