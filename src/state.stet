@@ -3,7 +3,7 @@ import error
 import server/saved_state { Tx }
 import server/store
 import ./cabinet { Cabinet }
-import ./climate { Program }
+import ./climate { Program, Ranges }
 import ./planner { Plan, Site }
 import ./reading { Report }
 import ./room { Room }
@@ -70,6 +70,16 @@ pub fn State.labels_in(self, name: Str) -> List<Text> {
 
 fn State.trays_in(self, name: Str) -> List<Summary> {
   @trays.all_with_key(it => it.cabinet, name).map(row => row.value().summary(row.key()))
+}
+
+fn State.needs_in(self, name: Str) -> List<Ranges> {
+  claim every label: Text {
+    if @trays.row(label) is some(tray) and tray.cabinet == name {
+      result.has(tray.stages[tray.stage].needs)
+    }
+  }
+
+  @trays.all_with_key(it => it.cabinet, name).values().map(tray => tray.needs())
 }
 
 // Returns the labels of the trays that have a place reserved in a cabinet.
@@ -143,19 +153,26 @@ pub fn State.replan(edit self, now: Moment) -> Plan {
 
 // Records a cabinet's report, and returns its next program.
 pub fn State.take_report(edit self, name: Str, report: Report) -> Program? {
+  claim if succeeds and result is some(program) {
+    every label: Text {
+      if @trays.row(label) is some(tray) and tray.cabinet == name {
+        climate.is_within(program, tray.stages[tray.stage].needs)
+      }
+    }
+  }
+
   var cabinet = @cabinet(name)
   cabinet.observe(report)
-  for label in @labels_in(name) {
-    _ = @trays.update(label, tray => {
-      tray.observe(report)
-      tray.watch_for_stall(report, cabinet.program)
-    })
+  for (label, tray) in @trays.all_with_key(it => it.cabinet, name).to_list() {
+    var observed = tray
+    observed.observe(report)
+    observed.watch_for_stall(report, cabinet.program)
+    @trays.put(label, observed)
   }
 
   // This comes second, since the report may have moved some trays on to their next stage.
-  held = @trays_in(name).map(tray => tray.needs)
   expected = @labels_expected_in(name).map(label => @tray(label).needs())
-  program = climate.choose_program(cabinet.limits, held, expected)
+  program = climate.choose_program(cabinet.limits, @needs_in(name), expected)
   cabinet.program = program else cabinet.program
   @cabinets.put(name, cabinet)
   program
@@ -173,10 +190,16 @@ pub State is saved_state.Stored {
 
     programs_suit = cabinets.all_changes(before.cabinets, (name, old_cabinet, cabinet) => {
       program = cabinet?.program else return true
-      old_cabinet?.program == program or after.trays_in(name).all(tray => tray.needs.allow(program))
+      old_cabinet?.program == program
+        or trays
+          .all_with_key(it => it.cabinet, name)
+          .values()
+          .all(tray => tray.needs().allow(program))
     })
 
-    tx.guard_rule("a new program suits every tray in the cabinet", programs_suit)
+    kept_programs_suit =
+      tx.keeps_rule("a new program suits every tray in the cabinet", programs_suit)
+    proved require kept_programs_suit
 
     trays_fit = trays.all_new_values(
       before.trays,
@@ -200,7 +223,9 @@ pub State is saved_state.Stored {
       report.at == tx.now and report.meets(was.needs())
     })
 
-    tx.guard_rule("a tray earns time only from a report that meets its needs", time_is_earned)
+    kept_time_is_earned =
+      tx.keeps_rule("a tray earns time only from a report that meets its needs", time_is_earned)
+    proved require kept_time_is_earned
 
     tx.guard_rule(
       "there are at most 200 cabinets",
