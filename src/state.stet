@@ -9,7 +9,9 @@ import ./reading { Report }
 import ./room { Room }
 import ./tray { Summary, Tray }
 
+// These bound the work of making a plan.
 const max_cabinets = 200
+const max_waiting_trays = 10_000
 
 pub type State {
   // by name
@@ -231,6 +233,14 @@ pub State is saved_state.Stored {
       "there are at most 200 cabinets",
       cabinets.size() <= max_cabinets,
       message: "There are too many cabinets.",
+    )
+
+    // A tray can always be taken out of a cabinet, however many are waiting.
+    tx.guard_rule(
+      "a new tray doesn't make more than 10,000 that wait for a cabinet",
+      trays.size() <= before.trays.size()
+        or trays.count_by(it => it.is_waiting, true) <= max_waiting_trays,
+      message: "Too many trays are waiting for a cabinet.",
     )
   }
 }

@@ -50,3 +50,18 @@ test "a tray earns time only from a report that meets its needs" {
   expect not is_allowed(state => state.trays.put("t1", Tray { ..state.tray("t1"), earned: 1m }))
   expect not is_allowed(state => state.trays.put("t2", Tray { ..state.tray("t1"), earned: 1m }))
 }
+
+test "there are at most 200 cabinets, and 10,000 trays that wait for one" {
+  extra = each(0, 1)
+  expect (extra == 0) == is_allowed(
+    state => for i in 1..200 + extra {
+      state.cabinets.insert("c{i}", Cabinet { places: 1, limits: any_climate, key_hash: "{i}" })
+    }
+  )
+
+  expect (extra == 0) == is_allowed(
+    state => for i in 0..10_000 + extra {
+      state.trays.insert("w{i}", Tray { sample: "", stages: [stage(1, cold)] })
+    }
+  )
+}
