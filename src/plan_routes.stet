@@ -5,7 +5,11 @@ import server/verbs { Verbs }
 import ./access { Technician }
 import ./state { database }
 
-pub fn add_routes(edit router: http.Router<Text>) { router.write("POST /plan", replan) }
+pub fn add_routes(edit router: http.Router<Text>) {
+  // A plan reads every tray that's under way, and mustn't be cut off when the bank is at its
+  // fullest.
+  router.with(http.Options { cpu: 20s }, group => group.write("POST /plan", replan))
+}
 
 fn replan(technician: Technician, request: Request) -> Response {
   // A stored reply could list places that are no longer reserved, and a repeat is harmless.
