@@ -162,14 +162,14 @@ fn Draft.place(edit self, leavers: [Leaver]) {
 }
 
 // An empty cabinet can run any program, so it's saved for a tray that nothing else suits. After
-// that, the best is one that needn't change its program, and then the one with most places to
-// spare.
+// that, the best is one that needn't change its program, and then the fullest. Each
+// newcomer limits what a cabinet can run, so it's better to fill one than to spread over many.
 fn Draft.best_refuge(self, leaver: Leaver) -> Size? {
   var best: ((Bool, Bool, Bool, Int), Size)? = none
   for at, room in @rooms {
     if at == leaver.site or room.refusal(leaver.tray.needs) is not none { continue }
     is_ready = @sites[at].cabinet.suits(leaver.tray.needs)
-    cost = (room.held + room.booked == 0, room.has_diverged, not is_ready, -room.free_places())
+    cost = (room.held + room.booked == 0, room.has_diverged, not is_ready, room.free_places())
     if not (best is some((lowest, _)) and lowest <= cost) { best = (cost, at) }
   }
 

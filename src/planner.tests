@@ -68,7 +68,7 @@ test "a finished tray is listed to be taken out, and has its place until then" {
 
 test "a tray keeps the destination that it was given, unless that has become unfit" {
   failed = site("A", 1, cold, [tray("c", cold)]).drifted()
-  (b, c) = (site("B", 9, cold, []), site("C", 1, cold, []))
+  (b, c) = (site("B", 1, cold, []), site("C", 9, cold, []))
   expect outline([failed, b, c]) == "c>B"
   expect outline([failed, b, c], earlier: [("c", "C")]) == "c>C"
   expect outline([failed, b, c.drifted()], earlier: [("c", "C")]) == "c>B"
@@ -100,6 +100,19 @@ test "the others also leave if only they have somewhere to go" {
 test "a cabinet that's changing over takes no tray for its old program" {
   a = site("A", 9, cold, [tray("c1", cold), tray("w1", warm), tray("w2", warm)])
   expect outline([a, site("B", 1, cold, [])], [tray("c2", cold)]) == "c1>B c2>?"
+}
+
+test "cabinets that all diverge at once pair off" {
+  sites = ["A", "B", "C", "D"].map(name => {
+    site(name, 6, cold, [
+      tray("c1{name}", cold),
+      tray("c2{name}", cold),
+      tray("w1{name}", warm),
+      tray("w2{name}", warm),
+    ])
+  })
+
+  expect outline(sites) == "c1A>B c2A>B c1C>D c2C>D w1B>? w2B>? w1D>? w2D>?"
 }
 
 test "a tray leaves a cabinet that can't run its next stage" {
