@@ -14,9 +14,9 @@ const max_cabinets = 200
 const max_waiting_trays = 10_000
 
 pub type State {
-  // by name
+  // Cabinets are found by name, and trays by label.
   pub cabinets: store.Table<Text, Cabinet, store.InMemory, CabinetIndexes> = store.Table(),
-  pub trays: store.Table<Text, Tray, store.InMemory, TrayIndexes> = store.Table(),  // by label
+  pub trays: store.Table<Text, Tray, store.InMemory, TrayIndexes> = store.Table(),
   // The cabinet that the last plan sends each tray to, by the tray's label.
   pub reservations: store.Table<Text, Text, store.InMemory, ReservationIndexes> = store.Table(),
 }
@@ -46,14 +46,10 @@ ReservationIndexes is store.Indexes<Text, Text> {
   fn add_keys(edit self, _label: Text, name: Text) { @cabinet.add(name) }
 }
 
+// ## Finding rows
+
 pub fn State.cabinet(self, name: Str) -> Cabinet {
   @cabinets.get(name) else fail error.new(404, code: "no_such_cabinet")
-}
-
-pub fn State.edit_cabinet(edit self, name: Str, change: fn(edit Cabinet)) {
-  var cabinet = @cabinet(name)
-  change(edit cabinet)
-  @cabinets.put(name, cabinet)
 }
 
 pub fn State.cabinet_with_key(self, hash: Str) -> Text? {
@@ -92,6 +88,14 @@ pub fn State.labels_expected_in(self, name: Str) -> List<Text> {
 fn State.has_enough_places(self, name: Str) -> Bool {
   taken = @trays.count_by(it => it.cabinet, name) + @reservations.count_by(it => it.cabinet, name)
   taken <= (@cabinets.get(name)?.places else 0)
+}
+
+// ## Changing rows
+
+pub fn State.edit_cabinet(edit self, name: Str, change: fn(edit Cabinet)) {
+  var cabinet = @cabinet(name)
+  change(edit cabinet)
+  @cabinets.put(name, cabinet)
 }
 
 // Records that a tray goes into a cabinet, from the bench or from another.
@@ -179,6 +183,8 @@ pub fn State.take_report(edit self, name: Str, report: Report) -> Program? {
   @cabinets.put(name, cabinet)
   program
 }
+
+// ## Rules for every change
 
 pub State is saved_state.Stored {
   // A cabinet's key may be replaced while one of its requests is under way.
