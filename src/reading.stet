@@ -26,6 +26,14 @@ pub fn Report.meets(self, needs: Ranges) -> Bool {
       and needs.humidity_percent.min <= @reading.humidity_percent <= needs.humidity_percent.max
   }
 
+  // Nor do seeds that have the day's warmth without its light, or light in the night.
+  claim if result {
+    (needs.day_celsius.min <= @reading.celsius <= needs.day_celsius.max
+        and needs.light_percent.min <= @reading.light_percent <= needs.light_percent.max)
+      or (needs.night_celsius.min <= @reading.celsius <= needs.night_celsius.max
+        and @reading.light_percent == 0)
+  }
+
   // Nor does a night that's kept in place of a day, or a day in place of a night.
   spec since_dawn = (@at.micros() - 6h.micros()).floor_mod(24h.micros())
   claim if result and since_dawn < needs.day_hours.min.units * 6m.micros() {
