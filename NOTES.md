@@ -17,3 +17,37 @@
 4. A tray is only sent to a working cabinet that can suit it along with the trays that stay there.
 5. A tray that has to move is never left off the list, even if there's nowhere to put it.
 6. Only a cabinet reports its own conditions, only botanists set stages, and only technicians move trays.
+
+## Other rules that a user would notice
+- A program is in the middle of the ranges that its trays share. It also suits trays that are on
+  their way, if it can. An empty cabinet that expects none runs the middle of its own limits.
+- A range that's left out allows anything, so a stage that needs darkness has to say so, and so does
+  a cabinet that has no lamps.
+- Reports are timed by the server's clock as they arrive. If it's set back, that interval earns
+  nothing. If it's set forward, the step is earned like any other time, within the 15 minutes.
+- A stage that allows 8 to 12 hours of day needs day for the first 8 after dawn, and night after the
+  12th. Either will do in between. Time spent changing temperature outside the ranges earns nothing.
+- Bad conditions pause a stage, and don't restart it. No time carries over to the next stage.
+- A tray goes on earning in a cabinet that's out of service, if the reports meet its needs.
+- A finished tray keeps its place, and its last stage's ranges, until it's taken out.
+- A cabinet is away from its program if it's off by over 2 °C, or 10 points of humidity or light.
+- A cabinet that's `drifted`, `failed` or `withdrawn` stays so until a technician returns it to
+  service. One that's `silent`, as a new one is, is `working` again at its next report.
+- A tray is listed to move if a program that suits it has missed its needs for two unbroken hours.
+- When stages diverge, the trays that the old program doesn't suit leave, unless moving the others
+  takes fewer moves or is the only way to place them all. Meanwhile, the cabinet can still take trays
+  that its old program suits.
+- Free places go first to trays in cabinets that aren't working, then diverged ones, then those whose
+  needs are missed, and last to the bench.
+- A tray keeps its destination from plan to plan while it can, but one on the bench may lose it to a
+  tray from a cabinet. Reservations don't expire, and are revised at each plan.
+- The planner is greedy, and never moves trays out of an untroubled cabinet to make room. So it can
+  list a tray as stranded that a technician could fit in by rearranging others.
+- A move that isn't on the list is accepted if the cabinet is working, has an unreserved place and can
+  suit the tray.
+- An unfinished tray that's taken out keeps its progress, and is listed to be put back. To abandon it
+  or change its stages, delete it. A cabinet's places and limits can't be edited either.
+- Reports and plans ignore an `idempotency-key`, so that their replies are never stale.
+- Names and labels have up to 64 letters, digits, hyphens and underscores, and case matters.
+- The limits are 200 cabinets of 500 places, 10,000 trays waiting for a cabinet, 50 stages of 100,000
+  hours, 200 characters in a description, and 64 KiB in a request.
