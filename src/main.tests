@@ -202,6 +202,25 @@ test "a tray is chilled, and then warmed, and then it's finished" {
   })
 }
 
+test "a tray earns nothing on the bench or on its way, however good the reports on either side" {
+  with_server(() => {
+    (a, b) = (start_cabinet("A", 1), start_cabinet("B", 1))
+    add_tray_in("A", "t1", [stage(9, cold)])
+    run_for(10m, [(a, 5), (b, 5)])
+
+    expect technician().delete("/trays/t1/cabinet").status() == 204
+    wait(5m)
+    expect put_in("t1", "A").status() == 204
+    run_for(10m, [(a, 5), (b, 5)])
+    expect botanist().get("/trays/t1").int_at("earned_seconds") / 60 == 20
+
+    expect put_in("t1", "B").status() == 204
+    wait(5m)
+    run_for(10m, [(a, 5), (b, 5)])
+    expect botanist().get("/trays/t1").int_at("earned_seconds") / 60 == 30
+  })
+}
+
 test "when stages diverge, the cabinet is sent no program and keeps its old one" {
   with_server(() => {
     a = start_cabinet("A", 2)

@@ -159,6 +159,12 @@ pub fn State.replan(edit self, now: Moment) -> Plan {
 
 // Records a cabinet's report, and returns its next program.
 pub fn State.take_report(edit self, name: Str, report: Report) -> Program? {
+  claim if succeeds {
+    every label: Text {
+      is_passed_on((old @trays).row(label), @trays.row(label), name, report)
+    }
+  }
+
   claim if succeeds and result is some(program) {
     every label: Text {
       if @trays.row(label) is some(tray) and tray.cabinet == name {
@@ -169,12 +175,7 @@ pub fn State.take_report(edit self, name: Str, report: Report) -> Program? {
 
   var cabinet = @cabinet(name)
   cabinet.observe(report)
-  for (label, tray) in @trays.all_with_key(it => it.cabinet, name).to_list() {
-    var observed = tray
-    observed.observe(report)
-    observed.watch_for_stall(report, cabinet.program)
-    @trays.put(label, observed)
-  }
+  @pass_to_trays(name, report, cabinet.program)
 
   // This comes second, since the report may have moved some trays on to their next stage.
   expected = @labels_expected_in(name).map(label => @tray(label).needs())
@@ -182,6 +183,41 @@ pub fn State.take_report(edit self, name: Str, report: Report) -> Program? {
   cabinet.program = program else cabinet.program
   @cabinets.put(name, cabinet)
   program
+}
+
+// Has each tray in a cabinet count its report. `running` is the program that it had at the time.
+fn State.pass_to_trays(edit self, name: Str, report: Report, running: Program?) {
+  claim every label: Text {
+    is_passed_on((old @trays).row(label), @trays.row(label), name, report)
+  }
+
+  held = @trays.all_with_key(it => it.cabinet, name).to_list()
+  for done, (label, tray) in held {
+    invariant every other: Text {
+      if any i in 0..done { held[i].0 == other } {
+        is_passed_on((old @trays).row(other), @trays.row(other), name, report)
+      } else {
+        identical(@trays.row(other), (old @trays).row(other))
+      }
+    }
+
+    var observed = tray
+    observed.observe(report)
+    observed.watch_for_stall(report, running)
+    @trays.put(label, observed)
+  }
+}
+
+// A report from the cabinet `name` counts for each tray in it, and for no other.
+spec fn is_passed_on(before: Tray?, after: Tray?, name: Str, report: Report) -> Bool {
+  if before is some(was) and was.cabinet == name {
+    after is some(tray)
+      and tray.cabinet == name
+      and tray.stages == was.stages
+      and earns_what_is_shown(was, tray, report)
+  } else {
+    identical(after, before)
+  }
 }
 
 // ## Rules for every change
@@ -224,16 +260,31 @@ pub State is saved_state.Stored {
 
     time_is_earned = trays.all_changes(before.trays, (_, old_tray, new_tray) => {
       tray = new_tray else return true
-      was = old_tray else return tray.stage == 0 and tray.earned == 0s
-      if tray.stage == was.stage and tray.earned == was.earned { return true }
+      was = old_tray else return tray.stage == 0 and tray.earned == 0s and tray.met_at is none
+      if tray.stages != was.stages { return false }
+      if earns_nothing(was, tray) { return true }
       name = was.cabinet else return false
       report = cabinets.get(name)?.last_report else return false
-      report.at == tx.now and report.meets(was.needs())
+      tray.cabinet == name and report.at == tx.now and earns_what_is_shown(was, tray, report)
     })
 
     kept_time_is_earned =
-      tx.keeps_rule("a tray earns time only from a report that meets its needs", time_is_earned)
+      tx.keeps_rule("a tray earns just the time that its cabinet's reports show", time_is_earned)
     proved require kept_time_is_earned
+
+    // Otherwise a tray could miss a bad report, and earn the time on both sides of it.
+    reports_reach_trays = cabinets.all_changes(before.cabinets, (name, old_cabinet, cabinet) => {
+      report = cabinet?.last_report else return true
+      old_cabinet?.last_report == report
+        or trays
+          .all_with_key(it => it.cabinet, name)
+          .values()
+          .all(tray => is_timed_from(tray, report))
+    })
+
+    kept_reports_reach_trays =
+      tx.keeps_rule("a report reaches every tray in the cabinet", reports_reach_trays)
+    proved require kept_reports_reach_trays
 
     tx.guard_rule(
       "there are at most 200 cabinets",
@@ -249,4 +300,30 @@ pub State is saved_state.Stored {
       message: "Too many trays are waiting for a cabinet.",
     )
   }
+}
+
+// These three say what `Tray.move_to` and `Tray.observe` may do, so they mustn't share their code.
+
+// A tray's next report counts from `met_at`, so a tray that moves can't take that with it.
+fn earns_nothing(was: Tray, tray: Tray) -> Bool {
+  tray.stage == was.stage
+    and tray.earned == was.earned
+    and (tray.met_at is none or (tray.met_at == was.met_at and tray.cabinet == was.cabinet))
+}
+
+fn earns_what_is_shown(was: Tray, tray: Tray, report: Report) -> Bool {
+  gap = report.at - (was.met_at else report.at)
+  shown = if report.meets(was.needs()) and 0s < gap <= 15m { gap } else { 0s }
+  wanted = was.stages[was.stage].hours * 1h
+  due = if was.earned + shown >= wanted and was.stage + 1 < was.stages.size {
+    (was.stage + 1, 0s)
+  } else {
+    (was.stage, min(was.earned + shown, wanted))
+  }
+
+  (tray.stage, tray.earned) == due and is_timed_from(tray, report)
+}
+
+fn is_timed_from(tray: Tray, report: Report) -> Bool {
+  tray.met_at == if report.meets(tray.needs()) { some(report.at) } else { none }
 }

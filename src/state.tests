@@ -7,12 +7,17 @@ fn tray_in(name: Str, needs: Ranges) -> Tray {
   Tray { sample: "", stages: [stage(1, needs)], cabinet: name }
 }
 
-// Tries an edit on a State in which cabinet A has two places, and holds the cold tray t1.
+const now = Moment.epoch()
+
+// Tries an edit on a State in which cabinet A has two places, and holds the cold tray t1. A's last
+// report, a minute ago, met t1's needs. Cabinet E is empty.
 fn is_allowed(make_edit: fn(edit State)) -> Bool {
   var before = State {}
   before.cabinets.insert("A", Cabinet { places: 2, limits: any_climate, key_hash: "a" })
-  before.trays.insert("t1", tray_in("A", cold))
-  var after = copy before, tx = saved_state.fake_tx("", Moment.epoch())
+  before.cabinets.insert("E", Cabinet { places: 2, limits: any_climate, key_hash: "e" })
+  before.record_report(now - 1m, 5)
+  before.trays.insert("t1", Tray { ..tray_in("A", cold), met_at: now - 1m })
+  var after = copy before, tx = saved_state.fake_tx("", now)
   make_edit(edit after)
   saved_state.run_rules(before, after, edit tx)
   tx.broken_rule is none
@@ -34,27 +39,66 @@ test "a cabinet has a place for each tray that it holds or expects" {
   expect not is_allowed(state => for label in ["t2", "t3"] { state.reservations.put(label, "A") })
 }
 
-fn State.earn_after_report(edit self, at: Moment, celsius: Level) {
+fn State.record_report(edit self, at: Moment, celsius: Level) {
   @edit_cabinet("A", a => {
     a.last_report = Report { at, reading: samples.reading(celsius) }
   })
+}
 
-  @trays.put("t1", Tray { ..@tray("t1"), earned: 1m })
+fn State.edit_t1(edit self, change: fn(edit Tray)) {
+  var tray = @tray("t1")
+  change(edit tray)
+  @trays.put("t1", tray)
+}
+
+// Whether t1 may have this progress after a report from A.
+fn may_earn(at: Moment, celsius: Level, earned: Duration, met_at: Moment?) -> Bool {
+  is_allowed(state => {
+    state.record_report(at, celsius)
+    state.trays.put("t1", Tray { ..state.tray("t1"), earned, met_at })
+  })
 }
 
 test "a tray earns time only from a report that meets its needs" {
-  now = Moment.epoch()
-  expect is_allowed(state => state.earn_after_report(now, 5))
-  expect not is_allowed(state => state.earn_after_report(now, 20))
-  expect not is_allowed(state => state.earn_after_report(now - 1m, 5))
-  expect not is_allowed(state => state.trays.put("t1", Tray { ..state.tray("t1"), earned: 1m }))
-  expect not is_allowed(state => state.trays.put("t2", Tray { ..state.tray("t1"), earned: 1m }))
+  expect may_earn(now, 5, 1m, now)
+  expect may_earn(now, 20, 0s, none)
+  expect not may_earn(now, 20, 1m, none)
+  expect not may_earn(now - 1m, 5, 1m, now - 1m)
+  expect not may_earn(now - 30s, 5, 30s, now - 30s)
+  expect not is_allowed(state => state.edit_t1(t1 => { t1.earned = 1m }))
+  expect not is_allowed(state => state.trays.put("t2", Tray { ..tray_in("A", cold), earned: 1m }))
+}
+
+test "a report earns exactly the time since the one before, and only once" {
+  for earned in [0s, 1m - 1ms, 1m + 1ms, 1h] { expect not may_earn(now, 5, earned, now) }
+  expect not may_earn(now, 5, 1m, now - 1m)
+}
+
+test "a tray can't miss a bad report" {
+  expect not may_earn(now, 20, 0s, now - 1m)
+  expect not may_earn(now, 20, 0s, now)
+}
+
+test "a tray that arrives, moves or leaves isn't timed from an earlier report" {
+  place = each(some("E"), none)
+  expect is_allowed(state => state.trays.put("t1", Tray {
+    ..state.tray("t1"),
+    cabinet: place,
+    met_at: none,
+  }))
+
+  expect not is_allowed(state => state.trays.put("t1", Tray { ..state.tray("t1"), cabinet: place }))
+  expect not is_allowed(state => state.trays.put("t2", Tray { ..state.tray("t1"), cabinet: place }))
+}
+
+test "a tray's stages aren't swapped under the time that it has earned" {
+  expect not is_allowed(state => state.edit_t1(t1 => { t1.stages = [stage(1, warm)] }))
 }
 
 test "there are at most 200 cabinets, and 10,000 trays that wait for one" {
   extra = each(0, 1)
   expect (extra == 0) == is_allowed(
-    state => for i in 1..200 + extra {
+    state => for i in 2..200 + extra {
       state.cabinets.insert("c{i}", Cabinet { places: 1, limits: any_climate, key_hash: "{i}" })
     }
   )
