@@ -36,7 +36,9 @@
 - A tray is listed to move if a program that suits it has missed its needs for two unbroken hours.
 - When stages diverge, the trays that the old program doesn't suit leave, unless moving the others
   takes fewer moves or is the only way to place them all. Meanwhile, the cabinet can still take trays
-  that its old program suits.
+  that its old program suits. A plan sends it none if it might leave that program partway through
+  the list: if no tray that it suits is sure to stay, or if one that it doesn't suit could share
+  another program with those that stay.
 - Free places go first to trays in cabinets that aren't working, then diverged ones, then those whose
   needs are missed, and last to the bench.
 - A tray keeps its destination from plan to plan while it can, but one on the bench may lose it to a

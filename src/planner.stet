@@ -30,6 +30,7 @@ type Draft { sites: [Site], rooms: List<Room>, moves: List<Move> = [] }
 pub fn plan(sites: [Site], bench: [Summary], earlier: Map<Text, Text>, now: Moment) -> Plan {
   var draft = Draft { sites, rooms: sites.map(site => Room(site.cabinet, site.trays, now)) }
   promised = positions(sites, earlier)
+  draft.close_unsettled(promised)
 
   var evacuees = List<Leaver>(), stalled = List<Leaver>()
   var diverged = List<(Size, List<Leaver>)>()
@@ -83,6 +84,34 @@ fn finished(site: Site) -> List<Move> {
   site.trays
     .filter(tray => tray.is_finished)
     .map(tray => Move { tray: tray.label, from: site.name, to: none, reason: :finished })
+}
+
+// A cabinet whose trays have diverged offers only the program that it has now. So it can't be a
+// refuge if it might give that up partway through the list.
+fn Draft.close_unsettled(edit self, promised: Map<Text, Size>) {
+  for at, site in @sites {
+    if not @rooms[at].has_diverged { continue }
+    staying =
+      site.trays.filter(tray => site.cabinet.suits(tray.needs) and not @may_leave(tray, promised))
+    if not holds_program(site, staying) { @rooms[at].close() }
+  }
+}
+
+// Whether a tray may be listed, although its cabinet is working and its program suits the tray.
+// `separate` can list it too, but only by closing a room that has no bookings.
+fn Draft.may_leave(self, tray: Summary, promised: Map<Text, Size>) -> Bool {
+  tray.is_finished
+    or tray.is_stalled
+    or (promised.get(tray.label) is some(to) and @rooms[to].refusal(tray.needs) is none)
+}
+
+// Whether the trays that are `staying` leave a cabinet no new program to run, until the last tray
+// that its old one doesn't suit has gone.
+fn holds_program(site: Site, staying: [Summary]) -> Bool {
+  if staying.is_empty() { return false }
+  shared =
+    climate.common_ranges(site.cabinet.limits, staying.map(tray => tray.needs)) else return false
+  site.trays.all(tray => site.cabinet.suits(tray.needs) or shared.overlap(tray.needs) is none)
 }
 
 // Sends trays where the last plan did, if they can still go there, since someone may be working

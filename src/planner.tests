@@ -1,3 +1,4 @@
+import random
 import ./cabinet { Places }
 import ./climate { Level, Ranges }
 import ./reading { Report }
@@ -133,6 +134,32 @@ test "a tray that's earning nothing leaves, whether or not the others have diver
   expect outline([site("A", 3, cold, [stalled, tray("w", warm)]), refuge]) == "w>B c>?"
 }
 
+// A has diverged, and D has failed.
+fn refuge_in(trays: List<Summary>, others: List<Site> = [], earlier: [(Text, Text)] = []) -> Text {
+  failed = site("D", 1, cold, [tray("d", between(3, 5))]).drifted()
+  outline([site("A", 9, cold, trays), failed] + others, earlier: earlier)
+}
+
+test "a cabinet that has diverged is a refuge only while a tray that its program suits stays" {
+  (c, w) = (tray("c", cold), tray("w", warm))
+  expect refuge_in([c, w]) == "d>A w>?"
+  expect refuge_in([Summary { ..c, is_stalled: true }, w]) == "d>? w>? c>?"
+
+  other = site("C", 2, cold, [tray("c1", between(6, 7))])
+  expect refuge_in([c, w], [other], earlier: [("c", "C")]) == "c>C d>?"
+  expect refuge_in([c, w], [other], earlier: [("d", "A"), ("c", "C")]) == "c>C d>?"
+  expect refuge_in([c, tray("c2", cold), w], [other], earlier: [("c", "C")]) == "c>C d>A w>?"
+
+  // The earlier list no longer takes c away, since its refuge has failed.
+  expect refuge_in([c, w], [other.drifted()], earlier: [("c", "C")]) == "d>A c1>? w>?"
+}
+
+test "nor is it one if it would change its program when only some of the trays have left" {
+  // Without w, A would run 6.5 °C for the other two, which is too warm for d.
+  trays = [tray("c", cold), tray("cool", between(6, 10)), tray("w", warm)]
+  expect refuge_in(trays, [site("B", 2, warm, [tray("w1", warm)])]) == "w>B d>?"
+}
+
 // ## Generated banks
 
 // Small numbers make ranges overlap, and cabinets fill up. A band is a range of whole degrees.
@@ -228,6 +255,49 @@ test "no tray is stranded while an untroubled cabinet could take it" (drawn: Dra
       if at.cabinet.outage is not none or at.name == move.from { continue }
       together = at.trays + bank.arriving(made, at) + stranded
       expect together.size > at.cabinet.places or not has_program(at, together)
+    }
+  }
+}
+
+// The last list may have been made for a different bank, so it can have sent a tray anywhere else.
+fn Bank.any_earlier_list(self, edit rng: random.Rng) -> Map<Text, Text> {
+  var earlier = Map<Text, Text>()
+  for listed in @all_trays() {
+    to = @sites[rng.below(@sites.size)]
+    if rng.below(3) == 0 and not to.trays.has(listed) { earlier[listed.label] = to.name }
+  }
+
+  earlier
+}
+
+// Whether a cabinet will run a program that suits its newcomers, when it holds just `present`.
+fn is_refuge(at: Site, present: [Summary], arriving: [Summary], listed: [Text]) -> Bool {
+  if has_program(at, present) { return has_program(at, present + arriving) }
+
+  // It's sent no new program, so the old one has to suit them, and a tray that stays for good.
+  level = at.cabinet.program?.day_celsius else return false
+  suited = (present + arriving).filter(other => {
+    other.needs.day_celsius.min <= level <= other.needs.day_celsius.max
+  })
+
+  arriving.all(other => suited.has(other)) and suited.any(other => not listed.has(other.label))
+}
+
+test "a refuge suits its newcomers, whichever trays have left it" (drawn: DrawnBank, seed: u64) {
+  var rng = random.new(seed)
+  bank = drawn.build()
+  for _ in 0..8 {
+    made = plan(bank.sites, bank.bench, bank.any_earlier_list(edit rng), now)
+    listed = made.listed()
+    expect Set.of(listed).size == listed.size
+    for at in bank.sites {
+      arriving = bank.arriving(made, at)
+      if arriving.is_empty() { continue }
+      expect at.cabinet.outage is none and at.trays.size + arriving.size <= at.cabinet.places
+      for _ in 0..8 {
+        present = at.trays.filter(held => not listed.has(held.label) or rng.below(2) == 0)
+        expect is_refuge(at, present, arriving, listed)
+      }
     }
   }
 }
