@@ -9,6 +9,7 @@ import ./bank {
   add_cabinet, add_tray, add_tray_in, put_in, run_for, replan, set_service, status_of,
   start_cabinet, bearer, botanist, cabinet_body, report, technician, tray_body,
 }
+import ./model
 import ./samples { between, cold, stage, warm }
 
 with scenarios
@@ -507,4 +508,9 @@ test "each route is kept to its role" {
 test "no sequence of requests breaks a rule" (seed: request_search.Seed) {
   set_time_limit(5m)
   request_search.run(with_server, seed, set_up, requests: 300)
+}
+
+test "the server agrees with a plain model, and takes each list's moves in any order" (seed: u64) {
+  set_time_limit(5m)
+  with_server(() => model.work_a_day(seed))
 }
