@@ -1,4 +1,6 @@
 // Decides which trays have to move, and where to.
+part draft
+
 import json { Json }
 import ./cabinet { Cabinet }
 import ./climate { Ranges }
@@ -20,15 +22,43 @@ pub data Plan is Json {
   take_out: List<Move>,  // These have finished.
 }
 
-// A tray that has to move. `site` is the position of its cabinet.
-data Leaver { tray: Summary, site: Size?, reason: Reason }
-
-// The plan so far. There's a room for each site.
-type Draft { sites: [Site], rooms: List<Room>, moves: List<Move> = [] }
-
 // `earlier` has the cabinet that the last plan sent each tray to.
 pub fn plan(sites: [Site], bench: [Summary], earlier: Map<Text, Text>, now: Moment) -> Plan {
-  var draft = Draft { sites, rooms: sites.map(site => Room(site.cabinet, site.trays, now)) }
+  proved require sites.all_distinct(site => site.name)
+
+  // The trays that are leaving a cabinet are counted too, so the order of the moves doesn't matter.
+  claim every site in sites {
+    arriving = result.moves.count(move => move.to == site.name)
+    arriving == 0
+      or (site.cabinet.status(now) == :working
+        and site.trays.size + arriving <= site.cabinet.places)
+  }
+
+  claim every move in result.moves {
+    any site in sites { move.to == site.name }
+  }
+
+  steps = decide(sites, bench, earlier, now).steps
+  Plan {
+    moves: described(sites, steps.filter(step => step.to is not none)),
+    stranded: described(sites, steps.filter(step => step.to is none)),
+    take_out: sites.flat_map(site => finished(site)),
+  }
+}
+
+fn described(sites: [Site], steps: [Step]) -> List<Move> {
+  steps.map(step => Move {
+    tray: step.leaver.tray.label,
+    from: step.leaver.site.map(at => copy sites[at].name),
+    to: step.to.map(at => copy sites[at].name),
+    reason: step.leaver.reason,
+  })
+}
+
+fn decide(sites: [Site], bench: [Summary], earlier: Map<Text, Text>, now: Moment) -> Draft {
+  claim identical(result.sites, sites) and result.now == now and result.before == []
+
+  var draft = Draft(sites, now)
   promised = positions(sites, earlier)
   draft.close_unsettled(promised)
 
@@ -51,12 +81,7 @@ pub fn plan(sites: [Site], bench: [Summary], earlier: Map<Text, Text>, now: Mome
   // The bench comes last, even for places that it was promised.
   waiting = bench.map(tray => Leaver { tray, site: none, reason: :on_bench })
   draft.place(draft.keep(waiting, promised))
-
-  Plan {
-    moves: draft.moves.filter(move => move.to is not none),
-    stranded: draft.moves.filter(move => move.to is none),
-    take_out: sites.flat_map(site => finished(site)),
-  }
+  draft
 }
 
 // Replaces each cabinet's name with its position.
@@ -93,7 +118,7 @@ fn Draft.close_unsettled(edit self, promised: Map<Text, Size>) {
     if not @rooms[at].has_diverged { continue }
     staying =
       site.trays.filter(tray => site.cabinet.suits(tray.needs) and not @may_leave(tray, promised))
-    if not holds_program(site, staying) { @rooms[at].close() }
+    if not holds_program(site, staying) { @close(at) }
   }
 }
 
@@ -134,30 +159,30 @@ fn Draft.separate(edit self, at: Size, trays: [Leaver]) -> List<Leaver> {
   cabinet = @sites[at].cabinet
   suited = trays.filter(leaver => cabinet.suits(leaver.tray.needs))
   unsuited = trays.filter(leaver => not cabinet.suits(leaver.tray.needs))
-  var best = @trial(unsuited)
+  var best = @tried(unsuited)
 
   // A tray that's on its way in counts on the program that the cabinet has now.
   if @rooms[at].booked == 0 {
-    var changeover = @trial(misfits(cabinet.limits, commonest_first(unsuited) + suited))
-    changeover.rooms[at].close()
-    is_shorter = changeover.moves.size < best.moves.size
+    var changeover = @tried(misfits(cabinet.limits, commonest_first(unsuited) + suited))
+    changeover.close(at)
+    is_shorter = changeover.steps.size < best.steps.size
     if changeover.places_all() and (is_shorter or not best.places_all()) { best = changeover }
   }
 
-  leaving = Set.of(best.moves.map(move => move.tray))
+  leaving = Set.of(best.steps.map(step => step.leaver.tray.label))
   @rooms = best.rooms
-  @moves.append(best.moves)
+  @steps.append(best.steps)
   trays.filter(leaver => not leaving.has(leaver.tray.label))
 }
 
-// Returns what placing these trays would do, with just their moves.
-fn Draft.trial(self, leavers: [Leaver]) -> Draft {
-  var trial = Draft { sites: @sites, rooms: @rooms }
+// Returns what placing these trays would do, with just their steps.
+fn Draft.tried(self, leavers: [Leaver]) -> Draft {
+  var trial = @trial()
   trial.place(leavers)
   trial
 }
 
-fn Draft.places_all(self) -> Bool { @moves.all(move => move.to is not none) }
+fn Draft.places_all(self) -> Bool { @steps.all(step => step.to is not none) }
 
 // Returns the trays that can't share a program with those before them that stay.
 fn misfits(limits: Ranges, trays: [Leaver]) -> List<Leaver> {
@@ -186,7 +211,7 @@ fn Draft.place(edit self, leavers: [Leaver]) {
   order.sort_by_int(i => choices[i])
   for i in order {
     leaver = leavers[i]
-    if not (@best_refuge(leaver) is some(to) and @send(leaver, to)) { @note(leaver, none) }
+    if not (@best_refuge(leaver) is some(to) and @send(leaver, to)) { @strand(leaver) }
   }
 }
 
@@ -203,21 +228,4 @@ fn Draft.best_refuge(self, leaver: Leaver) -> Size? {
   }
 
   (try best).1
-}
-
-fn Draft.send(edit self, leaver: Leaver, to: Size) -> Bool {
-  if not @rooms[to].book(leaver.tray.needs) { return false }
-  @note(leaver, to)
-  true
-}
-
-fn Draft.note(edit self, leaver: Leaver, to: Size?) {
-  move = Move {
-    tray: leaver.tray.label,
-    from: leaver.site.map(at => copy @sites[at].name),
-    to: to.map(at => copy @sites[at].name),
-    reason: leaver.reason,
-  }
-
-  @moves.push(move)
 }
