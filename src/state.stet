@@ -1,10 +1,12 @@
 // The stored data, and the rules that every change to it has to pass.
+part counting
+
 import error
 import server/saved_state { Tx }
 import server/store
 import ./cabinet { Cabinet }
 import ./climate { Program, Ranges }
-import ./planner { Plan, Site }
+import ./planner { Move, Plan, Site }
 import ./reading { Report }
 import ./room { Room }
 import ./tray { Summary, Tray }
@@ -63,11 +65,29 @@ pub fn State.tray(self, label: Str) -> Tray {
 
 // Returns the labels of the trays in a cabinet.
 pub fn State.labels_in(self, name: Str) -> List<Text> {
+  claim result.size == @held(name) by { same_size(result, @held_labels(name)) }
+
   @trays.all_with_key(it => it.cabinet, name).keys()
 }
 
 fn State.trays_in(self, name: Str) -> List<Summary> {
-  @trays.all_with_key(it => it.cabinet, name).map(row => row.value().summary(row.key()))
+  claim result.size == @held(name)
+
+  @labels_in(name).map(label => @summary(label))
+}
+
+fn State.summary(self, label: Str) -> Summary {
+  @trays.read(label, tray => tray.summary(label)) else panic("an index lists only trays that exist")
+}
+
+fn State.sites(self) -> List<Site> {
+  claim result.all_distinct(site => site.name)
+  claim every site in result {
+    @cabinets.row(site.name) == site.cabinet and site.trays.size == @held(site.name)
+  }
+
+  @cabinets.all()
+    .map(row => Site { name: row.key(), cabinet: row.value(), trays: @trays_in(row.key()) })
 }
 
 fn State.needs_in(self, name: Str) -> List<Ranges> {
@@ -82,6 +102,10 @@ fn State.needs_in(self, name: Str) -> List<Ranges> {
 
 // Returns the labels of the trays that have a place reserved in a cabinet.
 pub fn State.labels_expected_in(self, name: Str) -> List<Text> {
+  claim result.size == @reserved(name) by { same_size(result, @reserved_labels(name)) }
+  claim result.all_distinct(label => label)
+  claim every label: Text { result.has(label) == (@reservations.row(label) == name) }
+
   @reservations.all_with_key(it => it.cabinet, name).keys()
 }
 
@@ -100,20 +124,43 @@ pub fn State.edit_cabinet(edit self, name: Str, change: fn(edit Cabinet)) {
 
 // Records that a tray goes into a cabinet, from the bench or from another.
 pub fn State.put_in(edit self, label: Str, name: Str, now: Moment) {
+  claim every other: Text {
+    if succeeds and (old self).fits(other) { @fits(other) }
+  }
+
   var tray = @tray(label)
   if tray.cabinet == name { return }
   if tray.is_finished() { fail error.conflict(code: "tray_finished") }
 
-  // The others that are expected keep their places, unless the cabinet can no longer take them.
   @reservations.remove(label)
-  var room = Room(@cabinet(name), @trays_in(name), now)
-  for other in @labels_expected_in(name) {
-    if not room.book(@tray(other).needs()) { @reservations.remove(other) }
-  }
-
+  room = @book_expected(name, now)
   if room.refusal(tray.needs()) is some(refusal) { fail error.conflict(code: "{refusal}") }
   tray.move_to(name)
   @trays.put(label, tray)
+}
+
+// Returns the room that a cabinet has for one more tray. Those that it expects keep their places,
+// unless it can no longer take them.
+fn State.book_expected(edit self, name: Str, now: Moment) -> Room {
+  claim every other: Text { @reserved(other) <= (old self).reserved(other) }
+  claim if succeeds {
+    result.places == @cabinets.row(name)?.places
+      and result.held == @held(name)
+      and result.booked == @reserved(name)
+  }
+
+  var room = Room(@cabinet(name), @trays_in(name), now)
+  expected = @labels_expected_in(name)
+  for done, label in expected {
+    invariant room.places == @cabinets.row(name)?.places and room.held == @held(name)
+    invariant every other: Text { @reserved(other) <= (old self).reserved(other) }
+    invariant @reserved(name) == room.booked + expected.size - done
+    invariant every i in done..expected.size { @reservations.row(expected[i]) == name }
+
+    if not room.book(@tray(label).needs()) { @reservations.remove(label) }
+  }
+
+  room
 }
 
 // Records that a tray goes on the bench.
@@ -124,9 +171,21 @@ pub fn State.take_out(edit self, label: Str) {
 }
 
 pub fn State.remove_cabinet(edit self, name: Str) {
+  claim every other: Text {
+    if succeeds and (old self).fits(other) { @fits(other) }
+  }
+
   _ = @cabinet(name)
   if not @labels_in(name).is_empty() { fail error.conflict(code: "cabinet_not_empty") }
-  for label in @labels_expected_in(name) { @reservations.remove(label) }
+  expected = @labels_expected_in(name)
+  for done, label in expected {
+    invariant every other: Text { @reserved(other) <= (old self).reserved(other) }
+    invariant @reserved(name) == expected.size - done
+    invariant every i in done..expected.size { @reservations.row(expected[i]) == name }
+
+    @reservations.remove(label)
+  }
+
   @cabinets.remove(name)
 }
 
@@ -138,27 +197,74 @@ pub fn State.remove_tray(edit self, label: Str) {
 
 // Brings the list of moves up to date, and reserves a place for each.
 pub fn State.replan(edit self, now: Moment) -> Plan {
-  sites = @cabinets.all()
-    .map(row => Site { name: row.key(), cabinet: row.value(), trays: @trays_in(row.key()) })
+  claim every name: Text {
+    if (old self).fits(name) { @fits(name) }
+  }
+
+  // The list never sends a cabinet more trays than it has free places.
+  claim every name: Text {
+    arriving = result.moves.count(move => move.to == name)
+    arriving == 0
+      or (@cabinets.row(name) is some(cabinet)
+        and cabinet.status(now) == :working
+        and @held(name) + arriving <= cabinet.places)
+  }
+
+  claim every move in result.moves { @reservations.row(move.tray) == move.to }
+
+  sites = @sites()
   bench = @trays.all_with_key(it => it.is_waiting, true).map(row => row.value().summary(row.key()))
   earlier = @reservations.all().to_map()
   plan = planner.plan(sites, bench, earlier, now)
+  @reserve(plan.moves, earlier)
+  plan
+}
+
+// Replaces the `earlier` reservations with a place for each move.
+fn State.reserve(edit self, moves: [Move], earlier: Map<Text, Text>) {
+  proved require every label: Text { earlier.get(label) == @reservations.row(label) }
+  claim every name: Text { @reserved(name) <= moves.count(move => move.to == name) } by {
+    reserved_by_moves(self, moves, name)
+  }
+
+  claim every move in moves { @reservations.row(move.tray) == move.to }
+
+  planned = Map.of(moves, move => (move.tray, move.to else panic("a move has a destination")))
+  if planned.size != moves.size { panic("no tray is moved twice") }
+
+  prove every move in moves { planned.get(move.tray) == move.to }
+  prove every label, name in planned {
+    any move in moves { move.tray == label and move.to == name }
+  }
 
   // Only what has changed is written, since technicians may ask often.
-  planned = Map.of(plan.moves, move => (move.tray, move.to else panic("a move has a destination")))
   for label, _ in earlier {
+    invariant every other: Text {
+      @reservations.row(other)
+        == if _rest.has(other) or planned.has(other) { earlier.get(other) } else { none }
+    }
+
     if not planned.has(label) { @reservations.remove(label) }
   }
 
   for label, name in planned {
+    invariant every other: Text {
+      @reservations.row(other)
+        == if _rest.has(other) { earlier.get(other) } else { planned.get(other) }
+    }
+
     if earlier.get(label) != name { @reservations.put(label, name) }
   }
 
-  plan
+  prove every label: Text { @reservations.row(label) == planned.get(label) }
 }
 
 // Records a cabinet's report, and returns its next program.
 pub fn State.take_report(edit self, name: Str, report: Report) -> Program? {
+  claim every other: Text {
+    if succeeds and (old self).fits(other) { @fits(other) }
+  }
+
   claim if succeeds {
     every label: Text {
       is_passed_on((old @trays).row(label), @trays.row(label), name, report)
@@ -187,12 +293,14 @@ pub fn State.take_report(edit self, name: Str, report: Report) -> Program? {
 
 // Has each tray in a cabinet count its report. `running` is the program that it had at the time.
 fn State.pass_to_trays(edit self, name: Str, report: Report, running: Program?) {
+  claim every other: Text { @held(other) == (old self).held(other) }
   claim every label: Text {
     is_passed_on((old @trays).row(label), @trays.row(label), name, report)
   }
 
   held = @trays.all_with_key(it => it.cabinet, name).to_list()
   for done, (label, tray) in held {
+    invariant every other: Text { @held(other) == (old self).held(other) }
     invariant every other: Text {
       if any i in 0..done { held[i].0 == other } {
         is_passed_on((old @trays).row(other), @trays.row(other), name, report)
@@ -201,6 +309,7 @@ fn State.pass_to_trays(edit self, name: Str, report: Report, running: Program?) 
       }
     }
 
+    prove @trays.row(label)?.cabinet == name
     var observed = tray
     observed.observe(report)
     observed.watch_for_stall(report, running)
@@ -299,6 +408,13 @@ pub State is saved_state.Stored {
         or trays.count_by(it => it.is_waiting, true) <= max_waiting_trays,
       message: "Too many trays are waiting for a cabinet.",
     )
+
+    // So the guard on places above refuses nothing, unless the saved data was overfull already.
+    if not tx.skips_proof {
+      proved require every name: Text {
+        if before.fits(name) { after.fits(name) }
+      }
+    }
   }
 }
 
