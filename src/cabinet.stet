@@ -27,6 +27,10 @@ pub data Cabinet {
 }
 
 pub fn Cabinet.status(self, now: Moment) -> Status {
+  // It's trusted with trays only while it has no outage, and has been heard from in the half hour.
+  claim (result == :working)
+    == (@outage is none and @last_report is some(report) and -30m <= now - report.at <= 30m)
+
   match @outage {
     some(:drifted) => :drifted
     some(:failed(_)) => :failed

@@ -3,7 +3,7 @@ part draft
 
 import json { Json }
 import ./cabinet { Cabinet }
-import ./climate { Ranges }
+import ./climate { is_within, Program, Ranges }
 import ./room { Room }
 import ./tray { Summary }
 
@@ -22,6 +22,14 @@ pub data Plan is Json {
   take_out: List<Move>,  // These have finished.
 }
 
+pub spec fn Plan.has_to_move(self, label: Str) -> Bool {
+  (any move in @moves { move.tray == label }) or (any move in @stranded { move.tray == label })
+}
+
+pub spec fn is_in_trouble(tray: Summary, site: Site, now: Moment) -> Bool {
+  not tray.is_finished and (tray.is_stalled or site.cabinet.status(now) != :working)
+}
+
 // `earlier` has the cabinet that the last plan sent each tray to.
 pub fn plan(sites: [Site], bench: [Summary], earlier: Map<Text, Text>, now: Moment) -> Plan {
   proved require sites.all_distinct(site => site.name)
@@ -38,12 +46,30 @@ pub fn plan(sites: [Site], bench: [Summary], earlier: Map<Text, Text>, now: Mome
     any site in sites { move.to == site.name }
   }
 
+  // No tray that has to move is left off the list.
+  claim every tray in bench { result.has_to_move(tray.label) }
+  claim every site in sites {
+    every tray in site.trays {
+      if tray.is_finished {
+        any job in result.take_out { job.tray == tray.label }
+      } else if is_in_trouble(tray, site, now) {
+        result.has_to_move(tray.label)
+      }
+    }
+  }
+
   steps = decide(sites, bench, earlier, now).steps
-  Plan {
+  made = Plan {
     moves: described(sites, steps.filter(step => step.to is not none)),
     stranded: described(sites, steps.filter(step => step.to is none)),
     take_out: sites.flat_map(site => finished(site)),
   }
+
+  prove every label: Text {
+    if lists(steps, label) { made.has_to_move(label) }
+  }
+
+  made
 }
 
 fn described(sites: [Site], steps: [Step]) -> List<Move> {
@@ -57,31 +83,125 @@ fn described(sites: [Site], steps: [Step]) -> List<Move> {
 
 fn decide(sites: [Site], bench: [Summary], earlier: Map<Text, Text>, now: Moment) -> Draft {
   claim identical(result.sites, sites) and result.now == now and result.before == []
+  claim every tray in bench { lists(result.steps, tray.label) }
+  claim every site in sites {
+    every tray in site.trays {
+      if is_in_trouble(tray, site, now) { lists(result.steps, tray.label) }
+    }
+  }
 
   var draft = Draft(sites, now)
   promised = positions(sites, earlier)
   draft.close_unsettled(promised)
 
-  var evacuees = List<Leaver>(), stalled = List<Leaver>()
-  var diverged = List<(Size, List<Leaver>)>()
-  for at, site in sites {
-    if not draft.rooms[at].is_working {
-      evacuees.append(draft.keep(unfinished(site, at, :cabinet_not_working), promised))
-    } else if draft.rooms[at].has_diverged {
-      diverged.push((at, draft.keep(unfinished(site, at, :no_shared_program), promised)))
-    } else {
-      stalled.append(draft.keep(only_stalled(unfinished(site, at, :needs_not_met)), promised))
-    }
-  }
-
-  draft.place(evacuees)
-  for (at, trays) in diverged { stalled.append(only_stalled(draft.separate(at, trays))) }
-  draft.place(stalled)
+  undecided = draft.keep_promises(promised)
+  draft.place(draft.gather(undecided, :cabinet_not_working))
+  left_behind = draft.separate_all(undecided)
+  draft.place(draft.gather(undecided, :needs_not_met) + left_behind)
 
   // The bench comes last, even for places that it was promised.
   waiting = bench.map(tray => Leaver { tray, site: none, reason: :on_bench })
   draft.place(draft.keep(waiting, promised))
   draft
+}
+
+// Why a tray would have to leave this room.
+fn reason_to_leave(room: Room) -> Reason {
+  if not room.is_working {
+    :cabinet_not_working
+  } else if room.has_diverged {
+    :no_shared_program
+  } else {
+    :needs_not_met
+  }
+}
+
+// Sends trays that may have to leave their cabinets where the last plan did. Returns the others,
+// site by site.
+fn Draft.keep_promises(edit self, promised: Map<Text, Size>) -> List<List<Leaver>> {
+  claim @extends(old self) and result.size == @sites.size
+  claim every at in 0..@sites.size { @accounts_for(at, result[at]) }
+
+  var undecided = List<List<Leaver>>()
+  for at, site in @sites {
+    invariant @extends(old self) and undecided.size == at
+    invariant every done in 0..at { @accounts_for(done, undecided[done]) }
+
+    reason = reason_to_leave(@rooms[at])
+    leavers = site.trays
+      .filter(tray => not tray.is_finished and (tray.is_stalled or reason != :needs_not_met))
+      .map(tray => Leaver { tray, site: at, reason })
+    undecided.push(@keep(leavers, promised))
+  }
+
+  undecided
+}
+
+// Each tray that may have to leave a site is listed, or is still to be decided.
+spec fn Draft.accounts_for(self, at: Int, undecided: [Leaver]) -> Bool {
+  require 0 <= at < @sites.size
+
+  every tray in @sites[at].trays {
+    if not tray.is_finished and (tray.is_stalled or reason_to_leave(@rooms[at]) != :needs_not_met) {
+      lists(@steps, tray.label) or includes(undecided, tray)
+    }
+  }
+}
+
+// Returns the undecided trays of the sites that have this reason.
+fn Draft.gather(self, undecided: [List<Leaver>], reason: Reason) -> List<Leaver> {
+  claim every at, leavers in undecided {
+    if at < @rooms.size and reason_to_leave(@rooms[at]) == reason {
+      every leaver in leavers { result.has(leaver) }
+    }
+  }
+
+  var found = List<Leaver>()
+  for at, leavers in undecided {
+    invariant every done in 0..at {
+      if done < @rooms.size and reason_to_leave(@rooms[done]) == reason {
+        every leaver in undecided[done] { found.has(leaver) }
+      }
+    }
+
+    if reason_to_leave(@rooms[at]) == reason { found.extend(leavers) }
+  }
+
+  found
+}
+
+// Separates the trays in each cabinet where they have diverged. Returns those that could stay for
+// that, but whose needs are being missed.
+fn Draft.separate_all(edit self, undecided: [List<Leaver>]) -> List<Leaver> {
+  require undecided.size == @rooms.size
+  claim @extends(old self)
+  claim every at, leavers in undecided {
+    if reason_to_leave(@rooms[at]) == :no_shared_program { covers_stalled(@steps, result, leavers) }
+  }
+
+  var stalled = List<Leaver>()
+  for at, leavers in undecided {
+    invariant @extends(old self)
+    invariant every done in 0..at {
+      if reason_to_leave(@rooms[done]) == :no_shared_program {
+        covers_stalled(@steps, stalled, undecided[done])
+      }
+    }
+
+    if reason_to_leave(@rooms[at]) == :no_shared_program {
+      stalled.append(only_stalled(@separate(at, leavers)))
+    }
+  }
+
+  stalled
+}
+
+spec fn covers_stalled(steps: [Step], stalled: [Leaver], leavers: [Leaver]) -> Bool {
+  every leaver in leavers {
+    if leaver.tray.is_stalled {
+      lists(steps, leaver.tray.label) or includes(stalled, leaver.tray)
+    }
+  }
 }
 
 // Replaces each cabinet's name with its position.
@@ -95,11 +215,11 @@ fn positions(sites: [Site], destinations: Map<Text, Text>) -> Map<Text, Size> {
   found
 }
 
-fn unfinished(site: Site, at: Size, reason: Reason) -> List<Leaver> {
-  site.trays.filter(tray => not tray.is_finished).map(tray => Leaver { tray, site: at, reason })
-}
-
 fn only_stalled(trays: [Leaver]) -> List<Leaver> {
+  claim every leaver in trays {
+    if leaver.tray.is_stalled { includes(result, leaver.tray) }
+  }
+
   trays
     .filter(leaver => leaver.tray.is_stalled)
     .map(leaver => Leaver { ..leaver, reason: :needs_not_met })
@@ -114,7 +234,11 @@ fn finished(site: Site) -> List<Move> {
 // A cabinet whose trays have diverged offers only the program that it has now. So it can't be a
 // refuge if it might give that up partway through the list.
 fn Draft.close_unsettled(edit self, promised: Map<Text, Size>) {
+  claim @extends(old self)
+
   for at, site in @sites {
+    invariant @extends(old self)
+
     if not @rooms[at].has_diverged { continue }
     staying =
       site.trays.filter(tray => site.cabinet.suits(tray.needs) and not @may_leave(tray, promised))
@@ -142,8 +266,14 @@ fn holds_program(site: Site, staying: [Summary]) -> Bool {
 // Sends trays where the last plan did, if they can still go there, since someone may be working
 // from that list. Returns the others.
 fn Draft.keep(edit self, leavers: [Leaver], promised: Map<Text, Size>) -> List<Leaver> {
+  claim @extends(old self)
+  claim every leaver in leavers { lists(@steps, leaver.tray.label) or result.has(leaver) }
+
   var others = List<Leaver>()
-  for leaver in leavers {
+  for at, leaver in leavers {
+    invariant @extends(old self)
+    invariant every done in leavers[..at] { lists(@steps, done.tray.label) or others.has(done) }
+
     if not (promised.get(leaver.tray.label) is some(to) and @send(leaver, to)) {
       others.push(leaver)
     }
@@ -156,6 +286,9 @@ fn Draft.keep(edit self, leavers: [Leaver], promised: Map<Text, Size>) -> List<L
 // program doesn't suit leave, or they stay and the cabinet changes over to them. Returns
 // those that stay.
 fn Draft.separate(edit self, at: Size, trays: [Leaver]) -> List<Leaver> {
+  claim @extends(old self)
+  claim every leaver in trays { lists(@steps, leaver.tray.label) or result.has(leaver) }
+
   cabinet = @sites[at].cabinet
   suited = trays.filter(leaver => cabinet.suits(leaver.tray.needs))
   unsuited = trays.filter(leaver => not cabinet.suits(leaver.tray.needs))
@@ -206,10 +339,19 @@ fn commonest_first(trays: [Leaver]) -> List<Leaver> {
 
 // Those with the fewest cabinets to choose from go first.
 fn Draft.place(edit self, leavers: [Leaver]) {
+  claim @extends(old self)
+  claim every leaver in leavers { lists(@steps, leaver.tray.label) }
+
   choices = leavers.map(leaver => @rooms.count(room => room.refusal(leaver.tray.needs) is none))
   var order = List.filled_by(leavers.size, i => i)
   order.sort_by_int(i => choices[i])
-  for i in order {
+  prove every i in 0..leavers.size { order.has(i) }
+  for at, i in order {
+    invariant @extends(old self)
+    invariant every done in order[..at] {
+      0 <= done < leavers.size and lists(@steps, leavers[done].tray.label)
+    }
+
     leaver = leavers[i]
     if not (@best_refuge(leaver) is some(to) and @send(leaver, to)) { @strand(leaver) }
   }

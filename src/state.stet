@@ -65,25 +65,53 @@ pub fn State.tray(self, label: Str) -> Tray {
 
 // Returns the labels of the trays in a cabinet.
 pub fn State.labels_in(self, name: Str) -> List<Text> {
+  claim every label: Text { result.has(label) == (@trays.row(label)?.cabinet == name) }
   claim result.size == @held(name) by { same_size(result, @held_labels(name)) }
 
   @trays.all_with_key(it => it.cabinet, name).keys()
 }
 
 fn State.trays_in(self, name: Str) -> List<Summary> {
-  claim result.size == @held(name)
+  claim result.size == @held(name) and @lists_trays_in(name, result)
 
   @labels_in(name).map(label => @summary(label))
 }
 
+spec fn State.lists_trays_in(self, name: Str, summaries: [Summary]) -> Bool {
+  every label: Text {
+    if @trays.row(label) is some(tray) and tray.cabinet == name {
+      any summary in summaries { summary.describes(label, tray) }
+    }
+  }
+}
+
+// Returns the trays that are waiting for a cabinet.
+fn State.bench(self) -> List<Summary> {
+  claim every label: Text {
+    if @trays.row(label) is some(tray) and tray.cabinet is none and not tray.is_done() {
+      any summary in result { summary.describes(label, tray) }
+    }
+  }
+
+  @trays.all_with_key(it => it.is_waiting, true).keys().map(label => @summary(label))
+}
+
 fn State.summary(self, label: Str) -> Summary {
+  claim @trays.row(label) is some(tray) and result.describes(label, tray)
+
   @trays.read(label, tray => tray.summary(label)) else panic("an index lists only trays that exist")
 }
 
 fn State.sites(self) -> List<Site> {
   claim result.all_distinct(site => site.name)
   claim every site in result {
-    @cabinets.row(site.name) == site.cabinet and site.trays.size == @held(site.name)
+    @cabinets.row(site.name) == site.cabinet
+      and site.trays.size == @held(site.name)
+      and @lists_trays_in(site.name, site.trays)
+  }
+
+  claim every name: Text {
+    @cabinets.row(name) is none or any site in result { site.name == name }
   }
 
   @cabinets.all()
@@ -212,12 +240,26 @@ pub fn State.replan(edit self, now: Moment) -> Plan {
 
   claim every move in result.moves { @reservations.row(move.tray) == move.to }
 
+  // No tray that has to move is left off the list.
+  claim every label: Text {
+    if @trays.row(label) is some(tray) and @has_to_move(tray, now) { result.has_to_move(label) }
+  }
+
   sites = @sites()
-  bench = @trays.all_with_key(it => it.is_waiting, true).map(row => row.value().summary(row.key()))
+  bench = @bench()
   earlier = @reservations.all().to_map()
   plan = planner.plan(sites, bench, earlier, now)
   @reserve(plan.moves, earlier)
   plan
+}
+
+// An unfinished tray has to move if it's on the bench, its cabinet isn't working, or its needs have
+// been missed for two hours.
+spec fn State.has_to_move(self, tray: Tray, now: Moment) -> Bool {
+  if tray.is_done() { return false }
+  name = tray.cabinet else return true
+  cabinet = @cabinets.row(name) else return false
+  cabinet.status(now) != :working or tray.has_stalled()
 }
 
 // Replaces the `earlier` reservations with a place for each move.

@@ -95,6 +95,22 @@ pub fn Tray.watch_for_stall(edit self, report: Report, running: Program?) {
 // What it takes to find a tray a cabinet.
 pub data Summary { label: Text, needs: Ranges, is_finished: Bool, is_stalled: Bool = false }
 
+// Claims use these three, and the code doesn't.
+pub spec fn Tray.is_done(self) -> Bool {
+  @stage + 1 == @stages.size and @earned >= @stages[@stage].hours * 1h
+}
+
+pub spec fn Tray.has_stalled(self) -> Bool { @unmet is some(run) and run.until - run.since >= 2h }
+
+pub spec fn Summary.describes(self, label: Str, tray: Tray) -> Bool {
+  @label == label
+    and @needs == tray.stages[tray.stage].needs
+    and @is_finished == tray.is_done()
+    and @is_stalled == tray.has_stalled()
+}
+
 pub fn Tray.summary(self, label: Str) -> Summary {
+  claim result.describes(label, self)
+
   Summary { label, needs: @needs(), is_finished: @is_finished(), is_stalled: lapse.is_long(@unmet) }
 }
