@@ -10,6 +10,7 @@ data Step { leaver: Leaver, to: Size? }
 // There's a room for each site. A trial starts with the bookings of the steps `before` it.
 type Draft {
   sites: [Site],
+  bench: [Summary],
   now: Moment,
   rooms: List<Room>,
   steps: List<Step> = [],
@@ -17,7 +18,7 @@ type Draft {
 }
   claim @rooms.size == @sites.size
   claim every step in @steps {
-    if step.to is some(at) { at < @sites.size }
+    is_known(step.leaver.tray, @sites, @bench) and if step.to is some(at) { at < @sites.size }
   }
 
   // Each room stands for its cabinet, and has a place booked for each tray that's sent there.
@@ -27,6 +28,40 @@ type Draft {
       and room.is_working == (@sites[at].cabinet.status(@now) == :working)
       and room.booked == sent_to(@before, at) + sent_to(@steps, at)
   }
+
+  // What a room offers suits its newcomers. It suits its own trays too, unless they have diverged.
+  claim every at, room in @rooms {
+    every program: Program {
+      if room.offers(program) {
+        suits_sent(program, @before, at)
+          and suits_sent(program, @steps, at)
+          and if room.has_diverged {
+            @sites[at].cabinet.program == program
+          } else {
+            suits_all(program, @sites[at])
+          }
+      }
+    }
+  }
+
+  claim every at, room in @rooms {
+    room.has_diverged or any program: Program { suits_all(program, @sites[at]) }
+  }
+
+spec fn suits_sent(program: Program, steps: [Step], at: Int) -> Bool {
+  every step in steps {
+    if step.to == at { is_within(program, step.leaver.tray.needs) }
+  }
+}
+
+spec fn suits_all(program: Program, site: Site) -> Bool {
+  is_within(program, site.cabinet.limits)
+    and every tray in site.trays { is_within(program, tray.needs) }
+}
+
+spec fn Draft.knows(self, leavers: [Leaver]) -> Bool {
+  every leaver in leavers { is_known(leaver.tray, @sites, @bench) }
+}
 
 spec fn sent_to(steps: [Step], at: Int) -> Int { steps.count(step => step.to == at) }
 
@@ -40,26 +75,39 @@ spec fn includes(leavers: [Leaver], tray: Summary) -> Bool {
 
 // A draft only grows: a tray stays listed, and a room stays closed.
 spec fn Draft.extends(self, earlier: Draft) -> Bool {
+  @follows(earlier) and @before == earlier.before and every label: Text {
+    if lists(earlier.steps, label) { lists(@steps, label) }
+  }
+}
+
+spec fn Draft.is_trial_of(self, draft: Draft) -> Bool {
+  @follows(draft) and @before == draft.before + draft.steps
+}
+
+spec fn Draft.follows(self, earlier: Draft) -> Bool {
   identical(@sites, earlier.sites)
+    and identical(@bench, earlier.bench)
     and @now == earlier.now
-    and @before == earlier.before
     and @rooms.size == earlier.rooms.size
-    and (every at, room in @rooms {
+    and every at, room in @rooms {
       room.has_diverged == earlier.rooms[at].has_diverged
         and room.is_working == earlier.rooms[at].is_working
         and (earlier.rooms[at].window is not none or room.window is none)
-    })
-    and every label: Text {
-      if lists(earlier.steps, label) { lists(@steps, label) }
     }
 }
 
-fn Draft.new(sites: [Site], now: Moment) -> Draft {
-  Draft { sites, now, rooms: sites.map(site => Room(site.cabinet, site.trays, now)) }
+fn Draft.new(sites: [Site], bench: [Summary], now: Moment) -> Draft {
+  rooms = sites.map(site => Room(site.cabinet, site.trays, now))
+  prove every room in rooms {
+    if room.window is some(window) { room.offers(window.middle()) }
+  }
+
+  Draft { sites, bench, now, rooms }
 }
 
 // Lists a tray and books its place, unless that's refused.
 fn Draft.send(edit self, leaver: Leaver, to: Size) -> Bool {
+  proved require is_known(leaver.tray, @sites, @bench)
   claim @extends(old self)
   claim if result { lists(@steps, leaver.tray.label) }
 
@@ -69,6 +117,7 @@ fn Draft.send(edit self, leaver: Leaver, to: Size) -> Bool {
 }
 
 fn Draft.strand(edit self, leaver: Leaver) {
+  proved require is_known(leaver.tray, @sites, @bench)
   claim @extends(old self) and lists(@steps, leaver.tray.label)
 
   @steps.push(Step { leaver, to: none })
@@ -76,12 +125,18 @@ fn Draft.strand(edit self, leaver: Leaver) {
 
 // Has a room that has no bookings turn every tray away.
 fn Draft.close(edit self, at: Size) {
-  claim @extends(old self) and @steps == old @steps
+  claim @extends(old self) and @steps == old @steps and @rooms[at].window is none
 
   @rooms[at].close()
 }
 
 // Returns a draft in which to try some more steps. It has just those, so it's cheap to make.
 fn Draft.trial(self) -> Draft {
-  Draft { sites: @sites, now: @now, rooms: @rooms, before: proof_only(@before + @steps) }
+  Draft {
+    sites: @sites,
+    bench: @bench,
+    now: @now,
+    rooms: @rooms,
+    before: proof_only(@before + @steps),
+  }
 }

@@ -30,6 +30,26 @@ pub spec fn is_in_trouble(tray: Summary, site: Site, now: Moment) -> Bool {
   not tray.is_finished and (tray.is_stalled or site.cabinet.status(now) != :working)
 }
 
+pub spec fn can_run(cabinet: Cabinet, program: Program) -> Bool {
+  is_within(program, cabinet.limits) or cabinet.program == program
+}
+
+pub spec fn Plan.leaves_suited(self, site: Site, program: Program) -> Bool {
+  every tray in site.trays {
+    tray.is_finished or @has_to_move(tray.label) or is_within(program, tray.needs)
+  }
+}
+
+pub spec fn is_known(tray: Summary, sites: [Site], bench: [Summary]) -> Bool {
+  bench.has(tray) or any site in sites { site.trays.has(tray) }
+}
+
+pub spec fn is_suited(label: Str, program: Program, sites: [Site], bench: [Summary]) -> Bool {
+  any tray: Summary {
+    is_known(tray, sites, bench) and tray.label == label and is_within(program, tray.needs)
+  }
+}
+
 // `earlier` has the cabinet that the last plan sent each tray to.
 pub fn plan(sites: [Site], bench: [Summary], earlier: Map<Text, Text>, now: Moment) -> Plan {
   proved require sites.all_distinct(site => site.name)
@@ -58,6 +78,17 @@ pub fn plan(sites: [Site], bench: [Summary], earlier: Map<Text, Text>, now: Mome
     }
   }
 
+  // Each cabinet has a program that suits both the trays that stay and those that are sent there.
+  claim every site in sites {
+    any program: Program {
+      can_run(site.cabinet, program)
+        and result.leaves_suited(site, program)
+        and every move in result.moves {
+          if move.to == site.name { is_suited(move.tray, program, sites, bench) }
+        }
+    }
+  }
+
   steps = decide(sites, bench, earlier, now).steps
   made = Plan {
     moves: described(sites, steps.filter(step => step.to is not none)),
@@ -67,6 +98,22 @@ pub fn plan(sites: [Site], bench: [Summary], earlier: Map<Text, Text>, now: Mome
 
   prove every label: Text {
     if lists(steps, label) { made.has_to_move(label) }
+  }
+
+  prove every site in sites {
+    every program: Program {
+      if suits_unlisted(program, site, steps) { made.leaves_suited(site, program) }
+    }
+  }
+
+  prove every at, site in sites {
+    every program: Program {
+      if suits_sent(program, steps, at) {
+        every move in made.moves {
+          if move.to == site.name { is_suited(move.tray, program, sites, bench) }
+        }
+      }
+    }
   }
 
   made
@@ -90,7 +137,18 @@ fn decide(sites: [Site], bench: [Summary], earlier: Map<Text, Text>, now: Moment
     }
   }
 
-  var draft = Draft(sites, now)
+  claim identical(result.bench, bench)
+  claim every at, site in sites {
+    any program: Program {
+      can_run(site.cabinet, program)
+        and suits_unlisted(program, site, result.steps)
+        and suits_sent(program, result.steps, at)
+    }
+  } by {
+    has_program(result, at)
+  }
+
+  var draft = Draft(sites, bench, now)
   promised = positions(sites, earlier)
   draft.close_unsettled(promised)
 
@@ -102,7 +160,48 @@ fn decide(sites: [Site], bench: [Summary], earlier: Map<Text, Text>, now: Moment
   // The bench comes last, even for places that it was promised.
   waiting = bench.map(tray => Leaver { tray, site: none, reason: :on_bench })
   draft.place(draft.keep(waiting, promised))
+  prove every at in 0..sites.size { draft.is_separated(at) }
   draft
+}
+
+spec fn suits_unlisted(program: Program, site: Site, steps: [Step]) -> Bool {
+  every tray in site.trays {
+    tray.is_finished or lists(steps, tray.label) or is_within(program, tray.needs)
+  }
+}
+
+// If a cabinet's trays have diverged, either those that stay are suited by the program that it has,
+// or it's changing over to another, and takes no more.
+spec fn Draft.is_separated(self, at: Int) -> Bool {
+  require 0 <= at < @sites.size
+
+  site = @sites[at]
+  not @rooms[at].has_diverged
+    or (every tray in site.trays {
+      tray.is_finished or lists(@steps, tray.label) or site.cabinet.suits(tray.needs)
+    })
+    or (@rooms[at].window is none and any program: Program {
+      is_within(program, site.cabinet.limits) and suits_unlisted(program, site, @steps)
+    })
+}
+
+proof fn has_program(draft: Draft, at: Int) {
+  require 0 <= at < draft.sites.size, draft.is_separated(at)
+  claim any program: Program {
+    can_run(draft.sites[at].cabinet, program)
+      and suits_unlisted(program, draft.sites[at], draft.steps)
+      and suits_sent(program, draft.steps, at)
+  }
+
+  site = draft.sites[at]
+  if draft.rooms[at].window is some(window) {
+    prove draft.rooms[at].offers(window.middle())
+    prove can_run(site.cabinet, window.middle())
+      and suits_unlisted(window.middle(), site, draft.steps)
+  } else {
+    prove every step in draft.steps { step.to != at }
+    prove can_run(site.cabinet, site.cabinet.program else site.cabinet.limits.middle())
+  }
 }
 
 // Why a tray would have to leave this room.
@@ -120,12 +219,14 @@ fn reason_to_leave(room: Room) -> Reason {
 // site by site.
 fn Draft.keep_promises(edit self, promised: Map<Text, Size>) -> List<List<Leaver>> {
   claim @extends(old self) and result.size == @sites.size
-  claim every at in 0..@sites.size { @accounts_for(at, result[at]) }
+  claim every at in 0..@sites.size { @accounts_for(at, result[at]) and @knows(result[at]) }
 
   var undecided = List<List<Leaver>>()
   for at, site in @sites {
     invariant @extends(old self) and undecided.size == at
-    invariant every done in 0..at { @accounts_for(done, undecided[done]) }
+    invariant every done in 0..at {
+      @accounts_for(done, undecided[done]) and @knows(undecided[done])
+    }
 
     reason = reason_to_leave(@rooms[at])
     leavers = site.trays
@@ -150,6 +251,8 @@ spec fn Draft.accounts_for(self, at: Int, undecided: [Leaver]) -> Bool {
 
 // Returns the undecided trays of the sites that have this reason.
 fn Draft.gather(self, undecided: [List<Leaver>], reason: Reason) -> List<Leaver> {
+  proved require every leavers in undecided { @knows(leavers) }
+  claim @knows(result)
   claim every at, leavers in undecided {
     if at < @rooms.size and reason_to_leave(@rooms[at]) == reason {
       every leaver in leavers { result.has(leaver) }
@@ -158,6 +261,7 @@ fn Draft.gather(self, undecided: [List<Leaver>], reason: Reason) -> List<Leaver>
 
   var found = List<Leaver>()
   for at, leavers in undecided {
+    invariant @knows(found)
     invariant every done in 0..at {
       if done < @rooms.size and reason_to_leave(@rooms[done]) == reason {
         every leaver in undecided[done] { found.has(leaver) }
@@ -174,14 +278,23 @@ fn Draft.gather(self, undecided: [List<Leaver>], reason: Reason) -> List<Leaver>
 // that, but whose needs are being missed.
 fn Draft.separate_all(edit self, undecided: [List<Leaver>]) -> List<Leaver> {
   require undecided.size == @rooms.size
-  claim @extends(old self)
+  proved require every at, leavers in undecided { @accounts_for(at, leavers) and @knows(leavers) }
+  claim @extends(old self) and @knows(result)
+  claim every at in 0..@sites.size {
+    if @rooms[at].is_working { @is_separated(at) }
+  }
+
   claim every at, leavers in undecided {
     if reason_to_leave(@rooms[at]) == :no_shared_program { covers_stalled(@steps, result, leavers) }
   }
 
   var stalled = List<Leaver>()
   for at, leavers in undecided {
-    invariant @extends(old self)
+    invariant @extends(old self) and @knows(stalled)
+    invariant every done in 0..at {
+      if @rooms[done].is_working { @is_separated(done) }
+    }
+
     invariant every done in 0..at {
       if reason_to_leave(@rooms[done]) == :no_shared_program {
         covers_stalled(@steps, stalled, undecided[done])
@@ -266,12 +379,13 @@ fn holds_program(site: Site, staying: [Summary]) -> Bool {
 // Sends trays where the last plan did, if they can still go there, since someone may be working
 // from that list. Returns the others.
 fn Draft.keep(edit self, leavers: [Leaver], promised: Map<Text, Size>) -> List<Leaver> {
-  claim @extends(old self)
+  proved require @knows(leavers)
+  claim @extends(old self) and @knows(result)
   claim every leaver in leavers { lists(@steps, leaver.tray.label) or result.has(leaver) }
 
   var others = List<Leaver>()
   for at, leaver in leavers {
-    invariant @extends(old self)
+    invariant @extends(old self) and @knows(others)
     invariant every done in leavers[..at] { lists(@steps, done.tray.label) or others.has(done) }
 
     if not (promised.get(leaver.tray.label) is some(to) and @send(leaver, to)) {
@@ -286,7 +400,9 @@ fn Draft.keep(edit self, leavers: [Leaver], promised: Map<Text, Size>) -> List<L
 // program doesn't suit leave, or they stay and the cabinet changes over to them. Returns
 // those that stay.
 fn Draft.separate(edit self, at: Size, trays: [Leaver]) -> List<Leaver> {
-  claim @extends(old self)
+  proved require at < @sites.size and @accounts_for(at, trays) and @knows(trays)
+  proved require reason_to_leave(@rooms[at]) == :no_shared_program
+  claim @extends(old self) and @knows(result) and @is_separated(at)
   claim every leaver in trays { lists(@steps, leaver.tray.label) or result.has(leaver) }
 
   cabinet = @sites[at].cabinet
@@ -296,8 +412,17 @@ fn Draft.separate(edit self, at: Size, trays: [Leaver]) -> List<Leaver> {
 
   // A tray that's on its way in counts on the program that the cabinet has now.
   if @rooms[at].booked == 0 {
-    var changeover = @tried(misfits(cabinet.limits, commonest_first(unsuited) + suited))
-    changeover.close(at)
+    favored_first = commonest_first(unsuited) + suited
+    changeover = @changed_over(at, favored_first)
+    prove every leaver in trays { favored_first.has(leaver) }
+    prove every program: Program {
+      if every leaver in favored_first {
+        lists(changeover.steps, leaver.tray.label) or is_within(program, leaver.tray.needs)
+      } {
+        suits_unlisted(program, @sites[at], @steps + changeover.steps)
+      }
+    }
+
     is_shorter = changeover.steps.size < best.steps.size
     if changeover.places_all() and (is_shorter or not best.places_all()) { best = changeover }
   }
@@ -308,8 +433,29 @@ fn Draft.separate(edit self, at: Size, trays: [Leaver]) -> List<Leaver> {
   trays.filter(leaver => not leaving.has(leaver.tray.label))
 }
 
+// Returns what it would do to give a cabinet over to the first of these trays, and to as many of
+// the rest as can share a program with it.
+fn Draft.changed_over(self, at: Size, trays: [Leaver]) -> Draft {
+  proved require at < @sites.size and @knows(trays)
+  claim result.is_trial_of(self) and result.rooms[at].window is none
+  claim any program: Program {
+    is_within(program, @sites[at].cabinet.limits) and every leaver in trays {
+      lists(result.steps, leaver.tray.label) or is_within(program, leaver.tray.needs)
+    }
+  }
+
+  var trial = @tried(misfits(@sites[at].cabinet.limits, trays))
+  trial.close(at)
+  trial
+}
+
 // Returns what placing these trays would do, with just their steps.
 fn Draft.tried(self, leavers: [Leaver]) -> Draft {
+  from self
+  proved require @knows(leavers)
+  claim result.is_trial_of(self)
+  claim every leaver in leavers { lists(result.steps, leaver.tray.label) }
+
   var trial = @trial()
   trial.place(leavers)
   trial
@@ -319,8 +465,22 @@ fn Draft.places_all(self) -> Bool { @steps.all(step => step.to is not none) }
 
 // Returns the trays that can't share a program with those before them that stay.
 fn misfits(limits: Ranges, trays: [Leaver]) -> List<Leaver> {
+  claim every leaver in result { trays.has(leaver) }
+  claim any program: Program {
+    is_within(program, limits)
+      and every leaver in trays { result.has(leaver) or is_within(program, leaver.tray.needs) }
+  }
+
   var shared = limits, found = List<Leaver>()
-  for leaver in trays {
+  for at, leaver in trays {
+    invariant every misfit in found { trays.has(misfit) }
+    invariant every program: Program {
+      if is_within(program, shared) {
+        is_within(program, limits)
+          and every done in trays[..at] { found.has(done) or is_within(program, done.tray.needs) }
+      }
+    }
+
     if shared.overlap(leaver.tray.needs) is some(narrower) {
       shared = narrower
     } else {
@@ -328,10 +488,13 @@ fn misfits(limits: Ranges, trays: [Leaver]) -> List<Leaver> {
     }
   }
 
+  prove is_within(shared.middle(), shared)
   found
 }
 
 fn commonest_first(trays: [Leaver]) -> List<Leaver> {
+  claim every leaver: Leaver { result.has(leaver) == trays.has(leaver) }
+
   var counts = Map<Ranges, Int>()
   for leaver in trays { counts.increment(leaver.tray.needs) }
   trays.sorted_by(leaver => -counts[leaver.tray.needs])
@@ -339,6 +502,7 @@ fn commonest_first(trays: [Leaver]) -> List<Leaver> {
 
 // Those with the fewest cabinets to choose from go first.
 fn Draft.place(edit self, leavers: [Leaver]) {
+  proved require @knows(leavers)
   claim @extends(old self)
   claim every leaver in leavers { lists(@steps, leaver.tray.label) }
 

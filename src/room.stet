@@ -15,16 +15,19 @@ pub type Room {
   pub readonly has_diverged: Bool,  // No program suits all of the trays that it holds.
   pub readonly window: Ranges?,     // A newcomer has to accept one of these programs.
 }
-  claim @booked == 0 or (@is_working and @held + @booked <= @places)
+  claim @booked == 0 or (@is_working and @held + @booked <= @places and @window is not none)
 
 pub fn Room.new(cabinet: Cabinet, held: [Summary], now: Moment) -> Room {
   claim result.places == cabinet.places and result.held == held.size and result.booked == 0
   claim if result.is_working { cabinet.outage is none }
+  claim result.has_diverged or result.window is not none
   claim every program: Program {
     if result.offers(program) {
-      (result.has_diverged and cabinet.program == program)
-        or (is_within(program, cabinet.limits)
-          and every tray in held { is_within(program, tray.needs) })
+      if result.has_diverged {
+        cabinet.program == program
+      } else {
+        is_within(program, cabinet.limits) and every tray in held { is_within(program, tray.needs) }
+      }
     }
   }
 
@@ -88,4 +91,8 @@ pub fn Room.book(edit self, needs: Ranges) -> Bool {
 }
 
 // Turns away any more trays.
-pub fn Room.close(edit self) { @window = none }
+pub fn Room.close(edit self) {
+  require @booked == 0
+
+  @window = none
+}
