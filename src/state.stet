@@ -125,6 +125,14 @@ fn State.needs_in(self, name: Str) -> List<Ranges> {
     }
   }
 
+  claim every needs in result {
+    any label: Text {
+      @trays.row(label) is some(tray)
+        and tray.cabinet == name
+        and needs == tray.stages[tray.stage].needs
+    }
+  }
+
   @trays.all_with_key(it => it.cabinet, name).values().map(tray => tray.needs())
 }
 
@@ -314,11 +322,13 @@ pub fn State.take_report(edit self, name: Str, report: Report) -> Program? {
   }
 
   claim if succeeds and result is some(program) {
-    every label: Text {
-      if @trays.row(label) is some(tray) and tray.cabinet == name {
-        climate.is_within(program, tray.stages[tray.stage].needs)
-      }
-    }
+    @would_suit(name, program) and @cabinets.row(name)?.program == program
+  }
+
+  // A cabinet is left with its old program only if no program at all would do.
+  claim if succeeds and result is none {
+    @cabinets.row(name)?.program == (old @cabinets).row(name)?.program
+      and every program: Program { not @would_suit(name, program) }
   }
 
   var cabinet = @cabinet(name)
@@ -331,6 +341,16 @@ pub fn State.take_report(edit self, name: Str, report: Report) -> Program? {
   cabinet.program = program else cabinet.program
   @cabinets.put(name, cabinet)
   program
+}
+
+// The cabinet can run this program, and it's within the current ranges of every tray there.
+spec fn State.would_suit(self, name: Str, program: Program) -> Bool {
+  cabinet = @cabinets.row(name) else return false
+  climate.is_within(program, cabinet.limits) and every label: Text {
+    if @trays.row(label) is some(tray) and tray.cabinet == name {
+      climate.is_within(program, tray.stages[tray.stage].needs)
+    }
+  }
 }
 
 // Has each tray in a cabinet count its report. `running` is the program that it had at the time.
