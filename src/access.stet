@@ -8,9 +8,9 @@ import server/verbs { NoDatabase }
 import ./state { database }
 
 // These are separate jobs and not ranks, so each caller's type below asks for an exact one.
-const cabinet_role = 0
-const botanist_role = 1
-const technician_role = 2
+pub const cabinet_role = 0
+pub const botanist_role = 1
+pub const technician_role = 2
 
 pub type StaffTokens { botanists: config.Tokens, technicians: config.Tokens }
 
@@ -36,7 +36,7 @@ pub fn sign_in(tokens: StaffTokens, request: http.SignInRequest) -> auth.SignIn<
   })
 }
 
-fn cabinet_id(name: Str) -> Text { "cabinet:{name}" }
+pub fn cabinet_id(name: Str) -> Text { "cabinet:{name}" }
 
 // A botanist or a technician.
 pub check Staff {}

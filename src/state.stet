@@ -4,6 +4,7 @@ part counting
 import error
 import server/saved_state { Tx }
 import server/store
+import ./access { botanist_role, cabinet_id, cabinet_role, technician_role }
 import ./cabinet { Cabinet }
 import ./climate { Program, Ranges }
 import ./planner { Move, Plan, Site }
@@ -456,6 +457,28 @@ pub State is saved_state.Stored {
     kept_reports_reach_trays =
       tx.keeps_rule("a report reaches every tray in the cabinet", reports_reach_trays)
     proved require kept_reports_reach_trays
+
+    // Each route checks its caller. These cover one that's added later, and takes the wrong kind.
+    reports_are_own = cabinets.all_changes(before.cabinets, (name, old_cabinet, cabinet) => {
+      report = cabinet?.last_report else return true
+      old_cabinet?.last_report == report
+        or (tx.role == cabinet_role and tx.user_id == cabinet_id(name))
+    })
+
+    tx.guard_rule("only a cabinet reports its own conditions", reports_are_own)
+
+    roles_are_kept = trays.all_changes(before.trays, (_, old_tray, new_tray) => {
+      if old_tray is some(was) and new_tray is some(tray) {
+        tray.cabinet == was.cabinet or tx.role == technician_role
+      } else {
+        tx.role == botanist_role
+      }
+    })
+
+    tx.guard_rule(
+      "only botanists add or delete trays, and only technicians move them",
+      roles_are_kept,
+    )
 
     tx.guard_rule(
       "there are at most 200 cabinets",

@@ -9,18 +9,31 @@ fn tray_in(name: Str, needs: Ranges) -> Tray {
 
 const now = Moment.epoch()
 
+table Caller   | id: Str     | role: Int {
+  botanist     | "bea"       | botanist_role
+  technician   | "tom"       | technician_role
+  cabinet_a    | "cabinet:A" | cabinet_role
+  cabinet_e    | "cabinet:E" | cabinet_role
+  named_like_a | "cabinet:A" | technician_role
+}
+
+fn is_allowed(make_edit: fn(edit State)) -> Bool { not who_may(make_edit).is_empty() }
+
 // Tries an edit on a State in which cabinet A has two places, and holds the cold tray t1. A's last
 // report, a minute ago, met t1's needs. Cabinet E is empty.
-fn is_allowed(make_edit: fn(edit State)) -> Bool {
+fn who_may(make_edit: fn(edit State)) -> List<Caller> {
   var before = State {}
   before.cabinets.insert("A", Cabinet { places: 2, limits: any_climate, key_hash: "a" })
   before.cabinets.insert("E", Cabinet { places: 2, limits: any_climate, key_hash: "e" })
   before.record_report(now - 1m, 5)
   before.trays.insert("t1", Tray { ..tray_in("A", cold), met_at: now - 1m })
-  var after = copy before, tx = saved_state.fake_tx("", now)
+  var after = copy before
   make_edit(edit after)
-  saved_state.run_rules(before, after, edit tx)
-  tx.broken_rule is none
+  Caller.all.filter(caller => {
+    var tx = saved_state.fake_tx(caller.id, now, caller.role)
+    saved_state.run_rules(before, after, edit tx)
+    tx.broken_rule is none
+  })
 }
 
 test "a new program suits every tray in the cabinet" {
@@ -93,6 +106,19 @@ test "a tray that arrives, moves or leaves isn't timed from an earlier report" {
 
 test "a tray's stages aren't swapped under the time that it has earned" {
   expect not is_allowed(state => state.edit_t1(t1 => { t1.stages = [stage(1, warm)] }))
+}
+
+test "only a cabinet reports its own conditions" {
+  expect who_may(state => {
+    _ = state.take_report("A", Report { at: now, reading: samples.reading(5) })
+  }) == [:cabinet_a]
+}
+
+test "only botanists add or delete trays, and only technicians move them" {
+  expect who_may(state => state.trays.insert("t2", Tray { sample: "", stages: [stage(1, cold)] }))
+    == [:botanist]
+  expect who_may(state => state.trays.remove("t1")) == [:botanist]
+  expect who_may(state => state.take_out("t1")) == [:technician, :named_like_a]
 }
 
 test "there are at most 200 cabinets, and 10,000 trays that wait for one" {
