@@ -50,6 +50,30 @@ fn view(state: State, name: Str, now: Moment) -> CabinetView {
   }
 }
 
+// Nothing calls this. Its claim is that no cabinet's view, or refusal, depends on any stored key.
+pub fn hides_keys(
+  edit state: State,
+  asked: Str,
+  now: Moment,
+  name: Str,
+  other_hash: Text,
+) -> ProofOnly<Bool> fails nothing {
+  claim result
+
+  var cabinet = state.cabinets.get(name) else return proof_only(true)
+  before = outcome(() => view(state, asked, now))
+  cabinet.key_hash = other_hash
+  state.cabinets.put(name, cabinet)
+  after = outcome(() => view(state, asked, now))
+  proof_only(identical(before, after))
+}
+
+type Outcome<T, E> = replied(T) | refused(E)
+
+fn outcome<T, E>(f: fn() -> T fails E) -> Outcome<T, E> {
+  :replied(f() catch failure { return :refused(failure) })
+}
+
 data NewCabinet is Json { name: Label, places: Places, limits: Ranges }
 
 fn add(technician: Technician, request: Request, new: NewCabinet) -> Response {

@@ -5,6 +5,7 @@ import time
 import server/access_test { Customer }
 import server/request_search
 import server/scenarios { anonymous, kill, start, wait }
+import server/two_worlds
 import ./bank {
   add_cabinet, add_tray, add_tray_in, put_in, run_for, replan, set_service, status_of,
   start_cabinet, bearer, botanist, cabinet_body, report, technician, tray_body,
@@ -116,6 +117,29 @@ test "a new key ends the old one" {
     key = technician().post("/cabinets/A/key", "").text_at("key")
     expect report(a, 20).status() == 401
     expect report(bearer("A", key), 20).status() == 200
+  })
+}
+
+test "a key is shown once, even if its request is repeated" {
+  with_server(() => {
+    _ = start_cabinet("A", 4)
+    repeater = technician().with_header("idempotency-key", "same")
+    key = repeater.post("/cabinets/A/key", "").text_at("key")
+    again = repeater.post("/cabinets/A/key", "")
+    expect again.status() == 409 and not again.contains(key)
+    expect report(bearer("A", key), 20).status() == 200
+  })
+}
+
+test "nothing that others are sent depends on a cabinet's key" {
+  two_worlds.run(with_server, worlds => {
+    (a, b) = (start_cabinet("A", 2), start_cabinet("B", 2))
+    add_tray_in("A", "t1", [stage(9, cold)])
+    _ = worlds.secretly(
+      owner: a,
+      outsiders: [technician(), botanist(), b, anonymous()],
+      () => technician().post("/cabinets/A/key", ""),
+    )
   })
 }
 
