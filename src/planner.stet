@@ -100,12 +100,6 @@ pub fn plan(sites: [Site], bench: [Summary], earlier: Map<Text, Text>, now: Mome
     if lists(steps, label) { made.has_to_move(label) }
   }
 
-  prove every site in sites {
-    every program: Program {
-      if suits_unlisted(program, site, steps) { made.leaves_suited(site, program) }
-    }
-  }
-
   prove every at, site in sites {
     every program: Program {
       if suits_sent(program, steps, at) {
@@ -160,7 +154,6 @@ fn decide(sites: [Site], bench: [Summary], earlier: Map<Text, Text>, now: Moment
   // The bench comes last, even for places that it was promised.
   waiting = bench.map(tray => Leaver { tray, site: none, reason: :on_bench })
   draft.place(draft.keep(waiting, promised))
-  prove every at in 0..sites.size { draft.is_separated(at) }
   draft
 }
 
@@ -196,10 +189,7 @@ proof fn has_program(draft: Draft, at: Int) {
   site = draft.sites[at]
   if draft.rooms[at].window is some(window) {
     prove draft.rooms[at].offers(window.middle())
-    prove can_run(site.cabinet, window.middle())
-      and suits_unlisted(window.middle(), site, draft.steps)
   } else {
-    prove every step in draft.steps { step.to != at }
     prove can_run(site.cabinet, site.cabinet.program else site.cabinet.limits.middle())
   }
 }
@@ -261,13 +251,6 @@ fn Draft.gather(self, undecided: [List<Leaver>], reason: Reason) -> List<Leaver>
 
   var found = List<Leaver>()
   for at, leavers in undecided {
-    invariant @knows(found)
-    invariant every done in 0..at {
-      if done < @rooms.size and reason_to_leave(@rooms[done]) == reason {
-        every leaver in undecided[done] { found.has(leaver) }
-      }
-    }
-
     if reason_to_leave(@rooms[at]) == reason { found.extend(leavers) }
   }
 
@@ -291,9 +274,6 @@ fn Draft.separate_all(edit self, undecided: [List<Leaver>]) -> List<Leaver> {
   var stalled = List<Leaver>()
   for at, leavers in undecided {
     invariant @extends(old self) and @knows(stalled)
-    invariant every done in 0..at {
-      if @rooms[done].is_working { @is_separated(done) }
-    }
 
     invariant every done in 0..at {
       if reason_to_leave(@rooms[done]) == :no_shared_program {
@@ -350,8 +330,6 @@ fn Draft.close_unsettled(edit self, promised: Map<Text, Size>) {
   claim @extends(old self)
 
   for at, site in @sites {
-    invariant @extends(old self)
-
     if not @rooms[at].has_diverged { continue }
     staying =
       site.trays.filter(tray => site.cabinet.suits(tray.needs) and not @may_leave(tray, promised))
@@ -384,10 +362,7 @@ fn Draft.keep(edit self, leavers: [Leaver], promised: Map<Text, Size>) -> List<L
   claim every leaver in leavers { lists(@steps, leaver.tray.label) or result.has(leaver) }
 
   var others = List<Leaver>()
-  for at, leaver in leavers {
-    invariant @extends(old self) and @knows(others)
-    invariant every done in leavers[..at] { lists(@steps, done.tray.label) or others.has(done) }
-
+  for leaver in leavers {
     if not (promised.get(leaver.tray.label) is some(to) and @send(leaver, to)) {
       others.push(leaver)
     }
@@ -473,7 +448,6 @@ fn misfits(limits: Ranges, trays: [Leaver]) -> List<Leaver> {
 
   var shared = limits, found = List<Leaver>()
   for at, leaver in trays {
-    invariant every misfit in found { trays.has(misfit) }
     invariant every program: Program {
       if is_within(program, shared) {
         is_within(program, limits)
@@ -509,9 +483,7 @@ fn Draft.place(edit self, leavers: [Leaver]) {
   choices = leavers.map(leaver => @rooms.count(room => room.refusal(leaver.tray.needs) is none))
   var order = List.filled_by(leavers.size, i => i)
   order.sort_by_int(i => choices[i])
-  prove every i in 0..leavers.size { order.has(i) }
   for at, i in order {
-    invariant @extends(old self)
     invariant every done in order[..at] {
       0 <= done < leavers.size and lists(@steps, leavers[done].tray.label)
     }

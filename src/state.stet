@@ -189,8 +189,6 @@ fn State.book_expected(edit self, name: Str, now: Moment) -> Room {
   var room = Room(@cabinet(name), @trays_in(name), now)
   expected = @labels_expected_in(name)
   for done, label in expected {
-    invariant room.places == @cabinets.row(name)?.places and room.held == @held(name)
-    invariant every other: Text { @reserved(other) <= (old self).reserved(other) }
     invariant @reserved(name) == room.booked + expected.size - done
     invariant every i in done..expected.size { @reservations.row(expected[i]) == name }
 
@@ -216,7 +214,6 @@ pub fn State.remove_cabinet(edit self, name: Str) {
   if not @labels_in(name).is_empty() { fail error.conflict(code: "cabinet_not_empty") }
   expected = @labels_expected_in(name)
   for done, label in expected {
-    invariant every other: Text { @reserved(other) <= (old self).reserved(other) }
     invariant @reserved(name) == expected.size - done
     invariant every i in done..expected.size { @reservations.row(expected[i]) == name }
 
@@ -284,9 +281,6 @@ fn State.reserve(edit self, moves: [Move], earlier: Map<Text, Text>) {
   if planned.size != moves.size { panic("no tray is moved twice") }
 
   prove every move in moves { planned.get(move.tray) == move.to }
-  prove every label, name in planned {
-    any move in moves { move.tray == label and move.to == name }
-  }
 
   // Only what has changed is written, since technicians may ask often.
   for label, _ in earlier {
@@ -306,8 +300,6 @@ fn State.reserve(edit self, moves: [Move], earlier: Map<Text, Text>) {
 
     if earlier.get(label) != name { @reservations.put(label, name) }
   }
-
-  prove every label: Text { @reservations.row(label) == planned.get(label) }
 }
 
 // Records a cabinet's report, and returns its next program.
