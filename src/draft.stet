@@ -59,42 +59,7 @@ spec fn suits_all(program: Program, site: Site) -> Bool {
     and every tray in site.trays { is_within(program, tray.needs) }
 }
 
-spec fn Draft.knows(self, leavers: [Leaver]) -> Bool {
-  every leaver in leavers { is_known(leaver.tray, @sites, @bench) }
-}
-
 spec fn sent_to(steps: [Step], at: Int) -> Int { steps.count(step => step.to == at) }
-
-spec fn lists(steps: [Step], label: Str) -> Bool {
-  any step in steps { step.leaver.tray.label == label }
-}
-
-spec fn includes(leavers: [Leaver], tray: Summary) -> Bool {
-  any leaver in leavers { leaver.tray == tray }
-}
-
-// A draft only grows: a tray stays listed, and a room stays closed.
-spec fn Draft.extends(self, earlier: Draft) -> Bool {
-  @follows(earlier) and @before == earlier.before and every label: Text {
-    if lists(earlier.steps, label) { lists(@steps, label) }
-  }
-}
-
-spec fn Draft.is_trial_of(self, draft: Draft) -> Bool {
-  @follows(draft) and @before == draft.before + draft.steps
-}
-
-spec fn Draft.follows(self, earlier: Draft) -> Bool {
-  identical(@sites, earlier.sites)
-    and identical(@bench, earlier.bench)
-    and @now == earlier.now
-    and @rooms.size == earlier.rooms.size
-    and every at, room in @rooms {
-      room.has_diverged == earlier.rooms[at].has_diverged
-        and room.is_working == earlier.rooms[at].is_working
-        and (earlier.rooms[at].window is not none or room.window is none)
-    }
-}
 
 fn Draft.new(sites: [Site], bench: [Summary], now: Moment) -> Draft {
   rooms = sites.map(site => Room(site.cabinet, site.trays, now))

@@ -1,5 +1,5 @@
 // Decides which trays have to move, and where to.
-part draft
+part draft, planner_proofs
 
 import json { Json }
 import ./cabinet { Cabinet }
@@ -22,6 +22,7 @@ pub data Plan is Json {
   take_out: List<Move>,  // These have finished.
 }
 
+// A stranded tray counts as one that has to move, and not as one that stays.
 pub spec fn Plan.has_to_move(self, label: Str) -> Bool {
   (any move in @moves { move.tray == label }) or (any move in @stranded { move.tray == label })
 }
@@ -123,7 +124,8 @@ fn described(sites: [Site], steps: [Step]) -> List<Move> {
 }
 
 fn decide(sites: [Site], bench: [Summary], earlier: Map<Text, Text>, now: Moment) -> Draft {
-  claim identical(result.sites, sites) and result.now == now and result.before == []
+  claim identical(result.sites, sites) and identical(result.bench, bench)
+  claim result.now == now and result.before == []
   claim every tray in bench { lists(result.steps, tray.label) }
   claim every site in sites {
     every tray in site.trays {
@@ -131,7 +133,6 @@ fn decide(sites: [Site], bench: [Summary], earlier: Map<Text, Text>, now: Moment
     }
   }
 
-  claim identical(result.bench, bench)
   claim every at, site in sites {
     any program: Program {
       can_run(site.cabinet, program)
@@ -139,7 +140,7 @@ fn decide(sites: [Site], bench: [Summary], earlier: Map<Text, Text>, now: Moment
         and suits_sent(program, result.steps, at)
     }
   } by {
-    has_program(result, at)
+    separated_has_program(result, at)
   }
 
   var draft = Draft(sites, bench, now)
@@ -155,43 +156,6 @@ fn decide(sites: [Site], bench: [Summary], earlier: Map<Text, Text>, now: Moment
   waiting = bench.map(tray => Leaver { tray, site: none, reason: :on_bench })
   draft.place(draft.keep(waiting, promised))
   draft
-}
-
-spec fn suits_unlisted(program: Program, site: Site, steps: [Step]) -> Bool {
-  every tray in site.trays {
-    tray.is_finished or lists(steps, tray.label) or is_within(program, tray.needs)
-  }
-}
-
-// If a cabinet's trays have diverged, either those that stay are suited by the program that it has,
-// or it's changing over to another, and takes no more.
-spec fn Draft.is_separated(self, at: Int) -> Bool {
-  require 0 <= at < @sites.size
-
-  site = @sites[at]
-  not @rooms[at].has_diverged
-    or (every tray in site.trays {
-      tray.is_finished or lists(@steps, tray.label) or site.cabinet.suits(tray.needs)
-    })
-    or (@rooms[at].window is none and any program: Program {
-      is_within(program, site.cabinet.limits) and suits_unlisted(program, site, @steps)
-    })
-}
-
-proof fn has_program(draft: Draft, at: Int) {
-  require 0 <= at < draft.sites.size, draft.is_separated(at)
-  claim any program: Program {
-    can_run(draft.sites[at].cabinet, program)
-      and suits_unlisted(program, draft.sites[at], draft.steps)
-      and suits_sent(program, draft.steps, at)
-  }
-
-  site = draft.sites[at]
-  if draft.rooms[at].window is some(window) {
-    prove draft.rooms[at].offers(window.middle())
-  } else {
-    prove can_run(site.cabinet, site.cabinet.program else site.cabinet.limits.middle())
-  }
 }
 
 // Why a tray would have to leave this room.
@@ -226,17 +190,6 @@ fn Draft.keep_promises(edit self, promised: Map<Text, Size>) -> List<List<Leaver
   }
 
   undecided
-}
-
-// Each tray that may have to leave a site is listed, or is still to be decided.
-spec fn Draft.accounts_for(self, at: Int, undecided: [Leaver]) -> Bool {
-  require 0 <= at < @sites.size
-
-  every tray in @sites[at].trays {
-    if not tray.is_finished and (tray.is_stalled or reason_to_leave(@rooms[at]) != :needs_not_met) {
-      lists(@steps, tray.label) or includes(undecided, tray)
-    }
-  }
 }
 
 // Returns the undecided trays of the sites that have this reason.
@@ -274,7 +227,6 @@ fn Draft.separate_all(edit self, undecided: [List<Leaver>]) -> List<Leaver> {
   var stalled = List<Leaver>()
   for at, leavers in undecided {
     invariant @extends(old self) and @knows(stalled)
-
     invariant every done in 0..at {
       if reason_to_leave(@rooms[done]) == :no_shared_program {
         covers_stalled(@steps, stalled, undecided[done])
@@ -287,14 +239,6 @@ fn Draft.separate_all(edit self, undecided: [List<Leaver>]) -> List<Leaver> {
   }
 
   stalled
-}
-
-spec fn covers_stalled(steps: [Step], stalled: [Leaver], leavers: [Leaver]) -> Bool {
-  every leaver in leavers {
-    if leaver.tray.is_stalled {
-      lists(steps, leaver.tray.label) or includes(stalled, leaver.tray)
-    }
-  }
 }
 
 // Replaces each cabinet's name with its position.
