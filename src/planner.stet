@@ -97,6 +97,11 @@ pub fn plan(sites: [Site], bench: [Summary], earlier: Map<Text, Text>, now: Mome
     take_out: sites.flat_map(site => finished(site)),
   }
 
+  // This step only makes the proof quicker.
+  prove every site in sites {
+    every job in finished(site) { made.take_out.has(job) }
+  }
+
   prove every label: Text {
     if lists(steps, label) { made.has_to_move(label) }
   }
@@ -263,6 +268,12 @@ fn only_stalled(trays: [Leaver]) -> List<Leaver> {
 }
 
 fn finished(site: Site) -> List<Move> {
+  claim every tray in site.trays {
+    if tray.is_finished {
+      any job in result { job.tray == tray.label }
+    }
+  }
+
   site.trays
     .filter(tray => tray.is_finished)
     .map(tray => Move { tray: tray.label, from: site.name, to: none, reason: :finished })
