@@ -9,6 +9,8 @@
   most 15 minutes apart. A longer gap earns nothing, and can't be filled in afterward.
 - **When has a cabinet drifted or failed?** We chose two hours away from its program, 30 minutes of
   silence, or a fault that it reports. The seed bank should confirm these figures.
+- **Should a failure cancel a move that's already been listed?** It doesn't, since someone may be
+  carrying that tray. So a failed cabinet's tray can be stranded where a fresh start would place it.
 
 ## Rules that must always hold
 1. A cabinet's new program is within the ranges of every tray that it holds.
@@ -17,6 +19,8 @@
 4. A tray is only sent to a working cabinet that can suit it along with the trays that stay there.
 5. A tray that has to move is never left off the list, even if there's nowhere to put it.
 6. Only a cabinet reports its own conditions, only botanists set stages, and only technicians move trays.
+7. A list's moves can be made in any order, as long as nothing else has changed in the bank.
+8. A cabinet's key is shown once, to the technician who asked for it.
 
 ## Other rules that a user would notice
 - A program is in the middle of the ranges that its trays share. It also suits trays that are on
@@ -28,6 +32,7 @@
 - A stage that allows 8 to 12 hours of day needs day for the first 8 after dawn, and night after the
   12th. Either will do in between. Time spent changing temperature outside the ranges earns nothing.
 - Bad conditions pause a stage, and don't restart it. No time carries over to the next stage.
+- A tray that's moved earns again from its cabinet's first good report after it arrives.
 - A tray goes on earning in a cabinet that's out of service, if the reports meet its needs.
 - A finished tray keeps its place, and its last stage's ranges, until it's taken out.
 - A cabinet is away from its program if it's off by over 2 °C, or 10 points of humidity or light.

@@ -64,28 +64,53 @@ dark. A cabinet should report about every five minutes.
 A plan has three lists: `moves`, `stranded` for trays that have to move and have nowhere to go, and
 `take_out` for finished ones. Each entry has a `tray`, `from`, `to` and a `reason`, which is
 `cabinet_not_working`, `no_shared_program`, `needs_not_met`, `on_bench` or `finished`. The moves can
-be made in any order. Ask again afterward, since they may have made room for a stranded tray.
+be made in any order, though one may be refused if a cabinet fails or a stage ends in the meantime.
+Ask again afterward, since they may have made room for a stranded tray.
 
 ## What's proved, checked and tested
 
-**Proved,** taking the store's word for what it saves:
-- The program that's chosen at a report is within the current ranges of every tray in that cabinet,
-  and no route saves a new one that isn't. The choice stays within the limits that it's given, and
-  gives up only if no program at all would do.
-- No route changes a tray's progress, except along with a report from its cabinet that meets its
-  stage's needs. Such a report earns exactly the time since the one before, up to the stage's end,
-  if that one met them too and came at most 15 minutes earlier. Otherwise it earns nothing.
-- A report never meets a stage's needs if its temperature, humidity or light is out of range for the
-  time of day. It always does if the cabinet is exactly on a program that's within those needs.
-- A place is booked only in a cabinet that has one free and no outage. One program then suits all
-  that are booked there, and either suits all of its trays too, or is the one that it has now.
-  That the planner is given every tray, and books a place for each move that it lists, is only tested.
+The numbers are those of the rules in NOTES.md. The proofs take the store's word for what it saves,
+and don't rule out a request that fails or panics, so tests show that good requests are accepted.
 
-**Checked on every change,** which is refused otherwise: a cabinet's trays and reserved places
-together never outnumber its places.
+**Proved:**
+- **Programs (1).** The program that's chosen at a report is within the cabinet's limits and the
+  current ranges of every tray in it, and is the one that's saved. None is chosen only if no program
+  at all would do. No route saves a new one that's outside a tray's ranges.
+- **Earning time (2).** A report counts for every tray in its cabinet, and for no other. It earns
+  exactly the time since the one before, up to the stage's end, if both met the stage's needs, they
+  were at most 15 minutes apart, and the tray wasn't moved in between. Otherwise it earns nothing.
+  No route changes a tray's progress in any other way, or changes its stages.
+- **Meeting needs (2).** A report never meets a stage's needs if its temperature, humidity or light is
+  out of range for the time of day. It always does if the cabinet is exactly on a program that's
+  within those needs.
+- **Places (3).** The trays that a list sends to a cabinet fit beside all that it holds, even if none
+  of those leave, and each has its place reserved. In a new bank, and after every change by any
+  route, a cabinet's trays and reserved places together don't outnumber its places.
+- **Refuges (4).** A list sends trays only to cabinets that have no outage, and have reported in the
+  last half hour. Each cabinet has one program that suits both the trays that it's sent and those
+  that aren't on the list. This leaves out stranded trays, and the time while a list is half done.
+- **Trays in trouble (5).** An unfinished tray is on the list if it's on the bench, its cabinet isn't
+  working, or it's recorded as having had its needs missed for two hours. A finished tray in a
+  cabinet is listed to be taken out. Trays that can't share a program aren't all left off the list.
+- **Keys (8).** What staff are shown of a cabinet, or refused, doesn't depend on any stored key.
 
-**Only tested:** that every tray in trouble is on the list, the choice of refuge, noticing drift and
-silence, who may call each route, the JSON that's sent, and what survives a crash.
+The proofs about a list stop before its JSON is written, and a list that called every tray stranded
+would pass them.
+
+**Checked on every change,** which is refused otherwise: that only a cabinet saves its own report,
+only botanists add or delete trays, and only technicians move them (6); that a list moves no tray
+twice; and the limits on cabinets and waiting trays. The rules that are proved for every route are
+checked then too.
+
+**Only tested:**
+- That a list's moves are accepted in any order, and that a refuge suits its newcomers while the list
+  is half done or a stranded tray is still there (4, 7). Drawn days of work run through the server
+  and a plain model (src/model.tests), with lists left unfinished and the bank changed between them.
+- That a refuge is found when there is one, which one is chosen, and each entry's `from` and `reason`.
+- Which moves are accepted that aren't on a list, apart from the limit on places.
+- Noticing drift, and noticing that a tray's needs are being missed.
+- Signing in, who may call each route, and that no other reply gives away a key.
+- The JSON that's sent, and what survives a crash.
 
 The tests in src/ run on a simulated clock and disk. slow/full_bank.stet runs the built program with
 200 cabinets and 60,000 trays, where a plan takes under half a second.
