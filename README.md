@@ -74,7 +74,7 @@ and don't rule out a request that fails or panics, so tests show that good reque
 
 **Proved:**
 - **Programs (1).** The program that's chosen at a report is within the cabinet's limits and the
-  current ranges of every tray in it, and is the one that's saved. None is chosen only if no program
+  current ranges of every tray in it, and is the one that's saved. It gives up only if no program
   at all would do. No route saves a new one that's outside a tray's ranges.
 - **Earning time (2).** A report counts for every tray in its cabinet, and for no other. It earns
   exactly the time since the one before, up to the stage's end, if both met the stage's needs, they
