@@ -434,6 +434,21 @@ test "a tray whose narrow range is missed for two hours moves, and the others st
   })
 }
 
+test "a tray isn't sent back to a cabinet that missed its needs, while another is free" {
+  with_server(() => {
+    (a, b, c) = (start_cabinet("A", 2), start_cabinet("B", 2), start_cabinet("C", 2))
+    for name in ["A", "B"] { add_tray_in(name, "wide-{name}", [stage(99, cold)]) }
+    add_tray_in("A", "narrow", [stage(9, between(4, 6))])
+    for refuge in ["B", "C"] {
+      run_for(130m, [(a, 6.5), (b, 6.5), (c, 20)])
+      expect replan().text_at("moves.0.to") == refuge
+      expect put_in("narrow", refuge).status() == 204
+      kill()
+      start([])
+    }
+  })
+}
+
 test "a tray that has waited for its program isn't moved while the cabinet gets there" {
   with_server(() => {
     a = start_cabinet("A", 2)
