@@ -39,6 +39,8 @@
 - A cabinet that's `drifted`, `failed` or `withdrawn` stays so until a technician returns it to
   service. One that's `silent`, as a new one is, is `working` again at its next report.
 - A tray is listed to move if a program that suits it has missed its needs for two unbroken hours.
+  For the rest of that stage, that cabinet is its last resort. If only such cabinets can take it,
+  it tries them in turn.
 - When stages diverge, the trays that the old program doesn't suit leave, unless moving the others
   takes fewer moves or is the only way to place them all. Meanwhile, the cabinet can still take trays
   that its old program suits. A plan sends it none if it might leave that program partway through

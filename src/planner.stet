@@ -448,15 +448,17 @@ fn Draft.place(edit self, leavers: [Leaver]) {
   }
 }
 
-// An empty cabinet can run any program, so it's saved for a tray that nothing else suits. After
-// that, the best is one that needn't change its program, and then the fullest. Each
-// newcomer limits what a cabinet can run, so it's better to fill one than to spread over many.
+// A cabinet where the tray has stalled is a last resort. Those take turns, since one may have been
+// mended. An empty cabinet can run any program, so it's saved for a tray that nothing else suits.
+// After that, the best is one that needn't change its program, and then the fullest. Each newcomer
+// limits what a cabinet can run, so it's better to fill one than to spread over many.
 fn Draft.best_refuge(self, leaver: Leaver) -> Size? {
-  var best: ((Bool, Bool, Bool, Int), Size)? = none
+  var best: ((Int, Bool, Bool, Bool, Int), Size)? = none
   for at, room in @rooms {
     if at == leaver.site or room.refusal(leaver.tray.needs) is not none { continue }
     is_ready = @sites[at].cabinet.suits(leaver.tray.needs)
-    cost = (room.held + room.booked == 0, room.has_diverged, not is_ready, room.free_places())
+    turn = leaver.tray.stalled_in.find(@sites[at].name) else -1
+    cost = (turn, room.held + room.booked == 0, room.has_diverged, not is_ready, room.free_places())
     if not (best is some((lowest, _)) and lowest <= cost) { best = (cost, at) }
   }
 

@@ -51,6 +51,13 @@ test "an empty cabinet is saved for a tray that needs it" {
   expect outline(sites, [tray("c2", cold)]) == "c2>B"
 }
 
+test "a cabinet where a tray has stalled is its last resort, and those take turns" {
+  sites = [site("A", 2, cold, [tray("c1", cold)]), site("B", 2, cold, [])]
+  expect outline(sites, [Summary { ..tray("c", cold), stalled_in: ["A"] }]) == "c>B"
+  expect outline(sites, [Summary { ..tray("c", cold), stalled_in: ["A", "B"] }]) == "c>A"
+  expect outline(sites, [Summary { ..tray("c", cold), stalled_in: ["B", "A"] }]) == "c>B"
+}
+
 test "a tray that could go anywhere doesn't take another's only refuge" {
   sites = [site("A", 2, cold, [tray("c1", cold)]), site("B", 2, warm, [tray("w", warm)])]
   expect outline(sites, [tray("any", between(0, 30)), tray("c2", cold)]) == "c2>A any>B"

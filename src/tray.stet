@@ -23,6 +23,8 @@ pub data Tray {
   cabinet: Text? = none,   // Where it is, unless it's on the bench.
   met_at: Moment? = none,  // When its cabinet last reported, if that met the current stage's needs.
   unmet: Lapse? = none,    // Reports that missed its needs under a program that suits them.
+  // The cabinets where it has stalled in the current stage, with the latest last.
+  stalled_in: List<Text> = [],
 }
   where stage < stages.size and 0s <= earned <= stages[stage].duration(),
     earned < stages[stage].duration() or stage == stages.size - 1
@@ -79,7 +81,7 @@ fn Tray.earn(edit self, time: Duration) {
 
   wanted = @stages[@stage].duration()
   if @earned + time >= wanted and @stage + 1 < @stages.size {
-    self = Tray { ..self, stage: @stage + 1, earned: 0s }
+    self = Tray { ..self, stage: @stage + 1, earned: 0s, stalled_in: [] }
   } else {
     @earned = min(@earned + time, wanted)
   }
@@ -90,10 +92,19 @@ fn Tray.earn(edit self, time: Duration) {
 pub fn Tray.watch_for_stall(edit self, report: Report, running: Program?) {
   is_let_down = running is some(program) and @needs().allow(program) and not report.meets(@needs())
   @unmet = if is_let_down { lapse.extended(@unmet, report.at) } else { none }
+  if lapse.is_long(@unmet) and @cabinet is some(name) {
+    @stalled_in = @stalled_in.filter(other => other != name) + [name]
+  }
 }
 
 // What it takes to find a tray a cabinet.
-pub data Summary { label: Text, needs: Ranges, is_finished: Bool, is_stalled: Bool = false }
+pub data Summary {
+  label: Text,
+  needs: Ranges,
+  is_finished: Bool,
+  is_stalled: Bool = false,
+  stalled_in: List<Text> = [],
+}
 
 // Claims use these three, and the code doesn't.
 pub spec fn Tray.is_done(self) -> Bool {
@@ -112,5 +123,11 @@ pub spec fn Summary.describes(self, label: Str, tray: Tray) -> Bool {
 pub fn Tray.summary(self, label: Str) -> Summary {
   claim result.describes(label, self)
 
-  Summary { label, needs: @needs(), is_finished: @is_finished(), is_stalled: lapse.is_long(@unmet) }
+  Summary {
+    label,
+    needs: @needs(),
+    is_finished: @is_finished(),
+    is_stalled: lapse.is_long(@unmet),
+    stalled_in: @stalled_in,
+  }
 }

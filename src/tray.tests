@@ -54,3 +54,17 @@ test "a tray earns nothing on its way to another cabinet" {
   tray.move_to("B")
   expect after(tray, [(5, 5)]).earned == 0s
 }
+
+test "a tray remembers each cabinet where it has stalled, until its stage ends" {
+  var tray = chill_then_warm
+  for (name, missed_for) in [("A", 2h), ("B", 2h), ("C", 119m), ("A", 2h)] {
+    tray.move_to(copy name)
+    for time in [0s, missed_for] {
+      report = Report { at: Moment.epoch() + time, reading: samples.reading(8) }
+      tray.watch_for_stall(report, cold.middle())
+    }
+  }
+
+  expect tray.stalled_in == ["B", "A"]
+  expect after(Tray { ..tray, earned: 55m }, [(0, 5), (5, 5)]).stalled_in.is_empty()
+}
