@@ -417,6 +417,49 @@ test "a tray isn't sent to a cabinet that an earlier list is changing over" {
   })
 }
 
+test "a cabinet that's heard from again isn't emptied because its stages have diverged" {
+  with_server(() => {
+    (a, b, c) = (start_cabinet("A", 3), start_cabinet("B", 3), start_cabinet("C", 3))
+    for label in ["slow1", "slow2"] { add_tray_in("A", label, [stage(99, cold)]) }
+    add_tray_in("A", "quick", [stage(1, cold), stage(99, warm)])
+    run_for(1h, [(a, 5), (b, 20), (c, 20)])
+    quick_to_b = `[{"tray":"quick","from":"A","to":"B","reason":"no_shared_program"}]`
+    expect replan().json_at("moves") == quick_to_b
+
+    run_for(40m, [(b, 20), (c, 20)])
+    expect replan().int_at("moves.size") == 3
+    _ = report(a, 5)
+    expect replan().json_at("moves") == quick_to_b
+    expect botanist().get("/cabinets/C").json_at("expected_trays") == "[]"
+  })
+}
+
+test "a move is dropped when the tray that was in the way has finished" {
+  with_server(() => {
+    (a, b) = (start_cabinet("A", 2), start_cabinet("B", 2))
+    add_tray_in("A", "slow", [stage(2, cold)])
+    add_tray_in("A", "quick", [stage(1, cold), stage(99, warm)])
+    run_for(1h, [(a, 5), (b, 20)])
+    expect replan().text_at("moves.0.tray") == "quick"
+
+    run_for(1h, [(a, 5), (b, 20)])
+    plan = replan()
+    expect plan.json_at("moves") == "[]" and plan.text_at("take_out.0.tray") == "slow"
+  })
+}
+
+test "a tray isn't moved for the sake of one that has to leave anyway" {
+  with_server(() => {
+    (a, b) = (start_cabinet("A", 2), start_cabinet("B", 2))
+    add_tray_in("A", "narrow", [stage(99, between(4, 6))])
+    add_tray_in("A", "quick", [stage(1, cold), stage(99, warm)])
+    run_for(130m, [(a, 6.5), (b, 20)])
+    plan = replan()
+    expect plan.int_at("moves.size") == 1 and plan.text_at("moves.0.tray") == "narrow"
+    expect plan.json_at("stranded") == "[]"
+  })
+}
+
 test "a tray whose narrow range is missed for two hours moves, and the others stay" {
   with_server(() => {
     (a, b) = (start_cabinet("A", 2), start_cabinet("B", 2))
