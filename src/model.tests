@@ -224,10 +224,14 @@ fn Model.check_list(self, plan: Plan) {
       expect (staying + arriving).all(tray => tray.band().has(cabinet.program))
     }
 
-    // A sound cabinet's trays are left in peace.
-    if @is_working(cabinet) and share_a_program(held) {
-      expect staying == held.filter(tray => not tray.is_stalled and not tray.is_finished())
+    // A working cabinet is never emptied of trays that would do well there alone.
+    sound = held.filter(tray => not tray.is_stalled and not tray.is_finished())
+    if @is_working(cabinet) and not sound.is_empty() {
+      expect held.any(tray => (plan.moves + plan.take_out).all(job => job.tray != tray.label))
     }
+
+    // A sound cabinet's trays are left in peace.
+    if @is_working(cabinet) and share_a_program(held) { expect staying == sound }
   }
 }
 

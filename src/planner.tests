@@ -309,6 +309,32 @@ test "a refuge suits its newcomers, whichever trays have left it" (drawn: DrawnB
   }
 }
 
+// Whether a tray has cause to leave a working cabinet: it has stalled, or it can't share a program
+// with those that stay, or the cabinet is keeping a program that doesn't suit it, for another's
+// sake.
+fn has_cause_to_move(moved: Summary, at: Site, made: Plan) -> Bool {
+  listed = made.listed()
+  staying = at.trays.filter(held => not listed.has(held.label))
+  if moved.is_stalled or not has_program(at, staying + [moved]) { return true }
+
+  growing = at.trays.filter(held => not held.is_finished)
+  not at.cabinet.suits(moved.needs)
+    and not has_program(at, growing)
+    and growing.any(held => made.moves.all(move => move.tray != held.label))
+}
+
+test "no tray is moved without cause, whatever was listed before" (drawn: DrawnBank, seed: u64) {
+  var rng = random.new(seed)
+  bank = drawn.build()
+  for _ in 0..8 {
+    made = plan(bank.sites, bank.bench, bank.any_earlier_list(edit rng), now)
+    for at in bank.sites.filter(at => at.cabinet.outage is none) {
+      moved = at.trays.filter(held => made.moves.any(move => move.tray == held.label))
+      expect moved.all(held => has_cause_to_move(held, at, made))
+    }
+  }
+}
+
 test "asking again doesn't send a cabinet's tray somewhere else" (drawn: DrawnBank) {
   bank = drawn.build()
   first = plan(bank.sites, bank.bench, Map(), now)
