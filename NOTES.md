@@ -42,7 +42,8 @@
   For the rest of that stage, that cabinet is its last resort. If only such cabinets can take it,
   it tries them in turn.
 - When stages diverge, the trays that the old program doesn't suit leave, unless moving the others
-  takes fewer moves or is the only way to place them all. Meanwhile, the cabinet can still take trays
+  takes fewer moves or is the only way to place them all. A tray whose needs are missed leaves either
+  way, so its move isn't counted. Meanwhile, the cabinet can still take trays
   that its old program suits. A plan sends it none if it might leave that program partway through
   the list: if no tray that it suits is sure to stay, or if one that it doesn't suit could share
   another program with those that stay.
@@ -50,6 +51,8 @@
   needs are missed, and last to the bench.
 - A tray keeps its destination from plan to plan while it can, but one on the bench may lose it to a
   tray from a cabinet. Reservations don't expire, and are revised at each plan.
+- A listed move is dropped once it has no cause, as when an outage ends or the tray that was in the way
+  finishes. The other moves from that cabinet are then planned afresh, and may go somewhere else.
 - The planner is greedy, and never moves trays out of an untroubled cabinet to make room. So it can
   list a tray as stranded that a technician could fit in by rearranging others.
 - A move that isn't on the list is accepted if the cabinet is working, has an unreserved place and can

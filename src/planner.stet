@@ -54,6 +54,7 @@ pub spec fn is_suited(label: Str, program: Program, sites: [Site], bench: [Summa
 // `earlier` has the cabinet that the last plan sent each tray to.
 pub fn plan(sites: [Site], bench: [Summary], earlier: Map<Text, Text>, now: Moment) -> Plan {
   proved require sites.all_distinct(site => site.name)
+  decreases earlier.size
 
   // The trays that are leaving a cabinet are counted too, so the order of the moves doesn't matter.
   claim every site in sites {
@@ -90,7 +91,13 @@ pub fn plan(sites: [Site], bench: [Summary], earlier: Map<Text, Text>, now: Mome
     }
   }
 
-  steps = decide(sites, bench, earlier, now).steps
+  draft = decide(sites, bench, earlier, now)
+  current = draft.without_outdated(earlier)
+
+  // allow(deep-input): each round drops a whole cabinet's moves, so there's one per cabinet at most.
+  if current.size < earlier.size { return plan(sites, bench, current, now) }
+
+  steps = draft.steps
   made = Plan {
     moves: described(sites, steps.filter(step => step.to is not none)),
     stranded: described(sites, steps.filter(step => step.to is none)),
@@ -117,6 +124,43 @@ pub fn plan(sites: [Site], bench: [Summary], earlier: Map<Text, Text>, now: Mome
   }
 
   made
+}
+
+// A move can outlast its cause, as when an outage ends, or the tray that was in the way finishes.
+// Returns the `earlier` destinations, apart from those of any cabinet that has such a move.
+fn Draft.without_outdated(self, earlier: Map<Text, Text>) -> Map<Text, Text> {
+  var current = earlier
+  for from, steps in @steps.group_by(step => step.leaver.site) {
+    at = from else continue
+    if reason_to_leave(@rooms[at]) == :no_shared_program and has_needless_move(@sites[at], steps) {
+      for tray in @sites[at].trays { _ = current.swap_remove(tray.label) }
+    }
+  }
+
+  current
+}
+
+// Whether these steps move a tray that could stay with those that they leave in a diverged cabinet.
+fn has_needless_move(site: Site, steps: [Step]) -> Bool {
+  listed = Set.of(steps.map(step => step.leaver.tray.label))
+  moved = steps.filter(step => step.to is not none).map(step => step.leaver.tray)
+  growing = site.trays.filter(tray => not tray.is_finished)
+  staying = growing.filter(tray => not tray.is_stalled and not listed.has(tray.label))
+  shared = site.shared_by(staying) else return false
+
+  // A cabinet may keep its program for a tray that's left there, and send away all that it doesn't
+  // suit.
+  may_keep_program = moved.size < growing.size and site.shared_by(growing) is none
+  moved.any(
+    tray => not tray.is_stalled
+      and shared.overlap(tray.needs) is not none
+      and (site.cabinet.suits(tray.needs) or not may_keep_program)
+  )
+}
+
+// Returns the programs that a cabinet could run for these trays.
+fn Site.shared_by(self, trays: [Summary]) -> Ranges? {
+  climate.common_ranges(@cabinet.limits, trays.map(tray => tray.needs))
 }
 
 fn described(sites: [Site], steps: [Step]) -> List<Move> {
@@ -304,8 +348,7 @@ fn Draft.may_leave(self, tray: Summary, promised: Map<Text, Size>) -> Bool {
 // that its old one doesn't suit has gone.
 fn holds_program(site: Site, staying: [Summary]) -> Bool {
   if staying.is_empty() { return false }
-  shared =
-    climate.common_ranges(site.cabinet.limits, staying.map(tray => tray.needs)) else return false
+  shared = site.shared_by(staying) else return false
   site.trays.all(tray => site.cabinet.suits(tray.needs) or shared.overlap(tray.needs) is none)
 }
 
@@ -342,7 +385,8 @@ fn Draft.separate(edit self, at: Size, trays: [Leaver]) -> List<Leaver> {
 
   // A tray that's on its way in counts on the program that the cabinet has now.
   if @rooms[at].booked == 0 {
-    favored_first = commonest_first(unsuited) + suited
+    // It's never given over to a tray that has stalled, since that's leaving.
+    favored_first = (commonest_first(unsuited) + suited).sorted_by(leaver => leaver.tray.is_stalled)
     changeover = @changed_over(at, favored_first)
     prove every leaver in trays { favored_first.has(leaver) }
     prove every program: Program {
@@ -353,7 +397,7 @@ fn Draft.separate(edit self, at: Size, trays: [Leaver]) -> List<Leaver> {
       }
     }
 
-    is_shorter = changeover.steps.size < best.steps.size
+    is_shorter = changeover.extra_moves() < best.extra_moves()
     if changeover.places_all() and (is_shorter or not best.places_all()) { best = changeover }
   }
 
@@ -390,6 +434,9 @@ fn Draft.tried(self, leavers: [Leaver]) -> Draft {
   trial.place(leavers)
   trial
 }
+
+// A tray that has stalled leaves in any case, so it isn't counted.
+fn Draft.extra_moves(self) -> Int { @steps.count(step => not step.leaver.tray.is_stalled) }
 
 fn Draft.places_all(self) -> Bool { @steps.all(step => step.to is not none) }
 

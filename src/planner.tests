@@ -138,7 +138,21 @@ test "a tray that's earning nothing leaves, whether or not the others have diver
   (stalled, refuge) = (Summary { ..tray("c", cold), is_stalled: true }, site("B", 2, cold, []))
   expect outline([site("A", 3, cold, [stalled])]) == "c>?"
   expect outline([site("A", 3, cold, [stalled]), refuge]) == "c>B"
-  expect outline([site("A", 3, cold, [stalled, tray("w", warm)]), refuge]) == "w>B c>?"
+  expect outline([site("A", 3, cold, [stalled, tray("w", warm)]), refuge]) == "c>B"
+
+  warm_refuge = site("B", 2, warm, [tray("w1", warm)])
+  expect outline([site("A", 3, cold, [stalled, tray("w", warm)]), warm_refuge]) == "w>B c>?"
+}
+
+test "an earlier move is dropped once it has no cause, and kept while it has one" {
+  (c, w1, w2) = (tray("c", cold), tray("w1", warm), tray("w2", warm))
+  refuges = [site("B", 2, cold, []), site("C", 2, cold, [])]
+  warm_to_b: List<(Text, Text)> = [("w1", "B"), ("w2", "B")]
+  (diverged, stalled) = ([c, w1, w2], [Summary { ..c, is_stalled: true }, w1, w2])
+  expect outline([site("A", 3, cold, diverged)] + refuges, earlier: warm_to_b) == "w1>B w2>B"
+  expect outline([site("A", 3, cold, diverged)] + refuges, earlier: warm_to_b + [("c", "C")])
+    == "c>B"
+  expect outline([site("A", 3, cold, stalled)] + refuges, earlier: warm_to_b) == "c>B"
 }
 
 // A has diverged, and D has failed.
@@ -155,7 +169,11 @@ test "a cabinet that has diverged is a refuge only while a tray that its program
   other = site("C", 2, cold, [tray("c1", between(6, 7))])
   expect refuge_in([c, w], [other], earlier: [("c", "C")]) == "c>C d>?"
   expect refuge_in([c, w], [other], earlier: [("d", "A"), ("c", "C")]) == "c>C d>?"
-  expect refuge_in([c, tray("c2", cold), w], [other], earlier: [("c", "C")]) == "c>C d>A w>?"
+
+  with_second = [tray("c2", cold), w]
+  stalled = Summary { ..c, is_stalled: true }
+  expect refuge_in([stalled] + with_second, [other], earlier: [("c", "C")]) == "c>C d>A w>?"
+  expect refuge_in([c] + with_second, [other], earlier: [("c", "C")]) == "d>A w>?"
 
   // The earlier list no longer takes c away, since its refuge has failed.
   expect refuge_in([c, w], [other.drifted()], earlier: [("c", "C")]) == "d>A c1>? w>?"
