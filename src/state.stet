@@ -251,6 +251,13 @@ pub fn State.replan(edit self, now: Moment) -> Plan {
     if @trays.row(label) is some(tray) and @has_to_move(tray, now) { result.has_to_move(label) }
   }
 
+  // Nor is a finished tray that's still in a cabinet.
+  claim every label: Text {
+    if @trays.row(label) is some(tray) and tray.is_done() and tray.cabinet is some(name) {
+      @cabinets.row(name) is none or any job in result.take_out { job.tray == label }
+    }
+  }
+
   sites = @sites()
   bench = @bench()
   earlier = @reservations.all().to_map()
