@@ -8,9 +8,28 @@
 - **How long does one report vouch for?** We count the time between two good reports that are at
   most 15 minutes apart. A longer gap earns nothing, and can't be filled in afterward.
 - **When has a cabinet drifted or failed?** We chose two hours away from its program, 30 minutes of
-  silence, or a fault that it reports. The seed bank should confirm these figures.
-- **Should a failure cancel a move that's already been listed?** It doesn't, since someone may be
-  carrying that tray. So a failed cabinet's tray can be stranded where a fresh start would place it.
+  silence, or a fault that it reports. The seed bank should confirm these figures. The two hours run
+  on through a silence, so two bad reports a day apart are a drift.
+- **Should a listed move give way to a better one?** It doesn't while it has a cause, since someone
+  may be working from that list. So a failed cabinet's tray can be stranded where a fresh start would
+  place it, and many trays can stay listed where moving one would now do. A move is recorded before
+  the tray is carried, so cancelling it would cost only a refusal.
+- **Should nights count when the days are missed?** They do, so a tray can finish a stage of warm days
+  and cold nights without one warm day. Left in a 5 °C chiller, it earns 16 hours a day if its stage
+  asks for at least 8 of day, and all 24 if `day_hours` is left out. Nothing marks the result. We could
+  count a night only after a good day, and require `day_hours` where day and night differ.
+- **Should a tray be listed whenever it has stopped earning?** It isn't if its cabinet reports every
+  20 minutes, or is at 30 °C with one good report each hour. That cabinet stays `working`, and its
+  trays earn nothing. We could list a tray by how little it has earned lately.
+- **Should a cabinet that's going wrong take more trays?** It does until it has drifted, even after 110
+  minutes at 30 °C above its program. So does one where another tray has stalled or is stranded. Turning
+  them away would strand more trays.
+- **Should a report that we refuse count as a bad one?** It doesn't, so trays earn straight across one
+  of 35.25 °C or 120 °C. A fault whose description is too long is refused too, and the cabinet stays
+  `working`. We could round or shorten these.
+- **Should the planner swap trays between cabinets that are stuck?** If two each hold a warm and a hot
+  tray under a cold program, all four stay stranded on every list, though two moves would do. A
+  technician has to take one out to the bench to get things moving.
 
 ## Rules that must always hold
 1. A cabinet's new program is within the ranges of every tray that it holds.
@@ -43,10 +62,10 @@
   it tries them in turn.
 - When stages diverge, the trays that the old program doesn't suit leave, unless moving the others
   takes fewer moves or is the only way to place them all. A tray whose needs are missed leaves either
-  way, so its move isn't counted. Meanwhile, the cabinet can still take trays
-  that its old program suits. A plan sends it none if it might leave that program partway through
-  the list: if no tray that it suits is sure to stay, or if one that it doesn't suit could share
-  another program with those that stay.
+  way, so its move isn't counted. Meanwhile, the cabinet can still take trays that its old program
+  suits. A plan sends it none if it might leave that program partway through the list: if no tray that
+  it suits is sure to stay, or if one that it doesn't suit could share another program with those that
+  stay.
 - Free places go first to trays in cabinets that aren't working, then diverged ones, then those whose
   needs are missed, and last to the bench.
 - A tray keeps its destination from plan to plan while it can, but one on the bench may lose it to a
@@ -54,12 +73,15 @@
 - A listed move is dropped once it has no cause, as when an outage ends or the tray that was in the way
   finishes. The other moves from that cabinet are then planned afresh, and may go somewhere else.
 - The planner is greedy, and never moves trays out of an untroubled cabinet to make room. So it can
-  list a tray as stranded that a technician could fit in by rearranging others.
+  list a tray as stranded that a technician could fit in by rearranging others, and asking again may
+  add a move.
 - A move that isn't on the list is accepted if the cabinet is working, has an unreserved place and can
-  suit the tray.
+  suit the tray along with those that it expects.
 - An unfinished tray that's taken out keeps its progress, and is listed to be put back. To abandon it
   or change its stages, delete it. A cabinet's places and limits can't be edited either.
 - Reports and plans ignore an `idempotency-key`, so that their replies are never stale.
 - Names and labels have up to 64 letters, digits, hyphens and underscores, and case matters.
+- Someone who's both a botanist and a technician needs two tokens. One that's in both lists is a
+  botanist's.
 - The limits are 200 cabinets of 500 places, 10,000 trays waiting for a cabinet, 50 stages of 100,000
   hours, 200 characters in a description, and 64 KiB in a request.

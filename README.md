@@ -82,20 +82,21 @@ and don't rule out a request that fails or panics, so tests show that good reque
   No route changes a tray's progress in any other way, or changes its stages.
 - **Meeting needs (2).** A report never meets a stage's needs if its temperature, humidity or light is
   out of range for the time of day. It always does if the cabinet is exactly on a program that's
-  within those needs.
+  within those needs. Each report is judged alone, so a stage can be finished on its nights.
 - **Places (3).** The trays that a list sends to a cabinet fit beside all that it holds, even if none
   of those leave, and each has its place reserved. In a new bank, and after every change by any
   route, a cabinet's trays and reserved places together don't outnumber its places.
 - **Refuges (4).** A list sends trays only to cabinets that have no outage, and have reported in the
-  last half hour. Each cabinet has one program that suits both the trays that it's sent and those
-  that aren't on the list. This leaves out stranded trays, and the time while a list is half done.
+  last half hour. The planner leaves each cabinet one program that suits both the trays that it's sent
+  and those that aren't on the list, so trays that can't share a program aren't all left off it. This
+  leaves out stranded trays, and the time while a list is half done.
 - **Trays in trouble (5).** An unfinished tray is on the list if it's on the bench, its cabinet isn't
   working, or it's recorded as having had its needs missed for two hours. A finished tray in a
-  cabinet is listed to be taken out. Trays that can't share a program aren't all left off the list.
+  cabinet is listed to be taken out.
 - **Keys (8).** What staff are shown of a cabinet, or refused, doesn't depend on any stored key.
 
 The proofs about a list stop before its JSON is written, and a list that called every tray stranded
-would pass them.
+would pass them. So would one that moved trays for nothing.
 
 **Checked on every change,** which is refused otherwise: that only a cabinet saves its own report,
 only botanists add or delete trays, and only technicians move them (6); that a list moves no tray
@@ -106,7 +107,11 @@ checked then too.
 - That a list's moves are accepted in any order, and that a refuge suits its newcomers while the list
   is half done or a stranded tray is still there (4, 7). Drawn days of work run through the server
   and a plain model (src/model.tests), with lists left unfinished and the bank changed between them.
-- That a refuge is found when there is one, which one is chosen, and each entry's `from` and `reason`.
+  src/any_order.tests does the same for cabinets that differ.
+- That the planner is given just the trays that are stored, and its list is passed on unchanged (4).
+- That a refuge is found when an untroubled cabinet has room, which one is chosen, and each entry's
+  `from` and `reason`.
+- That no tray is moved without cause, and that one whose needs are missed reaches a sound cabinet.
 - Which moves are accepted that aren't on a list, apart from the limit on places.
 - Noticing drift, and noticing that a tray's needs are being missed.
 - Signing in, who may call each route, and that no other reply gives away a key.
