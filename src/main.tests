@@ -10,8 +10,9 @@ import ./bank {
   add_cabinet, add_tray, add_tray_in, put_in, run_for, replan, set_service, status_of,
   start_cabinet, bearer, botanist, cabinet_body, report, technician, tray_body,
 }
+import ./climate { Range, Ranges }
 import ./model
-import ./samples { between, cold, stage, warm }
+import ./samples { alternating, between, cold, stage, warm }
 
 with scenarios
 
@@ -258,6 +259,42 @@ test "when stages diverge, the cabinet is sent no program and keeps its old one"
     quick = botanist().get("/trays/quick")
     expect quick.int_at("stage") == 1 and quick.int_at("earned_seconds") == 0
     expect botanist().get("/trays/slow").int_at("earned_seconds") / 60 == 90
+  })
+}
+
+// ## Days and nights
+
+// A scene starts at 09:00 UTC. earning.tests has the cases that take days.
+test "a tray whose day was missed doesn't earn its night, even after a crash" {
+  with_server(() => {
+    a = start_cabinet("A", 1)
+    add_tray_in("A", "t", [stage(1000, alternating)])
+    run_for(130m, [(a, 5)])
+    kill()
+    start([])
+    wait(3h)
+    run_for(10m, [(a, 5)])
+    expect botanist().get("/trays/t").int_at("earned_seconds") == 0
+  })
+}
+
+test "a stage whose days differ from its nights has to say how long a day is" {
+  with_server(() => {
+    left_out = tray_body("t", [stage(1, cold), stage(1, alternating)])
+      .replace(`,"day_hours":{"min":8.0,"max":12.0}`, "")
+    lit = Ranges { ..between(18, 22), light_percent: Range { min: 40, max: 100 } }
+    for body in [left_out, tray_body("t", [stage(1, cold), stage(1, lit)])] {
+      refusal = botanist().post("/trays", body)
+      expect refusal.status() == 400 and refusal.text_at("field") == "stages[1].needs.day_hours"
+      expect refusal.text_at("message").contains("day_hours")
+      expect botanist().get("/trays/t").status() == 404
+    }
+
+    add_tray("t1", [stage(1, cold), stage(1, alternating)])
+    add_tray("t2", [stage(1, Ranges { ..lit, day_hours: alternating.day_hours })])
+    only_cold = tray_body("t3", [stage(1, cold)]).replace(`,"day_hours":{"min":0.0,"max":24.0}`, "")
+    expect not only_cold.contains("day_hours")
+    expect botanist().post("/trays", only_cold).status() == 201
   })
 }
 

@@ -15,6 +15,14 @@ pub const any_climate = between(0, 40)
 pub const cold = between(3, 7)
 pub const warm = between(18, 26)
 
+// Warm days and cold nights, in the dark. It needs day from 06:00 to 14:00, and night from 18:00.
+pub const alternating = Ranges {
+  day_celsius: Range { min: 18, max: 22 },
+  night_celsius: Range { min: 4, max: 6 },
+  light_percent: Range { min: 0, max: 0 },
+  day_hours: Range { min: 8, max: 12 },
+}
+
 pub fn stage(hours: Hours, needs: Ranges) -> Stage { Stage { name: "stage", hours, needs } }
 
 pub fn reading(celsius: Level) -> Reading {

@@ -1,0 +1,77 @@
+// What a tray earns over days of reports. These go straight to the State, so their times are exact.
+import ./cabinet { Cabinet }
+import ./climate { Level }
+import ./planner { Reason }
+import ./reading { Report }
+import ./samples { alternating, any_climate, cold, stage }
+import ./state { State }
+import ./tray { Stages, Tray }
+
+// Times count from a midnight in UTC.
+fn moment(utc: Duration) -> Moment { Moment.epoch() + utc }
+
+fn State.add_cabinet(edit self, name: Str, utc: Duration) {
+  @cabinets.insert(name, Cabinet { places: 2, limits: any_climate, key_hash: name })
+  @report(name, 20, utc)
+}
+
+// Returns a bank whose one cabinet, A, has reported once and then been given these trays.
+fn holding(trays: [(Text, Stages)]) -> State {
+  var state = State {}
+  state.add_cabinet("A", 0s)
+  for (label, stages) in trays {
+    state.trays.insert(label, Tray { sample: "", stages })
+    state.put_in(label, "A", moment(0s))
+  }
+
+  state
+}
+
+fn State.report(edit self, name: Str, celsius: Level, utc: Duration) {
+  _ = @take_report(name, Report { at: moment(utc), reading: samples.reading(celsius) })
+}
+
+// Has A report at `first`, and then every ten minutes up to `last`.
+fn State.run(edit self, celsius: Level, first: Duration, last: Duration) {
+  for step in 0..=(last - first) / 10m { @report("A", celsius, first + step * 10m) }
+}
+
+fn State.seconds(self, label: Str) -> Int { @tray(label).earned.seconds() }
+
+// Returns the trays that a plan says have to move, and why.
+fn State.listed(edit self, utc: Duration) -> List<(Text, Reason)> {
+  plan = @replan(moment(utc))
+  (plan.moves + plan.stranded).map(move => (move.tray, move.reason))
+}
+
+test "a tray earns nothing under a program that doesn't suit it, even on its cold nights" {
+  var state = holding([("c", [stage(1000, cold)]), ("t", [stage(1, cold), stage(48, alternating)])])
+  end = 5h + 5 * 24h
+  state.run(5, 5h, end)
+  expect state.tray("t").stage == 1 and state.seconds("t") == 0
+  expect state.seconds("c") == 432_000
+  expect state.listed(end) == [("t", :no_shared_program)] and state.reservations.size() == 0
+}
+
+test "a tray whose day was missed earns nothing until it has a day" {
+  var state = holding([("t", [stage(1000, alternating)])])
+  state.run(5, 6h, 29h + 50m)
+  expect state.seconds("t") == 0
+  state.report("A", 20, 30h)
+  expect state.seconds("t") == 0
+  state.report("A", 20, 30h + 10m)
+  expect state.seconds("t") == 600
+}
+
+test "a tray whose night was missed earns nothing by day, until it's moved" {
+  var state = holding([("t", [stage(1000, alternating)])])
+  state.run(20, 6h, 15h + 50m)
+  state.run(6.5, 16h, 29h + 50m)
+  state.run(20, 30h, 33h)
+  expect state.cabinet("A").status(moment(33h)) == :working and state.seconds("t") == 35_400
+
+  state.add_cabinet("B", 33h)
+  state.put_in("t", "B", moment(33h))
+  for utc in [33h + 10m, 33h + 20m] { state.report("B", 20, utc) }
+  expect state.seconds("t") == 36_000
+}
