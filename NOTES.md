@@ -14,10 +14,9 @@
   may be working from that list. So a failed cabinet's tray can be stranded where a fresh start would
   place it, and many trays can stay listed where moving one would now do. A move is recorded before
   the tray is carried, so cancelling it would cost only a refusal.
-- **Should nights count when the days are missed?** They do, so a tray can finish a stage of warm days
-  and cold nights without one warm day. Left in a 5 °C chiller, it earns 16 hours a day if its stage
-  asks for at least 8 of day, and all 24 if `day_hours` is left out. Nothing marks the result. We could
-  count a night only after a good day, and require `day_hours` where day and night differ.
+- **Should a day that isn't reported count as missed?** It doesn't, since only readings can miss a
+  need. So a cabinet that's silent every day and cold every night still earns a tray its nights. The
+  tray is listed only while the cabinet is `silent`.
 - **Should a tray be listed whenever it has stopped earning?** It isn't if its cabinet reports every
   20 minutes, or is at 30 °C with one good report each hour. That cabinet stays `working`, and its
   trays earn nothing. We could list a tray by how little it has earned lately.
@@ -40,6 +39,8 @@
 6. Only a cabinet reports its own conditions, only botanists set stages, and only technicians move trays.
 7. A list's moves can be made in any order, as long as nothing else has changed in the bank.
 8. A cabinet's key is shown once, to the technician who asked for it.
+9. A tray whose days or nights were missed for two hours, under a program that suits it, earns nothing
+   until they're met again or it's moved.
 
 ## Other rules that a user would notice
 - A program is in the middle of the ranges that its trays share. It also suits trays that are on
@@ -50,6 +51,12 @@
   nothing. If it's set forward, the step is earned like any other time, within the 15 minutes.
 - A stage that allows 8 to 12 hours of day needs day for the first 8 after dawn, and night after the
   12th. Either will do in between. Time spent changing temperature outside the ranges earns nothing.
+- A report earns a tray nothing unless the program that its cabinet was last sent suits it. If its
+  reading is good, the next report can still earn the time since.
+- The two hours that hold a tray back run from one missed report to another, both while it needs day,
+  or night, and on the same day or night. They run on through a silence. A report that meets its needs
+  as a day, or a night, earns nothing itself, and the tray earns from then on. That can be in the hours
+  when either will do. Any move clears both, even one to the bench.
 - Bad conditions pause a stage, and don't restart it. No time carries over to the next stage.
 - A tray that's moved earns again from its cabinet's first good report after it arrives.
 - A tray goes on earning in a cabinet that's out of service, if the reports meet its needs.

@@ -67,6 +67,12 @@ A plan has three lists: `moves`, `stranded` for trays that have to move and have
 be made in any order, though one may be refused if a cabinet fails or a stage ends in the meantime.
 Ask again afterward, since they may have made room for a stranded tray.
 
+## Limits
+
+- A tray whose days or nights are missed for two hours earns nothing until they're met again, or it's
+  moved. Days or nights that are missed for under two hours hold nothing back, so a stage that allows
+  a day of two hours or less can be finished on its nights.
+
 ## What's proved, checked and tested
 
 The numbers are those of the rules in NOTES.md. The proofs take the store's word for what it saves,
@@ -78,11 +84,15 @@ and don't rule out a request that fails or panics, so tests show that good reque
   at all would do. No route saves a new one that's outside a tray's ranges.
 - **Earning time (2).** A report counts for every tray in its cabinet, and for no other. It earns
   exactly the time since the one before, up to the stage's end, if both met the stage's needs, they
-  were at most 15 minutes apart, and the tray wasn't moved in between. Otherwise it earns nothing.
-  No route changes a tray's progress in any other way, or changes its stages.
+  were at most 15 minutes apart, the tray wasn't moved in between, the cabinet's program suits it, and
+  it isn't held back. Otherwise it earns nothing. No route changes a tray's progress in any other way,
+  or changes its stages.
 - **Meeting needs (2).** A report never meets a stage's needs if its temperature, humidity or light is
   out of range for the time of day. It always does if the cabinet is exactly on a program that's
-  within those needs. Each report is judged alone, so a stage can be finished on its nights.
+  within those needs.
+- **Missed days and nights (9).** Each report adds to a tray's run of missed days or nights, or ends
+  it, as NOTES.md says. Two hours of that hold the tray back. No route releases it, unless it's moved
+  or its cabinet's last report meets what it missed.
 - **Places (3).** The trays that a list sends to a cabinet fit beside all that it holds, even if none
   of those leave, and each has its place reserved. In a new bank, and after every change by any
   route, a cabinet's trays and reserved places together don't outnumber its places.
@@ -113,6 +123,7 @@ checked then too.
   `from` and `reason`.
 - That no tray is moved without cause, and that one whose needs are missed reaches a sound cabinet.
 - Which moves are accepted that aren't on a list, apart from the limit on places.
+- What a tray earns over days of reports, taken together (2, 9). src/diary.tests has a plain model.
 - Noticing drift, and noticing that a tray's needs are being missed.
 - Signing in, who may call each route, and that no other reply gives away a key.
 - The JSON that's sent, and what survives a crash.

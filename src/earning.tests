@@ -1,6 +1,6 @@
 // What a tray earns over days of reports. These go straight to the State, so their times are exact.
 import ./cabinet { Cabinet }
-import ./climate { Level }
+import ./climate { Level, Range, Ranges }
 import ./planner { Reason }
 import ./reading { Report }
 import ./samples { alternating, any_climate, cold, stage }
@@ -10,8 +10,10 @@ import ./tray { Stages, Tray }
 // Times count from a midnight in UTC.
 fn moment(utc: Duration) -> Moment { Moment.epoch() + utc }
 
+// It has no lamps, so it's following its program when it reports darkness by day.
 fn State.add_cabinet(edit self, name: Str, utc: Duration) {
-  @cabinets.insert(name, Cabinet { places: 2, limits: any_climate, key_hash: name })
+  limits = Ranges { ..any_climate, light_percent: Range { min: 0, max: 0 } }
+  @cabinets.insert(name, Cabinet { places: 2, limits, key_hash: name })
   @report(name, 20, utc)
 }
 
@@ -60,6 +62,23 @@ test "a tray whose day was missed earns nothing until it has a day" {
   state.report("A", 20, 30h)
   expect state.seconds("t") == 0
   state.report("A", 20, 30h + 10m)
+  expect state.seconds("t") == 600
+}
+
+test "a day that's missed for under two hours holds nothing back" {
+  (last_miss, night_seconds) = each((13h + 40m, 600), (13h + 50m, 0))
+  var state = holding([("t", [stage(1000, alternating)])])
+  state.report("A", 20, 11h + 40m)
+  state.run(5, 11h + 50m, last_miss)
+  state.run(5, 14h, 14h + 10m)
+  expect state.seconds("t") == night_seconds
+}
+
+test "a silence doesn't join the end of one day to the start of the next" {
+  var state = holding([("t", [stage(1000, alternating)])])
+  state.run(5, 12h + 50m, 13h + 50m)
+  state.report("A", 5, 30h)
+  state.run(5, 42h, 42h + 10m)
   expect state.seconds("t") == 600
 }
 

@@ -45,7 +45,8 @@ fn ModelTray.band(self) -> Band { @stages[@stage].band }
 fn ModelTray.is_finished(self) -> Bool { @earned_ticks == @stages[@stage].hours * ticks_in_hour }
 
 fn ModelTray.hear(edit self, celsius: Level, program: Level, now: Int) {
-  if @band().has(celsius) and @met_at == now - 1 and not @is_finished() { @earned_ticks += 1 }
+  earns = @band().has(program) and @band().has(celsius) and @met_at == now - 1
+  if earns and not @is_finished() { @earned_ticks += 1 }
   if @is_finished() and @stage + 1 < @stages.size {
     @stage += 1
     @earned_ticks = 0

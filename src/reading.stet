@@ -12,10 +12,51 @@ pub data Report is Json { at: Moment, reading: Reading }
 // Every cabinet's day starts at this time in UTC, so a tray that's moved keeps its rhythm.
 const dawn = 6h
 
+pub type Phase = day | night
+
+pub fn Report.since_dawn(self) -> Duration {
+  claim result.micros() == (@at.micros() - 6h.micros()).floor_mod(24h.micros())
+
+  (@at - Moment.epoch() - dawn).micros().floor_mod(24h.micros()) * 1us
+}
+
 // The clock says whether it should be day, so a cabinet whose timer is stuck can't pass for sound.
-fn Report.is_daytime(self, day_hours: Level) -> Bool {
-  (@at - Moment.epoch() - dawn).micros().floor_mod(24h.micros())
-    < (day_hours.units * 1h / 10).micros()
+fn Report.is_daytime(self, day_hours: Level) -> Bool { @since_dawn() < day_hours.units * 1h / 10 }
+
+// What a stage needs at the time of this report, or none if either will do.
+pub fn Report.needed_phase(self, needs: Ranges) -> Phase? {
+  claim (result == :day) == (@since_dawn().micros() < needs.day_hours.min.units * 6m.micros())
+  claim (result == :night) == (@since_dawn().micros() >= needs.day_hours.max.units * 6m.micros())
+
+  if @is_daytime(needs.day_hours.min) { return :day }
+  if not @is_daytime(needs.day_hours.max) { return :night }
+  none
+}
+
+// Whether this would do as part of a stage's day, or as part of its night.
+pub fn Report.meets_as(self, phase: Phase, needs: Ranges) -> Bool {
+  // A cold night never passes for a warm day, nor a dark one for a bright one, nor the reverse.
+  claim if result and phase == :day {
+    needs.day_celsius.min <= @reading.celsius <= needs.day_celsius.max
+      and needs.light_percent.min <= @reading.light_percent <= needs.light_percent.max
+      and @needed_phase(needs) != :night
+  }
+
+  claim if result and phase == :night {
+    needs.night_celsius.min <= @reading.celsius <= needs.night_celsius.max
+      and @reading.light_percent == 0
+      and @needed_phase(needs) != :day
+  }
+
+  Reading { celsius, humidity_percent, light_percent } = @reading
+  is_right = match phase {
+    :day => needs.day_celsius.has(celsius) and needs.light_percent.has(light_percent)
+    :night => needs.night_celsius.has(celsius) and light_percent == 0
+  }
+
+  is_right
+    and needs.humidity_percent.has(humidity_percent)
+    and (@needed_phase(needs) else phase) == phase
 }
 
 pub fn Report.meets(self, needs: Ranges) -> Bool {
@@ -46,14 +87,7 @@ pub fn Report.meets(self, needs: Ranges) -> Bool {
       and @reading.light_percent == 0
   }
 
-  Reading { celsius, humidity_percent, light_percent } = @reading
-  is_good_day = @is_daytime(needs.day_hours.max)
-    and needs.day_celsius.has(celsius)
-    and needs.light_percent.has(light_percent)
-  is_good_night =
-    not @is_daytime(needs.day_hours.min) and needs.night_celsius.has(celsius) and light_percent == 0
-
-  needs.humidity_percent.has(humidity_percent) and (is_good_day or is_good_night)
+  @meets_as(:day, needs) or @meets_as(:night, needs)
 }
 
 // Whether the cabinet is as close to its program as a sound one would be.

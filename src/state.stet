@@ -7,6 +7,7 @@ import server/store
 import ./access { botanist_role, cabinet_id, cabinet_role, technician_role }
 import ./cabinet { Cabinet }
 import ./climate { Program, Ranges }
+import ./lapse { Lapse }
 import ./planner { Move, Plan, Site }
 import ./reading { Report }
 import ./room { Room }
@@ -315,9 +316,10 @@ pub fn State.take_report(edit self, name: Str, report: Report) -> Program? {
     if succeeds and (old self).fits(other) { @fits(other) }
   }
 
+  spec running = (old @cabinets).row(name)?.program
   claim if succeeds {
     every label: Text {
-      is_passed_on((old @trays).row(label), @trays.row(label), name, report)
+      is_passed_on((old @trays).row(label), @trays.row(label), name, report, running)
     }
   }
 
@@ -357,7 +359,7 @@ spec fn State.would_suit(self, name: Str, program: Program) -> Bool {
 fn State.pass_to_trays(edit self, name: Str, report: Report, running: Program?) {
   claim every other: Text { @held(other) == (old self).held(other) }
   claim every label: Text {
-    is_passed_on((old @trays).row(label), @trays.row(label), name, report)
+    is_passed_on((old @trays).row(label), @trays.row(label), name, report, running)
   }
 
   held = @trays.all_with_key(it => it.cabinet, name).to_list()
@@ -365,7 +367,7 @@ fn State.pass_to_trays(edit self, name: Str, report: Report, running: Program?) 
     invariant every other: Text { @held(other) == (old self).held(other) }
     invariant every other: Text {
       if any i in 0..done { held[i].0 == other } {
-        is_passed_on((old @trays).row(other), @trays.row(other), name, report)
+        is_passed_on((old @trays).row(other), @trays.row(other), name, report, running)
       } else {
         identical(@trays.row(other), (old @trays).row(other))
       }
@@ -373,19 +375,27 @@ fn State.pass_to_trays(edit self, name: Str, report: Report, running: Program?) 
 
     prove @trays.row(label)?.cabinet == name
     var observed = tray
-    observed.observe(report)
+    observed.observe(report, running)
     observed.watch_for_stall(report, running)
     @trays.put(label, observed)
   }
 }
 
 // A report from the cabinet `name` counts for each tray in it, and for no other.
-spec fn is_passed_on(before: Tray?, after: Tray?, name: Str, report: Report) -> Bool {
+spec fn is_passed_on(
+  before: Tray?,
+  after: Tray?,
+  name: Str,
+  report: Report,
+  running: Program?,
+) -> Bool {
   if before is some(was) and was.cabinet == name {
     after is some(tray)
       and tray.cabinet == name
       and tray.stages == was.stages
-      and earns_what_is_shown(was, tray, report)
+      and earns_what_is_shown(was, tray, report, running)
+      and tray.counts_misses(was, :day, report, running)
+      and tray.counts_misses(was, :night, report, running)
   } else {
     identical(after, before)
   }
@@ -436,12 +446,26 @@ pub State is saved_state.Stored {
       if earns_nothing(was, tray) { return true }
       name = was.cabinet else return false
       report = cabinets.get(name)?.last_report else return false
-      tray.cabinet == name and report.at == tx.now and earns_what_is_shown(was, tray, report)
+      running = before.cabinets.get(name)?.program
+      tray.cabinet == name
+        and report.at == tx.now
+        and earns_what_is_shown(was, tray, report, running)
     })
 
     kept_time_is_earned =
       tx.keeps_rule("a tray earns just the time that its cabinet's reports show", time_is_earned)
     proved require kept_time_is_earned
+
+    holds_last = trays.all_changes(before.trays, (_, old_tray, new_tray) => {
+      was = old_tray else return true
+      tray = new_tray else return true
+      name = was.cabinet else return true
+      tray.cabinet != name or keeps_holds(was, tray, cabinets.get(name)?.last_report)
+    })
+
+    kept_holds_last =
+      tx.keeps_rule("a tray is held back until what it missed is met, or it's moved", holds_last)
+    proved require kept_holds_last
 
     // Otherwise a tray could miss a bad report, and earn the time on both sides of it.
     reports_reach_trays = cabinets.all_changes(before.cabinets, (name, old_cabinet, cabinet) => {
@@ -502,7 +526,7 @@ pub State is saved_state.Stored {
   }
 }
 
-// These three say what `Tray.move_to` and `Tray.observe` may do, so they mustn't share their code.
+// These say what `Tray.move_to` and `Tray.observe` may do, so they mustn't share their code.
 
 // A tray's next report counts from `met_at`, so a tray that moves can't take that with it.
 fn earns_nothing(was: Tray, tray: Tray) -> Bool {
@@ -511,9 +535,12 @@ fn earns_nothing(was: Tray, tray: Tray) -> Bool {
     and (tray.met_at is none or (tray.met_at == was.met_at and tray.cabinet == was.cabinet))
 }
 
-fn earns_what_is_shown(was: Tray, tray: Tray, report: Report) -> Bool {
+fn earns_what_is_shown(was: Tray, tray: Tray, report: Report, running: Program?) -> Bool {
+  is_suited = running is some(program) and was.needs().allow(program)
+  is_held_back = lasts_two_hours(was.missed_day) or lasts_two_hours(was.missed_night)
   gap = report.at - (was.met_at else report.at)
-  shown = if report.meets(was.needs()) and 0s < gap <= 15m { gap } else { 0s }
+  counts = is_suited and not is_held_back and report.meets(was.needs()) and 0s < gap <= 15m
+  shown = if counts { gap } else { 0s }
   wanted = was.stages[was.stage].hours * 1h
   due = if was.earned + shown >= wanted and was.stage + 1 < was.stages.size {
     (was.stage + 1, 0s)
@@ -527,3 +554,12 @@ fn earns_what_is_shown(was: Tray, tray: Tray, report: Report) -> Bool {
 fn is_timed_from(tray: Tray, report: Report) -> Bool {
   tray.met_at == if report.meets(tray.needs()) { some(report.at) } else { none }
 }
+
+fn keeps_holds(was: Tray, tray: Tray, last_report: Report?) -> Bool {
+  had_day = last_report is some(report) and report.meets_as(:day, was.needs())
+  had_night = last_report is some(report) and report.meets_as(:night, was.needs())
+  (had_day or not lasts_two_hours(was.missed_day) or lasts_two_hours(tray.missed_day))
+    and (had_night or not lasts_two_hours(was.missed_night) or lasts_two_hours(tray.missed_night))
+}
+
+fn lasts_two_hours(run: Lapse?) -> Bool { run is some(lapse) and lapse.until - lapse.since >= 2h }

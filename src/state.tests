@@ -17,16 +17,23 @@ table Caller   | id: Str     | role: Int {
   named_like_a | "cabinet:A" | technician_role
 }
 
-fn is_allowed(make_edit: fn(edit State)) -> Bool { not who_may(make_edit).is_empty() }
+fn is_allowed(make_edit: fn(edit State), before: State = usual_bank()) -> Bool {
+  not who_may(make_edit, before).is_empty()
+}
 
-// Tries an edit on a State in which cabinet A has two places, and holds the cold tray t1. A's last
-// report, a minute ago, met t1's needs. Cabinet E is empty.
-fn who_may(make_edit: fn(edit State)) -> List<Caller> {
-  var before = State {}
-  before.cabinets.insert("A", Cabinet { places: 2, limits: any_climate, key_hash: "a" })
-  before.cabinets.insert("E", Cabinet { places: 2, limits: any_climate, key_hash: "e" })
-  before.record_report(now - 1m, 5)
-  before.trays.insert("t1", Tray { ..tray_in("A", cold), met_at: now - 1m })
+// Cabinet A has two places, holds the cold tray t1, and runs 4 °C. Its last report, a minute ago,
+// met t1's needs. Cabinet E is empty.
+fn usual_bank() -> State {
+  var state = State {}
+  program = samples.between(4, 4).middle()
+  state.cabinets.insert("A", Cabinet { places: 2, limits: any_climate, key_hash: "a", program })
+  state.cabinets.insert("E", Cabinet { places: 2, limits: any_climate, key_hash: "e" })
+  state.record_report(now - 1m, 5)
+  state.trays.insert("t1", Tray { ..tray_in("A", cold), met_at: now - 1m })
+  state
+}
+
+fn who_may(make_edit: fn(edit State), before: State = usual_bank()) -> List<Caller> {
   var after = copy before
   make_edit(edit after)
   Caller.all.filter(caller => {
@@ -65,8 +72,14 @@ fn State.edit_t1(edit self, change: fn(edit Tray)) {
 }
 
 // Whether t1 may have this progress after a report from A.
-fn may_earn(at: Moment, celsius: Level, earned: Duration, met_at: Moment?) -> Bool {
-  is_allowed(state => {
+fn may_earn(
+  at: Moment,
+  celsius: Level,
+  earned: Duration,
+  met_at: Moment?,
+  before: State = usual_bank(),
+) -> Bool {
+  is_allowed(before: before, make_edit: state => {
     state.record_report(at, celsius)
     state.trays.put("t1", Tray { ..state.tray("t1"), earned, met_at })
   })
@@ -85,6 +98,35 @@ test "a tray earns time only from a report that meets its needs" {
 test "a report earns exactly the time since the one before, and only once" {
   for earned in [0s, 1m - 1ms, 1m + 1ms, 1h] { expect not may_earn(now, 5, earned, now) }
   expect not may_earn(now, 5, 1m, now - 1m)
+}
+
+const two_hours = Lapse { since: now - 3h, until: now - 1h }
+
+test "a tray earns nothing under a program that doesn't suit it, or while it's held back" {
+  var before = usual_bank()
+  match each(0..3) {
+    0 => before.edit_cabinet("A", a => { a.program = warm.middle() })
+    1 => before.edit_t1(t1 => { t1.missed_day = two_hours })
+    else => before.edit_t1(t1 => { t1.missed_night = two_hours })
+  }
+
+  expect may_earn(now, 5, 0s, now, before) and not may_earn(now, 5, 1m, now, before)
+}
+
+test "a tray is held back until what it missed is met, or it's moved" {
+  var before = usual_bank()
+  before.record_report(now - 1m, 20)
+  before.edit_t1(t1 => {
+    if each(true, false) { t1.missed_day = two_hours } else { t1.missed_night = two_hours }
+  })
+
+  released = Tray { ..before.tray("t1"), met_at: none, missed_day: none, missed_night: none }
+  expect not is_allowed(state => state.trays.put("t1", released), before)
+  expect is_allowed(state => state.take_out("t1"), before)
+  expect is_allowed(before: before, make_edit: state => {
+    state.record_report(now, 5)
+    state.trays.put("t1", Tray { ..released, met_at: now })
+  })
 }
 
 test "a tray can't miss a bad report" {

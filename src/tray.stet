@@ -2,7 +2,7 @@
 import json { Json }
 import ./climate { Program, Ranges }
 import ./lapse { Lapse }
-import ./reading { Report }
+import ./reading { Phase, Report }
 
 // Two reports that are further apart than this don't show what happened between them.
 const longest_gap = 15m
@@ -25,6 +25,10 @@ pub data Tray {
   unmet: Lapse? = none,    // Reports that missed its needs under a program that suits them.
   // The cabinets where it has stalled in the current stage, with the latest last.
   stalled_in: List<Text> = [],
+  // Reports that missed its needs while it needed day, or night. A long run is kept until those
+  // needs are met, and holds the tray back.
+  missed_day: Lapse? = none,
+  missed_night: Lapse? = none,
 }
   where stage < stages.size and 0s <= earned <= stages[stage].duration(),
     earned < stages[stage].duration() or stage == stages.size - 1
@@ -38,23 +42,34 @@ pub fn Tray.is_finished(self) -> Bool {
 
 // What one cabinet reported says nothing about the next, or about the way there.
 pub fn Tray.move_to(edit self, cabinet: Text?) {
-  claim self == Tray { ..old self, cabinet, met_at: none, unmet: none }
+  claim self
+    == Tray { ..old self, cabinet, met_at: none, unmet: none, missed_day: none, missed_night: none }
 
   @cabinet = cabinet
   @met_at = none
   @unmet = none
+  @missed_day = none
+  @missed_night = none
 }
 
+fn Tray.is_suited_by(self, running: Program?) -> Bool {
+  running is some(program) and @needs().allow(program)
+}
+
+// Nights are no use to a tray without its days, nor days without its nights.
+fn Tray.is_held_back(self) -> Bool { lapse.is_long(@missed_day) or lapse.is_long(@missed_night) }
+
 // The time for which a report, together with the one before it, shows that the needs were met.
-spec fn Tray.time_shown_by(self, report: Report) -> Duration {
+spec fn Tray.time_shown_by(self, report: Report, running: Program?) -> Duration {
+  if not @accepts(running) or @has_missed(:day) or @has_missed(:night) { return 0s }
   previous = @met_at else return 0s
   gap = report.at - previous
   if report.meets(@stages[@stage].needs) and 0s < gap <= 15m { gap } else { 0s }
 }
 
-// Counts a report from the tray's cabinet.
-pub fn Tray.observe(edit self, report: Report) {
-  spec total = (old self).earned + (old self).time_shown_by(report)
+// Counts a report from the tray's cabinet. `running` is the program that it had been sent by then.
+pub fn Tray.observe(edit self, report: Report, running: Program?) {
+  spec total = (old self).earned + (old self).time_shown_by(report, running)
   spec wanted = (old @stages)[old @stage].hours * 1h
   claim if total < wanted {
     @stage == old @stage and @earned == total
@@ -66,13 +81,27 @@ pub fn Tray.observe(edit self, report: Report) {
 
   claim @met_at == if report.meets(@stages[@stage].needs) { some(report.at) } else { none }
   claim @stages == old @stages and @cabinet == old @cabinet
+  claim @counts_misses(old self, :day, report, running)
+  claim @counts_misses(old self, :night, report, running)
 
-  if @met_at is some(previous) and report.meets(@needs()) {
-    gap = report.at - previous
-    if 0s < gap <= longest_gap { @earn(gap) }
-  }
+  may_earn = @is_suited_by(running) and not @is_held_back() and report.meets(@needs())
+  gap = report.at - (@met_at else report.at)
+  if may_earn and 0s < gap <= longest_gap { @earn(gap) }
 
   @met_at = if report.meets(@needs()) { report.at } else { none }
+  @missed_day = @missed_after(@missed_day, :day, report, running)
+  @missed_night = @missed_after(@missed_night, :night, report, running)
+}
+
+// Returns what a report makes of a run of missed days, or of missed nights.
+fn Tray.missed_after(self, run: Lapse?, phase: Phase, report: Report, running: Program?) -> Lapse? {
+  if report.meets_as(phase, @needs()) { return none }
+  if lapse.is_long(run) { return run }
+  if report.needed_phase(@needs()) != phase or not @is_suited_by(running) { return none }
+
+  // A silence doesn't join the end of one day or night to the start of the next.
+  is_same_day = run is some(earlier) and report.at - earlier.since <= report.since_dawn()
+  lapse.extended(if is_same_day { run } else { none }, report.at)
 }
 
 // What's left over when a stage ends is dropped, since it was spent in that stage's conditions.
@@ -90,7 +119,7 @@ fn Tray.earn(edit self, time: Duration) {
 // A cabinet can be close enough to its program to count as sound, and still miss a narrow range.
 // `running` is the program that the cabinet had when it made this report.
 pub fn Tray.watch_for_stall(edit self, report: Report, running: Program?) {
-  is_let_down = running is some(program) and @needs().allow(program) and not report.meets(@needs())
+  is_let_down = @is_suited_by(running) and not report.meets(@needs())
   @unmet = if is_let_down { lapse.extended(@unmet, report.at) } else { none }
   if lapse.is_long(@unmet) and @cabinet is some(name) {
     @stalled_in = @stalled_in.filter(other => other != name) + [name]
@@ -106,7 +135,41 @@ pub data Summary {
   stalled_in: List<Text> = [],
 }
 
-// Claims use these three, and the code doesn't.
+// Claims use these, and the code doesn't.
+pub spec fn Tray.accepts(self, running: Program?) -> Bool {
+  running is some(program) and climate.is_within(program, @stages[@stage].needs)
+}
+
+pub spec fn Tray.missed(self, phase: Phase) -> Lapse? {
+  if phase == :day { @missed_day } else { @missed_night }
+}
+
+pub spec fn Tray.has_missed(self, phase: Phase) -> Bool {
+  @missed(phase) is some(run) and run.until - run.since >= 2h
+}
+
+// A tray that's held back stays so until those needs are met. Any other counts its misses from the
+// first of an unbroken run on that day.
+pub spec fn Tray.counts_misses(
+  self,
+  was: Tray,
+  phase: Phase,
+  report: Report,
+  running: Program?,
+) -> Bool {
+  needs = @stages[@stage].needs
+  if was.has_missed(phase) {
+    return @has_missed(phase) == not report.meets_as(phase, needs)
+  }
+
+  is_miss = @accepts(running) and report.needed_phase(needs) == phase and not report.meets(needs)
+  run = @missed(phase) else return not is_miss
+  first = was.missed(phase)?.since else report.at
+  is_miss
+    and run.until == report.at
+    and run.since == if 0s <= report.at - first <= report.since_dawn() { first } else { report.at }
+}
+
 pub spec fn Tray.is_done(self) -> Bool {
   @stage + 1 == @stages.size and @earned >= @stages[@stage].hours * 1h
 }

@@ -3,11 +3,13 @@ import ./samples { between, cold, stage, warm }
 
 const chill_then_warm = Tray { sample: "", stages: [stage(1, cold), stage(1, warm)] }
 
-// Returns the tray after these reports, each of which is a minute and a temperature.
+// Returns the tray after these reports, each of which is a minute and a temperature. Its cabinet's
+// program always suits it.
 fn after(start: Tray, reports: [(Int, Level)]) -> Tray {
   var tray = start
   for (minute, celsius) in reports {
-    tray.observe(Report { at: Moment.epoch() + minute * 1m, reading: samples.reading(celsius) })
+    report = Report { at: Moment.epoch() + minute * 1m, reading: samples.reading(celsius) }
+    tray.observe(report, tray.needs().middle())
   }
 
   tray
