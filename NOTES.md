@@ -17,6 +17,8 @@
 - **Should a day that isn't reported count as missed?** It doesn't, since only readings can miss a
   need. So a cabinet that's silent every day and cold every night still earns a tray its nights. The
   tray is listed only while the cabinet is `silent`.
+- **Should botanists be told of stored trays that lack `day_hours`?** They're kept as they are, and
+  never need day or night, so they can still finish without a warm day. Nothing marks them.
 - **Should a tray be listed whenever it has stopped earning?** It isn't if its cabinet reports every
   20 minutes, or is at 30 °C with one good report each hour. That cabinet stays `working`, and its
   trays earn nothing. We could list a tray by how little it has earned lately.

@@ -59,7 +59,8 @@ Each of those settings is a comma-separated list of `name:token`. It listens on 
 A stage's `needs` and a cabinet's `limits` have a range for `day_celsius` and `night_celsius`, and
 may have one for `humidity_percent`, `light_percent` (by day) and `day_hours`. All of these numbers,
 and a reading's, have at most one decimal place. **The day starts at 06:00 UTC,** and nights are
-dark. A cabinet should report about every five minutes.
+dark. A stage whose day and night temperatures differ, or whose light can't be 0, has to give
+`day_hours`, and not as 0 to 24. A cabinet should report about every five minutes.
 
 A plan has three lists: `moves`, `stranded` for trays that have to move and have nowhere to go, and
 `take_out` for finished ones. Each entry has a `tray`, `from`, `to` and a `reason`, which is
@@ -124,6 +125,7 @@ checked then too.
 - That no tray is moved without cause, and that one whose needs are missed reaches a sound cabinet.
 - Which moves are accepted that aren't on a list, apart from the limit on places.
 - What a tray earns over days of reports, taken together (2, 9). src/diary.tests has a plain model.
+- That a new stage has to give `day_hours` if its days and nights differ.
 - Noticing drift, and noticing that a tray's needs are being missed.
 - Signing in, who may call each route, and that no other reply gives away a key.
 - The JSON that's sent, and what survives a crash.

@@ -57,6 +57,13 @@ pub fn Ranges.allow(self, program: Program) -> Bool {
     and @day_hours.has(program.day_hours)
 }
 
+// Whether a cabinet could meet these needs with no day at all, though they ask for one that's
+// unlike the night.
+pub fn Ranges.lacks_day_hours(self) -> Bool {
+  @day_hours == Range { min: 0, max: 24 }
+    and (@day_celsius != @night_celsius or not @light_percent.has(0))
+}
+
 // Returns the programs that both allow, or none if there aren't any.
 pub fn Ranges.overlap(self, other: Ranges) -> Ranges? {
   claim every program: Program {

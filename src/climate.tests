@@ -32,3 +32,20 @@ test "a tray that's expected is suited too, but never at the cost of one that's 
 }
 
 expect choose_program(between(-0.2, -0.1), [])?.day_celsius == -0.1
+
+test "a stage lacks day_hours if it allows any, and its day is unlike its night" {
+  any_light = Range { min: 0, max: 100 }
+  (night_celsius, light_percent, is_unlike) = each(
+    (Range { min: 3, max: 7 }, any_light, false),
+    (Range { min: 3, max: 7 }, Range { min: 0, max: 0 }, false),
+    (Range { min: 3, max: 7 }, Range { min: 0.1, max: 100 }, true),
+    (Range { min: 3, max: 7.1 }, any_light, true),
+    (Range { min: 3.1, max: 7 }, any_light, true),
+  )
+
+  needs = Ranges { day_celsius: Range { min: 3, max: 7 }, night_celsius, light_percent }
+  expect needs.lacks_day_hours() == is_unlike
+  for day_hours in [Range { min: 0.1, max: 24 }, Range { min: 0, max: 23.9 }] {
+    expect not Ranges { ..needs, day_hours }.lacks_day_hours()
+  }
+}

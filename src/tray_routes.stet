@@ -44,6 +44,12 @@ fn view(label: Str, tray: Tray) -> TrayView {
 data NewTray is Json { label: Label, sample: Description = "", stages: Stages }
 
 fn add(botanist: Botanist, request: Request, new: NewTray) -> Response {
+  // This isn't a rule of Stage, since trays that are already stored may break it.
+  if new.stages.find_where(stage => stage.needs.lacks_day_hours()) is some(at) {
+    refusal = error.bad_request("must be narrower than 0 to 24 if day and night differ")
+    fail error.with_field(refusal, "stages[{at}].needs.day_hours")
+  }
+
   database.write(request, botanist.by, (state, _) => {
     if state.trays.has(new.label) { fail error.conflict(code: "label_taken") }
     tray = Tray { sample: new.sample, stages: new.stages }
