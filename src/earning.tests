@@ -1,9 +1,10 @@
-// What a tray earns over days of reports. These go straight to the State, so their times are exact.
+// What a tray earns over days of reports, and whether it's listed. The reports go straight to the
+// State, so their times are exact.
 import ./cabinet { Cabinet }
 import ./climate { Level, Range, Ranges }
 import ./planner { Reason }
 import ./reading { Report }
-import ./samples { alternating, any_climate, cold, stage }
+import ./samples { alternating, any_climate, between, cold, stage }
 import ./state { State }
 import ./tray { Stages, Tray }
 
@@ -82,15 +83,57 @@ test "a silence doesn't join the end of one day to the start of the next" {
   expect state.seconds("t") == 600
 }
 
-test "a tray whose night was missed earns nothing by day, until it's moved" {
+test "a tray whose night was missed earns nothing by day, and is listed, until it's moved" {
   var state = holding([("t", [stage(1000, alternating)])])
   state.run(20, 6h, 15h + 50m)
   state.run(6.5, 16h, 29h + 50m)
   state.run(20, 30h, 33h)
   expect state.cabinet("A").status(moment(33h)) == :working and state.seconds("t") == 35_400
+  expect state.listed(33h) == [("t", :needs_not_met)]
 
   state.add_cabinet("B", 33h)
   state.put_in("t", "B", moment(33h))
   for utc in [33h + 10m, 33h + 20m] { state.report("B", 20, utc) }
-  expect state.seconds("t") == 36_000
+  expect state.seconds("t") == 36_000 and state.listed(33h + 20m).is_empty()
+}
+
+// ## Trays that are earning nothing
+
+test "a tray is listed if its cabinet reports too seldom, until it earns again" {
+  var state = holding([("c", [stage(1000, cold)])])
+  state.run(5, 9h + 30m, 9h + 40m)
+  for step in 0..6 { state.report("A", 5, 10h + step * 20m) }
+  expect state.listed(11h + 40m).is_empty()
+  state.report("A", 5, 12h)
+  expect state.listed(12h) == [("c", :needs_not_met)] and state.seconds("c") == 600
+  state.report("A", 5, 12h + 5m)
+  expect state.listed(12h + 5m).is_empty() and state.seconds("c") == 900
+}
+
+test "a tray is listed if its cabinet is good only once an hour" {
+  var state = holding([("c", [stage(1000, cold)])])
+  for hour in [9h, 10h, 11h] {
+    state.report("A", 5, hour)
+    state.run(30, hour + 10m, hour + 50m)
+  }
+
+  expect state.listed(11h + 50m) == [("c", :needs_not_met)]
+}
+
+test "a tray that's earning nothing stays listed when the clock is set back" {
+  var state = holding([("c", [stage(1000, between(4, 6))])])
+  state.run(6.5, 9h, 12h)
+  state.report("A", 6.5, 10h)
+  expect state.listed(10h) == [("c", :needs_not_met)]
+}
+
+test "a tray that's earning nothing keeps its reason, though its cabinet's trays have diverged" {
+  var state = holding([
+    ("narrow", [stage(1000, between(4, 6))]),
+    ("quick", [stage(1, cold), stage(1000, between(18, 22))]),
+  ])
+
+  state.run(6.5, 9h, 12h)
+  state.add_cabinet("B", 12h)
+  for _ in 0..2 { expect state.listed(12h) == [("narrow", :needs_not_met)] }
 }
