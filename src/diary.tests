@@ -15,7 +15,7 @@ fn is_in(level: Level, range: Range) -> Bool { range.min <= level <= range.max }
 // What a report meant for the days, or for the nights.
 data Verdict { is_needed: Bool, is_met: Bool }
 
-data Entry { minute: Int, is_suited: Bool, verdicts: [Verdict; 2] }
+data Entry { minute: Int, is_suited: Bool, verdicts: [Verdict; 2], has_earned: Bool = false }
 
 fn Entry.new(minute: Int, celsius: Level, program: climate.Program, needs: Ranges) -> Entry {
   since_dawn = (minute - 6 * 60).floor_mod(day_minutes)
@@ -60,12 +60,17 @@ fn Diary.is_held_back(self, phase: Size) -> Bool {
 fn Diary.hear(edit self, minute: Int, celsius: Level, program: climate.Program) {
   entry = Entry(minute, celsius, program, @stages[@stage].needs)
   may_earn = entry.is_suited and entry.is_good() and not @is_held_back(0) and not @is_held_back(1)
-  if may_earn and @entries.last() is some(last) and last.is_good() and minute - last.minute <= 15 {
-    @minutes += minute - last.minute
-  }
-
+  gap = if @entries.last() is some(last) and last.is_good() { minute - last.minute } else { 0 }
+  has_earned = may_earn and 0 < gap <= 15
+  if has_earned { @minutes += gap }
   if @minutes >= @stages[@stage].hours * 60 { self = Diary { stages: @stages, stage: @stage + 1 } }
-  @entries.push(Entry(minute, celsius, program, @stages[@stage].needs))
+  @entries.push(Entry { ..Entry(minute, celsius, program, @stages[@stage].needs), has_earned })
+}
+
+fn Diary.has_stalled(self) -> Bool {
+  before = @entries.find_last_where(entry => entry.has_earned or not entry.is_suited) else -1
+  idle = @entries[before + 1..]
+  not idle.is_empty() and idle[idle.size - 1].minute - idle[0].minute >= 120
 }
 
 fn one_of<T: Copy>(edit rng: Rng, choices: [T]) -> T { choices[rng.below(choices.size)] }
@@ -100,7 +105,12 @@ fn Bank.report(edit self, celsius: Level) {
   @state.edit_cabinet("A", cabinet => cabinet.return_to_service())
 }
 
-test "a tray earns what a diary of its cabinet's reports shows" (seed: u64) {
+fn Bank.is_listed_as_stalled(self) -> Bool {
+  var asked = copy @state  // So that no place is reserved.
+  asked.replan(@now()).stranded.any(move => move.tray == "t" and move.reason == :needs_not_met)
+}
+
+test "a tray earns, and is listed, as a diary of its cabinet's reports shows" (seed: u64) {
   var rng = random.new(seed)
   stages = [stage(1, cold), stage(6, any_needs(edit rng)), stage(100_000, any_needs(edit rng))]
   var bank = Bank(stages, rng.below(144) * 10), diary = Diary { stages }
@@ -115,6 +125,7 @@ test "a tray earns what a diary of its cabinet's reports shows" (seed: u64) {
       bank.report(celsius)
       tray = bank.state.tray("t")
       expect (tray.stage, tray.earned) == (diary.stage, diary.minutes * 1m)
+      expect diary.has_stalled() == bank.is_listed_as_stalled()
     }
 
     if rng.chance(0.1) {

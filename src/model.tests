@@ -36,7 +36,7 @@ data ModelTray {
   earned_ticks: Int = 0,
   cabinet: Text? = none,
   met_at: Int? = none,
-  missed_since: Int? = none,
+  idle_since: Int? = none,
   is_stalled: Bool = false,
 }
 
@@ -45,17 +45,18 @@ fn ModelTray.band(self) -> Band { @stages[@stage].band }
 fn ModelTray.is_finished(self) -> Bool { @earned_ticks == @stages[@stage].hours * ticks_in_hour }
 
 fn ModelTray.hear(edit self, celsius: Level, program: Level, now: Int) {
-  earns = @band().has(program) and @band().has(celsius) and @met_at == now - 1
-  if earns and not @is_finished() { @earned_ticks += 1 }
+  // A second report in the same tick earns a moment, which is too short to count here.
+  earns = @band().has(program) and @band().has(celsius) and @met_at is some(at) and now - at <= 1
+  if earns and @met_at != now and not @is_finished() { @earned_ticks += 1 }
   if @is_finished() and @stage + 1 < @stages.size {
     @stage += 1
     @earned_ticks = 0
   }
 
   @met_at = if @band().has(celsius) { now } else { none }
-  is_missed = @band().has(program) and not @band().has(celsius)
-  @missed_since = if is_missed { @missed_since else now } else { none }
-  @is_stalled = now - (@missed_since else now) >= 2 * ticks_in_hour
+  is_idle = @band().has(program) and not earns
+  @idle_since = if is_idle { @idle_since else now } else { none }
+  @is_stalled = now - (@idle_since else now) >= 2 * ticks_in_hour
 }
 
 fn share_a_program(trays: [ModelTray]) -> Bool {
@@ -96,7 +97,7 @@ fn Model.move(edit self, at: Size, cabinet: Text?) {
     ..@trays[at],
     cabinet,
     met_at: none,
-    missed_since: none,
+    idle_since: none,
     is_stalled: false,
   }
 }
