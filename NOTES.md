@@ -19,9 +19,6 @@
   tray is listed only while the cabinet is `silent`.
 - **Should botanists be told of stored trays that lack `day_hours`?** They're kept as they are, and
   never need day or night, so they can still finish without a warm day. Nothing marks them.
-- **Should a tray be listed whenever it has stopped earning?** It isn't if its cabinet reports every
-  20 minutes, or is at 30 °C with one good report each hour. That cabinet stays `working`, and its
-  trays earn nothing. We could list a tray by how little it has earned lately.
 - **Should a cabinet that's going wrong take more trays?** It does until it has drifted, even after 110
   minutes at 30 °C above its program. So does one where another tray has stalled or is stranded. Turning
   them away would strand more trays.
@@ -43,6 +40,8 @@
 8. A cabinet's key is shown once, to the technician who asked for it.
 9. A tray whose days or nights were missed for two hours, under a program that suits it, earns nothing
    until they're met again or it's moved.
+10. A tray whose cabinet's reports have earned it nothing for two hours, under a program that suits it,
+    is on the list unless it has finished.
 
 ## Other rules that a user would notice
 - A program is in the middle of the ranges that its trays share. It also suits trays that are on
@@ -66,17 +65,18 @@
 - A cabinet is away from its program if it's off by over 2 °C, or 10 points of humidity or light.
 - A cabinet that's `drifted`, `failed` or `withdrawn` stays so until a technician returns it to
   service. One that's `silent`, as a new one is, is `working` again at its next report.
-- A tray is listed to move if a program that suits it has missed its needs for two unbroken hours.
-  For the rest of that stage, that cabinet is its last resort. If only such cabinets can take it,
-  it tries them in turn.
+- A tray has stalled once reports have earned it nothing for two hours, under a program that suits it,
+  from the first such report to the latest. It's listed until it earns or is moved, as `needs_not_met`
+  if its cabinet is working. For the rest of that stage, that cabinet is its last resort. If only such
+  cabinets can take it, it tries them in turn.
 - When stages diverge, the trays that the old program doesn't suit leave, unless moving the others
-  takes fewer moves or is the only way to place them all. A tray whose needs are missed leaves either
+  takes fewer moves or is the only way to place them all. A tray that has stalled leaves either
   way, so its move isn't counted. Meanwhile, the cabinet can still take trays that its old program
   suits. A plan sends it none if it might leave that program partway through the list: if no tray that
   it suits is sure to stay, or if one that it doesn't suit could share another program with those that
   stay.
-- Free places go first to trays in cabinets that aren't working, then diverged ones, then those whose
-  needs are missed, and last to the bench.
+- Free places go first to trays in cabinets that aren't working, then diverged ones, then those that
+  have stalled, and last to the bench.
 - A tray keeps its destination from plan to plan while it can, but one on the bench may lose it to a
   tray from a cabinet. Reservations don't expire, and are revised at each plan.
 - A listed move is dropped once it has no cause, as when an outage ends or the tray that was in the way

@@ -101,9 +101,10 @@ and don't rule out a request that fails or panics, so tests show that good reque
   last half hour. The planner leaves each cabinet one program that suits both the trays that it's sent
   and those that aren't on the list, so trays that can't share a program aren't all left off it. This
   leaves out stranded trays, and the time while a list is half done.
-- **Trays in trouble (5).** An unfinished tray is on the list if it's on the bench, its cabinet isn't
-  working, or it's recorded as having had its needs missed for two hours. A finished tray in a
-  cabinet is listed to be taken out.
+- **Trays in trouble (5, 10).** An unfinished tray is on the list if it's on the bench, its cabinet
+  isn't working, or it has stalled. Each report that earns it nothing, under a program that suits it,
+  adds to a run, and two hours of that is a stall. No route ends one unless the tray earns or is moved.
+  A finished tray in a cabinet is listed to be taken out.
 - **Keys (8).** What staff are shown of a cabinet, or refused, doesn't depend on any stored key.
 
 The proofs about a list stop before its JSON is written, and a list that called every tray stranded
@@ -122,11 +123,12 @@ checked then too.
 - That the planner is given just the trays that are stored, and its list is passed on unchanged (4).
 - That a refuge is found when an untroubled cabinet has room, which one is chosen, and each entry's
   `from` and `reason`.
-- That no tray is moved without cause, and that one whose needs are missed reaches a sound cabinet.
+- That no tray is moved without cause, and that one that has stalled reaches a sound cabinet.
 - Which moves are accepted that aren't on a list, apart from the limit on places.
-- What a tray earns over days of reports, taken together (2, 9). src/diary.tests has a plain model.
+- What a tray earns, and when it's listed, over days of reports taken together (2, 9, 10).
+  src/diary.tests has a plain model.
 - That a new stage has to give `day_hours` if its days and nights differ.
-- Noticing drift, and noticing that a tray's needs are being missed.
+- Noticing drift.
 - Signing in, who may call each route, and that no other reply gives away a key.
 - The JSON that's sent, and what survives a crash.
 

@@ -514,6 +514,20 @@ test "a tray whose narrow range is missed for two hours moves, and the others st
   })
 }
 
+test "a tray is listed if its cabinet reports every 20 minutes" {
+  with_server(() => {
+    a = start_cabinet("A", 1)
+    add_tray_in("A", "c", [stage(9, cold)])
+    for _ in 0..8 {
+      wait(20m)
+      _ = report(a, 5)
+    }
+
+    expect replan().json_at("stranded")
+      == `[{"tray":"c","from":"A","to":null,"reason":"needs_not_met"}]`
+  })
+}
+
 test "a tray isn't sent back to a cabinet that missed its needs, while another is free" {
   with_server(() => {
     (a, b, c) = (start_cabinet("A", 2), start_cabinet("B", 2), start_cabinet("C", 2))

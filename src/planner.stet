@@ -232,9 +232,15 @@ fn Draft.keep_promises(edit self, promised: Map<Text, Size>) -> List<List<Leaver
     }
 
     reason = reason_to_leave(@rooms[at])
+    stalled_reason = if reason == :no_shared_program { :needs_not_met } else { reason }
     leavers = site.trays
       .filter(tray => not tray.is_finished and (tray.is_stalled or reason != :needs_not_met))
-      .map(tray => Leaver { tray, site: at, reason })
+      .map(tray => Leaver {
+        tray,
+        site: at,
+        reason: if tray.is_stalled { stalled_reason } else { reason },
+      })
+
     undecided.push(@keep(leavers, promised))
   }
 
@@ -260,7 +266,7 @@ fn Draft.gather(self, undecided: [List<Leaver>], reason: Reason) -> List<Leaver>
 }
 
 // Separates the trays in each cabinet where they have diverged. Returns those that could stay for
-// that, but whose needs are being missed.
+// that, but have stalled.
 fn Draft.separate_all(edit self, undecided: [List<Leaver>]) -> List<Leaver> {
   require undecided.size == @rooms.size
   proved require every at, leavers in undecided { @accounts_for(at, leavers) and @knows(leavers) }
@@ -306,9 +312,7 @@ fn only_stalled(trays: [Leaver]) -> List<Leaver> {
     if leaver.tray.is_stalled { includes(result, leaver.tray) }
   }
 
-  trays
-    .filter(leaver => leaver.tray.is_stalled)
-    .map(leaver => Leaver { ..leaver, reason: :needs_not_met })
+  trays.filter(leaver => leaver.tray.is_stalled)
 }
 
 fn finished(site: Site) -> List<Move> {

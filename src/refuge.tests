@@ -85,8 +85,10 @@ test "every tray ends up earning, if a sound cabinet has room for it" (
   bank.report_after(0s)
   for _ in 0..12 {
     bank.follow_list(by_bench)
-    for time in [5m, 5m, 2h] { bank.report_after(time) }
+    for _ in 0..10 { bank.report_after(15m) }
   }
 
-  expect bank.state.trays.all().values().all(tray => tray.met_at == bank.now)
+  before = bank.state.trays.all().to_map()
+  bank.report_after(5m)
+  expect before.all((label, tray) => bank.state.tray(label).earned == tray.earned + 5m)
 }

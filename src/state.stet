@@ -267,8 +267,8 @@ pub fn State.replan(edit self, now: Moment) -> Plan {
   plan
 }
 
-// An unfinished tray has to move if it's on the bench, its cabinet isn't working, or its needs have
-// been missed for two hours.
+// An unfinished tray has to move if it's on the bench, its cabinet isn't working, or it has earned
+// nothing for two hours.
 spec fn State.has_to_move(self, tray: Tray, now: Moment) -> Bool {
   if tray.is_done() { return false }
   name = tray.cabinet else return true
@@ -376,7 +376,6 @@ fn State.pass_to_trays(edit self, name: Str, report: Report, running: Program?) 
     prove @trays.row(label)?.cabinet == name
     var observed = tray
     observed.observe(report, running)
-    observed.watch_for_stall(report, running)
     @trays.put(label, observed)
   }
 }
@@ -396,6 +395,7 @@ spec fn is_passed_on(
       and earns_what_is_shown(was, tray, report, running)
       and tray.counts_misses(was, :day, report, running)
       and tray.counts_misses(was, :night, report, running)
+      and tray.counts_idle_time(was, report, running)
   } else {
     identical(after, before)
   }
@@ -466,6 +466,19 @@ pub State is saved_state.Stored {
     kept_holds_last =
       tx.keeps_rule("a tray is held back until what it missed is met, or it's moved", holds_last)
     proved require kept_holds_last
+
+    stalls_last = trays.all_changes(before.trays, (_, old_tray, new_tray) => {
+      was = old_tray else return true
+      tray = new_tray else return true
+      (tray.cabinet, tray.stage, tray.earned) != (was.cabinet, was.stage, was.earned)
+        or was.cabinet is none
+        or was.is_finished()
+        or not lasts_two_hours(was.unmet)
+        or lasts_two_hours(tray.unmet)
+    })
+
+    kept_stalls_last = tx.keeps_rule("a tray stays stalled until it earns or is moved", stalls_last)
+    proved require kept_stalls_last
 
     // Otherwise a tray could miss a bad report, and earn the time on both sides of it.
     reports_reach_trays = cabinets.all_changes(before.cabinets, (name, old_cabinet, cabinet) => {

@@ -22,7 +22,7 @@ pub data Tray {
   earned: Duration = 0s,   // toward the current stage
   cabinet: Text? = none,   // Where it is, unless it's on the bench.
   met_at: Moment? = none,  // When its cabinet last reported, if that met the current stage's needs.
-  unmet: Lapse? = none,    // Reports that missed its needs under a program that suits them.
+  unmet: Lapse? = none,    // Reports that earned it nothing, under a program that suits it.
   // The cabinets where it has stalled in the current stage, with the latest last.
   stalled_in: List<Text> = [],
   // Reports that missed its needs while it needed day, or night. A long run is kept until those
@@ -83,10 +83,16 @@ pub fn Tray.observe(edit self, report: Report, running: Program?) {
   claim @stages == old @stages and @cabinet == old @cabinet
   claim @counts_misses(old self, :day, report, running)
   claim @counts_misses(old self, :night, report, running)
+  claim @counts_idle_time(old self, report, running)
 
   may_earn = @is_suited_by(running) and not @is_held_back() and report.meets(@needs())
   gap = report.at - (@met_at else report.at)
-  if may_earn and 0s < gap <= longest_gap { @earn(gap) }
+  if may_earn and 0s < gap <= longest_gap {
+    @earn(gap)
+    @unmet = none
+  } else {
+    @watch_for_stall(report, running)
+  }
 
   @met_at = if report.meets(@needs()) { report.at } else { none }
   @missed_day = @missed_after(@missed_day, :day, report, running)
@@ -116,11 +122,13 @@ fn Tray.earn(edit self, time: Duration) {
   }
 }
 
-// A cabinet can be close enough to its program to count as sound, and still miss a narrow range.
-// `running` is the program that the cabinet had when it made this report.
-pub fn Tray.watch_for_stall(edit self, report: Report, running: Program?) {
-  is_let_down = @is_suited_by(running) and not report.meets(@needs())
-  @unmet = if is_let_down { lapse.extended(@unmet, report.at) } else { none }
+// Counts a report that earned nothing. A cabinet can pass for sound, and still miss a narrow range
+// or report too seldom.
+fn Tray.watch_for_stall(edit self, report: Report, running: Program?) {
+  // Once it has stalled it stays so, even if the clock is set back.
+  if lapse.is_long(@unmet) { return }
+
+  @unmet = if @is_suited_by(running) { lapse.extended(@unmet, report.at) } else { none }
   if lapse.is_long(@unmet) and @cabinet is some(name) {
     @stalled_in = @stalled_in.filter(other => other != name) + [name]
   }
@@ -168,6 +176,19 @@ pub spec fn Tray.counts_misses(
   is_miss
     and run.until == report.at
     and run.since == if 0s <= report.at - first <= report.since_dawn() { first } else { report.at }
+}
+
+// A tray that has stalled stays so until it earns. Any other counts from the first report that
+// earned it nothing, under a program that suits it.
+pub spec fn Tray.counts_idle_time(self, was: Tray, report: Report, running: Program?) -> Bool {
+  if was.is_done() { return true }
+  if @stage != was.stage or @earned != was.earned { return @unmet is none }
+  if was.has_stalled() { return @has_stalled() }
+
+  run = @unmet else return not @accepts(running)
+  @accepts(running)
+    and run.until == report.at
+    and run.since == min(was.unmet?.since else report.at, report.at)
 }
 
 pub spec fn Tray.is_done(self) -> Bool {

@@ -63,7 +63,7 @@ test "a tray remembers each cabinet where it has stalled, until its stage ends" 
     tray.move_to(copy name)
     for time in [0s, missed_for] {
       report = Report { at: Moment.epoch() + time, reading: samples.reading(8) }
-      tray.watch_for_stall(report, cold.middle())
+      tray.observe(report, cold.middle())
     }
   }
 
