@@ -454,6 +454,28 @@ test "a tray isn't sent to a cabinet that an earlier list is changing over" {
   })
 }
 
+test "a listed move gives way to a failed cabinet's tray" {
+  with_server(() => {
+    (a, b, d) = (start_cabinet("A", 2), start_cabinet("B", 1), start_cabinet("D", 1))
+    add_tray_in("A", "slow", [stage(1000, cold)])
+    add_tray_in("A", "quick", [stage(1, cold), stage(1000, between(18, 22))])
+    add_tray_in("D", "d", [stage(1000, cold)])
+    run_for(1h, [(a, 5), (b, 5), (d, 5)])
+    expect replan().json_at("moves")
+      == `[{"tray":"quick","from":"A","to":"B","reason":"no_shared_program"}]`
+
+    expect d.post("/cabinets/D/faults", `{"description":"compressor"}`).status() == 204
+    plan = replan()
+    expect plan.json_at("moves")
+      == `[{"tray":"d","from":"D","to":"B","reason":"cabinet_not_working"}]`
+    expect plan.json_at("stranded")
+      == `[{"tray":"quick","from":"A","to":null,"reason":"no_shared_program"}]`
+    refusal = put_in("quick", "B")
+    expect refusal.status() == 409 and refusal.text_at("error") == "cabinet_full"
+    expect put_in("d", "B").status() == 204
+  })
+}
+
 test "a cabinet that's heard from again isn't emptied because its stages have diverged" {
   with_server(() => {
     (a, b, c) = (start_cabinet("A", 3), start_cabinet("B", 3), start_cabinet("C", 3))

@@ -185,6 +185,65 @@ test "nor is it one if it would change its program when only some of the trays h
   expect refuge_in(trays, [site("B", 2, warm, [tray("w1", warm)])]) == "w>B d>?"
 }
 
+// ## Giving way
+
+fn stalled_tray(label: Str, needs: Ranges) -> Summary {
+  Summary { ..tray(label, needs), is_stalled: true }
+}
+
+test "a move gives way to a failed cabinet's tray, and goes elsewhere if it can" {
+  sites = [
+    site("A", 1, warm, [stalled_tray("w", warm)]),
+    site("B", 1, cold, []),
+    site("D", 1, cold, [tray("d", cold)]).drifted(),
+  ]
+
+  expect outline(sites, earlier: [("w", "B")]) == "d>B w>?"
+  warm_refuge = site("C", 2, warm, [tray("w1", warm)])
+  expect outline(sites + [warm_refuge], earlier: [("w", "B")]) == "d>B w>C"
+}
+
+test "one failed cabinet's tray gives way to another's, if both then have a refuge" {
+  failed = site("D", 2, cold, [tray("any", between(0, 30)), tray("c", cold)]).drifted()
+  sites = [site("A", 2, cold, [tray("c1", cold)]), failed]
+  expect outline(sites, earlier: [("any", "A")]) == "any>A c>?"
+  warm_refuge = site("B", 2, warm, [tray("w", warm)])
+  expect outline(sites + [warm_refuge], earlier: [("any", "A")]) == "any>B c>A"
+}
+
+test "only as many moves give way as it takes" {
+  sites = [
+    site("A", 3, cold, ["s1", "s2", "s3"].map(label => stalled_tray(label, cold))),
+    site("B", 3, cold, []),
+    site("D", 3, cold, ["d1", "d2", "d3"].map(label => tray(label, cold))).drifted(),
+    site("E", 1, cold, []),
+  ]
+
+  earlier: List<(Text, Text)> = [("s1", "B"), ("s2", "B"), ("s3", "E"), ("d3", "B")]
+  made = plan(sites, [], Map.of_pairs(earlier), now)
+  expect made.stranded.map(move => move.from) == ["A", "A"]
+  expect made.moves.count(
+    move => earlier.any(((label, to)) => move.tray == label and move.to == to)
+  ) == 2
+  expect made.moves.any(move => move.tray == "d3" and move.to == "B")
+}
+
+test "a move that's in nobody's way keeps its destination while another gives way" {
+  hot = between(30, 35)
+  sites = [
+    site("A", 2, cold, [stalled_tray("c", cold), stalled_tray("h", hot)]),
+    site("B", 2, cold, [tray("c1", cold)]),
+    site("D", 2, cold, [tray("d", cold), tray("w", warm)]).drifted(),
+    site("H1", 2, hot, [tray("h1", hot)]),
+    site("H2", 9, hot, [tray("h2", hot)]),
+    site("W1", 2, warm, [tray("w1", warm)]),
+    site("W2", 9, warm, [tray("w2", warm)]),
+  ]
+
+  expect outline(sites) == "d>B w>W1 h>H1 c>?"
+  expect outline(sites, earlier: [("c", "B"), ("h", "H2"), ("w", "W2")]) == "h>H2 d>B w>W2 c>?"
+}
+
 // ## Generated banks
 
 // Small numbers make ranges overlap, and cabinets fill up. A band is a range of whole degrees.
