@@ -412,11 +412,60 @@ test "no tray is moved without cause, whatever was listed before" (drawn: DrawnB
   }
 }
 
+fn Plan.destinations(self) -> Map<Text, Text> {
+  Map.of(@moves, move => (move.tray, move.to else panic("a move has a destination")))
+}
+
+fn Bank.left_in_failed(self, made: Plan) -> Int {
+  moved = made.destinations()
+  @sites
+    .filter(at => at.cabinet.outage is not none)
+    .sum(at => at.trays.count(held => not held.is_finished and not moved.has(held.label)))
+}
+
+test "an earlier list never leaves more trays in failed cabinets" (drawn: DrawnBank, seed: u64) {
+  var rng = random.new(seed)
+  bank = drawn.build()
+  afresh = bank.left_in_failed(plan(bank.sites, bank.bench, Map(), now))
+  for _ in 0..8 {
+    made = plan(bank.sites, bank.bench, bank.any_earlier_list(edit rng), now)
+    expect bank.left_in_failed(made) <= afresh
+  }
+}
+
+test "when a cabinet fails, only moves that are in the way change, and only once" (
+  drawn: DrawnBank,
+  failing: Small,
+) {
+  var bank = drawn.build()
+  first = plan(bank.sites, bank.bench, Map(), now)
+  bank.sites[failing] = bank.sites[failing].drifted()
+  second = plan(bank.sites, bank.bench, first.destinations(), now)
+  (before, after) = (first.destinations(), second.destinations())
+
+  // These have to leave, whatever happens to the others.
+  troubled = bank.sites.flat_map(at => {
+    at.trays.filter(held => held.is_stalled or at.cabinet.outage is not none)
+  })
+
+  for at in bank.sites.filter(at => at.cabinet.outage is none and has_program(at, at.trays)) {
+    for other in troubled.filter(other => before.get(other.label) == at.name) {
+      together = at.trays + bank.arriving(second, at) + [other]
+      is_in_the_way = together.size > at.cabinet.places or not has_program(at, together)
+      expect after.get(other.label) == at.name or is_in_the_way
+    }
+  }
+
+  again = plan(bank.sites, bank.bench, after, now).destinations()
+  expect troubled.all(
+    other => not after.has(other.label) or again.get(other.label) == after.get(other.label)
+  )
+}
+
 test "asking again doesn't send a cabinet's tray somewhere else" (drawn: DrawnBank) {
   bank = drawn.build()
   first = plan(bank.sites, bank.bench, Map(), now)
-  earlier = Map.of(first.moves, move => (move.tray, move.to else panic("a move has a destination")))
-  second = plan(bank.sites, bank.bench, earlier, now)
+  second = plan(bank.sites, bank.bench, first.destinations(), now)
   for move in first.moves.filter(move => move.from is not none) {
     expect second.moves.any(again => again.tray == move.tray and again.to == move.to)
   }
