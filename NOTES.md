@@ -10,10 +10,6 @@
 - **When has a cabinet drifted or failed?** We chose two hours away from its program, 30 minutes of
   silence, or a fault that it reports. The seed bank should confirm these figures. The two hours run
   on through a silence, so two bad reports a day apart are a drift.
-- **Should a listed move give way to a better one?** It doesn't while it has a cause, since someone
-  may be working from that list. So a failed cabinet's tray can be stranded where a fresh start would
-  place it, and many trays can stay listed where moving one would now do. A move is recorded before
-  the tray is carried, so cancelling it would cost only a refusal.
 - **Should a day that isn't reported count as missed?** It doesn't, since only readings can miss a
   need. So a cabinet that's silent every day and cold every night still earns a tray its nights. The
   tray is listed only while the cabinet is `silent`.
@@ -42,6 +38,7 @@
    until they're met again or it's moved.
 10. A tray whose cabinet's reports have earned it nothing for two hours, under a program that suits it,
     is on the list unless it has finished.
+11. An earlier list never leaves more trays stranded in cabinets that aren't working.
 
 ## Other rules that a user would notice
 - A program is in the middle of the ranges that its trays share. It also suits trays that are on
@@ -79,11 +76,14 @@
   have stalled, and last to the bench.
 - A tray keeps its destination from plan to plan while it can, but one on the bench may lose it to a
   tray from a cabinet. Reservations don't expire, and are revised at each plan.
+- Moves give way if keeping them all would strand more trays in cabinets that aren't working than a
+  first list would. Even a move out of such a cabinet may. The ones that are in nobody's way are kept.
+  A tray that gives way is sent elsewhere or stranded, and its old move is no longer on the list.
 - A listed move is dropped once it has no cause, as when an outage ends or the tray that was in the way
   finishes. The other moves from that cabinet are then planned afresh, and may go somewhere else.
 - The planner is greedy, and never moves trays out of an untroubled cabinet to make room. So it can
   list a tray as stranded that a technician could fit in by rearranging others, and asking again may
-  add a move.
+  add a move. For the same reason, it may cancel a move that some rearranging could have kept.
 - A move that isn't on the list is accepted if the cabinet is working, has an unreserved place and can
   suit the tray along with those that it expects.
 - An unfinished tray that's taken out keeps its progress, and is listed to be put back. To abandon it

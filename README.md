@@ -65,7 +65,8 @@ dark. A stage whose day and night temperatures differ, or whose light can't be 0
 A plan has three lists: `moves`, `stranded` for trays that have to move and have nowhere to go, and
 `take_out` for finished ones. Each entry has a `tray`, `from`, `to` and a `reason`, which is
 `cabinet_not_working`, `no_shared_program`, `needs_not_met`, `on_bench` or `finished`. The moves can
-be made in any order, though one may be refused if a cabinet fails or a stage ends in the meantime.
+be made in any order, though one may be refused if a cabinet fails or a stage ends in the meantime,
+or if a later list has given its place to a tray from a cabinet that isn't working.
 Ask again afterward, since they may have made room for a stranded tray.
 
 ## Limits
@@ -105,6 +106,9 @@ and don't rule out a request that fails or panics, so tests show that good reque
   isn't working, or it has stalled. Each report that earns it nothing, under a program that suits it,
   adds to a run, and two hours of that is a stall. No route ends one unless the tray earns or is moved.
   A finished tray in a cabinet is listed to be taken out.
+- **Giving way (11).** Whatever was listed before, the planner strands no more trays as
+  `cabinet_not_working` than it would with nothing listed. That holds because it makes a first list to
+  compare with, and would use that one if its own were worse.
 - **Keys (8).** What staff are shown of a cabinet, or refused, doesn't depend on any stored key.
 
 The proofs about a list stop before its JSON is written, and a list that called every tray stranded
@@ -120,10 +124,12 @@ checked then too.
   is half done or a stranded tray is still there (4, 7). Drawn days of work run through the server
   and a plain model (src/model.tests), with lists left unfinished and the bank changed between them.
   src/any_order.tests does the same for cabinets that differ.
-- That the planner is given just the trays that are stored, and its list is passed on unchanged (4).
+- That the planner is given just the trays that are stored, and its list is passed on unchanged
+  (4, 11).
 - That a refuge is found when an untroubled cabinet has room, which one is chosen, and each entry's
   `from` and `reason`.
 - That no tray is moved without cause, and that one that has stalled reaches a sound cabinet.
+- That moves keep their destinations unless they're in the way.
 - Which moves are accepted that aren't on a list, apart from the limit on places.
 - What a tray earns, and when it's listed, over days of reports taken together (2, 9, 10).
   src/diary.tests has a plain model.

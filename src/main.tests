@@ -434,21 +434,20 @@ test "two cabinets whose stages have diverged trade trays, and each gets a progr
 
 test "a tray isn't sent to a cabinet that an earlier list is changing over" {
   with_server(() => {
-    (a, c, d) = (start_cabinet("A", 3), start_cabinet("C", 2), start_cabinet("D", 1))
+    (a, c) = (start_cabinet("A", 3), start_cabinet("C", 2))
     add_tray_in("A", "quick", [stage(1, cold), stage(100, between(18, 22))])
-    for (name, label) in [("A", "slow"), ("C", "c1"), ("D", "d1")] {
+    for (name, label) in [("A", "slow"), ("C", "c1")] {
       add_tray_in(name, label, [stage(100, cold)])
     }
 
-    run_for(1h, [(a, 5), (c, 5), (d, 5)])
+    run_for(1h, [(a, 5), (c, 5)])
     slow_to_c = `[{"tray":"slow","from":"A","to":"C","reason":"no_shared_program"}]`
     expect replan().json_at("moves") == slow_to_c
 
-    expect d.post("/cabinets/D/faults", `{"description":"compressor"}`).status() == 204
+    add_tray("new", [stage(100, cold)])
     plan = replan()
     expect plan.json_at("moves") == slow_to_c
-    expect plan.json_at("stranded")
-      == `[{"tray":"d1","from":"D","to":null,"reason":"cabinet_not_working"}]`
+    expect plan.json_at("stranded") == `[{"tray":"new","from":null,"to":null,"reason":"on_bench"}]`
     expect put_in("slow", "C").status() == 204
     expect report(a, 5).json_at("program.day_celsius") == "20.0"
   })

@@ -1,5 +1,5 @@
 // Decides which trays have to move, and where to.
-part draft, planner_proofs
+part draft, give_way, planner_proofs
 
 import json { Json }
 import ./cabinet { Cabinet }
@@ -51,10 +51,26 @@ pub spec fn is_suited(label: Str, program: Program, sites: [Site], bench: [Summa
   }
 }
 
+spec fn Plan.unrescued(self) -> Int { @stranded.count(move => move.reason == :cabinet_not_working) }
+
+// Nothing calls this. Its claim is that an earlier list never leaves more trays stranded in
+// cabinets that aren't working.
+pub fn strands_no_more(
+  sites: [Site],
+  bench: [Summary],
+  earlier: Map<Text, Text>,
+  now: Moment,
+) -> ProofOnly<Bool> {
+  proved require sites.all_distinct(site => site.name) and not earlier.is_empty()
+  claim result
+
+  (made, afresh) = (plan(sites, bench, earlier, now), plan(sites, bench, Map(), now))
+  proof_only(made.unrescued() <= afresh.unrescued())
+}
+
 // `earlier` has the cabinet that the last plan sent each tray to.
 pub fn plan(sites: [Site], bench: [Summary], earlier: Map<Text, Text>, now: Moment) -> Plan {
   proved require sites.all_distinct(site => site.name)
-  decreases earlier.size
 
   // The trays that are leaving a cabinet are counted too, so the order of the moves doesn't matter.
   claim every site in sites {
@@ -91,12 +107,9 @@ pub fn plan(sites: [Site], bench: [Summary], earlier: Map<Text, Text>, now: Mome
     }
   }
 
-  draft = decide(sites, bench, earlier, now)
-  current = draft.without_outdated(earlier)
+  claim result.unrescued() == choose(sites, bench, earlier, now).unrescued()
 
-  // allow(deep-input): each round drops a whole cabinet's moves, so there's one per cabinet at most.
-  if current.size < earlier.size { return plan(sites, bench, current, now) }
-
+  draft = choose(sites, bench, earlier, now)
   steps = draft.steps
   made = Plan {
     moves: described(sites, steps.filter(step => step.to is not none)),
@@ -124,6 +137,42 @@ pub fn plan(sites: [Site], bench: [Summary], earlier: Map<Text, Text>, now: Mome
   }
 
   made
+}
+
+// Keeps the `earlier` destinations, unless that would strand more trays in cabinets that aren't
+// working than a first list would.
+fn choose(sites: [Site], bench: [Summary], earlier: Map<Text, Text>, now: Moment) -> Draft {
+  claim result.is_complete(sites, bench, now)
+  claim if earlier.is_empty() {
+    result.unrescued() == settle(sites, bench, earlier, now).unrescued()
+  } else {
+    result.unrescued() == 0 or result.unrescued() <= settle(sites, bench, Map(), now).unrescued()
+  }
+
+  kept = settle(sites, bench, earlier, now)
+  if earlier.is_empty() or kept.unrescued() == 0 { return kept }
+  fresh = settle(sites, bench, Map(), now)
+  if kept.unrescued() <= fresh.unrescued() { return kept }
+
+  revised = settle(sites, bench, give_way(kept, fresh, earlier), now)
+  if revised.unrescued() <= fresh.unrescued() { revised } else { fresh }
+}
+
+fn Step.is_rescue(self) -> Bool { @leaver.reason == :cabinet_not_working }
+
+fn Draft.unrescued(self) -> Int { @steps.count(step => step.is_rescue() and step.to is none) }
+
+// Keeps those of the `earlier` moves that still have a cause.
+fn settle(sites: [Site], bench: [Summary], earlier: Map<Text, Text>, now: Moment) -> Draft {
+  from sites, bench
+  decreases earlier.size
+  claim result.is_complete(sites, bench, now)
+
+  draft = decide(sites, bench, earlier, now)
+  current = draft.without_outdated(earlier)
+
+  // allow(deep-input): each round drops a whole cabinet's moves, so there's one per cabinet at most.
+  if current.size < earlier.size { settle(sites, bench, current, now) } else { draft }
 }
 
 // A move can outlast its cause, as when an outage ends, or the tray that was in the way finishes.
@@ -173,6 +222,7 @@ fn described(sites: [Site], steps: [Step]) -> List<Move> {
 }
 
 fn decide(sites: [Site], bench: [Summary], earlier: Map<Text, Text>, now: Moment) -> Draft {
+  from sites, bench
   claim identical(result.sites, sites) and identical(result.bench, bench)
   claim result.now == now and result.before == []
   claim every tray in bench { lists(result.steps, tray.label) }
@@ -495,7 +545,9 @@ fn Draft.place(edit self, leavers: [Leaver]) {
     }
 
     leaver = leavers[i]
-    if not (@best_refuge(leaver) is some(to) and @send(leaver, to)) { @strand(leaver) }
+    if not (best_refuge(leaver, @sites, @rooms) is some(to) and @send(leaver, to)) {
+      @strand(leaver)
+    }
   }
 }
 
@@ -503,12 +555,12 @@ fn Draft.place(edit self, leavers: [Leaver]) {
 // mended. An empty cabinet can run any program, so it's saved for a tray that nothing else suits.
 // After that, the best is one that needn't change its program, and then the fullest. Each newcomer
 // limits what a cabinet can run, so it's better to fill one than to spread over many.
-fn Draft.best_refuge(self, leaver: Leaver) -> Size? {
+fn best_refuge(leaver: Leaver, sites: [Site], rooms: [Room]) -> Size? {
   var best: ((Int, Bool, Bool, Bool, Int), Size)? = none
-  for at, room in @rooms {
+  for at, room in rooms {
     if at == leaver.site or room.refusal(leaver.tray.needs) is not none { continue }
-    is_ready = @sites[at].cabinet.suits(leaver.tray.needs)
-    turn = leaver.tray.stalled_in.find(@sites[at].name) else -1
+    is_ready = sites[at].cabinet.suits(leaver.tray.needs)
+    turn = leaver.tray.stalled_in.find(sites[at].name) else -1
     cost = (turn, room.held + room.booked == 0, room.has_diverged, not is_ready, room.free_places())
     if not (best is some((lowest, _)) and lowest <= cost) { best = (cost, at) }
   }

@@ -167,8 +167,13 @@ test "a cabinet that has diverged is a refuge only while a tray that its program
   expect refuge_in([Summary { ..c, is_stalled: true }, w]) == "d>? w>? c>?"
 
   other = site("C", 2, cold, [tray("c1", between(6, 7))])
-  expect refuge_in([c, w], [other], earlier: [("c", "C")]) == "c>C d>?"
-  expect refuge_in([c, w], [other], earlier: [("d", "A"), ("c", "C")]) == "c>C d>?"
+  (sites, bench) = ([site("A", 9, cold, [c, w]), other], [tray("d", between(3, 5))])
+  expect outline(sites, bench, earlier: [("c", "C")]) == "c>C d>?"
+  expect outline(sites, bench, earlier: [("d", "A"), ("c", "C")]) == "c>C d>?"
+
+  // For a failed cabinet's tray, that move gives way, and c stays.
+  expect refuge_in([c, w], [other], earlier: [("c", "C")]) == "d>A w>?"
+  expect refuge_in([c, w], [other], earlier: [("d", "A"), ("c", "C")]) == "d>A w>?"
 
   with_second = [tray("c2", cold), w]
   stalled = Summary { ..c, is_stalled: true }

@@ -13,6 +13,27 @@ spec fn includes(leavers: [Leaver], tray: Summary) -> Bool {
   any leaver in leavers { leaver.tray == tray }
 }
 
+// Every tray in trouble is listed, and every cabinet is left a program.
+spec fn Draft.is_complete(self, sites: [Site], bench: [Summary], now: Moment) -> Bool {
+  identical(@sites, sites)
+    and identical(@bench, bench)
+    and @now == now
+    and @before == []
+    and (every tray in bench { lists(@steps, tray.label) })
+    and (every site in sites {
+      every tray in site.trays {
+        if is_in_trouble(tray, site, now) { lists(@steps, tray.label) }
+      }
+    })
+    and every at, site in sites {
+      any program: Program {
+        can_run(site.cabinet, program)
+          and suits_unlisted(program, site, @steps)
+          and suits_sent(program, @steps, at)
+      }
+    }
+}
+
 // A draft only grows: a tray stays listed, and a room stays closed.
 spec fn Draft.extends(self, earlier: Draft) -> Bool {
   @follows(earlier) and @before == earlier.before and every label: Text {
