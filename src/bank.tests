@@ -33,6 +33,17 @@ pub fn report(cabinet: TestClient, celsius: Level) -> Reply {
   cabinet.post("/cabinets/{cabinet.name}/reports", json.encode(samples.reading(celsius)))
 }
 
+// Reports these values, which are JSON, just as they're written.
+pub fn report_raw(
+  cabinet: TestClient,
+  celsius: Str,
+  humidity: Str = "50",
+  light: Str = "0",
+) -> Reply {
+  body = "\{\"celsius\":{celsius},\"humidity_percent\":{humidity},\"light_percent\":{light}\}"
+  cabinet.post("/cabinets/{cabinet.name}/reports", body)
+}
+
 pub fn tray_body(label: Str, stages: List<Stage>) -> Text {
   json.object().put("label", label).put("stages", stages).finish()
 }

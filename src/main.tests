@@ -8,7 +8,7 @@ import server/scenarios { anonymous, kill, start, wait }
 import server/two_worlds
 import ./bank {
   add_cabinet, add_tray, add_tray_in, put_in, run_for, replan, set_service, status_of,
-  start_cabinet, bearer, botanist, cabinet_body, report, technician, tray_body,
+  start_cabinet, bearer, botanist, cabinet_body, report, report_raw, technician, tray_body,
 }
 import ./climate { Range, Ranges }
 import ./model
@@ -328,6 +328,73 @@ test "a cabinet can fall silent, report a fault, or be withdrawn" {
     _ = report(a, 20)
     expect status_of("A") == "failed"
     expect botanist().get("/cabinets/A").text_at("fault") == "compressor"
+  })
+}
+
+// ## Bad news
+
+fn shown_reading() -> Text { botanist().get("/cabinets/A").json_at("last_report.reading") }
+
+test "a reading that's too exact or off the scale is rounded, and counts like any other" {
+  with_server(() => {
+    a = start_cabinet("A", 1)
+    add_tray_in("A", "c", [stage(1000, cold)])
+    for (sent, shown) in [
+      ("5", "5.0"),
+      ("35.25", "35.3"),
+      ("5", "5.0"),
+      ("120", "100.0"),
+      ("5", "5.0"),
+    ] {
+      expect report_raw(a, sent).status() == 200
+      expect botanist().get("/cabinets/A").json_at("last_report.reading.celsius") == shown
+      wait(5m)
+    }
+
+    expect botanist().get("/trays/c").int_at("earned_seconds") == 0
+    expect report_raw(a, "4.800000190734863", "100.3", "-0.2").status() == 200
+    expect shown_reading() == `{"celsius":4.8,"humidity_percent":100.0,"light_percent":0.0}`
+    expect botanist().get("/trays/c").int_at("earned_seconds") == 300
+  })
+}
+
+test "a report that isn't three numbers is refused, and counts as no report" {
+  with_server(() => {
+    a = start_cabinet("A", 1)
+    before = botanist().get("/cabinets/A").body
+    for bad in ["null", `"5"`, `"NaN"`, "NaN", "true", "[5]", "05", "", `5,"extra":1`] {
+      for reply in [report_raw(a, bad), report_raw(a, "5", bad), report_raw(a, "5", "50", bad)] {
+        expect reply.status() == 400
+      }
+    }
+
+    expect a.post("/cabinets/A/reports", `{"celsius":5,"humidity_percent":50}`).status() == 400
+    expect report_raw(a, "null").text_at("field") == "celsius"
+    expect botanist().get("/cabinets/A").body == before
+  })
+}
+
+test "a fault with a long description fails the cabinet" {
+  with_server(() => {
+    a = start_cabinet("A", 1)
+    body = json.object().put("description", "x".repeat(200) + "y").finish()
+    expect a.post("/cabinets/A/faults", body).status() == 204
+    expect status_of("A") == "failed"
+    expect botanist().get("/cabinets/A").text_at("fault") == "x".repeat(200)
+  })
+}
+
+test "needs, limits and a botanist's descriptions are never rounded or shortened" {
+  with_server(() => {
+    for mistake in [`"max":40.25`, `"max":120`] {
+      cabinet = cabinet_body("A", 1).replace(`"max":40.0`, mistake)
+      expect technician().post("/cabinets", cabinet).status() == 400
+      tray = tray_body("t", [stage(1, cold)]).replace(`"max":7.0`, mistake)
+      expect botanist().post("/trays", tray).status() == 400
+    }
+
+    wordy = tray_body("t", [stage(1, cold)]).replace(`"stage"`, json.quote("x".repeat(201)))
+    expect botanist().post("/trays", wordy).status() == 400
   })
 }
 
