@@ -1,5 +1,6 @@
 // These tests run the real server on a simulated network, disk and clock.
 import json
+import random
 import tasks
 import time
 import server/access_test { Customer }
@@ -10,7 +11,7 @@ import ./bank {
   add_cabinet, add_tray, add_tray_in, put_in, run_for, replan, set_service, status_of,
   start_cabinet, bearer, botanist, cabinet_body, report, report_raw, technician, tray_body,
 }
-import ./climate { Range, Ranges }
+import ./climate { Level, Range, Ranges }
 import ./model
 import ./samples { alternating, between, cold, stage, warm }
 
@@ -358,6 +359,70 @@ test "a reading that's too exact or off the scale is rounded, and counts like an
   })
 }
 
+// Writes a number of millionths with its point in a drawn place, and an exponent to make up for
+// that.
+fn any_spelling(millionths: Int, edit rng: random.Rng) -> Text {
+  sign = if millionths < 0 { "-" } else { "" }
+  places = if rng.chance(0.5) { 6 } else { rng.between(1, 12) }
+  (size, unit) = (millionths.abs(), 10.pow(places))
+  exponent = if places == 6 { "" } else { "{["e", "E"][rng.below(2)]}{places - 6}" }
+  "{sign}{size / unit}.{(size % unit).zero_pad(places)}{exponent}"
+}
+
+test "any three numbers are a reading, and each is shown as the nearest on its scale" (seed: u64) {
+  var rng = random.new(seed)
+  with_server(() => {
+    a = start_cabinet("A", 1)
+    for _ in 0..10 {
+      // Most are on a tenth or halfway between two, or just beside one of those.
+      values = List.filled_by(3, _ => {
+        rng.between(-2400, 2400) * 50_000 + [-1, 0, 0, 1, rng.below(50_000)][rng.below(5)]
+      })
+
+      sent = values.map(value => any_spelling(value, edit rng))
+      expect report_raw(a, sent[0], sent[1], sent[2]).status() == 200
+      shown = json.parse(shown_reading())
+      for at, (name, lowest) in [
+        ("celsius", -1000),
+        ("humidity_percent", 0),
+        ("light_percent", 0),
+      ] {
+        nearest = List
+          .filled_by(1001 - lowest, i => lowest + i)
+          .min_by(tenths => ((tenths * 100_000 - values[at]).abs(), -tenths.abs()))
+        expect shown.at(name).decode<Level>().units == nearest
+      }
+    }
+  })
+}
+
+test "a number is rounded as it's written, however large, small or long it is" {
+  with_server(() => {
+    a = start_cabinet("A", 1)
+    extremes: List<(Text, Text)> = [
+      ("-0", "0.0"),
+      ("-0.05", "-0.1"),
+      ("0.14999999999999999", "0.1"),
+      ("99.95", "100.0"),
+      ("1e+1", "10.0"),
+      ("1e999", "100.0"),
+      ("-1e99999999999999999999", "-100.0"),
+      ("1e9223372036854775807", "100.0"),
+      ("0e99999999999999999999", "0.0"),
+      ("9e-99999999999999999999", "0.0"),
+      ("5e-00000000000000000000001", "0.5"),
+      ("9".repeat(65_000), "100.0"),
+      ("35.24{"9".repeat(65_000)}", "35.2"),
+      ("0.{"0".repeat(65_000)}3525e65002", "35.3"),
+    ]
+
+    for (sent, shown) in extremes {
+      expect report_raw(a, sent).status() == 200
+      expect botanist().get("/cabinets/A").json_at("last_report.reading.celsius") == shown
+    }
+  })
+}
+
 test "a report that isn't three numbers is refused, and counts as no report" {
   with_server(() => {
     a = start_cabinet("A", 1)
@@ -381,6 +446,20 @@ test "a fault with a long description fails the cabinet" {
     expect a.post("/cabinets/A/faults", body).status() == 204
     expect status_of("A") == "failed"
     expect botanist().get("/cabinets/A").text_at("fault") == "x".repeat(200)
+  })
+}
+
+test "a fault of any length keeps its first 200 characters" {
+  with_server(() => {
+    a = start_cabinet("A", 1)
+    for letter in ["x", "é", "🌱"] {
+      for count in [0, 199, 200, 201, 65_500 / letter.size] {
+        set_service("A", true)
+        body = json.object().put("description", letter.repeat(count)).finish()
+        expect a.post("/cabinets/A/faults", body).status() == 204 and status_of("A") == "failed"
+        expect botanist().get("/cabinets/A").text_at("fault") == letter.repeat(min(count, 200))
+      }
+    }
   })
 }
 
