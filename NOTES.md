@@ -18,9 +18,8 @@
 - **Should a cabinet that's going wrong take more trays?** It does until it has drifted, even after 110
   minutes at 30 °C above its program. So does one where another tray has stalled or is stranded. Turning
   them away would strand more trays.
-- **Should a report that we refuse count as a bad one?** It doesn't, so trays earn straight across one
-  of 35.25 °C or 120 °C. A fault whose description is too long is refused too, and the cabinet stays
-  `working`. We could round or shorten these.
+- **Does any cabinet send its numbers in quotes?** A report with `"celsius": "5"` is refused, since
+  only numbers are accepted. Earlier releases took it, so such a cabinet would now fall silent.
 - **Should the planner swap trays between cabinets that are stuck?** If two each hold a warm and a hot
   tray under a cold program, all four stay stranded on every list, though two moves would do. A
   technician has to take one out to the bench to get things moving.
@@ -45,6 +44,7 @@
   their way, if it can. An empty cabinet that expects none runs the middle of its own limits.
 - A range that's left out allows anything, so a stage that needs darkness has to say so, and so does
   a cabinet that has no lamps.
+- A report that's refused counts as no report, so trays earn across it, within the 15 minutes.
 - Reports are timed by the server's clock as they arrive. If it's set back, that interval earns
   nothing. If it's set forward, the step is earned like any other time, within the 15 minutes.
 - A stage that allows 8 to 12 hours of day needs day for the first 8 after dawn, and night after the

@@ -57,8 +57,8 @@ Each of those settings is a comma-separated list of `name:token`. It listens on 
 | Anyone | `GET /healthz` | Says that the service is up |
 
 A stage's `needs` and a cabinet's `limits` have a range for `day_celsius` and `night_celsius`, and
-may have one for `humidity_percent`, `light_percent` (by day) and `day_hours`. All of these numbers,
-and a reading's, have at most one decimal place. **The day starts at 06:00 UTC,** and nights are
+may have one for `humidity_percent`, `light_percent` (by day) and `day_hours`. All of these numbers
+have at most one decimal place. **The day starts at 06:00 UTC,** and nights are
 dark. A stage whose day and night temperatures differ, or whose light can't be 0, has to give
 `day_hours`, and not as 0 to 24. A cabinet should report about every five minutes.
 
@@ -74,6 +74,10 @@ Ask again afterward, since they may have made room for a stranded tray.
 - A tray whose days or nights are missed for two hours earns nothing until they're met again, or it's
   moved. Days or nights that are missed for under two hours hold nothing back, so a stage that allows
   a day of two hours or less can be finished on its nights.
+- A reading can be any three numbers. Each is rounded to the nearest tenth, with halves away from
+  zero, and one that's beyond its scale (-100 to 100 °C, or 0 to 100%) is taken as the nearer end.
+  That's what is judged and shown, so 7.04 °C is within a range that ends at 7.
+- Only the first 200 characters of a fault's description are kept.
 
 ## What's proved, checked and tested
 
@@ -134,6 +138,7 @@ checked then too.
 - What a tray earns, and when it's listed, over days of reports taken together (2, 9, 10).
   src/diary.tests has a plain model.
 - That a new stage has to give `day_hours` if its days and nights differ.
+- Rounding a reading, and shortening a fault. The proofs start from the rounded reading.
 - Noticing drift.
 - Signing in, who may call each route, and that no other reply gives away a key.
 - The JSON that's sent, and what survives a crash.

@@ -7,7 +7,9 @@ import ./reading { Phase, Report }
 // Two reports that are further apart than this don't show what happened between them.
 const longest_gap = 15m
 
-pub type Description = Text where it.char_count() <= 200
+pub const longest_description = 200
+
+pub type Description = Text where it.char_count() <= longest_description
 pub type Hours = Int where 1 <= it <= 100_000
 
 pub data Stage is Json { name: Description, hours: Hours, needs: Ranges }
