@@ -1,28 +1,13 @@
 # Notes
 
 ## Open questions about the spec
-- **What should a cabinet run when no program suits all of its trays?** It's sent no program, and
-  keeps the one it has until trays are moved. A compromise would break the first rule below.
-- **Which conditions matter?** We took day and night temperature, humidity, daytime light and the
-  length of the day, and assume that every cabinet controls and measures them all.
-- **How long does one report vouch for?** We count the time between two good reports that are at
-  most 15 minutes apart. A longer gap earns nothing, and can't be filled in afterward.
-- **When has a cabinet drifted or failed?** We chose two hours away from its program, 30 minutes of
-  silence, or a fault that it reports. The seed bank should confirm these figures. The two hours run
-  on through a silence, so two bad reports a day apart are a drift.
 - **Should a day that isn't reported count as missed?** It doesn't, since only readings can miss a
   need. So a cabinet that's silent every day and cold every night still earns a tray its nights. The
   tray is listed only while the cabinet is `silent`.
 - **Should botanists be told of stored trays that lack `day_hours`?** They're kept as they are, and
   never need day or night, so they can still finish without a warm day. Nothing marks them.
-- **Should a cabinet that's going wrong take more trays?** It does until it has drifted, even after 110
-  minutes at 30 °C above its program. So does one where another tray has stalled or is stranded. Turning
-  them away would strand more trays.
 - **Does any cabinet send its numbers in quotes?** A report with `"celsius": "5"` is refused, since
   only numbers are accepted. Earlier releases took it, so such a cabinet would now fall silent.
-- **Should the planner swap trays between cabinets that are stuck?** If two each hold a warm and a hot
-  tray under a cold program, all four stay stranded on every list, though two moves would do. A
-  technician has to take one out to the bench to get things moving.
 
 ## Rules that must always hold
 1. A cabinet's new program is within the ranges of every tray that it holds.
@@ -42,8 +27,11 @@
 ## Other rules that a user would notice
 - A program is in the middle of the ranges that its trays share. It also suits trays that are on
   their way, if it can. An empty cabinet that expects none runs the middle of its own limits.
+- A cabinet is sent no program when none suits all of its trays, and keeps the one that it has.
+- Every cabinet is taken to control and measure all five conditions.
 - A range that's left out allows anything, so a stage that needs darkness has to say so, and so does
   a cabinet that has no lamps.
+- A gap of over 15 minutes between reports earns nothing, and can't be filled in afterward.
 - A report that's refused counts as no report, so trays earn across it, within the 15 minutes.
 - Reports are timed by the server's clock as they arrive. If it's set back, that interval earns
   nothing. If it's set forward, the step is earned like any other time, within the 15 minutes.
@@ -60,6 +48,8 @@
 - A tray goes on earning in a cabinet that's out of service, if the reports meet its needs.
 - A finished tray keeps its place, and its last stage's ranges, until it's taken out.
 - A cabinet is away from its program if it's off by over 2 °C, or 10 points of humidity or light.
+  After two unbroken hours of that it has `drifted`. Those run on through a silence, so two bad reports
+  a day apart are a drift. It's `silent` after 30 minutes without a report.
 - A cabinet that's `drifted`, `failed` or `withdrawn` stays so until a technician returns it to
   service. One that's `silent`, as a new one is, is `working` again at its next report.
 - A tray has stalled once reports have earned it nothing for two hours, under a program that suits it,

@@ -78,6 +78,10 @@ Ask again afterward, since they may have made room for a stranded tray.
   zero, and one that's beyond its scale (-100 to 100 °C, or 0 to 100%) is taken as the nearer end.
   That's what is judged and shown, so 7.04 °C is within a range that ends at 7.
 - Only the first 200 characters of a fault's description are kept.
+- A cabinet takes trays until it has drifted, even after 110 minutes far from its program. So does one
+  where another tray has stalled or is stranded.
+- A plan doesn't swap trays between cabinets that are stuck. If two each hold a warm and a hot tray
+  under a cold program, all four stay stranded until a technician takes one out to the bench.
 
 ## What's proved, checked and tested
 
