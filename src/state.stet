@@ -364,7 +364,6 @@ fn State.pass_to_trays(edit self, name: Str, report: Report, running: Program?) 
 
   held = @trays.all_with_key(it => it.cabinet, name).to_list()
   for done, (label, tray) in held {
-    invariant every other: Text { @held(other) == (old self).held(other) }
     invariant every other: Text {
       if any i in 0..done { held[i].0 == other } {
         is_passed_on((old @trays).row(other), @trays.row(other), name, report, running)
