@@ -58,9 +58,9 @@ Each of those settings is a comma-separated list of `name:token`. It listens on 
 
 A stage's `needs` and a cabinet's `limits` have a range for `day_celsius` and `night_celsius`, and
 may have one for `humidity_percent`, `light_percent` (by day) and `day_hours`. All of these numbers
-have at most one decimal place. **The day starts at 06:00 UTC,** and nights are
-dark. A stage whose day and night temperatures differ, or whose light can't be 0, has to give
-`day_hours`, and not as 0 to 24. A cabinet should report about every five minutes.
+have at most one decimal place. **The day starts at 06:00 UTC,** and nights are dark. A stage whose
+day and night temperatures differ, or whose light can't be 0, has to give `day_hours`, and not as 0
+to 24. A cabinet should report about every five minutes.
 
 A plan has three lists: `moves`, `stranded` for trays that have to move and have nowhere to go, and
 `take_out` for finished ones. Each entry has a `tray`, `from`, `to` and a `reason`, which is
@@ -148,4 +148,5 @@ checked then too.
 - The JSON that's sent, and what survives a crash.
 
 The tests in src/ run on a simulated clock and disk. slow/full_bank.stet runs the built program with
-200 cabinets and 60,000 trays, where a plan takes under half a second.
+200 cabinets and 60,000 trays, where a plan takes under half a second. One in which 10,000 moves gave
+way took just over a second, when that was measured by hand.

@@ -107,6 +107,7 @@ pub fn plan(sites: [Site], bench: [Summary], earlier: Map<Text, Text>, now: Mome
     }
   }
 
+  // `strands_no_more` rests on this.
   claim result.unrescued() == choose(sites, bench, earlier, now).unrescued()
 
   draft = choose(sites, bench, earlier, now)
@@ -154,6 +155,7 @@ fn choose(sites: [Site], bench: [Summary], earlier: Map<Text, Text>, now: Moment
   fresh = settle(sites, bench, Map(), now)
   if kept.unrescued() <= fresh.unrescued() { return kept }
 
+  // The proof doesn't follow `give_way`, so its proposal is checked.
   revised = settle(sites, bench, give_way(kept, fresh, earlier), now)
   if revised.unrescued() <= fresh.unrescued() { revised } else { fresh }
 }
