@@ -1,13 +1,9 @@
 # Notes
 
 ## Open questions about the spec
-- **Should a day that isn't reported count as missed?** It doesn't, since only readings can miss a
-  need. So a cabinet that's silent every day and cold every night still earns a tray its nights. The
-  tray is listed only while the cabinet is `silent`.
-- **Should botanists be told of stored trays that lack `day_hours`?** They're kept as they are, and
-  never need day or night, so they can still finish without a warm day. Nothing marks them.
-- **Does any cabinet send its numbers in quotes?** A report with `"celsius": "5"` is refused, since
-  only numbers are accepted. Earlier releases took it, so such a cabinet would now fall silent.
+- **Should a tray that's older than records get a spell in the cabinet that it's moved out of?** It
+  doesn't, since its record starts at its next report or move. So if a cabinet never reports to this
+  release, `was_in` doesn't find the trays that it held.
 
 ## Rules that must always hold
 1. A cabinet's new program is within the ranges of every tray that it holds.
@@ -23,6 +19,10 @@
 10. A tray whose cabinet's reports have earned it nothing for two hours, under a program that suits it,
     is on the list unless it has finished.
 11. An earlier list never leaves more trays stranded in cabinets that aren't working.
+12. A tray's spells follow one another with no gap or overlap. Unless the clock was set back, each one's
+    three counts add up to its length.
+13. Unless its record is partial, a stage's spells hold exactly the time that the tray earned toward it.
+14. A closed spell or interruption never changes, and is kept until its tray is deleted.
 
 ## Other rules that a user would notice
 - A program is in the middle of the ranges that its trays share. It also suits trays that are on
@@ -78,6 +78,20 @@
   suit the tray along with those that it expects.
 - An unfinished tray that's taken out keeps its progress, and is listed to be put back. To abandon it
   or change its stages, delete it. A cabinet's places and limits can't be edited either.
+- A tray's record starts when it first enters a cabinet, and ends at the report that finishes it. A
+  move or a stage's end closes one spell and opens the next. A request that leaves it where it is
+  opens none.
+- Time between successive reports, at most 15 minutes apart with no move between them, is lost if it
+  isn't earned. That includes what's left over as a stage ends. All other time is unknown.
+- A report that ends a stage belongs to the spell that it closes.
+- An interruption is two hours or more from one report that earns toward a stage to the next that earns
+  toward the same stage, across any moves. It shows as soon as two hours have passed. Its readings
+  are those of the reports that arrived between the two.
+- The record of a tray that's older than records starts at its next report or move, and lacks what that
+  report earns. An interruption can start at that report, and no earlier. If the report ends a stage,
+  it's in a spell of no length. A tray that had already finished gets no spells.
+- `was_in` goes by name, so it finds a cabinet that has been deleted, and can't tell it from a new one
+  of that name. An open spell reaches up to now, so it doesn't touch a period that's still to come.
 - Reports and plans ignore an `idempotency-key`, so that their replies are never stale.
 - Names and labels have up to 64 letters, digits, hyphens and underscores, and case matters.
 - Someone who's both a botanist and a technician needs two tokens. One that's in both lists is a

@@ -74,6 +74,11 @@ Ask again afterward, since they may have made room for a stranded tray.
 - A tray whose days or nights are missed for two hours earns nothing until they're met again, or it's
   moved. Days or nights that are missed for under two hours hold nothing back, so a stage that allows
   a day of two hours or less can be finished on its nights.
+- A day that isn't reported isn't missed. So a cabinet that's silent every day and cold every night
+  still earns a tray its nights.
+- Trays that were stored without `day_hours` aren't marked. They never need day or night, so they can
+  finish without a warm day.
+- A reading in quotes, such as `"celsius": "5"`, is refused.
 - A reading can be any three numbers. Each is rounded to the nearest tenth, with halves away from
   zero, and one that's beyond its scale (-100 to 100 °C, or 0 to 100%) is taken as the nearer end.
   That's what is judged and shown, so 7.04 °C is within a range that ends at 7.
