@@ -71,7 +71,7 @@ test "a list's moves are accepted in any order, and each refuge suits its newcom
       if job.to is some(name) {
         state.put_in(job.tray, name, now)
       } else {
-        state.take_out(job.tray)
+        state.take_out(job.tray, now)
       }
 
       report(edit state, names[rng.below(names.size)])

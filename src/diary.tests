@@ -129,7 +129,7 @@ test "a tray earns, and is listed, as a diary of its cabinet's reports shows" (s
     }
 
     if rng.chance(0.1) {
-      for label in ["c", "t"] { bank.state.take_out(label) }
+      for label in ["c", "t"] { bank.state.take_out(label, bank.now()) }
       bank.state.put_in("t", "A", bank.now())
       diary.entries.clear()
     }
@@ -146,7 +146,7 @@ test "one steady temperature never finishes a whole day of warm days and cold ni
   is_alone: Bool,
 ) {
   var bank = Bank([stage(24, alternating)], start)
-  if is_alone { bank.state.take_out("c") }
+  if is_alone { bank.state.take_out("c", bank.now()) }
   while bank.minute < 4 * day_minutes {
     bank.minute += interval
     bank.report(if is_warm { 20 } else { 5 })

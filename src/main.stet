@@ -10,6 +10,7 @@ import server/saved_state
 import ./access
 import ./cabinet_routes
 import ./plan_routes
+import ./record_routes
 import ./report_routes
 import ./state { database }
 import ./tray_routes
@@ -17,6 +18,7 @@ import ./tray_routes
 fn add_routes(edit router: http.Router<Text>) {
   cabinet_routes.add_routes(edit router)
   plan_routes.add_routes(edit router)
+  record_routes.add_routes(edit router)
   report_routes.add_routes(edit router)
   tray_routes.add_routes(edit router)
   router.health("/healthz", () => true)

@@ -5,7 +5,7 @@ import tasks
 import time
 import server/access_test { Customer }
 import server/request_search
-import server/scenarios { anonymous, kill, start, wait }
+import server/scenarios { anonymous, kill, power_loss, start, wait }
 import server/two_worlds
 import ./bank {
   add_cabinet, add_tray, add_tray_in, put_in, run_for, replan, set_service, status_of,
@@ -720,6 +720,49 @@ test "a tray that has waited for its program isn't moved while the cabinet gets 
     expect botanist().delete("/trays/slow").status() == 204
     run_for(1h, [(a, 10)])
     expect replan().body.trim() == nothing_to_do
+  })
+}
+
+// ## Records
+
+// record.tests has the cases that need exact times.
+fn record_of(label: Str) -> scenarios.Reply { botanist().get("/trays/{label}/record") }
+
+test "staff read a tray's record, which survives a crash and goes with its tray" {
+  with_server(() => {
+    a = start_cabinet("A", 2)
+    add_tray_in("A", "c2", [stage(1, cold)])
+    add_tray("c", [stage(1, cold)])
+    empty = record_of("c").body
+    expect empty.trim() == `{"is_partial":false,"spells":[]}`
+    expect technician().get("/trays/c/record").body == empty
+    expect a.get("/trays/c/record").status() == 403
+
+    expect put_in("c", "A").status() == 204
+    run_for(30m, [(a, 5)])
+    expect technician().delete("/trays/c/cabinet").status() == 204
+    expect record_of("c").json_at("spells.1.cabinet") == "null"
+    expect record_of("c").json_at("spells.1.until") == "null"
+    expect put_in("c", "A").status() == 204
+    run_for(30m, [(a, 5)])
+    (record, other) = (record_of("c"), record_of("c2"))
+    expect record.int_at("spells.size") == 3 and record.int_at("spells.0.earned_seconds") == 1800
+    expect record.json_at("spells.2.until")
+      == botanist().get("/cabinets/A").json_at("last_report.at")
+
+    power_loss()
+    start([])
+    for label in ["c", "c2"] {
+      expect technician().delete("/trays/{label}/cabinet").status() == 204
+    }
+
+    expect technician().delete("/cabinets/A").status() == 204
+    expect record_of("c").body == record.body
+
+    expect botanist().delete("/trays/c").status() == 204
+    expect record_of("c").status() == 404 and record_of("c2").body == other.body
+    add_tray("c", [stage(1, cold)])
+    expect record_of("c").body == empty
   })
 }
 

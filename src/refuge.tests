@@ -69,7 +69,7 @@ fn Bank.report_after(edit self, time: Duration) {
 // A technician may put a tray on the bench, and ask again, in place of carrying it straight there.
 fn Bank.follow_list(edit self, by_bench: Bool) {
   if by_bench {
-    for move in @state.replan(@now).moves { @state.take_out(move.tray) }
+    for move in @state.replan(@now).moves { @state.take_out(move.tray, @now) }
   }
 
   for move in @state.replan(@now).moves {

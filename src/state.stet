@@ -10,6 +10,7 @@ import ./climate { Program, Ranges }
 import ./lapse { Lapse }
 import ./planner { Move, Plan, Site }
 import ./reading { Report }
+import ./record { Closed, Spell }
 import ./room { Room }
 import ./tray { Summary, Tray }
 
@@ -23,6 +24,8 @@ pub type State {
   pub trays: store.Table<Text, Tray, store.InMemory, TrayIndexes> = store.Table(),
   // The cabinet that the last plan sends each tray to, by the tray's label.
   pub reservations: store.Table<Text, Text, store.InMemory, ReservationIndexes> = store.Table(),
+  // The closed part of each tray's record, by its label and a number that counts from 0.
+  pub spells: store.Table<(Text, Int), Spell> = store.Table(),
 }
 
 pub State is store.Tables
@@ -63,6 +66,13 @@ pub fn State.cabinet_with_key(self, hash: Str) -> Text? {
 
 pub fn State.tray(self, label: Str) -> Tray {
   @trays.get(label) else fail error.new(404, code: "no_such_tray")
+}
+
+// Returns a tray's spells, oldest first.
+pub fn State.spells_of(self, label: Str, tray: Tray) -> List<Spell> {
+  var spells = @spells.all().under(label).values()
+  if tray.record.spell is some(open) { spells.push(open) }
+  spells
 }
 
 // Returns the labels of the trays in a cabinet.
@@ -160,6 +170,15 @@ pub fn State.edit_cabinet(edit self, name: Str, change: fn(edit Cabinet)) {
   @cabinets.put(name, cabinet)
 }
 
+// Saves a tray after a move or a report, along with what that closed in its record.
+fn State.save_tray(edit self, label: Str, take tray: Tray, closed: Closed) {
+  if closed.spell is some(spell) {
+    @spells.insert((label, tray.record.closed_spells - 1), spell)
+  }
+
+  @trays.put(label, tray)
+}
+
 // Records that a tray goes into a cabinet, from the bench or from another.
 pub fn State.put_in(edit self, label: Str, name: Str, now: Moment) {
   claim every other: Text {
@@ -173,8 +192,8 @@ pub fn State.put_in(edit self, label: Str, name: Str, now: Moment) {
   @reservations.remove(label)
   room = @book_expected(name, now)
   if room.refusal(tray.needs()) is some(refusal) { fail error.conflict(code: "{refusal}") }
-  tray.move_to(name)
-  @trays.put(label, tray)
+  closed = tray.record_move(name, now)
+  @save_tray(label, tray, closed)
 }
 
 // Returns the room that a cabinet has for one more tray. Those that it expects keep their places,
@@ -200,10 +219,11 @@ fn State.book_expected(edit self, name: Str, now: Moment) -> Room {
 }
 
 // Records that a tray goes on the bench.
-pub fn State.take_out(edit self, label: Str) {
+pub fn State.take_out(edit self, label: Str, now: Moment) {
   var tray = @tray(label)
-  tray.move_to(none)
-  @trays.put(label, tray)
+  if tray.cabinet is none { return }
+  closed = tray.record_move(none, now)
+  @save_tray(label, tray, closed)
 }
 
 pub fn State.remove_cabinet(edit self, name: Str) {
@@ -228,6 +248,7 @@ pub fn State.remove_tray(edit self, label: Str) {
   if @tray(label).cabinet is not none { fail error.conflict(code: "tray_in_cabinet") }
   @reservations.remove(label)
   @trays.remove(label)
+  _ = @spells.remove_range(:under(label))
 }
 
 // Brings the list of moves up to date, and reserves a place for each.
@@ -374,8 +395,8 @@ fn State.pass_to_trays(edit self, name: Str, report: Report, running: Program?) 
 
     prove @trays.row(label)?.cabinet == name
     var observed = tray
-    observed.observe(report, running)
-    @trays.put(label, observed)
+    closed = observed.record_report(report, running)
+    @save_tray(label, observed, closed)
   }
 }
 
@@ -410,7 +431,7 @@ pub State is saved_state.Stored {
   }
 
   fn rules(before: State, after: State, edit tx: Tx) {
-    State { cabinets, trays, reservations } = after
+    State { cabinets, trays, reservations, .. } = after
 
     programs_suit = cabinets.all_changes(before.cabinets, (name, old_cabinet, cabinet) => {
       program = cabinet?.program else return true

@@ -122,7 +122,7 @@ test "a tray is held back until what it missed is met, or it's moved" {
 
   released = Tray { ..before.tray("t1"), met_at: none, missed_day: none, missed_night: none }
   expect not is_allowed(state => state.trays.put("t1", released), before)
-  expect is_allowed(state => state.take_out("t1"), before)
+  expect is_allowed(state => state.take_out("t1", now), before)
   expect is_allowed(before: before, make_edit: state => {
     state.record_report(now, 5)
     state.trays.put("t1", Tray { ..released, met_at: now })
@@ -133,7 +133,7 @@ test "a tray stays stalled until it earns or is moved" {
   var before = usual_bank()
   before.edit_t1(t1 => { t1.unmet = two_hours })
   expect not is_allowed(state => state.edit_t1(t1 => { t1.unmet = none }), before)
-  expect is_allowed(state => state.take_out("t1"), before)
+  expect is_allowed(state => state.take_out("t1", now), before)
   expect is_allowed(before: before, make_edit: state => {
     state.record_report(now, 5)
     state.trays.put("t1", Tray { ..state.tray("t1"), earned: 1m, met_at: now, unmet: none })
@@ -171,7 +171,7 @@ test "only botanists add or delete trays, and only technicians move them" {
   expect who_may(state => state.trays.insert("t2", Tray { sample: "", stages: [stage(1, cold)] }))
     == [:botanist]
   expect who_may(state => state.trays.remove("t1")) == [:botanist]
-  expect who_may(state => state.take_out("t1")) == [:technician, :named_like_a]
+  expect who_may(state => state.take_out("t1", now)) == [:technician, :named_like_a]
 }
 
 test "there are at most 200 cabinets, and 10,000 trays that wait for one" {

@@ -1,8 +1,11 @@
 // A tray of seeds, and how far it has come through its stages.
+part recording
+
 import json { Json }
 import ./climate { Program, Ranges }
 import ./lapse { Lapse }
 import ./reading { Phase, Report }
+import ./record { Closed, OpenRecord, Spell }
 
 // Two reports that are further apart than this don't show what happened between them.
 const longest_gap = 15m
@@ -31,6 +34,7 @@ pub data Tray {
   // needs are met, and holds the tray back.
   missed_day: Lapse? = none,
   missed_night: Lapse? = none,
+  record: OpenRecord = OpenRecord {},
 }
   where stage < stages.size and 0s <= earned <= stages[stage].duration(),
     earned < stages[stage].duration() or stage == stages.size - 1
@@ -43,7 +47,7 @@ pub fn Tray.is_finished(self) -> Bool {
 }
 
 // What one cabinet reported says nothing about the next, or about the way there.
-pub fn Tray.move_to(edit self, cabinet: Text?) {
+fn Tray.move_to(edit self, cabinet: Text?) {
   claim self
     == Tray { ..old self, cabinet, met_at: none, unmet: none, missed_day: none, missed_night: none }
 
@@ -70,7 +74,7 @@ spec fn Tray.time_shown_by(self, report: Report, running: Program?) -> Duration 
 }
 
 // Counts a report from the tray's cabinet. `running` is the program that it had been sent by then.
-pub fn Tray.observe(edit self, report: Report, running: Program?) {
+fn Tray.observe(edit self, report: Report, running: Program?) {
   spec total = (old self).earned + (old self).time_shown_by(report, running)
   spec wanted = (old @stages)[old @stage].hours * 1h
   claim if total < wanted {

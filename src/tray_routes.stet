@@ -93,8 +93,8 @@ fn put_in(technician: Technician, request: Request, label: Str, placing: Placing
 }
 
 fn take_out(technician: Technician, request: Request, label: Str) -> Response {
-  database.write(request, technician.by, (state, _) => {
-    state.take_out(label)
+  database.write(request, technician.by, (state, tx) => {
+    state.take_out(label, tx.now)
     http.empty(204)
   })
 }

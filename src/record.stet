@@ -1,0 +1,28 @@
+// What a tray has been through.
+
+// A stretch in one place and one stage.
+pub data Spell {
+  stage: Size,
+  cabinet: Text?,  // None is the bench.
+  from: Moment,
+  until: Moment? = none,
+  earned: Duration = 0s,
+  lost: Duration = 0s,  // Time that reports accounted for, and that wasn't earned.
+} where (until else from) >= from and earned >= 0s and lost >= 0s
+
+// An open spell reaches up to now. None ends before it starts, even if the clock is set back.
+pub fn Spell.end(self, now: Moment) -> Moment { @until else max(now, @from) }
+
+// If the clock has been set back, reports may account for more than a spell's length.
+pub fn Spell.unknown(self, now: Moment) -> Duration { max(@end(now) - @from - @earned - @lost, 0s) }
+
+// The end of a record, which is all that a report or a move needs. It's saved with its tray, and
+// what has closed is saved apart, so a long record slows nothing down.
+pub data OpenRecord {
+  spell: Spell? = none,  // There's none before the record starts, or after it ends.
+  closed_spells: Size = 0,
+  heard_at: Moment? = none,  // The tray's latest report, unless it has been moved since.
+}
+
+// What a report or a move has closed, which the caller has to save.
+pub data Closed { spell: Spell? = none }

@@ -1,0 +1,192 @@
+// What goes into a tray's record. Moves and reports go straight to the State, so their times are
+// exact.
+import ./cabinet { Cabinet }
+import ./climate { Level, Range, Ranges }
+import ./reading { Report }
+import ./record_routes { RecordView }
+import ./samples { alternating, any_climate, between, stage }
+import ./state { State }
+import ./tray { Stages, Tray }
+
+const dark = Range { min: 0, max: 0 }
+const cold = Ranges { ..between(3, 7), light_percent: dark }
+const warm = Ranges { ..between(18, 22), light_percent: dark }
+
+// A time of day in UTC. Hours from 24 on are the next day's.
+fn at(hour: Int, minute: Int) -> Moment { Moment.epoch() + hour * 1h + minute * 1m }
+
+fn State.add_cabinet(edit self, name: Str, first_report: Moment) {
+  @cabinets.insert(name, Cabinet { places: 2, limits: any_climate, key_hash: name })
+  @report(name, 20, first_report)
+}
+
+// Returns a bank whose one cabinet, A, is given these trays five minutes after its first report.
+fn holding(trays: [(Text, Stages)], since: Moment = at(8, 55)) -> State {
+  var state = State {}
+  state.add_cabinet("A", since - 5m)
+  for (label, stages) in trays {
+    state.trays.insert(label, Tray { sample: "", stages })
+    state.put_in(label, "A", since)
+  }
+
+  state
+}
+
+fn State.report(edit self, name: Str, celsius: Level, now: Moment) {
+  _ = @take_report(name, Report { at: now, reading: samples.reading(celsius) })
+}
+
+// Has a cabinet report at `first`, and then every ten minutes up to `last`.
+fn State.run(edit self, name: Str, celsius: Level, first: Moment, last: Moment) {
+  for step in 0..=(last - first) / 10m { @report(name, celsius, first + step * 10m) }
+}
+
+fn State.record(self, label: Str, now: Moment) -> RecordView {
+  record_routes.view(self, label, now)
+}
+
+fn period(from: Moment, until: Moment?) -> Text {
+  "{clock_face(from)} to {until.map(end => clock_face(end)) else "open"}"
+}
+
+fn clock_face(moment: Moment) -> Text {
+  minutes = (moment - Moment.epoch()) / 1m
+  "{(minutes / 60).zero_pad(2)}:{(minutes % 60).zero_pad(2)}"
+}
+
+// Describes each spell, with its counts as earned/lost/unknown.
+fn State.spells_at(self, label: Str, now: Moment) -> List<Text> {
+  @record(label, now).spells.map(spell => {
+    counts = "{spell.earned_seconds}/{spell.lost_seconds}/{spell.unknown_seconds}"
+    "{spell.stage} in {spell.cabinet else "bench"}, {period(spell.from, spell.until)}, {counts}"
+  })
+}
+
+// ## Spells
+
+test "a record starts when its tray first enters a cabinet" {
+  var state = State {}
+  state.trays.insert("t", Tray { sample: "", stages: [stage(1, cold)] })
+  state.take_out("t", at(8, 0))
+  record = state.record("t", at(8, 30))
+  expect record.spells.is_empty() and not record.is_partial
+}
+
+test "each stage has its spell, and the record ends at the report that finishes the tray" {
+  var state = holding([("t", [stage(1, cold), stage(1, warm)])])
+  state.run("A", 5, at(9, 0), at(10, 0))
+  state.report("A", 12, at(10, 10))
+  state.run("A", 20, at(10, 20), at(11, 30))
+  expect state.spells_at("t", at(11, 30))
+    == ["0 in A, 08:55 to 10:00, 3600/0/300", "1 in A, 10:00 to 11:20, 3600/1200/0"]
+
+  record = state.record("t", at(11, 30))
+  state.take_out("t", at(12, 0))
+  expect state.record("t", at(23, 0)) == record and not record.is_partial
+}
+
+// The tray c is chilled for an hour, spends three at 24 °C, and is rescued.
+fn rescued() -> State {
+  var state = holding([("c", [stage(1000, cold)])])
+  state.run("A", 5, at(9, 0), at(10, 0))
+  state.run("A", 24, at(10, 10), at(13, 0))
+  state.add_cabinet("B", at(13, 0))
+  state.put_in("c", "B", at(13, 5))
+  state.run("B", 5, at(13, 10), at(13, 20))
+  state
+}
+
+test "a move closes one spell and opens the next, which is counted up to now" {
+  expect rescued().spells_at("c", at(13, 25))
+    == ["0 in A, 08:55 to 13:05, 3600/10800/600", "0 in B, 13:05 to open, 600/0/600"]
+}
+
+test "what's left over as a stage ends is lost, and so is waiting for the next to start" {
+  var state = holding([("c", [stage(1000, cold)]), ("t", [stage(1, cold), stage(1000, warm)])])
+  state.report("A", 5, at(9, 0))
+  state.run("A", 5, at(9, 5), at(14, 5))
+  expect state.spells_at("t", at(14, 5))
+    == ["0 in A, 08:55 to 10:05, 3600/300/300", "1 in A, 10:05 to open, 0/14400/0"]
+}
+
+test "the bench has its spell, and a request that leaves a tray where it is opens none" {
+  var state = holding([("c", [stage(1000, cold)])])
+  state.run("A", 5, at(9, 0), at(9, 10))
+  state.put_in("c", "A", at(9, 15))
+  state.report("A", 5, at(9, 20))
+  expect state.put_in("c", "Z", at(9, 25)) fails
+  state.report("A", 5, at(9, 30))
+  state.take_out("c", at(9, 35))
+  state.report("A", 5, at(9, 40))
+  state.take_out("c", at(9, 42))
+  state.put_in("c", "A", at(9, 45))
+  state.run("A", 5, at(9, 50), at(10, 0))
+  expect state.spells_at("c", at(10, 0)) == [
+    "0 in A, 08:55 to 09:35, 1800/0/600",
+    "0 in bench, 09:35 to 09:45, 0/0/600",
+    "0 in A, 09:45 to open, 600/0/300",
+  ]
+}
+
+test "time is kept exactly, and rounded down only to be shown" {
+  var state = holding([("c", [stage(1000, cold)])])
+  for step in 0..9 {
+    state.report("A", if step < 5 { 5 } else { 9 }, at(9, 0) + step * 700ms)
+  }
+
+  expect state.spells_at("c", at(9, 1)) == ["0 in A, 08:55 to open, 2/2/354"]
+}
+
+test "if the clock is set back, no spell ends before it starts, and no count is negative" {
+  var state = holding([("c", [stage(1000, cold)])])
+  state.run("A", 5, at(9, 0), at(9, 10))
+  state.run("A", 5, at(8, 0), at(8, 10))
+  expect state.spells_at("c", at(8, 10)) == ["0 in A, 08:55 to open, 1200/0/0"]
+  state.take_out("c", at(8, 15))
+  expect state.spells_at("c", at(9, 0))
+    == ["0 in A, 08:55 to 08:55, 1200/0/0", "0 in bench, 08:55 to open, 0/0/300"]
+}
+
+// ## Trays that are older than records
+
+// The tray c is in A, as the last release left it after a good report at 09:30.
+fn stored_with(earned: Duration, stages: Stages = [stage(1000, cold)]) -> State {
+  var state = State {}
+  state.add_cabinet("A", at(8, 50))
+  state.trays.insert("c", Tray { sample: "", stages, earned, cabinet: "A", met_at: at(9, 30) })
+  state.edit_cabinet("A", a => { a.program = cold.middle() })
+  state
+}
+
+test "a stored tray keeps its progress, and its record starts at its next report" {
+  (earned, is_partial) = each((30m, true), (0s, false))
+  var state = stored_with(earned)
+  expect state.spells_at("c", at(9, 35)).is_empty()
+  expect state.record("c", at(9, 35)).is_partial == is_partial
+
+  state.run("A", 5, at(9, 40), at(9, 50))
+  expect state.tray("c").earned == earned + 20m and state.record("c", at(9, 50)).is_partial
+  expect state.spells_at("c", at(9, 50)) == ["0 in A, 09:40 to open, 600/0/0"]
+}
+
+test "a stored tray's record starts at a move, and is whole if it had earned nothing" {
+  var state = stored_with(0s)
+  state.take_out("c", at(9, 35))
+  expect state.spells_at("c", at(9, 45)) == ["0 in bench, 09:35 to open, 0/0/600"]
+  expect not state.record("c", at(9, 45)).is_partial
+}
+
+test "a stored tray's first report may end its stage" {
+  var state = stored_with(55m, [stage(1, cold), stage(1, warm)])
+  state.report("A", 5, at(9, 40))
+  expect state.spells_at("c", at(9, 45))
+    == ["0 in A, 09:40 to 09:40, 0/0/0", "1 in A, 09:40 to open, 0/0/300"]
+  expect state.record("c", at(9, 45)).is_partial
+}
+
+test "a stored tray that had finished gets no spells" {
+  var state = stored_with(1h, [stage(1, cold)])
+  state.report("A", 5, at(9, 40))
+  state.take_out("c", at(9, 45))
+  expect state.spells_at("c", at(9, 50)).is_empty() and state.record("c", at(9, 50)).is_partial
+}
