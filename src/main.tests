@@ -766,6 +766,22 @@ test "staff read a tray's record, which survives a crash and goes with its tray"
   })
 }
 
+test "a spell has the lowest and the highest of each reading" {
+  with_server(() => {
+    a = start_cabinet("A", 1)
+    add_tray_in("A", "c", [stage(1000, cold)])
+    expect record_of("c").json_at("spells.0.readings") == "null"
+    for reply in [report_raw(a, "-2.04", "80", "3"), report_raw(a, "6", "40", "9")] {
+      expect reply.status() == 200
+    }
+
+    expect report_raw(a, "5", "50", "1").status() == 200
+    expect record_of("c").json_at("spells.0.readings")
+      == `{"celsius":{"min":-2.0,"max":6.0},"humidity_percent":{"min":40.0,"max":80.0},`
+        + `"light_percent":{"min":1.0,"max":9.0}}`
+  })
+}
+
 // ## Failures and hostile requests
 
 fn last_report_time() -> Moment {

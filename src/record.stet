@@ -1,4 +1,23 @@
 // What a tray has been through.
+import json { Json }
+import ./climate { Level, Range }
+import ./reading { Reading }
+
+// The lowest and the highest of some readings.
+pub data Extremes is Json { celsius: Range, humidity_percent: Range, light_percent: Range }
+
+// Adds a reading to some others, or to none.
+pub fn widened(others: Extremes?, reading: Reading) -> Extremes {
+  Extremes {
+    celsius: stretched(others?.celsius, reading.celsius),
+    humidity_percent: stretched(others?.humidity_percent, reading.humidity_percent),
+    light_percent: stretched(others?.light_percent, reading.light_percent),
+  }
+}
+
+fn stretched(range: Range?, level: Level) -> Range {
+  Range { min: min(range?.min else level, level), max: max(range?.max else level, level) }
+}
 
 // A stretch in one place and one stage.
 pub data Spell {
@@ -8,6 +27,7 @@ pub data Spell {
   until: Moment? = none,
   earned: Duration = 0s,
   lost: Duration = 0s,  // Time that reports accounted for, and that wasn't earned.
+  readings: Extremes? = none,
 } where (until else from) >= from and earned >= 0s and lost >= 0s
 
 // An open spell reaches up to now. None ends before it starts, even if the clock is set back.

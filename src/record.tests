@@ -3,6 +3,7 @@
 import ./cabinet { Cabinet }
 import ./climate { Level, Range, Ranges }
 import ./reading { Report }
+import ./record { Extremes }
 import ./record_routes { RecordView }
 import ./samples { alternating, any_climate, between, stage }
 import ./state { State }
@@ -54,11 +55,17 @@ fn clock_face(moment: Moment) -> Text {
   "{(minutes / 60).zero_pad(2)}:{(minutes % 60).zero_pad(2)}"
 }
 
+fn temperatures(readings: Extremes?) -> Text {
+  celsius = readings?.celsius else return "no readings"
+  "{celsius.min} to {celsius.max} °C"
+}
+
 // Describes each spell, with its counts as earned/lost/unknown.
 fn State.spells_at(self, label: Str, now: Moment) -> List<Text> {
   @record(label, now).spells.map(spell => {
     counts = "{spell.earned_seconds}/{spell.lost_seconds}/{spell.unknown_seconds}"
-    "{spell.stage} in {spell.cabinet else "bench"}, {period(spell.from, spell.until)}, {counts}"
+    place = "{spell.stage} in {spell.cabinet else "bench"}"
+    "{place}, {period(spell.from, spell.until)}, {counts}, {temperatures(spell.readings)}"
   })
 }
 
@@ -77,8 +84,10 @@ test "each stage has its spell, and the record ends at the report that finishes 
   state.run("A", 5, at(9, 0), at(10, 0))
   state.report("A", 12, at(10, 10))
   state.run("A", 20, at(10, 20), at(11, 30))
-  expect state.spells_at("t", at(11, 30))
-    == ["0 in A, 08:55 to 10:00, 3600/0/300", "1 in A, 10:00 to 11:20, 3600/1200/0"]
+  expect state.spells_at("t", at(11, 30)) == [
+    "0 in A, 08:55 to 10:00, 3600/0/300, 5.0 to 5.0 °C",
+    "1 in A, 10:00 to 11:20, 3600/1200/0, 12.0 to 20.0 °C",
+  ]
 
   record = state.record("t", at(11, 30))
   state.take_out("t", at(12, 0))
@@ -97,16 +106,20 @@ fn rescued() -> State {
 }
 
 test "a move closes one spell and opens the next, which is counted up to now" {
-  expect rescued().spells_at("c", at(13, 25))
-    == ["0 in A, 08:55 to 13:05, 3600/10800/600", "0 in B, 13:05 to open, 600/0/600"]
+  expect rescued().spells_at("c", at(13, 25)) == [
+    "0 in A, 08:55 to 13:05, 3600/10800/600, 5.0 to 24.0 °C",
+    "0 in B, 13:05 to open, 600/0/600, 5.0 to 5.0 °C",
+  ]
 }
 
 test "what's left over as a stage ends is lost, and so is waiting for the next to start" {
   var state = holding([("c", [stage(1000, cold)]), ("t", [stage(1, cold), stage(1000, warm)])])
   state.report("A", 5, at(9, 0))
   state.run("A", 5, at(9, 5), at(14, 5))
-  expect state.spells_at("t", at(14, 5))
-    == ["0 in A, 08:55 to 10:05, 3600/300/300", "1 in A, 10:05 to open, 0/14400/0"]
+  expect state.spells_at("t", at(14, 5)) == [
+    "0 in A, 08:55 to 10:05, 3600/300/300, 5.0 to 5.0 °C",
+    "1 in A, 10:05 to open, 0/14400/0, 5.0 to 5.0 °C",
+  ]
 }
 
 test "the bench has its spell, and a request that leaves a tray where it is opens none" {
@@ -122,9 +135,9 @@ test "the bench has its spell, and a request that leaves a tray where it is open
   state.put_in("c", "A", at(9, 45))
   state.run("A", 5, at(9, 50), at(10, 0))
   expect state.spells_at("c", at(10, 0)) == [
-    "0 in A, 08:55 to 09:35, 1800/0/600",
-    "0 in bench, 09:35 to 09:45, 0/0/600",
-    "0 in A, 09:45 to open, 600/0/300",
+    "0 in A, 08:55 to 09:35, 1800/0/600, 5.0 to 5.0 °C",
+    "0 in bench, 09:35 to 09:45, 0/0/600, no readings",
+    "0 in A, 09:45 to open, 600/0/300, 5.0 to 5.0 °C",
   ]
 }
 
@@ -134,17 +147,19 @@ test "time is kept exactly, and rounded down only to be shown" {
     state.report("A", if step < 5 { 5 } else { 9 }, at(9, 0) + step * 700ms)
   }
 
-  expect state.spells_at("c", at(9, 1)) == ["0 in A, 08:55 to open, 2/2/354"]
+  expect state.spells_at("c", at(9, 1)) == ["0 in A, 08:55 to open, 2/2/354, 5.0 to 9.0 °C"]
 }
 
 test "if the clock is set back, no spell ends before it starts, and no count is negative" {
   var state = holding([("c", [stage(1000, cold)])])
   state.run("A", 5, at(9, 0), at(9, 10))
   state.run("A", 5, at(8, 0), at(8, 10))
-  expect state.spells_at("c", at(8, 10)) == ["0 in A, 08:55 to open, 1200/0/0"]
+  expect state.spells_at("c", at(8, 10)) == ["0 in A, 08:55 to open, 1200/0/0, 5.0 to 5.0 °C"]
   state.take_out("c", at(8, 15))
-  expect state.spells_at("c", at(9, 0))
-    == ["0 in A, 08:55 to 08:55, 1200/0/0", "0 in bench, 08:55 to open, 0/0/300"]
+  expect state.spells_at("c", at(9, 0)) == [
+    "0 in A, 08:55 to 08:55, 1200/0/0, 5.0 to 5.0 °C",
+    "0 in bench, 08:55 to open, 0/0/300, no readings",
+  ]
 }
 
 // ## Trays that are older than records
@@ -166,21 +181,23 @@ test "a stored tray keeps its progress, and its record starts at its next report
 
   state.run("A", 5, at(9, 40), at(9, 50))
   expect state.tray("c").earned == earned + 20m and state.record("c", at(9, 50)).is_partial
-  expect state.spells_at("c", at(9, 50)) == ["0 in A, 09:40 to open, 600/0/0"]
+  expect state.spells_at("c", at(9, 50)) == ["0 in A, 09:40 to open, 600/0/0, 5.0 to 5.0 °C"]
 }
 
 test "a stored tray's record starts at a move, and is whole if it had earned nothing" {
   var state = stored_with(0s)
   state.take_out("c", at(9, 35))
-  expect state.spells_at("c", at(9, 45)) == ["0 in bench, 09:35 to open, 0/0/600"]
+  expect state.spells_at("c", at(9, 45)) == ["0 in bench, 09:35 to open, 0/0/600, no readings"]
   expect not state.record("c", at(9, 45)).is_partial
 }
 
 test "a stored tray's first report may end its stage" {
   var state = stored_with(55m, [stage(1, cold), stage(1, warm)])
   state.report("A", 5, at(9, 40))
-  expect state.spells_at("c", at(9, 45))
-    == ["0 in A, 09:40 to 09:40, 0/0/0", "1 in A, 09:40 to open, 0/0/300"]
+  expect state.spells_at("c", at(9, 45)) == [
+    "0 in A, 09:40 to 09:40, 0/0/0, 5.0 to 5.0 °C",
+    "1 in A, 09:40 to open, 0/0/300, no readings",
+  ]
   expect state.record("c", at(9, 45)).is_partial
 }
 

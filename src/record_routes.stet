@@ -3,7 +3,7 @@ import json { Json }
 import server/http { Request }
 import server/verbs { Verbs }
 import ./access { Staff }
-import ./record { Spell }
+import ./record { Extremes, Spell }
 import ./state { database, State }
 
 pub fn add_routes(edit router: http.Router<Text>) { router.read("GET /trays/:label/record", show) }
@@ -16,6 +16,7 @@ pub data SpellView {
   earned_seconds: Int,
   lost_seconds: Int,
   unknown_seconds: Int,
+  readings: Extremes?,
 }
 
 SpellView is Json { writes_null = true }
@@ -29,6 +30,7 @@ fn spell_view(spell: Spell, now: Moment) -> SpellView {
     earned_seconds: spell.earned.seconds(),
     lost_seconds: spell.lost.seconds(),
     unknown_seconds: spell.unknown(now).seconds(),
+    readings: spell.readings,
   }
 }
 

@@ -25,14 +25,16 @@ fn Tray.add_to_spell(edit self, report: Report, stage: Size, earned: Duration) {
   gap = report.at - (@record.heard_at else report.at)
   reported = if 0s < gap <= longest_gap { gap } else { 0s }
   @record.heard_at = report.at
+  readings = record.widened(@record.spell?.readings, report.reading)
   @record.spell = match @record.spell {
     some(open) => Spell {
       ..open,
       earned: open.earned + earned,
       lost: open.lost + reported - earned,
+      readings,
     }
     // The tray is older than records, and what it has just earned is from before this one starts.
-    none => Spell { stage, cabinet: @cabinet, from: report.at }
+    none => Spell { stage, cabinet: @cabinet, from: report.at, readings }
   }
 }
 
