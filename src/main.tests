@@ -734,7 +734,7 @@ test "staff read a tray's record, which survives a crash and goes with its tray"
     add_tray_in("A", "c2", [stage(1, cold)])
     add_tray("c", [stage(1, cold)])
     empty = record_of("c").body
-    expect empty.trim() == `{"is_partial":false,"spells":[]}`
+    expect empty.trim() == `{"is_partial":false,"spells":[],"interruptions":[]}`
     expect technician().get("/trays/c/record").body == empty
     expect a.get("/trays/c/record").status() == 403
 
@@ -743,10 +743,13 @@ test "staff read a tray's record, which survives a crash and goes with its tray"
     expect technician().delete("/trays/c/cabinet").status() == 204
     expect record_of("c").json_at("spells.1.cabinet") == "null"
     expect record_of("c").json_at("spells.1.until") == "null"
+    wait(2h)
+    _ = report(a, 5)
     expect put_in("c", "A").status() == 204
     run_for(30m, [(a, 5)])
     (record, other) = (record_of("c"), record_of("c2"))
     expect record.int_at("spells.size") == 3 and record.int_at("spells.0.earned_seconds") == 1800
+    expect record.int_at("interruptions.size") == 1
     expect record.json_at("spells.2.until")
       == botanist().get("/cabinets/A").json_at("last_report.at")
 
@@ -779,6 +782,26 @@ test "a spell has the lowest and the highest of each reading" {
     expect record_of("c").json_at("spells.0.readings")
       == `{"celsius":{"min":-2.0,"max":6.0},"humidity_percent":{"min":40.0,"max":80.0},`
         + `"light_percent":{"min":1.0,"max":9.0}}`
+  })
+}
+
+test "a tray is shown with its count of interruptions" {
+  with_server(() => {
+    a = start_cabinet("A", 1)
+    expect botanist().post("/trays", tray_body("c", [stage(9, cold)])).int_at("interruptions") == 0
+    expect put_in("c", "A").status() == 204
+    for count in 1..=2 {
+      run_for(10m, [(a, 5)])
+      wait(119m)
+      expect botanist().get("/trays/c").int_at("interruptions") == count - 1
+      wait(1m)
+      expect botanist().get("/trays/c").int_at("interruptions") == count
+      expect botanist().get("/trays").int_at("trays.0.interruptions") == count
+    }
+
+    from = botanist().get("/cabinets/A").json_at("last_report.at")
+    expect record_of("c").json_at("interruptions.1")
+      == "\{\"stage\":0,\"from\":{from},\"until\":null,\"readings\":null\}"
   })
 }
 

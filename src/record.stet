@@ -36,13 +36,34 @@ pub fn Spell.end(self, now: Moment) -> Moment { @until else max(now, @from) }
 // If the clock has been set back, reports may account for more than a spell's length.
 pub fn Spell.unknown(self, now: Moment) -> Duration { max(@end(now) - @from - @earned - @lost, 0s) }
 
+const shortest_interruption = 2h
+
+// The time from one report that earns toward a stage to the next, with the readings between them.
+pub data Pause { stage: Size, from: Moment, until: Moment? = none, readings: Extremes? = none }
+
+pub Pause is Json { writes_null = true }
+
+pub fn Pause.is_interruption(self, now: Moment) -> Bool {
+  (@until else now) - @from >= shortest_interruption
+}
+
 // The end of a record, which is all that a report or a move needs. It's saved with its tray, and
 // what has closed is saved apart, so a long record slows nothing down.
 pub data OpenRecord {
   spell: Spell? = none,  // There's none before the record starts, or after it ends.
   closed_spells: Size = 0,
   heard_at: Moment? = none,  // The tray's latest report, unless it has been moved since.
+  pause: Pause? = none,      // There's none until a stage starts to earn, or after its end.
+  closed_interruptions: Size = 0,
+}
+
+pub fn OpenRecord.open_interruption(self, now: Moment) -> Pause? {
+  if @pause is some(pause) and pause.is_interruption(now) { pause } else { none }
+}
+
+pub fn OpenRecord.interruption_count(self, now: Moment) -> Int {
+  @closed_interruptions + Int(@open_interruption(now) is not none)
 }
 
 // What a report or a move has closed, which the caller has to save.
-pub data Closed { spell: Spell? = none }
+pub data Closed { spell: Spell? = none, interruption: Pause? = none }

@@ -69,6 +69,12 @@ fn State.spells_at(self, label: Str, now: Moment) -> List<Text> {
   })
 }
 
+fn State.interruptions_at(self, label: Str, now: Moment) -> List<Text> {
+  shown = @record(label, now).interruptions
+  expect @tray(label).record.interruption_count(now) == shown.size
+  shown.map(each => "{each.stage}, {period(each.from, each.until)}, {temperatures(each.readings)}")
+}
+
 // ## Spells
 
 test "a record starts when its tray first enters a cabinet" {
@@ -92,6 +98,7 @@ test "each stage has its spell, and the record ends at the report that finishes 
   record = state.record("t", at(11, 30))
   state.take_out("t", at(12, 0))
   expect state.record("t", at(23, 0)) == record and not record.is_partial
+  expect record.interruptions.is_empty()
 }
 
 // The tray c is chilled for an hour, spends three at 24 °C, and is rescued.
@@ -120,6 +127,8 @@ test "what's left over as a stage ends is lost, and so is waiting for the next t
     "0 in A, 08:55 to 10:05, 3600/300/300, 5.0 to 5.0 °C",
     "1 in A, 10:05 to open, 0/14400/0, 5.0 to 5.0 °C",
   ]
+
+  for label in ["c", "t"] { expect state.interruptions_at(label, at(14, 5)).is_empty() }
 }
 
 test "the bench has its spell, and a request that leaves a tray where it is opens none" {
@@ -162,6 +171,57 @@ test "if the clock is set back, no spell ends before it starts, and no count is 
   ]
 }
 
+// ## Interruptions
+
+test "an interruption runs from one report that earns to the next, across a move" {
+  expect rescued().interruptions_at("c", at(13, 25)) == ["0, 10:00 to 13:20, 5.0 to 24.0 °C"]
+}
+
+test "an interruption shows after two hours, even if no report has come" {
+  var state = holding([("c", [stage(1000, cold)])])
+  state.run("A", 5, at(9, 0), at(9, 10))
+  expect state.interruptions_at("c", at(11, 10) - 1us).is_empty()
+  expect state.interruptions_at("c", at(11, 10)) == ["0, 09:10 to open, no readings"]
+  expect state.spells_at("c", at(11, 10)) == ["0 in A, 08:55 to open, 600/0/7500, 5.0 to 5.0 °C"]
+
+  state.run("A", 5, at(11, 20), at(11, 30))
+  expect state.interruptions_at("c", at(11, 30)) == ["0, 09:10 to 11:30, 5.0 to 5.0 °C"]
+  expect state.spells_at("c", at(11, 30)) == ["0 in A, 08:55 to open, 1200/0/8100, 5.0 to 5.0 °C"]
+}
+
+test "a pause of under two hours isn't kept, and nor are its readings" {
+  var state = holding([("c", [stage(1000, cold)])])
+  state.run("A", 3, at(9, 0), at(9, 10))
+  state.report("A", 30, at(9, 20))
+  state.run("A", 4, at(10, 59), at(11, 9))
+  state.report("A", 5, at(13, 0))
+  state.report("A", 7, at(13, 9))
+  expect state.interruptions_at("c", at(13, 9)) == ["0, 11:09 to 13:09, 5.0 to 5.0 °C"]
+}
+
+test "a tray that's held back through a good morning is interrupted" {
+  var state = holding([("t", [stage(1000, alternating)])], since: at(5, 55))
+  state.run("A", 20, at(6, 0), at(15, 50))
+  state.run("A", 6.5, at(16, 0), at(29, 50))
+  state.run("A", 20, at(30, 0), at(33, 0))
+  expect state.spells_at("t", at(33, 0))
+    == ["0 in A, 05:55 to open, 35400/61800/300, 6.5 to 20.0 °C"]
+  expect state.interruptions_at("t", at(33, 0)) == ["0, 15:50 to open, 6.5 to 20.0 °C"]
+}
+
+test "the report that ends a stage may end an interruption, and starts none" {
+  stages: Stages = if each(true, false) {
+    [stage(1, cold)]
+  } else {
+    [stage(1, cold), stage(1, warm)]
+  }
+
+  var state = holding([("t", stages)])
+  state.run("A", 5, at(9, 0), at(9, 50))
+  state.run("A", 5, at(12, 0), at(12, 10))
+  expect state.interruptions_at("t", at(23, 0)) == ["0, 09:50 to 12:10, 5.0 to 5.0 °C"]
+}
+
 // ## Trays that are older than records
 
 // The tray c is in A, as the last release left it after a good report at 09:30.
@@ -199,6 +259,13 @@ test "a stored tray's first report may end its stage" {
     "1 in A, 09:40 to open, 0/0/300, no readings",
   ]
   expect state.record("c", at(9, 45)).is_partial
+}
+
+test "a stored tray's interruption starts no earlier than its record" {
+  var state = stored_with(30m)
+  expect state.interruptions_at("c", at(12, 0)).is_empty()
+  state.report("A", 5, at(9, 40))
+  expect state.interruptions_at("c", at(12, 0)) == ["0, 09:40 to open, no readings"]
 }
 
 test "a stored tray that had finished gets no spells" {

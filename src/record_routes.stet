@@ -3,7 +3,7 @@ import json { Json }
 import server/http { Request }
 import server/verbs { Verbs }
 import ./access { Staff }
-import ./record { Extremes, Spell }
+import ./record { Extremes, Pause, Spell }
 import ./state { database, State }
 
 pub fn add_routes(edit router: http.Router<Text>) { router.read("GET /trays/:label/record", show) }
@@ -34,7 +34,11 @@ fn spell_view(spell: Spell, now: Moment) -> SpellView {
   }
 }
 
-pub data RecordView is Json { is_partial: Bool, spells: List<SpellView> }
+pub data RecordView is Json {
+  is_partial: Bool,
+  spells: List<SpellView>,
+  interruptions: List<Pause>,
+}
 
 pub fn view(state: State, label: Str, now: Moment) -> RecordView {
   tray = state.tray(label)
@@ -42,6 +46,7 @@ pub fn view(state: State, label: Str, now: Moment) -> RecordView {
   RecordView {
     is_partial: tray.has_unrecorded_time(spells),
     spells: spells.map(spell => spell_view(spell, now)),
+    interruptions: state.interruptions_of(label, tray, now),
   }
 }
 

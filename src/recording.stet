@@ -16,8 +16,21 @@ pub fn Tray.record_report(edit self, report: Report, running: Program?) -> Close
 
   earned = (if @stage == stage { @earned } else { @stages[stage].duration() }) - earned_before
   @add_to_spell(report, stage, earned)
-  ends_stage = @stage != stage or @is_finished()
-  Closed { spell: if ends_stage { @next_spell(report.at) } else { none } }
+  if earned == 0s {
+    if edit @record.pause is some(pause) {
+      pause.readings = record.widened(pause.readings, report.reading)
+    }
+
+    return Closed {}
+  }
+
+  interruption = @end_pause(report.at)
+  if @stage != stage or @is_finished() {
+    return Closed { spell: @next_spell(report.at), interruption }
+  }
+
+  @record.pause = Pause { stage, from: report.at }
+  Closed { interruption }
 }
 
 // `earned` is what the report earned toward `stage`, which it may have ended.
@@ -36,6 +49,14 @@ fn Tray.add_to_spell(edit self, report: Report, stage: Size, earned: Duration) {
     // The tray is older than records, and what it has just earned is from before this one starts.
     none => Spell { stage, cabinet: @cabinet, from: report.at, readings }
   }
+}
+
+// Returns the pause that an earning report ends, if it was long enough to be an interruption.
+fn Tray.end_pause(edit self, now: Moment) -> Pause? {
+  closed = @record.open_interruption(now).map(open => Pause { ..open, until: now })
+  if closed is not none { @record.closed_interruptions += 1 }
+  @record.pause = none
+  closed
 }
 
 // Closes the open spell and returns it. The next opens at that instant, unless the tray has

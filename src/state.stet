@@ -10,7 +10,7 @@ import ./climate { Program, Ranges }
 import ./lapse { Lapse }
 import ./planner { Move, Plan, Site }
 import ./reading { Report }
-import ./record { Closed, Spell }
+import ./record { Closed, Pause, Spell }
 import ./room { Room }
 import ./tray { Summary, Tray }
 
@@ -26,6 +26,7 @@ pub type State {
   pub reservations: store.Table<Text, Text, store.InMemory, ReservationIndexes> = store.Table(),
   // The closed part of each tray's record, by its label and a number that counts from 0.
   pub spells: store.Table<(Text, Int), Spell> = store.Table(),
+  pub interruptions: store.Table<(Text, Int), Pause> = store.Table(),
 }
 
 pub State is store.Tables
@@ -73,6 +74,13 @@ pub fn State.spells_of(self, label: Str, tray: Tray) -> List<Spell> {
   var spells = @spells.all().under(label).values()
   if tray.record.spell is some(open) { spells.push(open) }
   spells
+}
+
+// Returns a tray's interruptions, oldest first.
+pub fn State.interruptions_of(self, label: Str, tray: Tray, now: Moment) -> List<Pause> {
+  var interruptions = @interruptions.all().under(label).values()
+  if tray.record.open_interruption(now) is some(open) { interruptions.push(open) }
+  interruptions
 }
 
 // Returns the labels of the trays in a cabinet.
@@ -176,6 +184,10 @@ fn State.save_tray(edit self, label: Str, take tray: Tray, closed: Closed) {
     @spells.insert((label, tray.record.closed_spells - 1), spell)
   }
 
+  if closed.interruption is some(interruption) {
+    @interruptions.insert((label, tray.record.closed_interruptions - 1), interruption)
+  }
+
   @trays.put(label, tray)
 }
 
@@ -249,6 +261,7 @@ pub fn State.remove_tray(edit self, label: Str) {
   @reservations.remove(label)
   @trays.remove(label)
   _ = @spells.remove_range(:under(label))
+  _ = @interruptions.remove_range(:under(label))
 }
 
 // Brings the list of moves up to date, and reserves a place for each.

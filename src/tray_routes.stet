@@ -24,12 +24,13 @@ data TrayView {
   is_finished: Bool,
   stage: Int,
   earned_seconds: Int,
+  interruptions: Int,
   stages: List<Stage>,
 }
 
 TrayView is Json { writes_null = true }
 
-fn view(label: Str, tray: Tray) -> TrayView {
+fn view(label: Str, tray: Tray, now: Moment) -> TrayView {
   TrayView {
     label,
     sample: tray.sample,
@@ -37,6 +38,7 @@ fn view(label: Str, tray: Tray) -> TrayView {
     is_finished: tray.is_finished(),
     stage: tray.stage,
     earned_seconds: tray.earned.seconds(),
+    interruptions: tray.record.interruption_count(now),
     stages: tray.stages,
   }
 }
@@ -50,11 +52,11 @@ fn add(botanist: Botanist, request: Request, new: NewTray) -> Response {
     fail error.with_field(refusal, "stages[{at}].needs.day_hours")
   }
 
-  database.write(request, botanist.by, (state, _) => {
+  database.write(request, botanist.by, (state, tx) => {
     if state.trays.has(new.label) { fail error.conflict(code: "label_taken") }
     tray = Tray { sample: new.sample, stages: new.stages }
     state.trays.insert(new.label, tray)
-    Created(view(new.label, tray)).respond()
+    Created(view(new.label, tray, tx.now)).respond()
   })
 }
 
@@ -65,15 +67,17 @@ data TrayPage { trays: List<TrayView>, next: Text? }
 TrayPage is Json { writes_null = true }
 
 fn list(_: Staff, request: Request, wanted: Wanted) -> TrayPage {
+  now = Clock.now()
   database.read(request, state => {
-    page =
-      state.trays.all().page(wanted.from, wanted.limit, (label, tray) => some(view(label, tray)))
+    page = state.trays.all()
+      .page(wanted.from, wanted.limit, (label, tray) => some(view(label, tray, now)))
     TrayPage { trays: page.items, next: page.next }
   })
 }
 
 fn show(_: Staff, request: Request, label: Str) -> TrayView {
-  database.read(request, state => view(label, state.tray(label)))
+  now = Clock.now()
+  database.read(request, state => view(label, state.tray(label), now))
 }
 
 fn remove(botanist: Botanist, request: Request, label: Str) -> Response {
