@@ -805,6 +805,76 @@ test "a tray is shown with its count of interruptions" {
   })
 }
 
+// Returns the labels of the trays that these filters keep, from all of their pages.
+fn found(filters: Str) -> List<Text> {
+  var labels = List<Text>(), from = ""
+  loop {
+    page = technician().get("/trays?limit=1&from={from}&{filters}")
+    if page.int_at("trays.size") > 0 { labels.push(page.text_at("trays.0.label")) }
+    if page.json_at("next") == "null" { return labels }
+    expect page.int_at("trays.size") == 1
+    from = page.text_at("next")
+  }
+}
+
+test "trays are found by their interruptions, and by where they've been" {
+  with_server(() => {
+    a = start_cabinet("A", 2)
+    add_tray_in("A", "c", [stage(1000, cold)])
+    add_tray("d", [stage(1000, cold)])
+    add_tray_in("A", "e", [stage(1000, between(3, 4))])
+    run_for(10m, [(a, 5)])
+    expect found("interrupted=true").is_empty()
+    wait(2h)
+    expect found("interrupted=true") == ["c"] and found("interrupted=false") == ["d", "e"]
+
+    b = start_cabinet("B", 2)
+    for label in ["e", "c"] { expect put_in(label, "B").status() == 204 }
+    expect technician().delete("/cabinets/A").status() == 204
+    expect found("was_in=A") == ["c", "e"] and found("was_in=Z").is_empty()
+    expect found("was_in=A&interrupted=false") == ["e"]
+
+    // A moment can be sent back just as it's shown.
+    shown = record_of("c").text_at("spells.0.until")
+    moved = time.parse(shown) else panic("that's a time")
+    expect found("was_in=A&since={shown}").has("c") and found("was_in=B&until={shown}").has("c")
+    expect found("was_in=A&since={shown}&until={shown}").has("c")
+    expect found("was_in=A&since={time.format(moved + 1us)}").is_empty()
+    expect not found("was_in=B&until={time.format(moved - 1us)}").has("c")
+    for (stranger, status) in [(b, 403), (anonymous(), 401)] {
+      expect stranger.get("/trays?was_in=A&since={shown}&until={shown}").status() == status
+    }
+
+    expect technician().delete("/trays/c/cabinet").status() == 204
+    expect botanist().delete("/trays/c").status() == 204
+    add_tray("c", [stage(1000, cold)])
+    expect found("was_in=A") == ["e"] and found("interrupted=true").is_empty()
+  })
+}
+
+test "a malformed filter, a time without a cabinet, or a backward period is refused" {
+  with_server(() => {
+    (early, late) = ("2027-03-01T09:00:00Z", "2027-03-01T09:00:01Z")
+    for filters in [
+      "interrupted=",
+      "interrupted=maybe",
+      "interrupted=1",
+      "interrupted=on",
+      "interrupted=TRUE",
+      "was_in=",
+      "was_in=a%2Fb",
+      "was_in=A&since=",
+      "was_in=A&since=2027-03-01",
+      "was_in=A&until=noon",
+      "since={early}",
+      "until={early}&interrupted=true",
+      "was_in=A&since={late}&until={early}",
+    ] {
+      expect botanist().get("/trays?{filters}").status() == 400
+    }
+  })
+}
+
 // ## Failures and hostile requests
 
 fn last_report_time() -> Moment {

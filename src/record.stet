@@ -36,6 +36,13 @@ pub fn Spell.end(self, now: Moment) -> Moment { @until else max(now, @from) }
 // If the clock has been set back, reports may account for more than a spell's length.
 pub fn Spell.unknown(self, now: Moment) -> Duration { max(@end(now) - @from - @earned - @lost, 0s) }
 
+// Both ends are included, and a period may lack either.
+pub data Period { since: Moment? = none, until: Moment? = none }
+
+pub fn Spell.touches(self, period: Period, now: Moment) -> Bool {
+  (period.since else @from) <= @end(now) and @from <= (period.until else @from)
+}
+
 const shortest_interruption = 2h
 
 // The time from one report that earns toward a stage to the next, with the readings between them.

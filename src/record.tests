@@ -3,7 +3,7 @@
 import ./cabinet { Cabinet }
 import ./climate { Level, Range, Ranges }
 import ./reading { Report }
-import ./record { Extremes }
+import ./record { Extremes, Period }
 import ./record_routes { RecordView }
 import ./samples { alternating, any_climate, between, stage }
 import ./state { State }
@@ -220,6 +220,32 @@ test "the report that ends a stage may end an interruption, and starts none" {
   state.run("A", 5, at(9, 0), at(9, 50))
   state.run("A", 5, at(12, 0), at(12, 10))
   expect state.interruptions_at("t", at(23, 0)) == ["0, 09:50 to 12:10, 5.0 to 5.0 °C"]
+}
+
+// ## Finding trays
+
+fn State.finds_c(self, name: Str, period: Period) -> Bool {
+  @was_in("c", @tray("c"), name, period, at(13, 25))
+}
+
+test "a tray was in a cabinet if a spell there touches the period, ends included" {
+  var state = rescued()
+  state.remove_cabinet("A")
+  expect state.finds_c("A", Period {}) and not state.finds_c("Z", Period {})
+  expect state.finds_c("A", Period { since: at(13, 5) })
+  expect not state.finds_c("A", Period { since: at(13, 6) })
+  expect state.finds_c("B", Period { until: at(13, 5) })
+  expect not state.finds_c("B", Period { until: at(13, 4) })
+  expect state.finds_c("B", Period { since: at(13, 25) })
+  expect not state.finds_c("B", Period { since: at(13, 26) })
+  expect state.finds_c("A", Period { since: at(11, 0), until: at(11, 0) })
+}
+
+test "a tray wasn't in a cabinet between two of its spells there" {
+  var state = holding([("c", [stage(1000, cold)])])
+  state.take_out("c", at(9, 0))
+  state.put_in("c", "A", at(9, 10))
+  expect not state.finds_c("A", Period { since: at(9, 1), until: at(9, 9) })
 }
 
 // ## Trays that are older than records

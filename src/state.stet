@@ -10,7 +10,7 @@ import ./climate { Program, Ranges }
 import ./lapse { Lapse }
 import ./planner { Move, Plan, Site }
 import ./reading { Report }
-import ./record { Closed, Pause, Spell }
+import ./record { Closed, Pause, Period, Spell }
 import ./room { Room }
 import ./tray { Summary, Tray }
 
@@ -74,6 +74,11 @@ pub fn State.spells_of(self, label: Str, tray: Tray) -> List<Spell> {
   var spells = @spells.all().under(label).values()
   if tray.record.spell is some(open) { spells.push(open) }
   spells
+}
+
+// Whether a tray has a spell in a cabinet that touches this period.
+pub fn State.was_in(self, label: Str, tray: Tray, name: Str, period: Period, now: Moment) -> Bool {
+  @spells_of(label, tray).any(spell => spell.cabinet == name and spell.touches(period, now))
 }
 
 // Returns a tray's interruptions, oldest first.

@@ -5,7 +5,8 @@ import server/http { Created, Reply, Request, Response }
 import server/verbs { Verbs }
 import ./access { Botanist, Staff, Technician }
 import ./label { Label }
-import ./state { database }
+import ./record { Period }
+import ./state { database, State }
 import ./tray { Description, Stage, Stages, Tray }
 
 pub fn add_routes(edit router: http.Router<Text>) {
@@ -61,16 +62,50 @@ fn add(botanist: Botanist, request: Request, new: NewTray) -> Response {
 }
 
 type PageSize = Int where 1 <= it <= 200
-data Wanted is http.Query { from: Text = "", limit: PageSize = 50 }
+
+// A Bool would also take other spellings, such as 1.
+type Flag = Text where it == "true" or it == "false", "must be true or false"
+
+data Wanted {
+  from: Text = "",
+  limit: PageSize = 50,
+  interrupted: Flag?,
+  was_in: Label?,
+  since: Moment?,
+  until: Moment?,
+}
+
+// A filter that's left blank is refused, or it would seem to have matched every tray.
+Wanted is http.Query { null_is_none = false }
+
+fn Wanted.check_period(self) {
+  if @was_in is none and (@since else @until) is not none {
+    fail error.with_field(error.bad_request("is needed with since or until"), "was_in")
+  }
+
+  if @since is some(since) and @until is some(until) and until < since {
+    fail error.with_field(error.bad_request("can't be before since"), "until")
+  }
+}
+
+fn Wanted.keeps(self, state: State, label: Str, tray: Tray, now: Moment) -> Bool {
+  is_interrupted = tray.record.interruption_count(now) > 0
+  if @interrupted is some(flag) and (flag == "true") != is_interrupted { return false }
+  name = @was_in else return true
+  state.was_in(label, tray, name, Period { since: @since, until: @until }, now)
+}
 
 data TrayPage { trays: List<TrayView>, next: Text? }
 TrayPage is Json { writes_null = true }
 
 fn list(_: Staff, request: Request, wanted: Wanted) -> TrayPage {
+  wanted.check_period()
   now = Clock.now()
   database.read(request, state => {
-    page = state.trays.all()
-      .page(wanted.from, wanted.limit, (label, tray) => some(view(label, tray, now)))
+    page = state.trays.all().page(wanted.from, wanted.limit, (label, tray) => {
+      if wanted.keeps(state, label, tray, now) { some(view(label, tray, now)) } else { none }
+    })
+
     TrayPage { trays: page.items, next: page.next }
   })
 }
