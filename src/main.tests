@@ -930,6 +930,31 @@ test "whatever fails, a tray that's being moved is in one cabinet, and a retry f
   })
 }
 
+test "whatever fails, a report and two moves at once leave a record that agrees with its tray" {
+  with_server(() => {
+    (a, _) = (start_cabinet("A", 1), start_cabinet("B", 1))
+    add_tray_in("A", "t", [stage(9, cold)])
+    run_for(10m, [(a, 5)])
+    wait(10m)
+    _ = simulate(() => tasks.map_index(3, i => match i {
+      0 => report(a, 5)
+      1 => put_in("t", "B")
+      else => technician().delete("/trays/t/cabinet")
+    }))
+
+    (tray, record) = (botanist().get("/trays/t"), record_of("t"))
+    last = record.int_at("spells.size") - 1
+    for i in 0..last {
+      expect record.json_at("spells.{i}.until") == record.json_at("spells.{i + 1}.from")
+    }
+
+    expect record.json_at("spells.{last}.until") == "null"
+    expect record.json_at("spells.{last}.cabinet") == tray.json_at("cabinet")
+    expect record.int_at("spells.0.earned_seconds") == tray.int_at("earned_seconds")
+    expect record.json_at("is_partial") == "false"
+  })
+}
+
 // Everyone works for one bank and shares its data, so a "customer" here is just some of it.
 fn set_up(name: Str) -> Customer {
   (main_cabinet, spare) = (start_cabinet("{name}-1", 2), start_cabinet("{name}-2", 1))
