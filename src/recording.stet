@@ -3,6 +3,8 @@ part of tray
 
 // Moves the tray to another cabinet, or to the bench.
 pub fn Tray.record_move(edit self, cabinet: Text?, now: Moment) -> Closed {
+  claim if (old self).is_recorded_by(now) { @is_recorded_by(now) and adds_up(result.spell, now) }
+
   @move_to(cabinet)
   @record.heard_at = none
   Closed { spell: @next_spell(now) }
@@ -10,6 +12,12 @@ pub fn Tray.record_move(edit self, cabinet: Text?, now: Moment) -> Closed {
 
 // Counts a report from the tray's cabinet. `running` is the program that it had been sent by then.
 pub fn Tray.record_report(edit self, report: Report, running: Program?) -> Closed {
+  claim continues_record(old self, self, result.spell)
+  claim @record.closed_spells == old @record.closed_spells + Int(result.spell is not none)
+  claim if (old self).is_recorded_by(report.at) {
+    @is_recorded_by(report.at) and adds_up(result.spell, report.at)
+  }
+
   (stage, earned_before, was_finished) = (@stage, @earned, @is_finished())
   @observe(report, running)
   if was_finished { return Closed {} }
@@ -72,4 +80,54 @@ fn Tray.next_spell(edit self, now: Moment) -> Spell? {
 // Whether the tray has earned time that these spells, which are all of its own, lack.
 pub fn Tray.has_unrecorded_time(self, spells: [Spell]) -> Bool {
   @stages[..@stage].sum(stage => stage.duration()) + @earned > spells.sum(spell => spell.earned)
+}
+
+// ## What a change may do to a record. `State.rules` asks, so this mustn't share the code above.
+
+// `closed` is the spell that the change has saved as the tray's next closed one, if any.
+pub fn continues_record(was: Tray, tray: Tray, closed: Spell?) -> Bool {
+  is_moved = tray.cabinet != was.cabinet
+  open = was.record.spell else return not is_moved or opens_spell(tray, tray.record.spell?.from)
+  reached = if tray.stage == was.stage { tray.earned } else { was.stages[was.stage].hours * 1h }
+  closes = is_moved or tray.stage != was.stage or tray.is_finished() != was.is_finished()
+  spell = (if closes { closed } else { tray.record.spell }) else return false
+  (spell.stage, spell.cabinet, spell.from) == (open.stage, open.cabinet, open.from)
+    and spell.earned == open.earned + (reached - was.earned)
+    and tray.record.closed_spells == was.record.closed_spells + Int(closes)
+    and if closes {
+      spell.until is not none and opens_spell(tray, spell.until)
+    } else {
+      spell.until == open.until
+    }
+}
+
+// Whether a tray has a new spell that starts at `from`, or has finished and has none.
+fn opens_spell(tray: Tray, from: Moment?) -> Bool {
+  spell = tray.record.spell else return tray.is_finished()
+  not tray.is_finished()
+    and spell == Spell { stage: tray.stage, cabinet: tray.cabinet, from: from else return false }
+}
+
+// ## Why a spell's counts add up, unless the clock is set back. None of this runs.
+
+spec fn adds_up(shown: Spell?, now: Moment) -> Bool {
+  spell = shown else return true
+  spell.earned + spell.lost + spell.unknown(now) == (spell.until else now) - spell.from
+}
+
+// The open spell has counted no time after its latest report, and that was no later than `now`.
+// This is true of a tray that has no record yet, and each move and report keeps it true.
+spec fn Tray.is_recorded_by(self, now: Moment) -> Bool {
+  spell = @record.spell else return true
+  latest = @record.heard_at else spell.from
+  spell.until is none
+    and spell.earned + spell.lost <= latest - spell.from
+    and latest <= now
+    and (@met_at is none or @met_at == @record.heard_at)
+    and not @is_done()
+}
+
+pub proof fn open_spell_adds_up(tray: Tray, earlier: Moment, now: Moment) {
+  require tray.is_recorded_by(earlier), earlier <= now
+  claim tray.is_recorded_by(now) and adds_up(tray.record.spell, now)
 }

@@ -12,7 +12,7 @@ import ./planner { Move, Plan, Site }
 import ./reading { Report }
 import ./record { Closed, Pause, Period, Spell }
 import ./room { Room }
-import ./tray { Summary, Tray }
+import ./tray { Summary, Tray, continues_record }
 
 // These bound the work of making a plan.
 const max_cabinets = 200
@@ -362,6 +362,10 @@ pub fn State.take_report(edit self, name: Str, report: Report) -> Program? {
     }
   }
 
+  claim if succeeds {
+    @keeps_closed(old self) and every label: Text { @continues_record_of(label, old self) }
+  }
+
   claim if succeeds and result is some(program) {
     @would_suit(name, program) and @cabinets.row(name)?.program == program
   }
@@ -401,6 +405,9 @@ fn State.pass_to_trays(edit self, name: Str, report: Report, running: Program?) 
     is_passed_on((old @trays).row(label), @trays.row(label), name, report, running)
   }
 
+  claim every label: Text { @continues_record_of(label, old self) }
+  claim @keeps_closed(old self)
+
   held = @trays.all_with_key(it => it.cabinet, name).to_list()
   for done, (label, tray) in held {
     invariant every other: Text {
@@ -411,10 +418,27 @@ fn State.pass_to_trays(edit self, name: Str, report: Report, running: Program?) 
       }
     }
 
+    invariant every other: Text { @continues_record_of(other, old self) }
+    invariant @keeps_closed(old self)
+
     prove @trays.row(label)?.cabinet == name
     var observed = tray
     closed = observed.record_report(report, running)
     @save_tray(label, observed, closed)
+  }
+}
+
+spec fn State.continues_record_of(self, label: Str, before: State) -> Bool {
+  was = before.trays.row(label) else return true
+  tray = @trays.row(label) else return false
+  continues_record(was, tray, @spells.row((label, was.record.closed_spells)))
+}
+
+spec fn State.keeps_closed(self, before: State) -> Bool {
+  every key: (Text, Int) {
+    (before.spells.row(key) is none or identical(@spells.row(key), before.spells.row(key)))
+      and (before.interruptions.row(key) is none
+        or identical(@interruptions.row(key), before.interruptions.row(key)))
   }
 }
 
@@ -449,7 +473,7 @@ pub State is saved_state.Stored {
   }
 
   fn rules(before: State, after: State, edit tx: Tx) {
-    State { cabinets, trays, reservations, .. } = after
+    State { cabinets, trays, reservations, spells, interruptions } = after
 
     programs_suit = cabinets.all_changes(before.cabinets, (name, old_cabinet, cabinet) => {
       program = cabinet?.program else return true
@@ -531,6 +555,29 @@ pub State is saved_state.Stored {
     kept_reports_reach_trays =
       tx.keeps_rule("a report reaches every tray in the cabinet", reports_reach_trays)
     proved require kept_reports_reach_trays
+
+    spells_follow = trays.all_changes(before.trays, (label, old_tray, new_tray) => {
+      was = old_tray else return true
+      tray = new_tray else return true
+      has_closed_one = tray.record.closed_spells != was.record.closed_spells
+      closed = if has_closed_one { spells.get((label, was.record.closed_spells)) } else { none }
+      continues_record(was, tray, closed)
+    })
+
+    kept_spells_follow =
+      tx.keeps_rule("a tray's spells follow one another, and hold what it earns", spells_follow)
+    proved require kept_spells_follow
+
+    records_last = spells.all_changes(before.spells, (key, old_spell, spell) => {
+      old_spell is none or (spell is none and not trays.has(key.0))
+    })
+      and interruptions.all_changes(before.interruptions, (key, old_pause, pause) => {
+        old_pause is none or (pause is none and not trays.has(key.0))
+      })
+
+    kept_records_last =
+      tx.keeps_rule("what's closed in a record stays as it is, until its tray goes", records_last)
+    proved require kept_records_last
 
     // Each route checks its caller. These cover one that's added later, and takes the wrong kind.
     reports_are_own = cabinets.all_changes(before.cabinets, (name, old_cabinet, cabinet) => {

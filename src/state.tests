@@ -147,18 +147,76 @@ test "a tray can't miss a bad report" {
 
 test "a tray that arrives, moves or leaves isn't timed from an earlier report" {
   place = each(some("E"), none)
-  expect is_allowed(state => state.trays.put("t1", Tray {
-    ..state.tray("t1"),
-    cabinet: place,
-    met_at: none,
-  }))
-
-  expect not is_allowed(state => state.trays.put("t1", Tray { ..state.tray("t1"), cabinet: place }))
-  expect not is_allowed(state => state.trays.put("t2", Tray { ..state.tray("t1"), cabinet: place }))
+  var moved = Tray { ..usual_bank().tray("t1"), cabinet: place }
+  moved.record.spell = Spell { stage: 0, cabinet: place, from: now }
+  expect is_allowed(state => state.trays.put("t1", Tray { ..moved, met_at: none }))
+  for label in ["t1", "t2"] {
+    expect not is_allowed(state => state.trays.put(label, moved))
+  }
 }
 
 test "a tray's stages aren't swapped under the time that it has earned" {
   expect not is_allowed(state => state.edit_t1(t1 => { t1.stages = [stage(1, warm)] }))
+}
+
+// The usual bank, in which t1's record has begun.
+fn recording_bank() -> State {
+  var state = usual_bank()
+  state.edit_t1(t1 => {
+    t1.record.spell = Spell { stage: 0, cabinet: "A", from: now - 1h }
+    t1.record.heard_at = now - 1m
+  })
+
+  state
+}
+
+fn State.edit_open_spell(edit self, change: fn(edit Spell)) {
+  @edit_t1(t1 => if edit t1.record.spell is some(spell) { change(edit spell) })
+}
+
+test "a move closes a tray's spell, and opens the next at the same instant" {
+  slip = each(0..7)
+  expect (slip == 0) == is_allowed(before: recording_bank(), make_edit: state => {
+    state.take_out("t1", now)
+    match slip {
+      1 => state.edit_open_spell(spell => { spell.from += 1us })
+      2 => state.edit_open_spell(spell => { spell.from -= 1us })
+      3 => state.edit_open_spell(spell => { spell.cabinet = "A" })
+      4 => state.edit_t1(t1 => { t1.record.spell = none })
+      5 => state.edit_t1(t1 => { t1.record = recording_bank().tray("t1").record })
+      6 => state.spells.remove(("t1", 0))
+      else => {}
+    }
+  })
+}
+
+test "a tray isn't moved without starting its record" {
+  expect not is_allowed(state => {
+    state.take_out("t1", now)
+    state.edit_t1(t1 => { t1.record.spell = none })
+  })
+}
+
+test "a spell gains exactly the time that its tray earns" {
+  slip = each(0s, 1us, 0s - 1us)
+  expect (slip == 0s) == is_allowed(before: recording_bank(), make_edit: state => {
+    _ = state.take_report("A", Report { at: now, reading: samples.reading(5) })
+    state.edit_open_spell(spell => { spell.earned += slip })
+  })
+}
+
+test "what's closed in a record stays as it is, until its tray goes" {
+  var before = recording_bank()
+  before.take_out("t1", now)
+  key: (Text, Int) = ("t1", 0)
+  before.interruptions.insert(key, Pause { stage: 0, from: now - 3h, until: now })
+  expect is_allowed(state => state.remove_tray("t1"), before)
+  expect not is_allowed(before: before, make_edit: state => match each(0..4) {
+    0 => state.spells.remove(key)
+    1 => state.interruptions.remove(key)
+    2 => _ = state.spells.update(key, spell => { spell.lost += 1us })
+    else => _ = state.interruptions.update(key, pause => { pause.from -= 1us })
+  })
 }
 
 test "only a cabinet reports its own conditions" {
