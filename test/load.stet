@@ -17,6 +17,10 @@ data Stage is Json { name: Text, hours: Int, needs: Ranges }
 data Added is Json { key: Text }
 data Move is Json { tray: Text, to: Text? }
 data Plan is Json { moves: List<Move>, stranded: List<Move> }
+data Listed is Json { label: Text }
+data TrayPage is Json { trays: List<Listed> }
+data Spell is Json { cabinet: Text? }
+data Record is Json { spells: List<Spell> }
 
 fn start() -> exec.Child {
   program = settings.program("PROGRAM") else panic("PROGRAM isn't set")
@@ -91,6 +95,18 @@ fn replan() -> Plan {
   plan
 }
 
+// Cabinet c1 has only ever held one tray, so finding all that it held reads every record.
+fn search_records() {
+  technician = client(technician_token)
+  began = Clock.monotonic()
+  found = technician.get_json<TrayPage>("/trays?was_in=c1&interrupted=false").trays
+  Console.print("a search of every record took {Clock.monotonic() - began}")
+  if found != [Listed { label: "c1-0" }] { panic("the search found the wrong trays") }
+  if technician.get_json<Record>("/trays/c0-0/record").spells != [Spell { cabinet: "c0" }] {
+    panic("a record was lost")
+  }
+}
+
 pub fn run(cabinet_count: Size, waiting_count: Size) {
   var server = start()
   _ = tasks.map_index(callers, caller => {
@@ -117,5 +133,6 @@ pub fn run(cabinet_count: Size, waiting_count: Size) {
   technician = client(technician_token)
   _ = technician.get("/cabinets")
   _ = technician.get("/trays?limit=200")
+  search_records()
   if exec.stop(server, :term, 10s) is not :exited(0) { panic("the server didn't stop cleanly") }
 }
