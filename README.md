@@ -3,6 +3,7 @@
 An HTTP service that assigns day and night programs to seed testing cabinets, and finds refuge for
 their trays when one drifts or fails. Botanists give each tray its stages. Cabinets report their
 conditions and collect a program. Technicians ask for a list of trays to move, and where to.
+Each tray has a record of what it went through.
 
 ## Running it
 
@@ -42,8 +43,9 @@ Each of those settings is a comma-separated list of `name:token`. It listens on 
 |-|-|-|
 | Botanist | `POST /trays` | Adds a tray, on the bench: `label`, `stages` and an optional `sample` |
 | Botanist | `DELETE /trays/:label` | Deletes a tray that isn't in a cabinet |
-| Both | `GET /trays/:label` | Shows its `cabinet`, `stage` (from 0), `earned_seconds` and `is_finished` |
-| Both | `GET /trays` | Lists them. Pass `limit`, and a page's `next` as `from` |
+| Both | `GET /trays/:label` | Shows its `cabinet`, `stage` (from 0), `earned_seconds`, `is_finished` and its count of `interruptions` |
+| Both | `GET /trays/:label/record` | Shows what it went through: `is_partial`, `spells` and `interruptions` |
+| Both | `GET /trays` | Lists them. Pass `limit`, a page's `next` as `from`, and any of the filters below |
 | Both | `GET /cabinets`, `GET /cabinets/:name` | Shows status, program, last report and trays |
 | Technician | `POST /plan` | Returns the list of moves, and reserves their places |
 | Technician | `PUT /trays/:label/cabinet` | Records a move to `cabinet`. Send it before carrying the tray, since it may be refused |
@@ -68,6 +70,38 @@ A plan has three lists: `moves`, `stranded` for trays that have to move and have
 be made in any order, though one may be refused if a cabinet fails or a stage ends in the meantime,
 or if a later list has given its place to a tray from a cabinet that isn't working.
 Ask again afterward, since they may have made room for a stranded tray.
+
+## Records
+
+A tray's record starts when it first enters a cabinet, and ends at the report that finishes it. Its
+lists are oldest first, and nothing is dropped from them until the tray is deleted.
+
+A **spell** is a stretch in one place and one stage. It has `stage`, `cabinet` (null for the bench),
+`from` and `until`, which is null while it's open. Its length, up to now if it's open, is split into:
+- `earned_seconds`: what the tray earned.
+- `lost_seconds`: other time between reports that were at most 15 minutes apart, with no move between.
+- `unknown_seconds`: the rest, such as the bench and silences.
+
+Each is rounded down only to be shown. `readings` has the `min` and `max` of `celsius`,
+`humidity_percent` and `light_percent`, or is null if the spell has no reports.
+
+An **interruption** is two hours or more from one report that earns toward a stage to the next that
+does. It has `stage`, `from`, `until` and the `readings` between those two reports. It shows, with
+`until` null, as soon as two hours have passed.
+
+A tray that was stored before there were records starts one at its next report or move. `is_partial`
+says that it has earned time that its record lacks.
+
+**If the clock is set back,** the record goes by the clock as it stands, but a length that would be
+negative is zero. So a spell that would end before it starts ends as it starts, and `unknown_seconds`
+stops at 0. What was earned or lost is kept, so it may come to more than the spell's length.
+
+`GET /trays` takes these filters, which combine:
+- `interrupted=true` keeps trays with an interruption, and `false` those with none.
+- `was_in=A` keeps those with a spell in A. With `since`, `until` or both, such as
+  `since=2027-01-07T09:00:00Z`, the spell has to touch that period, ends included.
+
+A blank or malformed filter, a time without `was_in`, or a backward period gets 400.
 
 ## Limits
 
@@ -122,6 +156,11 @@ and don't rule out a request that fails or panics, so tests show that good reque
 - **Giving way (11).** Whatever was listed before, the planner strands no more trays as
   `cabinet_not_working` than it would with nothing listed. That holds because it makes a first list to
   compare with, and would use that one if its own were worse.
+- **Spells (12, 13).** By any route, a move or a stage's end closes the open spell, and opens the next
+  at that instant unless the tray has finished. Nothing else closes one. The open spell gains exactly
+  the time that the tray earns. A move starts the record of an unfinished tray that has none. While
+  the clock isn't set back, each move and report leaves the three counts adding up to the length.
+- **Closed spells and interruptions (14).** No route changes one, or removes it and leaves its tray.
 - **Keys (8).** What staff are shown of a cabinet, or refused, doesn't depend on any stored key.
 
 The proofs about a list stop before its JSON is written, and a list that called every tray stranded
@@ -149,9 +188,15 @@ checked then too.
 - That a new stage has to give `day_hours` if its days and nights differ.
 - Rounding a reading, and shortening a fault. The proofs start from the rounded reading.
 - Noticing drift.
+- A record taken whole, as it's read back (12, 13): which time is lost and which is unknown, readings,
+  finding interruptions, `is_partial`, and starting a stored tray's record at a report.
+  src/logbook.tests has a plain model.
+- The filters on trays, and that deleting a tray deletes its record.
 - Signing in, who may call each route, and that no other reply gives away a key.
 - The JSON that's sent, and what survives a crash.
 
 The tests in src/ run on a simulated clock and disk. slow/full_bank.stet runs the built program with
 200 cabinets and 60,000 trays, where a plan takes under half a second. One in which 10,000 moves gave
-way took just over a second, when that was measured by hand.
+way took just over a second, when that was measured by hand. A search of every record
+there takes about 50 ms. Also by hand, a tray with 220,000 spells slowed no report or plan, and took
+0.2 s to read and 0.6 s to delete.
