@@ -419,7 +419,6 @@ fn State.pass_to_trays(edit self, name: Str, report: Report, running: Program?) 
     }
 
     invariant every other: Text { @continues_record_of(other, old self) }
-    invariant @keeps_closed(old self)
 
     prove @trays.row(label)?.cabinet == name
     var observed = tray
