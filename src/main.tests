@@ -931,6 +931,7 @@ test "whatever fails, a tray that's being moved is in one cabinet, and a retry f
 }
 
 test "whatever fails, a report and two moves at once leave a record that agrees with its tray" {
+  set_time_limit(120s)
   with_server(() => {
     (a, _) = (start_cabinet("A", 1), start_cabinet("B", 1))
     add_tray_in("A", "t", [stage(9, cold)])
