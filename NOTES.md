@@ -1,9 +1,12 @@
 # Notes
 
 ## Open questions about the spec
-- **Should a tray that's older than records get a spell in the cabinet that it's moved out of?** It
-  doesn't, since its record starts at its next report or move. So if a cabinet never reports to this
-  release, `was_in` doesn't find the trays that it held.
+- **Should a botanist be able to end a stage on the spot, or change one that has ended?** Both get 409,
+  since the stage's spells would no longer hold its hours (rules 13 and 14). The soonest that a stage
+  can be made to end is at the next whole hour that its tray earns.
+- **Should a finished tray be given more hours after it has been taken out?** That gets 409. Nothing
+  says when it left its cabinet, so its record would have a gap (rule 12). One that's still in its
+  cabinet can be given more.
 
 ## Rules that must always hold
 1. A cabinet's new program is within the ranges of every tray that it holds.
@@ -23,6 +26,9 @@
     three counts add up to its length.
 13. Unless its record is partial, a stage's spells hold exactly the time that the tray earned toward it.
 14. A closed spell or interruption never changes, and is kept until its tray is deleted.
+15. A stage's name and needs, and the number and order of a tray's stages, never change.
+16. Setting one stage's hours changes no other stage's hours, and no other tray.
+17. A request that's refused changes nothing.
 
 ## Other rules that a user would notice
 - A program is in the middle of the ranges that its trays share. It also suits trays that are on
@@ -76,8 +82,15 @@
   add a move. For the same reason, it may cancel a move that some rearranging could have kept.
 - A move that isn't on the list is accepted if the cabinet is working, has an unreserved place and can
   suit the tray along with those that it expects.
-- An unfinished tray that's taken out keeps its progress, and is listed to be put back. To abandon it
-  or change its stages, delete it. A cabinet's places and limits can't be edited either.
+- An unfinished tray that's taken out keeps its progress, and is listed to be put back. To abandon it,
+  or change more of its stages than their hours, delete it. A cabinet's places and limits can't be
+  edited.
+- Setting a stage's hours leaves a tray its place, its progress, its listed move and any stall or hold.
+  Its next report counts from the one before. Only a report ends a stage, so the current one's new
+  hours have to be more than the tray has earned.
+- A finished tray that's given more hours goes on where it is. Its record gains a spell from the report
+  that finished it, and any interruption runs from there too. Up to its cabinet's latest report, that
+  time is unknown and has no readings. Good reports while it was finished don't count toward a stall.
 - A tray's record starts when it first enters a cabinet, and ends at the report that finishes it. A
   move or a stage's end closes one spell and opens the next. A request that leaves it where it is
   opens none.

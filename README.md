@@ -112,6 +112,8 @@ A blank or malformed filter, a time without `was_in`, or a backward period gets 
   still earns a tray its nights.
 - Trays that were stored without `day_hours` aren't marked. They never need day or night, so they can
   finish without a warm day.
+- If a move starts the record of a tray that's older than records, it gets no spell in the cabinet
+  that it left. So `was_in` doesn't find it there.
 - A reading in quotes, such as `"celsius": "5"`, is refused.
 - A reading can be any three numbers. Each is rounded to the nearest tenth, with halves away from
   zero, and one that's beyond its scale (-100 to 100 °C, or 0 to 100%) is taken as the nearer end.
