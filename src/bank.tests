@@ -68,6 +68,10 @@ pub fn add_tray_in(name: Str, label: Str, stages: List<Stage>) {
   expect put_in(label, name).status() == 204
 }
 
+pub fn set_hours(label: Str, number: Int, hours: Int) -> Reply {
+  botanist().put("/trays/{label}/stages/{number}/hours", json.object().put("hours", hours).finish())
+}
+
 // Has each cabinet report its temperature now, and then every ten minutes for this long.
 pub fn run_for(time: Duration, cabinets: [(TestClient, Level)]) {
   for step in 0..=time / 10m {

@@ -8,7 +8,7 @@ import server/request_search
 import server/scenarios { anonymous, kill, power_loss, start, wait }
 import server/two_worlds
 import ./bank {
-  add_cabinet, add_tray, add_tray_in, put_in, run_for, replan, set_service, status_of,
+  add_cabinet, add_tray, add_tray_in, put_in, run_for, replan, set_hours, set_service, status_of,
   start_cabinet, bearer, botanist, cabinet_body, report, report_raw, technician, tray_body,
 }
 import ./climate { Level, Range, Ranges }
@@ -875,6 +875,111 @@ test "a malformed filter, a time without a cabinet, or a backward period is refu
   })
 }
 
+// ## Setting a stage's hours
+
+// record.tests has the cases that need exact times.
+test "a botanist sets a stage's hours, and is shown the tray" {
+  with_server(() => {
+    a = start_cabinet("A", 2)
+    for label in ["t", "other"] { add_tray_in("A", label, [stage(1, cold), stage(1, warm)]) }
+    run_for(30m, [(a, 5)])
+    (before, other) = (botanist().get("/trays/t").body, botanist().get("/trays/other").body)
+    reply = set_hours("t", 0, 2)
+    expect reply.status() == 200 and reply.body == botanist().get("/trays/t").body
+    expect reply.text_at("cabinet") == "A" and reply.int_at("earned_seconds") == 1800
+    expect (reply.int_at("stages.0.hours"), reply.int_at("stages.1.hours")) == (2, 1)
+    expect reply.body.replace(`"hours":2`, `"hours":1`) == before
+    expect botanist().get("/trays/other").body == other
+  })
+}
+
+test "new hours survive a crash, and a listed move keeps its place" {
+  with_server(() => {
+    _ = start_cabinet("A", 1)
+    add_tray("c", [stage(1000, cold)])
+    expect replan().text_at("moves.0.to") == "A"
+    expect set_hours("c", 0, 500).status() == 200
+    power_loss()
+    start([])
+    expect botanist().get("/trays/c").int_at("stages.0.hours") == 500
+    expect record_of("c").body.trim() == `{"is_partial":false,"spells":[],"interruptions":[]}`
+    expect botanist().get("/cabinets/A").json_at("expected_trays") == `["c"]`
+    expect put_in("c", "A").status() == 204
+  })
+}
+
+test "a tray that has stalled stays so when its hours are set, even in a failed cabinet" {
+  with_server(() => {
+    a = start_cabinet("A", 1)
+    add_tray_in("A", "c", [stage(1000, between(4, 6))])
+    run_for(10m, [(a, 5)])
+    wait(10m)
+    run_for(2h, [(a, 6.5)])
+    stranded = `[{"tray":"c","from":"A","to":null,"reason":"needs_not_met"}]`
+    expect replan().json_at("stranded") == stranded
+
+    wait(5m)
+    reply = set_hours("c", 0, 2000)
+    expect reply.int_at("earned_seconds") == 600 and reply.int_at("interruptions") == 1
+    expect replan().json_at("stranded") == stranded
+
+    expect a.post("/cabinets/A/faults", `{"description":"fan"}`).status() == 204
+    expect set_hours("c", 0, 3000).int_at("stages.0.hours") == 3000
+    set_service("A", true)
+    expect replan().json_at("stranded") == stranded
+  })
+}
+
+test "only a botanist sets hours, from 1 to 100,000, and only of a stage that exists" {
+  with_server(() => {
+    a = start_cabinet("A", 1)
+    add_tray("c", [stage(1000, cold)])
+    before = botanist().get("/trays/c").body
+    for (caller, status) in [(anonymous(), 401), (technician(), 403), (a, 403)] {
+      expect caller.put("/trays/c/stages/0/hours", `{"hours":5}`).status() == status
+    }
+
+    for hours in ["0", "-1", "1.5", "100001", "1e99", "null", `"5"`, `5,"name":"other"`] {
+      expect botanist().put("/trays/c/stages/0/hours", "\{\"hours\":{hours}\}").status() == 400
+    }
+
+    expect botanist().put("/trays/c/stages/0/hours", `{}`).status() == 400
+    for number in ["1", "-1", "0.5", "first", "99999999999999999999"] {
+      for (label, code) in [("c", "no_such_stage"), ("z", "no_such_tray")] {
+        refusal = botanist().put("/trays/{label}/stages/{number}/hours", `{"hours":5}`)
+        expect refusal.status() == 404 and refusal.text_at("error") == code
+      }
+    }
+
+    expect set_hours("z", 0, 5).text_at("error") == "no_such_tray"
+    expect botanist().get("/trays/c").body == before
+    expect set_hours("c", 0, 1000).body == before
+    for hours in [100_000, 1] {
+      expect set_hours("c", 0, hours).int_at("stages.0.hours") == hours
+    }
+  })
+}
+
+test "hours that have been earned can't be changed, but can be sent again" {
+  with_server(() => {
+    a = start_cabinet("A", 1)
+    add_tray_in("A", "t", [stage(2, cold), stage(9, cold)])
+    run_for(190m, [(a, 5)])
+    before = botanist().get("/trays/t").body
+    for (number, hours, code) in [
+      (0, 1, "stage_ended"),
+      (0, 3, "stage_ended"),
+      (1, 1, "hours_already_earned"),
+    ] {
+      refusal = set_hours("t", number, hours)
+      expect refusal.status() == 409 and refusal.text_at("error") == code
+    }
+
+    expect set_hours("t", 0, 2).body == before
+    expect set_hours("t", 1, 2).status() == 200
+  })
+}
+
 // ## Failures and hostile requests
 
 fn last_report_time() -> Moment {
@@ -962,6 +1067,7 @@ fn set_up(name: Str) -> Customer {
   add_tray_in(main_cabinet.name, "{name}-a", [stage(1, cold), stage(1, warm)])
   add_tray_in(main_cabinet.name, "{name}-b", [stage(2, cold)])
   add_tray("{name}-c", [stage(1, warm)])
+  _ = set_hours("{name}-b", 0, 3)
   _ = report(main_cabinet, 5)
   _ = spare.post("/cabinets/{spare.name}/faults", `{"description":"fan"}`)
   set_service(spare.name, true)
@@ -973,6 +1079,7 @@ fn set_up(name: Str) -> Customer {
       (botanist(), "POST PUT DELETE /cabinets/* /plan /trays/:label/cabinet"),
       (technician(), "POST /trays /cabinets/:name/reports /cabinets/:name/faults"),
       (technician(), "DELETE /trays/:label"),
+      (technician(), "PUT /trays/:label/stages/:number/hours"),
       (main_cabinet, "/* except /cabinets/:name/reports /cabinets/:name/faults"),
     ],
   }

@@ -1,5 +1,6 @@
 // What goes into a tray's record. Moves and reports go straight to the State, so their times are
 // exact.
+import error
 import ./cabinet { Cabinet }
 import ./climate { Level, Range, Ranges }
 import ./reading { Report }
@@ -220,6 +221,58 @@ test "the report that ends a stage may end an interruption, and starts none" {
   state.run("A", 5, at(9, 0), at(9, 50))
   state.run("A", 5, at(12, 0), at(12, 10))
   expect state.interruptions_at("t", at(23, 0)) == ["0, 09:50 to 12:10, 5.0 to 5.0 °C"]
+}
+
+// ## Setting a stage's hours
+
+const chill = Ranges { ..between(4, 6), light_percent: dark }
+
+fn State.progress(self, label: Str) -> (Int, Duration) { (@tray(label).stage, @tray(label).earned) }
+
+test "a stage that's made longer ends at its new hours, and the change costs no time" {
+  var state = holding([("t", [stage(1, chill), stage(1, warm)])])
+  state.run("A", 5, at(9, 0), at(9, 30))
+  state.set_hours("t", 0, 2)
+  expect state.progress("t") == (0, 30m)
+  state.run("A", 5, at(9, 40), at(10, 0))
+  expect state.progress("t") == (0, 1h)
+  state.run("A", 5, at(10, 10), at(11, 0))
+  expect state.progress("t") == (1, 0s)
+  expect state.spells_at("t", at(11, 0)) == [
+    "0 in A, 08:55 to 11:00, 7200/0/300, 5.0 to 5.0 °C",
+    "1 in A, 11:00 to open, 0/0/0, no readings",
+  ]
+}
+
+test "a stage that's made shorter finishes its tray sooner" {
+  var state = holding([("c", [stage(1000, chill)])])
+  state.run("A", 5, at(9, 0), at(9, 30))
+  state.set_hours("c", 0, 1)
+  state.run("A", 5, at(9, 40), at(10, 0))
+  expect state.tray("c").is_finished() and state.progress("c") == (0, 1h)
+  expect state.replan(at(10, 0)).take_out.map(job => job.tray) == ["c"]
+  expect not state.record("c", at(10, 0)).is_partial
+}
+
+test "setting a later stage's hours leaves the current one as it was" {
+  var state = holding([("t", [stage(1, chill), stage(1000, warm)])])
+  state.run("A", 5, at(9, 0), at(9, 30))
+  state.set_hours("t", 1, 1)
+  state.run("A", 5, at(9, 40), at(10, 0))
+  expect state.progress("t") == (1, 0s)
+  state.run("A", 20, at(10, 10), at(11, 0))
+  expect not state.tray("t").is_finished()
+  state.report("A", 20, at(11, 10))
+  expect state.tray("t").is_finished()
+}
+
+test "a stage can be cut to any hours that its tray has yet to earn" {
+  var state = holding([("t", [stage(9, cold), stage(9, cold)][..each(1, 2)])])
+  state.run("A", 5, at(9, 0), at(9, 50))
+  state.report("A", 5, at(10, 0) - 1us)
+  for hours in [1, 9] { state.set_hours("t", 0, hours) }
+  state.report("A", 5, at(10, 0))
+  expect state.set_hours("t", 0, 1) fails error.Error { status: 409, .. }
 }
 
 // ## Finding trays

@@ -12,7 +12,7 @@ import ./planner { Move, Plan, Site }
 import ./reading { Report }
 import ./record { Closed, Pause, Period, Spell }
 import ./room { Room }
-import ./tray { Summary, Tray, continues_record }
+import ./tray { Hours, Summary, Tray, continues_record }
 
 // These bound the work of making a plan.
 const max_cabinets = 200
@@ -67,6 +67,12 @@ pub fn State.cabinet_with_key(self, hash: Str) -> Text? {
 
 pub fn State.tray(self, label: Str) -> Tray {
   @trays.get(label) else fail error.new(404, code: "no_such_tray")
+}
+
+pub fn State.stage_number(self, label: Str, written: Str) -> Size {
+  count = @tray(label).stages.size
+  if written.to_int() is some(number) and 0 <= number < count { return number }
+  fail error.new(404, code: "no_such_stage")
 }
 
 // Returns a tray's spells, oldest first.
@@ -241,6 +247,22 @@ pub fn State.take_out(edit self, label: Str, now: Moment) {
   if tray.cabinet is none { return }
   closed = tray.record_move(none, now)
   @save_tray(label, tray, closed)
+}
+
+// Sets the whole length of one of a tray's stages.
+pub fn State.set_hours(edit self, label: Str, number: Size, hours: Hours) {
+  var tray = @tray(label)
+  if tray.stages[number].hours == hours { return }
+
+  // A stage ends at a report, and its spells then hold exactly its hours. That can't be rewritten.
+  if number < tray.stage { fail error.conflict(code: "stage_ended") }
+  if number == tray.stage and hours * 1h <= tray.earned {
+    fail error.conflict(code: "hours_already_earned")
+  }
+
+  if tray.is_finished() { fail error.conflict(code: "tray_finished") }
+  tray.stages[number].hours = hours
+  @trays.put(label, tray)
 }
 
 pub fn State.remove_cabinet(edit self, name: Str) {
@@ -503,7 +525,6 @@ pub State is saved_state.Stored {
     time_is_earned = trays.all_changes(before.trays, (_, old_tray, new_tray) => {
       tray = new_tray else return true
       was = old_tray else return tray.stage == 0 and tray.earned == 0s and tray.met_at is none
-      if tray.stages != was.stages { return false }
       if earns_nothing(was, tray) { return true }
       name = was.cabinet else return false
       report = cabinets.get(name)?.last_report else return false
@@ -516,6 +537,16 @@ pub State is saved_state.Stored {
     kept_time_is_earned =
       tx.keeps_rule("a tray earns just the time that its cabinet's reports show", time_is_earned)
     proved require kept_time_is_earned
+
+    stages_last = trays.all_changes(before.trays, (_, old_tray, new_tray) => {
+      was = old_tray else return true
+      tray = new_tray else return true
+      tray.stages == was.stages or changes_only_hours(was, tray)
+    })
+
+    kept_stages_last =
+      tx.keeps_rule("a tray's stages change only in hours that it has yet to earn", stages_last)
+    proved require kept_stages_last
 
     holds_last = trays.all_changes(before.trays, (_, old_tray, new_tray) => {
       was = old_tray else return true
@@ -589,14 +620,15 @@ pub State is saved_state.Stored {
 
     roles_are_kept = trays.all_changes(before.trays, (_, old_tray, new_tray) => {
       if old_tray is some(was) and new_tray is some(tray) {
-        tray.cabinet == was.cabinet or tx.role == technician_role
+        (tray.cabinet == was.cabinet or tx.role == technician_role)
+          and (tray.stages == was.stages or tx.role == botanist_role)
       } else {
         tx.role == botanist_role
       }
     })
 
     tx.guard_rule(
-      "only botanists add or delete trays, and only technicians move them",
+      "only botanists add or delete trays or set their hours, and only technicians move them",
       roles_are_kept,
     )
 
@@ -623,7 +655,18 @@ pub State is saved_state.Stored {
   }
 }
 
-// These say what `Tray.move_to` and `Tray.observe` may do, so they mustn't share their code.
+// These say what `Tray.move_to`, `Tray.observe` and `State.set_hours` may do, so they mustn't share
+// their code.
+
+fn changes_only_hours(was: Tray, tray: Tray) -> Bool {
+  was == Tray { ..tray, stages: was.stages }
+    and not tray.is_finished()
+    and tray.stages.size == was.stages.size
+    and every i, stage in tray.stages {
+      (stage.name, stage.needs) == (was.stages[i].name, was.stages[i].needs)
+        and (i >= was.stage or stage.hours == was.stages[i].hours)
+    }
+}
 
 // A tray's next report counts from `met_at`, so a tray that moves can't take that with it.
 fn earns_nothing(was: Tray, tray: Tray) -> Bool {

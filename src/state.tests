@@ -159,6 +159,34 @@ test "a tray's stages aren't swapped under the time that it has earned" {
   expect not is_allowed(state => state.edit_t1(t1 => { t1.stages = [stage(1, warm)] }))
 }
 
+test "a tray's stages change only in hours that it has yet to earn" {
+  var before = usual_bank()
+  stages = [stage(2, warm), stage(2, cold), stage(2, warm)]
+  before.edit_t1(t1 => { t1 = Tray { ..t1, stages, stage: 1, earned: 1h } })
+  slip = each(0..10)
+  expect (slip == 0) == is_allowed(before: before, make_edit: state => {
+    state.set_hours("t1", 1, 3)
+    state.edit_t1(t1 => match slip {
+      1 => t1.stages[0].hours = 1
+      2 => t1.stages[0].hours = 3
+      3 => t1.stages[2].name = "other"
+      4 => t1.stages[2].needs = cold
+      5 => t1.stages = t1.stages + [stage(2, warm)]
+      6 => t1.stages = copy t1.stages[..2]
+      7 => t1.stages = [t1.stages[0], t1.stages[2], t1.stages[1]]
+      8 => t1.met_at = none
+      9 => t1.earned = 0s
+      else => {}
+    })
+  })
+}
+
+test "only a report finishes a tray" {
+  var before = usual_bank()
+  before.edit_t1(t1 => { t1 = Tray { ..t1, stages: [stage(2, cold)], earned: 1h } })
+  expect not is_allowed(state => state.edit_t1(t1 => { t1.stages[0].hours = 1 }), before)
+}
+
 // The usual bank, in which t1's record has begun.
 fn recording_bank() -> State {
   var state = usual_bank()
@@ -225,10 +253,11 @@ test "only a cabinet reports its own conditions" {
   }) == [:cabinet_a]
 }
 
-test "only botanists add or delete trays, and only technicians move them" {
+test "only botanists add or delete trays or set their hours, and only technicians move them" {
   expect who_may(state => state.trays.insert("t2", Tray { sample: "", stages: [stage(1, cold)] }))
     == [:botanist]
   expect who_may(state => state.trays.remove("t1")) == [:botanist]
+  expect who_may(state => state.set_hours("t1", 0, 2)) == [:botanist]
   expect who_may(state => state.take_out("t1", now)) == [:technician, :named_like_a]
 }
 

@@ -7,13 +7,14 @@ import ./access { Botanist, Staff, Technician }
 import ./label { Label }
 import ./record { Period }
 import ./state { database, State }
-import ./tray { Description, Stage, Stages, Tray }
+import ./tray { Description, Hours, Stage, Stages, Tray }
 
 pub fn add_routes(edit router: http.Router<Text>) {
   router.write("POST /trays", add)
   router.read("GET /trays", list)
   router.read("GET /trays/:label", show)
   router.write("DELETE /trays/:label", remove)
+  router.write("PUT /trays/:label/stages/:number/hours", set_hours)
   router.write("PUT /trays/:label/cabinet", put_in)
   router.write("DELETE /trays/:label/cabinet", take_out)
 }
@@ -119,6 +120,22 @@ fn remove(botanist: Botanist, request: Request, label: Str) -> Response {
   database.write(request, botanist.by, (state, _) => {
     state.remove_tray(label)
     http.empty(204)
+  })
+}
+
+data NewHours is Json { hours: Hours }
+
+// `number` is text so that one that can't be read gets the same 404 as any other missing stage.
+fn set_hours(
+  botanist: Botanist,
+  request: Request,
+  label: Str,
+  number: Str,
+  new: NewHours,
+) -> Response {
+  database.write(request, botanist.by, (state, tx) => {
+    state.set_hours(label, state.stage_number(label, number), new.hours)
+    http.json_of(200, view(label, state.tray(label), tx.now))
   })
 }
 
