@@ -91,6 +91,7 @@
 - A finished tray that's given more hours goes on where it is. Its record gains a spell from the report
   that finished it, and any interruption runs from there too. Up to its cabinet's latest report, that
   time is unknown and has no readings. Good reports while it was finished don't count toward a stall.
+  One that finished before there were records can go on even from the bench.
 - A tray's record starts when it first enters a cabinet, and ends at the report that finishes it. A
   move or a stage's end closes one spell and opens the next. A request that leaves it where it is
   opens none.

@@ -980,6 +980,25 @@ test "hours that have been earned can't be changed, but can be sent again" {
   })
 }
 
+test "a finished tray can be given more hours until it's taken out" {
+  with_server(() => {
+    a = start_cabinet("A", 2)
+    for label in ["kept", "out"] { add_tray_in("A", label, [stage(1, cold)]) }
+    run_for(1h, [(a, 5)])
+    expect technician().delete("/trays/out/cabinet").status() == 204
+    before = botanist().get("/trays/out").body
+    refusal = set_hours("out", 0, 2)
+    expect refusal.status() == 409 and refusal.text_at("error") == "tray_finished"
+    expect set_hours("out", 0, 1).body == before
+
+    expect set_hours("kept", 0, 1).json_at("is_finished") == "true"
+    expect set_hours("kept", 0, 2).json_at("is_finished") == "false"
+    expect replan().body.trim() == nothing_to_do
+    run_for(1h, [(a, 5)])
+    expect replan().text_at("take_out.0.tray") == "kept"
+  })
+}
+
 // ## Failures and hostile requests
 
 fn last_report_time() -> Moment {

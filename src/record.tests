@@ -275,6 +275,40 @@ test "a stage can be cut to any hours that its tray has yet to earn" {
   expect state.set_hours("t", 0, 1) fails error.Error { status: 409, .. }
 }
 
+// The tray c finishes at 10:00, and is still in A.
+fn finished() -> State {
+  var state = holding([("c", [stage(1, chill)])])
+  state.run("A", 5, at(9, 0), at(10, 0))
+  state
+}
+
+test "a finished tray that's given more hours goes on, with no gap in its record" {
+  var state = finished()
+  state.run("A", 5, at(10, 10), at(13, 0))
+  state.set_hours("c", 0, 2)
+  expect state.progress("c") == (0, 1h) and not state.tray("c").is_finished()
+  plan = state.replan(at(13, 5))
+  expect (plan.moves + plan.stranded + plan.take_out).is_empty()
+  expect state.interruptions_at("c", at(13, 5)) == ["0, 10:00 to open, no readings"]
+
+  state.run("A", 5, at(13, 10), at(14, 0))
+  expect state.tray("c").is_finished() and not state.record("c", at(14, 0)).is_partial
+  expect state.spells_at("c", at(14, 0)) == [
+    "0 in A, 08:55 to 10:00, 3600/0/300, 5.0 to 5.0 °C",
+    "0 in A, 10:00 to 14:00, 3600/0/10800, 5.0 to 5.0 °C",
+  ]
+  expect state.interruptions_at("c", at(14, 0)) == ["0, 10:00 to 13:10, no readings"]
+}
+
+test "a tray whose needs were missed while it was finished is listed as soon as it goes on" {
+  var state = finished()
+  state.run("A", 6.5, at(10, 10), at(12, 10))
+  state.set_hours("c", 0, 2)
+  expect state.replan(at(12, 15)).stranded.map(move => move.reason) == [:needs_not_met]
+  state.report("A", 5, at(12, 20))
+  expect state.spells_at("c", at(12, 20))[1] == "0 in A, 10:00 to open, 0/600/7800, 5.0 to 5.0 °C"
+}
+
 // ## Finding trays
 
 fn State.finds_c(self, name: Str, period: Period) -> Bool {
@@ -352,4 +386,21 @@ test "a stored tray that had finished gets no spells" {
   state.report("A", 5, at(9, 40))
   state.take_out("c", at(9, 45))
   expect state.spells_at("c", at(9, 50)).is_empty() and state.record("c", at(9, 50)).is_partial
+}
+
+test "a stored tray that had finished can go on, and its record starts at its next report or move" {
+  var state = stored_with(1h, [stage(1, cold)])
+  is_taken_out = each(true, false)
+  if is_taken_out { state.take_out("c", at(9, 32)) }
+  state.set_hours("c", 0, 2)
+  expect state.spells_at("c", at(9, 35)).is_empty()
+
+  if is_taken_out {
+    state.report("A", 5, at(9, 35))
+    state.put_in("c", "A", at(9, 40))
+  }
+
+  state.run("A", 5, at(9, 40), at(9, 50))
+  expect state.spells_at("c", at(9, 50)) == ["0 in A, 09:40 to open, 600/0/0, 5.0 to 5.0 °C"]
+  expect state.record("c", at(9, 50)).is_partial
 }

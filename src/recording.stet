@@ -77,6 +77,17 @@ fn Tray.next_spell(edit self, now: Moment) -> Spell? {
   closed
 }
 
+// Starts the record again, for a finished tray that has been given more hours. `last` is the spell
+// that ended it, and `heard_at` is the latest report from that cabinet, where the tray still is.
+pub fn Tray.resume_record(edit self, last: Spell, heard_at: Moment?) {
+  from = last.until else panic("a closed spell has an end")
+  @record.spell = Spell { stage: @stage, cabinet: @cabinet, from }
+
+  // The last report that the record heard is the one that finished the tray, so it earned.
+  @record.pause = @record.heard_at.map(earned_at => Pause { stage: @stage, from: earned_at })
+  @record.heard_at = heard_at
+}
+
 // Whether the tray has earned time that these spells, which are all of its own, lack.
 pub fn Tray.has_unrecorded_time(self, spells: [Spell]) -> Bool {
   @stages[..@stage].sum(stage => stage.duration()) + @earned > spells.sum(spell => spell.earned)
@@ -99,6 +110,11 @@ pub fn continues_record(was: Tray, tray: Tray, closed: Spell?) -> Bool {
     } else {
       spell.until == open.until
     }
+}
+
+// Whether a tray that had finished is still in a cabinet, with a new spell that follows `last`.
+pub fn resumes_record(tray: Tray, last: Spell) -> Bool {
+  tray.cabinet is not none and opens_spell(tray, last.until)
 }
 
 // Whether a tray has a new spell that starts at `from`, or has finished and has none.

@@ -12,7 +12,7 @@ import ./planner { Move, Plan, Site }
 import ./reading { Report }
 import ./record { Closed, Pause, Period, Spell }
 import ./room { Room }
-import ./tray { Hours, Summary, Tray, continues_record }
+import ./tray { Hours, Summary, Tray, continues_record, resumes_record }
 
 // These bound the work of making a plan.
 const max_cabinets = 200
@@ -80,6 +80,10 @@ pub fn State.spells_of(self, label: Str, tray: Tray) -> List<Spell> {
   var spells = @spells.all().under(label).values()
   if tray.record.spell is some(open) { spells.push(open) }
   spells
+}
+
+fn State.last_closed_spell(self, label: Str, tray: Tray) -> Spell? {
+  @spells.get((label, tray.record.closed_spells - 1))
 }
 
 // Whether a tray has a spell in a cabinet that touches this period.
@@ -260,8 +264,14 @@ pub fn State.set_hours(edit self, label: Str, number: Size, hours: Hours) {
     fail error.conflict(code: "hours_already_earned")
   }
 
-  if tray.is_finished() { fail error.conflict(code: "tray_finished") }
+  was_finished = tray.is_finished()
   tray.stages[number].hours = hours
+  if was_finished and @last_closed_spell(label, tray) is some(last) {
+    // Nothing says when a finished tray was taken out, so its record would have a gap.
+    name = tray.cabinet else fail error.conflict(code: "tray_finished")
+    tray.resume_record(last, @cabinet(name).last_report?.at)
+  }
+
   @trays.put(label, tray)
 }
 
@@ -598,6 +608,18 @@ pub State is saved_state.Stored {
       tx.keeps_rule("a tray's spells follow one another, and hold what it earns", spells_follow)
     proved require kept_spells_follow
 
+    records_resume = trays.all_changes(before.trays, (label, old_tray, new_tray) => {
+      was = old_tray else return true
+      tray = new_tray else return true
+      if not was.is_finished() or tray.is_finished() { return true }
+      last = before.spells.get((label, was.record.closed_spells - 1)) else return true
+      resumes_record(tray, last)
+    })
+
+    kept_records_resume =
+      tx.keeps_rule("a finished tray that goes on leaves no gap in its record", records_resume)
+    proved require kept_records_resume
+
     records_last = spells.all_changes(before.spells, (key, old_spell, spell) => {
       old_spell is none or (spell is none and not trays.has(key.0))
     })
@@ -659,7 +681,8 @@ pub State is saved_state.Stored {
 // their code.
 
 fn changes_only_hours(was: Tray, tray: Tray) -> Bool {
-  was == Tray { ..tray, stages: was.stages }
+  was == Tray { ..tray, stages: was.stages, record: was.record }
+    and (tray.record == was.record or was.is_finished())
     and not tray.is_finished()
     and tray.stages.size == was.stages.size
     and every i, stage in tray.stages {

@@ -233,6 +233,22 @@ test "a spell gains exactly the time that its tray earns" {
   })
 }
 
+test "a finished tray that goes on leaves no gap in its record" {
+  var before = recording_bank()
+  before.edit_t1(t1 => { t1.earned = 59m })
+  _ = before.take_report("A", Report { at: now, reading: samples.reading(5) })
+  slip = each(0..4)
+  expect (slip == 0) == is_allowed(before: before, make_edit: state => {
+    state.set_hours("t1", 0, 2)
+    match slip {
+      1 => state.edit_open_spell(spell => { spell.from += 1us })
+      2 => state.edit_open_spell(spell => { spell.from -= 1us })
+      3 => state.edit_t1(t1 => { t1.record.spell = none })
+      else => {}
+    }
+  })
+}
+
 test "what's closed in a record stays as it is, until its tray goes" {
   var before = recording_bank()
   before.take_out("t1", now)
