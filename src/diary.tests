@@ -6,7 +6,7 @@ import ./climate { Level, Range, Ranges }
 import ./reading { Report }
 import ./samples { alternating, any_climate, cold, stage }
 import ./state { State }
-import ./tray { Stage, Tray }
+import ./tray { Hours, Stage, Tray }
 
 const day_minutes = 24 * 60
 
@@ -126,6 +126,14 @@ test "a tray earns, and is listed, as a diary of its cabinet's reports shows" (s
       tray = bank.state.tray("t")
       expect (tray.stage, tray.earned) == (diary.stage, diary.minutes * 1m)
       expect diary.has_stalled() == bank.is_listed_as_stalled()
+    }
+
+    // New hours leave the diary's entries alone, so they cost no time and end no hold or stall.
+    number = rng.between(diary.stage, 2)
+    hours = one_of<Hours>(edit rng, if number == 2 { [9000, 100_000] } else { [1, 2, 6] })
+    if rng.chance(0.2) and (number > diary.stage or hours * 60 > diary.minutes) {
+      bank.state.set_hours("t", number, hours)
+      diary.stages[number].hours = hours
     }
 
     if rng.chance(0.1) {

@@ -1,6 +1,7 @@
 // A plain model of a tray's record, written from NOTES.md. It logs every move and report, and works
 // out the whole record again for each answer. What a report earns is read from the tray's progress,
 // which diary.tests checks.
+import error
 import random { Rng }
 import ./cabinet { Cabinet }
 import ./climate { Level, Range }
@@ -9,7 +10,7 @@ import ./record { Extremes, Pause }
 import ./record_routes { RecordView, SpellView }
 import ./samples { any_climate, between, cold, stage }
 import ./state { State }
-import ./tray { Tray }
+import ./tray { Hours, Tray }
 
 // A report has a reading, and a move has none. `stage` is the one that the tray was in until then,
 // and `cabinet` is where it was afterward.
@@ -20,7 +21,11 @@ data Event {
   reading: Reading? = none,
   earned: Duration = 0s,
   ends_stage: Bool = false,
+  // If this report finished a tray that was then given more hours, its cabinet's latest by then.
+  resumed_at: Moment? = none,
 }
+
+fn Event.closes_spell(self) -> Bool { @reading is none or @ends_stage or @resumed_at is not none }
 
 fn span(levels: [Level]) -> Range {
   sorted = levels.sorted()
@@ -46,12 +51,12 @@ fn spells(log: [Event], stage_count: Int, now: Moment) -> List<SpellView> {
   // A move that starts the record closes nothing, but a report may.
   var next = if log[0].reading is none { 1 } else { 0 }
   while stage < stage_count {
-    closer = log[next..].find_where(event => event.reading is none or event.ends_stage)
+    closer = log[next..].find_where(event => event.closes_spell())
     end = closer.map(offset => next + offset + 1) else log.size
     var earned = 0s, reported = 0s
     for i in first + 1..end {
       earned += log[i].earned
-      gap = log[i].at - log[i - 1].at
+      gap = log[i].at - (log[i - 1].resumed_at else log[i - 1].at)
       are_reports = log[i].reading is not none and log[i - 1].reading is not none
       if are_reports and 0s <= gap <= 15m { reported += gap }
     }
@@ -136,6 +141,28 @@ fn Bank.move(edit self, cabinet: Text?) {
   }
 }
 
+fn Bank.set_hours(edit self, number: Size, hours: Hours) {
+  (was, neighbor) = (@state.tray("t"), @state.tray("t2"))
+  is_earned = number < was.stage or (number == was.stage and hours * 1h <= was.earned)
+  would_leave_gap = was.is_finished() and was.cabinet is none and not @log.is_empty()
+  if hours != was.stages[number].hours and (is_earned or would_leave_gap) {
+    expect @state.set_hours("t", number, hours) fails error.Error { status: 409, .. }
+    expect @state.tray("t") == was
+    return
+  }
+
+  @state.set_hours("t", number, hours)
+  tray = @state.tray("t")
+  var wanted = copy was.stages
+  wanted[number].hours = hours
+  expect tray.stages == wanted and @state.tray("t2") == neighbor
+  expect (tray.cabinet, tray.stage, tray.earned) == (was.cabinet, was.stage, was.earned)
+  if was.is_finished() and not tray.is_finished() and @log.pop() is some(last) {
+    resumed_at = @state.cabinet(last.cabinet else panic("a report finished it")).last_report?.at
+    @log.push(Event { ..last, ends_stage: false, resumed_at })
+  }
+}
+
 fn Bank.new(seed: u64) -> Bank {
   var bank = Bank { rng: random.new(seed) }
   stages = [stage(1, cold), stage(2, between(4, 22)), stage(bank.one_of([1, 1000]), cold)]
@@ -156,6 +183,10 @@ fn Bank.step(edit self, may_set_clock_back: Bool) {
     1 if may_set_clock_back => 0s - @one_of([1us, 10m, 3h])
     2..=5 => @one_of([0s, 700ms, 5m, 15m])
     else => 10m
+  }
+
+  if @rng.chance(0.1) {
+    @set_hours(@one_of<Size>([0, 1, 2, 2]), @one_of<Hours>([1, 1, 2, 3]))
   }
 
   if @rng.chance(0.12) { return @move(@one_of<Text?>(["A", "A", "B", none])) }

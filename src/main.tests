@@ -1080,6 +1080,29 @@ test "whatever fails, a report and two moves at once leave a record that agrees 
   })
 }
 
+test "whatever fails, a stage that's made longer as a report ends it does one or the other" {
+  set_time_limit(120s)
+  with_server(() => {
+    a = start_cabinet("A", 1)
+    add_tray_in("A", "t", [stage(1, cold), stage(1, warm)])
+    run_for(50m, [(a, 5)])
+    wait(10m)
+    replies = simulate(() => tasks.map_index(2, i => if i == 0 {
+      set_hours("t", 0, 2)
+    } else {
+      report(a, 5)
+    }))
+
+    (tray, record) = (botanist().get("/trays/t"), record_of("t"))
+    (number, hours) = (tray.int_at("stage"), tray.int_at("stages.0.hours"))
+    expect (number, hours) is (0, 1) | (0, 2) | (1, 1)
+    if replies[0].end is :status(200) { expect hours == 2 }
+    if replies[0].end is :status(409) { expect number == 1 }
+    expect record.int_at("spells.size") == number + 1 and record.json_at("is_partial") == "false"
+    expect record.int_at("spells.0.earned_seconds") == number * 3600 + tray.int_at("earned_seconds")
+  })
+}
+
 // Everyone works for one bank and shares its data, so a "customer" here is just some of it.
 fn set_up(name: Str) -> Customer {
   (main_cabinet, spare) = (start_cabinet("{name}-1", 2), start_cabinet("{name}-2", 1))

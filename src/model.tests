@@ -153,6 +153,16 @@ fn Model.take_out(edit self, label: Str) {
   @move(@position_of(label), none)
 }
 
+fn Model.set_hours(edit self, at: Size, number: Size, hours: Int) {
+  edit tray = @trays[at]
+  is_earned =
+    number < tray.stage or (number == tray.stage and hours * ticks_in_hour <= tray.earned_ticks)
+  is_over = tray.is_finished() and tray.cabinet is none
+  is_accepted = hours == tray.stages[number].hours or not (is_earned or is_over)
+  expect bank.set_hours(tray.label, number, hours).status() == if is_accepted { 200 } else { 409 }
+  if is_accepted { tray.stages[number].hours = hours }
+}
+
 // A move that isn't on a list may be refused, for the sake of those that are.
 fn Model.try_move(edit self, at: Size, cabinet: ModelCabinet) {
   tray = copy @trays[at]
@@ -244,6 +254,8 @@ fn Model.check_trays(self) {
   for item in shown.at("trays").items() {
     tray = @trays[@position_of(item.at("label").text())]
     expect item.at("cabinet").opt_text() == tray.cabinet and item.at("stage").int() == tray.stage
+    expect item.at("stages").items().map(stage => stage.at("hours").int())
+      == tray.stages.map(stage => stage.hours)
     expect item.at("earned_seconds").int() / 60 == tray.earned_ticks * 10
   }
 }
@@ -299,6 +311,8 @@ pub fn work_a_day(seed: u64) {
   for _ in 0..8 {
     model.work_through_list(finishes: false)
     model.change_bank()
+    hours = [1, 2, 100][model.rng.below(3)]
+    model.set_hours(model.rng.below(model.trays.size), model.rng.below(2), hours)
     if model.rng.chance(0.3) { model.work_through_list(finishes: true) }
   }
 
