@@ -80,6 +80,10 @@ fn Tray.next_spell(edit self, now: Moment) -> Spell? {
 // Starts the record again, for a finished tray that has been given more hours. `last` is the spell
 // that ended it, and `heard_at` is the latest report from that cabinet, where the tray still is.
 pub fn Tray.resume_record(edit self, last: Spell, heard_at: Moment?) {
+  claim if heard_at is some(latest) and (last.until else latest) <= latest and not @is_done() {
+    if @met_at is none or @met_at == latest { @is_recorded_by(latest) }
+  }
+
   from = last.until else panic("a closed spell has an end")
   @record.spell = Spell { stage: @stage, cabinet: @cabinet, from }
 

@@ -255,6 +255,23 @@ pub fn State.take_out(edit self, label: Str, now: Moment) {
 
 // Sets the whole length of one of a tray's stages.
 pub fn State.set_hours(edit self, label: Str, number: Size, hours: Hours) {
+  claim if succeeds {
+    (old @trays).row(label) is some(was)
+      and @trays.row(label) is some(tray)
+      and has_new_hours(was, tray, number, hours)
+  }
+
+  claim every other: Text {
+    if other != label or fails { identical(@trays.row(other), (old @trays).row(other)) }
+  }
+
+  claim every other: Text { @reservations.row(other) == (old @reservations).row(other) }
+
+  // Hours that a tray has yet to earn are never refused, unless it has finished.
+  claim if (old @trays).row(label) is some(was) and not was.is_done() {
+    if number > was.stage or (number == was.stage and hours * 1h > was.earned) { succeeds }
+  }
+
   var tray = @tray(label)
   if tray.stages[number].hours == hours { return }
 
@@ -265,6 +282,7 @@ pub fn State.set_hours(edit self, label: Str, number: Size, hours: Hours) {
   }
 
   was_finished = tray.is_finished()
+  if was_finished and tray.record.spell is not none { panic("a finished tray has no open spell") }
   tray.stages[number].hours = hours
   if was_finished and @last_closed_spell(label, tray) is some(last) {
     // Nothing says when a finished tray was taken out, so its record would have a gap.
@@ -273,6 +291,12 @@ pub fn State.set_hours(edit self, label: Str, number: Size, hours: Hours) {
   }
 
   @trays.put(label, tray)
+}
+
+spec fn has_new_hours(was: Tray, tray: Tray, number: Size, hours: Hours) -> Bool {
+  tray.stages.size == was.stages.size and every i, stage in tray.stages {
+    stage.hours == if i == number { hours } else { was.stages[i].hours }
+  }
 }
 
 pub fn State.remove_cabinet(edit self, name: Str) {
