@@ -19,6 +19,7 @@ data Move is Json { tray: Text, to: Text? }
 data Plan is Json { moves: List<Move>, stranded: List<Move> }
 data Listed is Json { label: Text }
 data TrayPage is Json { trays: List<Listed> }
+data Shown is Json { stages: List<Stage> }
 data Spell is Json { cabinet: Text? }
 data Record is Json { spells: List<Spell> }
 
@@ -95,6 +96,13 @@ fn replan() -> Plan {
   plan
 }
 
+// Gives the most hours to the last stage of one of the largest trays.
+fn set_hours() {
+  began = Clock.monotonic()
+  send(client(botanist_token), "PUT", "/trays/c0-0/stages/49/hours", `{"hours":100000}`)
+  Console.print("setting a stage's hours took {Clock.monotonic() - began}")
+}
+
 // Cabinet c1 has only ever held one tray, so finding all that it held reads every record.
 fn search_records() {
   technician = client(technician_token)
@@ -125,12 +133,17 @@ pub fn run(cabinet_count: Size, waiting_count: Size) {
     panic("a tray is missing from the list")
   }
 
-  // The reservations are really on the disk.
+  // The reservations and the new hours are really on the disk.
+  set_hours()
   _ = exec.stop(server, :kill, 0s)
   server = start()
   if replan().moves != plan.moves { panic("the list changed") }
 
   technician = client(technician_token)
+  if technician.get_json<Shown>("/trays/c0-0").stages[49].hours != 100_000 {
+    panic("the new hours were lost")
+  }
+
   _ = technician.get("/cabinets")
   _ = technician.get("/trays?limit=200")
   search_records()
