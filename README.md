@@ -42,6 +42,7 @@ Each of those settings is a comma-separated list of `name:token`. It listens on 
 | Who | Route | What it does |
 |-|-|-|
 | Botanist | `POST /trays` | Adds a tray, on the bench: `label`, `stages` and an optional `sample` |
+| Botanist | `PUT /trays/:label/stages/:number/hours` | Sets the `hours` of a stage, numbered from 0, and returns the tray |
 | Botanist | `DELETE /trays/:label` | Deletes a tray that isn't in a cabinet |
 | Both | `GET /trays/:label` | Shows its `cabinet`, `stage` (from 0), `earned_seconds`, `is_finished` and its count of `interruptions` |
 | Both | `GET /trays/:label/record` | Shows what it went through: `is_partial`, `spells` and `interruptions` |
@@ -71,10 +72,22 @@ be made in any order, though one may be refused if a cabinet fails or a stage en
 or if a later list has given its place to a tray from a cabinet that isn't working.
 Ask again afterward, since they may have made room for a stranded tray.
 
+## Changing a stage's hours
+
+    bea -X PUT $url/trays/T-1/stages/1/hours --json '{"hours": 840}'
+
+`hours` is the stage's whole length, from 1 to 100,000. The tray stays where it is, keeps what it has
+earned, and loses no time. A finished tray that's still in its cabinet can be given more hours, and
+goes on. Sending the hours that a stage already has always succeeds. Any others may get 409:
+- `stage_ended`: the tray is in a later stage.
+- `hours_already_earned`: it's in this stage, and has earned that many hours or more.
+- `tray_finished`: it has finished and been taken out, and its record has ended.
+
 ## Records
 
 A tray's record starts when it first enters a cabinet, and ends at the report that finishes it. Its
-lists are oldest first, and nothing is dropped from them until the tray is deleted.
+lists are oldest first, and nothing is dropped from them until the tray is deleted. If a finished
+tray is given more hours, its record goes on from that report, and the time in between is unknown.
 
 A **spell** is a stretch in one place and one stage. It has `stage`, `cabinet` (null for the bench),
 `from` and `until`, which is null while it's open. Its length, up to now if it's open, is split into:
@@ -136,8 +149,13 @@ and don't rule out a request that fails or panics, so tests show that good reque
 - **Earning time (2).** A report counts for every tray in its cabinet, and for no other. It earns
   exactly the time since the one before, up to the stage's end, if both met the stage's needs, they
   were at most 15 minutes apart, the tray wasn't moved in between, the cabinet's program suits it, and
-  it isn't held back. Otherwise it earns nothing. No route changes a tray's progress in any other way,
-  or changes its stages.
+  it isn't held back. Otherwise it earns nothing. No route changes a tray's progress in any other way.
+- **Setting hours (15, 16).** No route changes a stage's name or needs, the number or order of a
+  tray's stages, or the hours of one that the tray has left. New hours never finish a tray. They change
+  nothing else about it, except that a finished tray's record goes on. Setting them gives that stage
+  just those hours, and changes no other stage, no other tray and no reservation. An unfinished tray is
+  never refused hours that it has yet to earn. Reading the stage's number and hours from the request is
+  only tested.
 - **Meeting needs (2).** A report never meets a stage's needs if its temperature, humidity or light is
   out of range for the time of day. It always does if the cabinet is exactly on a program that's
   within those needs.
@@ -162,6 +180,8 @@ and don't rule out a request that fails or panics, so tests show that good reque
   at that instant unless the tray has finished. Nothing else closes one. The open spell gains exactly
   the time that the tray earns. A move starts the record of an unfinished tray that has none. While
   the clock isn't set back, each move and report leaves the three counts adding up to the length.
+  A finished tray that's given more hours gets a spell that starts where its last one ended, if it
+  has one.
 - **Closed spells and interruptions (14).** No route changes one, or removes it and leaves its tray.
 - **Keys (8).** What staff are shown of a cabinet, or refused, doesn't depend on any stored key.
 
@@ -169,9 +189,9 @@ The proofs about a list stop before its JSON is written, and a list that called 
 would pass them. So would one that moved trays for nothing.
 
 **Checked on every change,** which is refused otherwise: that only a cabinet saves its own report,
-only botanists add or delete trays, and only technicians move them (6); that a list moves no tray
-twice; and the limits on cabinets and waiting trays. The rules that are proved for every route are
-checked then too.
+only botanists add or delete trays or set their hours, and only technicians move them (6); that a list
+moves no tray twice; and the limits on cabinets and waiting trays. The rules that are proved for every
+route are checked then too.
 
 **Only tested:**
 - That a list's moves are accepted in any order, and that a refuge suits its newcomers while the list
@@ -191,8 +211,10 @@ checked then too.
 - Rounding a reading, and shortening a fault. The proofs start from the rounded reading.
 - Noticing drift.
 - A record taken whole, as it's read back (12, 13): which time is lost and which is unknown, readings,
-  finding interruptions, `is_partial`, and starting a stored tray's record at a report.
-  src/logbook.tests has a plain model.
+  finding interruptions, `is_partial`, starting a stored tray's record at a report, and the counts of
+  a finished tray that goes on. src/logbook.tests has a plain model.
+- Which finished trays can be given more hours, that sending the same hours changes nothing, and that
+  a refused request changes nothing (17).
 - The filters on trays, and that deleting a tray deletes its record.
 - Signing in, who may call each route, and that no other reply gives away a key.
 - The JSON that's sent, and what survives a crash.
