@@ -220,7 +220,7 @@ route are checked then too.
 - The JSON that's sent, and what survives a crash.
 
 The tests in src/ run on a simulated clock and disk. slow/full_bank.stet runs the built program with
-200 cabinets and 60,000 trays, where a plan takes under half a second. One in which 10,000 moves gave
+200 cabinets and 60,000 trays, where a plan takes about half a second. One in which 10,000 moves gave
 way took just over a second, when that was measured by hand. A search of every record
 there takes about 50 ms. Also by hand, a tray with 220,000 spells slowed no report or plan, and took
 0.2 s to read and 0.6 s to delete.
