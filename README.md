@@ -144,49 +144,51 @@ and don't rule out a request that fails or panics, so tests show that good reque
 
 **Proved:**
 - **Programs (1).** The program that's chosen at a report is within the cabinet's limits and the
-  current ranges of every tray in it, and is the one that's saved. It gives up only if no program
+  current ranges of every tray in it, and is the one that's saved. None is chosen only if no program
   at all would do. No route saves a new one that's outside a tray's ranges.
-- **Earning time (2).** A report counts for every tray in its cabinet, and for no other. It earns
-  exactly the time since the one before, up to the stage's end, if both met the stage's needs, they
-  were at most 15 minutes apart, the tray wasn't moved in between, the cabinet's program suits it, and
-  it isn't held back. Otherwise it earns nothing. No route changes a tray's progress in any other way.
-- **Setting hours (15, 16).** No route changes a stage's name or needs, the number or order of a
-  tray's stages, or the hours of one that the tray has left. New hours never finish a tray. They change
-  nothing else about it, except that a finished tray's record goes on. Setting them gives that stage
-  just those hours, and changes no other stage, no other tray and no reservation. An unfinished tray is
-  never refused hours that it has yet to earn. Reading the stage's number and hours from the request is
-  only tested.
+- **Earning time (2).** A report counts for every tray in its cabinet, and for no other. It earns a
+  tray exactly the time since the report before, up to the stage's end, if both met the stage's needs,
+  they were at most 15 minutes apart, the tray wasn't moved in between, the cabinet's program suits it,
+  and it isn't held back. Otherwise it earns nothing. Only a report changes a tray's progress.
 - **Meeting needs (2).** A report never meets a stage's needs if its temperature, humidity or light is
   out of range for the time of day. It always does if the cabinet is exactly on a program that's
   within those needs.
-- **Missed days and nights (9).** Each report adds to a tray's run of missed days or nights, or ends
-  it, as NOTES.md says. Two hours of that hold the tray back. No route releases it, unless it's moved
-  or its cabinet's last report meets what it missed.
+- **Missed days and nights (9).** A tray is held back from earning once reports have missed its day, or
+  its night, for two hours, counted as NOTES.md says. It stays so until it's moved, or a report meets
+  what it missed.
+- **Stalls (10).** An unfinished tray has stalled once reports have earned it nothing for two hours,
+  under a program that suits it. It stays so until it earns or is moved.
+- **Setting hours (15, 16).** No route changes a stage's name or needs, the number or order of a
+  tray's stages, or the hours of a stage that the tray has left. Setting a stage's hours gives it just
+  those hours, and never finishes the tray. It changes no other stage, tray or reservation, and nothing
+  else about the tray, except that a finished one's record goes on. None of the three 409s above is
+  given for hours that an unfinished tray has yet to earn.
 - **Places (3).** The trays that a list sends to a cabinet fit beside all that it holds, even if none
-  of those leave, and each has its place reserved. In a new bank, and after every change by any
-  route, a cabinet's trays and reserved places together don't outnumber its places.
-- **Refuges (4).** A list sends trays only to cabinets that have no outage, and have reported in the
-  last half hour. The planner leaves each cabinet one program that suits both the trays that it's sent
-  and those that aren't on the list, so trays that can't share a program aren't all left off it. This
-  leaves out stranded trays, and the time while a list is half done.
+  of those leave, and each has its place reserved. A cabinet's trays and reserved places together
+  never outnumber its places.
+- **Refuges (4).** A list sends trays only to cabinets that are in service, and have reported in the
+  last half hour. For each cabinet, there's a program that would suit both the trays that are sent
+  there and those that stay, though it may not be running that yet. A stranded tray isn't counted as
+  staying.
 - **Trays in trouble (5, 10).** An unfinished tray is on the list if it's on the bench, its cabinet
-  isn't working, or it has stalled. Each report that earns it nothing, under a program that suits it,
-  adds to a run, and two hours of that is a stall. No route ends one unless the tray earns or is moved.
-  A finished tray in a cabinet is listed to be taken out.
+  isn't working, or it has stalled. A finished tray in a cabinet is listed to be taken out.
 - **Giving way (11).** Whatever was listed before, the planner strands no more trays as
-  `cabinet_not_working` than it would with nothing listed. That holds because it makes a first list to
-  compare with, and would use that one if its own were worse.
-- **Spells (12, 13).** By any route, a move or a stage's end closes the open spell, and opens the next
-  at that instant unless the tray has finished. Nothing else closes one. The open spell gains exactly
-  the time that the tray earns. A move starts the record of an unfinished tray that has none. While
-  the clock isn't set back, each move and report leaves the three counts adding up to the length.
-  A finished tray that's given more hours gets a spell that starts where its last one ended, if it
-  has one.
+  `cabinet_not_working` than it would with nothing listed. That holds because it also makes a list
+  from scratch, and would use that one if its own were worse.
+- **Spells (12, 13).** A move or a stage's end closes the open spell, and nothing else does. The next
+  starts where it ended, unless the tray has finished. The open spell gains exactly the time that the
+  tray earns. A move starts the record of an unfinished tray that has none. While the clock isn't set
+  back, each move and report keeps a spell's three counts adding up to its length. If a finished tray
+  is given more hours, and has spells, its next starts where its last ended.
 - **Closed spells and interruptions (14).** No route changes one, or removes it and leaves its tray.
-- **Keys (8).** What staff are shown of a cabinet, or refused, doesn't depend on any stored key.
+- **Keys (8).** Viewing a cabinet gives away nothing about any stored key.
 
-The proofs about a list stop before its JSON is written, and a list that called every tray stranded
-would pass them. So would one that moved trays for nothing.
+**Where the proofs stop:**
+- Earning, holds and stalls are proved one report at a time. The proofs would let another request,
+  between two reports, cost a tray that interval, or restart the two hours toward a hold or a stall.
+  No route does so today, but the tests could miss such a restart too.
+- The proofs about a list stop before its JSON is written. They would pass a list that called every
+  tray stranded, moved trays for nothing, or had unfinished ones taken out.
 
 **Checked on every change,** which is refused otherwise: that only a cabinet saves its own report,
 only botanists add or delete trays or set their hours, and only technicians move them (6); that a list
@@ -202,19 +204,22 @@ route are checked then too.
   (4, 11).
 - That a refuge is found when an untroubled cabinet has room, which one is chosen, and each entry's
   `from` and `reason`.
-- That no tray is moved without cause, and that one that has stalled reaches a sound cabinet.
+- That no tray is moved without cause or taken out before it has finished, and that one that has
+  stalled reaches a sound cabinet.
 - That moves keep their destinations unless they're in the way.
 - Which moves are accepted that aren't on a list, apart from the limit on places.
 - What a tray earns, and when it's listed, over days of reports taken together (2, 9, 10).
   src/diary.tests has a plain model.
 - That a new stage has to give `day_hours` if its days and nights differ.
 - Rounding a reading, and shortening a fault. The proofs start from the rounded reading.
-- Noticing drift.
+- That drift, a fault or being withdrawn takes a cabinet out of service, until a technician returns it.
+- That a spell's `from` and `until` are the times of the moves and reports that opened and closed it.
 - A record taken whole, as it's read back (12, 13): which time is lost and which is unknown, readings,
   finding interruptions, `is_partial`, starting a stored tray's record at a report, and the counts of
   a finished tray that goes on. src/logbook.tests has a plain model.
-- Which finished trays can be given more hours, that sending the same hours changes nothing, and that
-  a refused request changes nothing (17).
+- Reading a stage's number and hours from the request, which finished trays can be given more hours,
+  and that sending the same hours changes nothing.
+- That a refused request changes nothing (17).
 - The filters on trays, and that deleting a tray deletes its record.
 - Signing in, who may call each route, and that no other reply gives away a key.
 - The JSON that's sent, and what survives a crash.
