@@ -3,9 +3,10 @@ import ./samples { any_climate, cold }
 
 fn minute(n: Int) -> Moment { Moment.epoch() + n * 1m }
 
-// Returns a cabinet that's set to 5 °C, after these reports of a minute and a temperature.
+// Returns a dark cabinet that's set to 5 °C, after these reports of a minute and a temperature.
 fn after(reports: [(Int, Level)]) -> Cabinet {
-  var cabinet = Cabinet { places: 1, limits: any_climate, key_hash: "", program: cold.middle() }
+  program = Program { ..cold.middle(), light_percent: 0 }
+  var cabinet = Cabinet { places: 1, limits: any_climate, key_hash: "", program }
   for (n, celsius) in reports {
     cabinet.observe(Report { at: minute(n), reading: samples.reading(celsius) })
   }
@@ -37,4 +38,9 @@ test "only a technician ends a drift, and the cabinet then has two hours again" 
   cabinet.return_to_service()
   cabinet.observe(Report { at: minute(130), reading: samples.reading(9) })
   expect cabinet.status(minute(130)) == :working
+}
+
+test "a cabinet that's away from its program for under half of the time keeps working" {
+  reports = List.filled_by<(Int, Level)>(289, i => (i * 10, if i % 11 < 5 { 15 } else { 5 }))
+  expect after(reports).status(minute(48 * 60)) == :working
 }

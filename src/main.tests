@@ -5,7 +5,7 @@ import tasks
 import time
 import server/access_test { Customer }
 import server/request_search
-import server/scenarios { anonymous, kill, power_loss, start, wait }
+import server/scenarios { TestClient, anonymous, kill, power_loss, start, wait }
 import server/two_worlds
 import ./bank {
   add_cabinet, add_tray, add_tray_in, put_in, run_for, replan, set_hours, set_service, status_of,
@@ -14,6 +14,7 @@ import ./bank {
 import ./climate { Level, Range, Ranges }
 import ./model
 import ./samples { alternating, between, cold, stage, warm }
+import ./tray { Hours }
 
 with scenarios
 
@@ -329,6 +330,49 @@ test "a cabinet can fall silent, report a fault, or be withdrawn" {
     _ = report(a, 20)
     expect status_of("A") == "failed"
     expect botanist().get("/cabinets/A").text_at("fault") == "compressor"
+  })
+}
+
+// Cabinet A is given the tray c, which needs 4 to 6 °C, and makes two good reports.
+fn start_chilling(hours: Hours = 1000) -> TestClient {
+  a = start_cabinet("A", 10)
+  wait(5m)
+  add_tray_in("A", "c", [stage(hours, between(4, 6))])
+  wait(5m)
+  run_for(10m, [(a, 5)])
+  a
+}
+
+// Has a cabinet make this many more reports, each ten minutes after the one before.
+fn go_on(cabinet: TestClient, celsius: Level, count: Int) {
+  wait(10m)
+  run_for((count - 1) * 10m, [(cabinet, celsius)])
+}
+
+test "a cabinet that recovers now and then still drifts, even across a crash" {
+  with_server(() => {
+    a = start_chilling()
+    for round in 0..3 {
+      go_on(a, 40, 6)
+      if round == 1 {
+        kill()
+        start([])
+      }
+
+      go_on(a, 40, 3)
+      go_on(a, 5, 2)
+    }
+
+    go_on(a, 40, 2)
+    expect status_of("A") == "working" and replan().body.trim() == nothing_to_do
+    go_on(a, 40, 1)
+    expect status_of("A") == "drifted"
+    expect replan().json_at("stranded")
+      == `[{"tray":"c","from":"A","to":null,"reason":"cabinet_not_working"}]`
+
+    set_service("A", true)
+    go_on(a, 40, 5)
+    expect status_of("A") == "working"
   })
 }
 
