@@ -1,3 +1,4 @@
+import random
 import ./climate { Level }
 import ./samples { any_climate, cold }
 
@@ -43,4 +44,72 @@ test "only a technician ends a drift, and the cabinet then has two hours again" 
 test "a cabinet that's away from its program for under half of the time keeps working" {
   reports = List.filled_by<(Int, Level)>(289, i => (i * 10, if i % 11 < 5 { 15 } else { 5 }))
   expect after(reports).status(minute(48 * 60)) == :working
+}
+
+// ## A plain model, which keeps every report since the last outage and searches them for each answer
+
+// `gap` is the minutes since the report before, by a clock that may have been set back.
+data Heard { minute: Int, gap: Int, is_away: Bool }
+
+// The most by which time away has outweighed time on the program, in any stretch that ends now.
+fn bad_minutes(log: [Heard]) -> Int {
+  var sum = 0, most = 0
+  for _, heard in reverse log {
+    if 0 <= heard.gap <= 15 {
+      sum += if heard.is_away { heard.gap } else { -heard.gap }
+    }
+
+    most = max(most, sum)
+  }
+
+  most
+}
+
+// The reports since the last one that followed the program.
+fn unbroken(log: [Heard]) -> [Heard] {
+  log[(log.find_last_where(heard => not heard.is_away) else -1) + 1..]
+}
+
+fn minutes_away(log: [Heard]) -> Int {
+  last = log.last() else return 0
+  last.minute - (unbroken(log).map(heard => heard.minute).min() else last.minute)
+}
+
+test "a cabinet is out of service just when a log of its reports says so" (seed: u64) {
+  var rng = random.new(seed), cabinet = after([(0, 5)]), now = 0
+  var log = List<Heard>(), outage: Status? = none
+  share_away = [0.5, 0.7, 0.85][rng.below(3)]
+  for _ in 0..400 {
+    gap = if rng.chance(0.9) {
+      [5, 10, 15][rng.below(3)]
+    } else {
+      [0, 16, 60, -3, -90][rng.below(5)]
+    }
+
+    now += gap
+    is_away = rng.chance(share_away)
+    celsius: Level = if is_away { 7.1 } else { 7 }
+    cabinet.observe(Report { at: minute(now), reading: samples.reading(celsius) })
+    log.push(Heard { minute: now, gap, is_away })
+    if bad_minutes(log) >= 240 or minutes_away(log) >= 120 { outage = outage else :drifted }
+
+    match rng.below(200) {
+      0 => {
+        cabinet.withdraw()
+        outage = outage else :withdrawn
+      }
+      1 => {
+        cabinet.report_fault("")
+        outage = :failed
+      }
+      2..=20 => {
+        cabinet.return_to_service()
+        if outage is not none { log.clear() }
+        outage = none
+      }
+      else => {}
+    }
+
+    expect cabinet.status(minute(now)) == (outage else :working)
+  }
 }
