@@ -29,6 +29,7 @@
 15. A stage's name and needs, and the number and order of a tray's stages, never change.
 16. Setting one stage's hours changes no other stage's hours, and no other tray.
 17. A request that's refused changes nothing.
+18. A cabinet whose bad time has added up to four hours is out of service until a technician returns it.
 
 ## Other rules that a user would notice
 - A program is in the middle of the ranges that its trays share. It also suits trays that are on
@@ -56,6 +57,12 @@
 - A cabinet is away from its program if it's off by over 2 °C, or 10 points of humidity or light.
   After two unbroken hours of that it has `drifted`. Those run on through a silence, so two bad reports
   a day apart are a drift. It's `silent` after 30 minutes without a report.
+- Bad time adds up too. A report at most 15 minutes after the one before adds that gap to its cabinet's
+  count if it's away from the program, and otherwise takes the gap off, down to zero. A longer gap changes
+  nothing, and nor does a negative one. At four hours the cabinet has `drifted`. The count starts at zero,
+  even for a cabinet that was stored without one.
+- Ending an outage clears the count and the unbroken hours. A silence isn't an outage, and returning a
+  cabinet that's already in service clears nothing.
 - A cabinet that's `drifted`, `failed` or `withdrawn` stays so until a technician returns it to
   service. One that's `silent`, as a new one is, is `working` again at its next report.
 - A tray has stalled once reports have earned it nothing for two hours, under a program that suits it,

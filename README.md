@@ -123,6 +123,8 @@ A blank or malformed filter, a time without `was_in`, or a backward period gets 
   a day of two hours or less can be finished on its nights.
 - A day that isn't reported isn't missed. So a cabinet that's silent every day and cold every night
   still earns a tray its nights.
+- A cabinet that's away from its program for under half of the time may go unnoticed, since its good time
+  takes off as much as its bad time adds.
 - Trays that were stored without `day_hours` aren't marked. They never need day or night, so they can
   finish without a warm day.
 - If a move starts the record of a tray that's older than records, it gets no spell in the cabinet

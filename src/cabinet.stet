@@ -3,9 +3,10 @@ import json { Json }
 import ./climate { Program, Ranges }
 import ./lapse { Lapse }
 import ./reading { Report }
-import ./tray { Description }
+import ./tray { Description, longest_gap }
 
 const longest_silence = 30m
+const bad_time_to_drift = 4h
 
 pub type Places = Int where 1 <= it <= 500
 
@@ -23,6 +24,8 @@ pub data Cabinet {
   program: Program? = none,  // The last one that it was sent.
   last_report: Report? = none,
   off_program: Lapse? = none,
+  // Time away from its program, less the time that it has since spent on it.
+  bad_time: Duration = 0s,
   outage: Outage? = none,
 }
 
@@ -48,10 +51,17 @@ pub fn Cabinet.suits(self, needs: Ranges) -> Bool {
 }
 
 pub fn Cabinet.observe(edit self, report: Report) {
+  gap = report.at - (@last_report?.at else report.at)
   @last_report = report
   is_off = @program is some(program) and not report.follows(program)
+  if 0s < gap <= longest_gap {
+    @bad_time = if is_off { @bad_time + gap } else { max(@bad_time - gap, 0s) }
+  }
+
   @off_program = if is_off { lapse.extended(@off_program, report.at) } else { none }
-  if lapse.is_long(@off_program) { @outage = @outage else :drifted }
+  if lapse.is_long(@off_program) or @bad_time >= bad_time_to_drift {
+    @outage = @outage else :drifted
+  }
 }
 
 pub fn Cabinet.report_fault(edit self, description: Description) { @outage = :failed(description) }
@@ -62,4 +72,5 @@ pub fn Cabinet.return_to_service(edit self) {
   if @outage is none { return }
   @outage = none
   @off_program = none
+  @bad_time = 0s
 }

@@ -8,7 +8,7 @@ import ./reading { Phase, Report }
 import ./record { Closed, OpenRecord, Pause, Spell }
 
 // Two reports that are further apart than this don't show what happened between them.
-const longest_gap = 15m
+pub const longest_gap = 15m
 
 pub const longest_description = 200
 
