@@ -547,6 +547,32 @@ test "a failed cabinet's tray is sent to a refuge, which gets ready for it" {
   })
 }
 
+test "a cabinet that has been away from its program for an hour is no refuge, until it's back" {
+  with_server(() => {
+    (a, b) = (start_chilling(), start_cabinet("B", 10))
+    add_tray_in("B", "d", [stage(1000, between(4, 6))])
+    wait(10m)
+    run_for(50m, [(a, 60), (b, 5)])
+    set_service("B", false)
+    d_to_a = `[{"tray":"d","from":"B","to":"A","reason":"cabinet_not_working"}]`
+    expect replan().json_at("moves") == d_to_a
+
+    go_on(a, 60, 1)
+    refusal = put_in("d", "A")
+    expect refusal.status() == 409 and refusal.text_at("error") == "cabinet_off_program"
+    plan = replan()
+    expect plan.json_at("moves") == "[]"
+      and plan.json_at("stranded")
+        == `[{"tray":"d","from":"B","to":null,"reason":"cabinet_not_working"}]`
+    expect status_of("A") == "working"
+    expect botanist().get("/cabinets/A").json_at("expected_trays") == "[]"
+
+    go_on(a, 5, 1)
+    expect replan().json_at("moves") == d_to_a
+    expect put_in("d", "A").status() == 204
+  })
+}
+
 test "a reserved place can't be taken or spoiled by another tray, even after a crash" {
   with_server(() => {
     _ = start_cabinet("A", 2)
