@@ -1,5 +1,6 @@
 import random
 import ./climate { Level }
+import ./room { Room }
 import ./samples { any_climate, cold }
 
 fn minute(n: Int) -> Moment { Moment.epoch() + n * 1m }
@@ -75,7 +76,15 @@ fn minutes_away(log: [Heard]) -> Int {
   last.minute - (unbroken(log).map(heard => heard.minute).min() else last.minute)
 }
 
-test "a cabinet is out of service just when a log of its reports says so" (seed: u64) {
+// Setting the clock back may shorten a run of reports, but can't undo an hour that it has reached.
+fn was_away_an_hour(log: [Heard]) -> Bool {
+  run = unbroken(log)
+  any last in 0..run.size { minutes_away(run[..last + 1]) >= 60 }
+}
+
+test "a cabinet is out of service, or takes no trays, just when a log of its reports says so" (
+  seed: u64,
+) {
   var rng = random.new(seed), cabinet = after([(0, 5)]), now = 0
   var log = List<Heard>(), outage: Status? = none
   share_away = [0.5, 0.7, 0.85][rng.below(3)]
@@ -111,5 +120,7 @@ test "a cabinet is out of service just when a log of its reports says so" (seed:
     }
 
     expect cabinet.status(minute(now)) == (outage else :working)
+    takes_trays = Room(cabinet, [], minute(now)).refusal(cold) is none
+    expect takes_trays == (outage is none and not was_away_an_hour(log))
   }
 }

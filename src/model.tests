@@ -70,10 +70,21 @@ data ModelCabinet {
   heard_at: Int = 0,
   has_failed: Bool = false,
   is_mute: Bool = false,
-  error: Int = 0,  // How many degrees too warm it runs, which is never enough to be a drift.
+  error: Int = 0,  // How many degrees too warm it runs.
+  away_since: Int? = none,
+  is_an_hour_away: Bool = false,
 }
 
 fn ModelCabinet.name(self) -> Str { @client.name }
+
+// A day's work has too few close reports for bad time to add up. cabinet.tests has a model of that.
+fn ModelCabinet.hear(edit self, now: Int) {
+  @heard_at = now
+  @away_since = if @error > 2 { @away_since else now } else { none }
+  away = now - (@away_since else now)
+  @is_an_hour_away = away >= ticks_in_hour
+  if away >= 2 * ticks_in_hour { @has_failed = true }
+}
 
 type Model {
   rng: Rng,
@@ -127,7 +138,7 @@ fn Model.report(edit self, at: Size) {
   if cabinet.is_mute { return }
   celsius = Level.units(cabinet.program.units + cabinet.error * 10)
   sent = bank.report(cabinet.client, celsius)
-  @cabinets[at].heard_at = @now
+  @cabinets[at].hear(@now)
   for edit tray in @trays {
     if tray.cabinet == cabinet.name() { tray.hear(celsius, cabinet.program, @now) }
   }
@@ -173,6 +184,7 @@ fn Model.try_move(edit self, at: Size, cabinet: ModelCabinet) {
 
   held = @held_in(cabinet.name())
   expect @is_working(cabinet) and held.size < cabinet.places and not tray.is_finished()
+  expect not cabinet.is_an_hour_away
   expect share_a_program(held + [tray])
     or (not share_a_program(held) and tray.band().has(cabinet.program))
   @move(at, copy cabinet.name())
@@ -209,7 +221,7 @@ fn Model.work_through_list(edit self, finishes: Bool) {
 
 // ## What has to hold
 
-// Rules 3, 4 and 5.
+// Rules 3, 4, 5 and 19.
 fn Model.check_list(self, plan: Plan) {
   entries = plan.moves + plan.stranded + plan.take_out
   for tray in @trays {
@@ -229,6 +241,7 @@ fn Model.check_list(self, plan: Plan) {
     expect held.size + arriving.size <= cabinet.places
     expect staying.all(tray => not tray.is_stalled) and share_a_program(staying + arriving)
     expect @is_working(cabinet) or (staying.is_empty() and arriving.is_empty())
+    expect not cabinet.is_an_hour_away or arriving.is_empty()
 
     // A newcomer that can't share with them all has to have an ally that keeps the old program.
     if not arriving.is_empty() and not share_a_program(held + arriving) {
@@ -265,7 +278,7 @@ fn Model.check_trays(self) {
 fn Model.change_bank(edit self) {
   (at, tray) = (@rng.below(@cabinets.size), @rng.below(@trays.size))
   cabinet = copy @cabinets[at]
-  match @rng.below(14) {
+  match @rng.below(15) {
     0 | 1 => for _ in 0..3 { @report_after(1) }
     2 | 3 => @add_tray()
     4 => @try_move(tray, cabinet)
@@ -276,7 +289,11 @@ fn Model.change_bank(edit self) {
       @cabinets[at].has_failed = true
     }
     9 | 10 => for edit mended in @cabinets {
-      if mended.has_failed { bank.set_service(mended.name(), true) }
+      if mended.has_failed {
+        bank.set_service(mended.name(), true)
+        mended = ModelCabinet { ..mended, away_since: none, is_an_hour_away: false }
+      }
+
       mended = ModelCabinet { ..mended, has_failed: false, is_mute: false, error: 0 }
     }
     11 => {
@@ -287,6 +304,11 @@ fn Model.change_bank(edit self) {
     12 => {
       @cabinets[at].is_mute = true
       @report_after(4)
+    }
+    13 => {
+      @cabinets[at].error = 20
+      @report(at)
+      @report_after(ticks_in_hour)
     }
     else => {
       kill()

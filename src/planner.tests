@@ -1,6 +1,7 @@
 import random
 import ./cabinet { Places }
 import ./climate { Level, Ranges }
+import ./lapse { Lapse }
 import ./reading { Report }
 import ./samples { any_climate, between, cold, warm }
 
@@ -256,7 +257,15 @@ type Small = Int where 0 <= it <= 3
 data Band { low: Small, extra: Small }
 data DrawnTray { band: Band, site: Small?, state: TrayState }
 type DrawnTrays = List<DrawnTray> where it.size <= 40
-data DrawnSite { spare_places: Small, running: Small, headroom: Small?, is_broken: Bool }
+
+data DrawnSite {
+  spare_places: Small,
+  running: Small,
+  headroom: Small?,
+  is_broken: Bool,
+  away: Small,
+}
+
 type TrayState = growing | stalled | finished
 data DrawnBank { sites: [DrawnSite; 4], trays: DrawnTrays }
 
@@ -286,6 +295,7 @@ fn DrawnBank.build(self) -> Bank {
       made.cabinet.limits = between(0, degrees(drawn.running * 2 + extra))
     }
 
+    made.cabinet.off_program = Lapse { since: now - drawn.away * 20m, until: now }
     if drawn.is_broken { made.drifted() } else { made }
   })
 
@@ -300,6 +310,10 @@ fn has_program(at: Site, trays: [Summary]) -> Bool {
   List
     .filled_by(10, n => degrees(n))
     .any(level => ranges.all(range => range.min <= level <= range.max))
+}
+
+fn Site.takes_trays(self) -> Bool {
+  @cabinet.outage is none and now - (@cabinet.off_program?.since else now) < 1h
 }
 
 fn Bank.all_trays(self) -> List<Summary> { @sites.flat_map(at => at.trays) + @bench }
@@ -341,7 +355,7 @@ test "no tray is stranded while an untroubled cabinet could take it" (drawn: Dra
   for move in made.stranded {
     stranded = bank.all_trays().filter(other => other.label == move.tray)
     for at in bank.sites {
-      if at.cabinet.outage is not none or at.name == move.from { continue }
+      if not at.takes_trays() or at.name == move.from { continue }
       together = at.trays + bank.arriving(made, at) + stranded
       expect together.size > at.cabinet.places or not has_program(at, together)
     }
@@ -382,7 +396,7 @@ test "a refuge suits its newcomers, whichever trays have left it" (drawn: DrawnB
     for at in bank.sites {
       arriving = bank.arriving(made, at)
       if arriving.is_empty() { continue }
-      expect at.cabinet.outage is none and at.trays.size + arriving.size <= at.cabinet.places
+      expect at.takes_trays() and at.trays.size + arriving.size <= at.cabinet.places
       for _ in 0..8 {
         present = at.trays.filter(held => not listed.has(held.label) or rng.below(2) == 0)
         expect is_refuge(at, present, arriving, listed)

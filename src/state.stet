@@ -340,6 +340,13 @@ pub fn State.replan(edit self, now: Moment) -> Plan {
         and @held(name) + arriving <= cabinet.places)
   }
 
+  // Nor does it send any to a cabinet that has been away from its program for an hour.
+  claim every name: Text {
+    if @cabinets.row(name) is some(cabinet) and is_an_hour_away(cabinet) {
+      result.moves.count(move => move.to == name) == 0 and @reserved(name) == 0
+    }
+  }
+
   claim every move in result.moves { @reservations.row(move.tray) == move.to }
 
   // No tray that has to move is left off the list.
@@ -556,6 +563,19 @@ pub State is saved_state.Stored {
 
     tx.guard_rule("a cabinet has a place for each tray that it holds or expects", trays_fit)
 
+    refuges_are_sound = trays.all_changes(before.trays, (_, old_tray, new_tray) => {
+      was = old_tray else return true
+      name = new_tray?.cabinet else return true
+      cabinet = before.cabinets.get(name) else return true
+      was.cabinet == name or not is_an_hour_away(cabinet)
+    })
+
+    kept_refuges_are_sound = tx.keeps_rule(
+      "no tray enters a cabinet that's an hour away from its program",
+      refuges_are_sound,
+    )
+    proved require kept_refuges_are_sound
+
     time_is_earned = trays.all_changes(before.trays, (_, old_tray, new_tray) => {
       tray = new_tray else return true
       was = old_tray else return tray.stage == 0 and tray.earned == 0s and tray.met_at is none
@@ -750,3 +770,7 @@ fn keeps_holds(was: Tray, tray: Tray, last_report: Report?) -> Bool {
 }
 
 fn lasts_two_hours(run: Lapse?) -> Bool { run is some(lapse) and lapse.until - lapse.since >= 2h }
+
+fn is_an_hour_away(cabinet: Cabinet) -> Bool {
+  cabinet.off_program is some(run) and run.until - run.since >= 1h
+}

@@ -59,6 +59,15 @@ test "a cabinet has a place for each tray that it holds or expects" {
   expect not is_allowed(state => for label in ["t2", "t3"] { state.reservations.put(label, "A") })
 }
 
+test "no tray enters a cabinet that's an hour away from its program" {
+  var before = usual_bank()
+  away = each(59m, 1h)
+  before.edit_cabinet("E", e => { e.off_program = Lapse { since: now - away, until: now } })
+  expect (away < 1h) == is_allowed(before: before, make_edit: state => {
+    state.edit_t1(t1 => { _ = t1.record_move("E", now) })
+  })
+}
+
 fn State.record_report(edit self, at: Moment, celsius: Level) {
   @edit_cabinet("A", a => {
     a.last_report = Report { at, reading: samples.reading(celsius) }
