@@ -30,6 +30,7 @@
 16. Setting one stage's hours changes no other stage's hours, and no other tray.
 17. A request that's refused changes nothing.
 18. A cabinet whose bad time has added up to four hours is out of service until a technician returns it.
+19. No tray is sent to a cabinet that has been away from its program for an unbroken hour.
 
 ## Other rules that a user would notice
 - A program is in the middle of the ranges that its trays share. It also suits trays that are on
@@ -61,8 +62,12 @@
   count if it's away from the program, and otherwise takes the gap off, down to zero. A longer gap changes
   nothing, and nor does a negative one. At four hours the cabinet has `drifted`. The count starts at zero,
   even for a cabinet that was stored without one.
-- Ending an outage clears the count and the unbroken hours. A silence isn't an outage, and returning a
-  cabinet that's already in service clears nothing.
+- After one unbroken hour away from its program, counted as for drift, a working cabinet takes no trays
+  until a report follows its program, even if the clock is set back. The next plan drops its reservations,
+  and a move into it gets 409 `cabinet_off_program`, ahead of `cabinet_full` and `no_shared_program`. It
+  stays `working`, and this alone lists none of its trays.
+- Ending an outage clears the count and the unbroken time, so the cabinet takes trays at once. A silence
+  isn't an outage, and returning a cabinet that's already in service clears nothing.
 - A cabinet that's `drifted`, `failed` or `withdrawn` stays so until a technician returns it to
   service. One that's `silent`, as a new one is, is `working` again at its next report.
 - A tray has stalled once reports have earned it nothing for two hours, under a program that suits it,
@@ -87,8 +92,8 @@
 - The planner is greedy, and never moves trays out of an untroubled cabinet to make room. So it can
   list a tray as stranded that a technician could fit in by rearranging others, and asking again may
   add a move. For the same reason, it may cancel a move that some rearranging could have kept.
-- A move that isn't on the list is accepted if the cabinet is working, has an unreserved place and can
-  suit the tray along with those that it expects.
+- A move that isn't on the list is accepted if the cabinet is working, isn't an hour away from its
+  program, has an unreserved place and can suit the tray along with those that it expects.
 - An unfinished tray that's taken out keeps its progress, and is listed to be put back. To abandon it,
   or change more of its stages than their hours, delete it. A cabinet's places and limits can't be
   edited.

@@ -72,6 +72,10 @@ be made in any order, though one may be refused if a cabinet fails or a stage en
 or if a later list has given its place to a tray from a cabinet that isn't working.
 Ask again afterward, since they may have made room for a stranded tray.
 
+A cabinet that has been away from its program for an unbroken hour takes no trays until a report
+follows its program. A move into it gets 409 `cabinet_off_program`, even if it's on a list. The cabinet
+has `drifted` after two such hours, or once its bad time has added up to four.
+
 ## Changing a stage's hours
 
     bea -X PUT $url/trays/T-1/stages/1/hours --json '{"hours": 840}'
@@ -134,8 +138,8 @@ A blank or malformed filter, a time without `was_in`, or a backward period gets 
   zero, and one that's beyond its scale (-100 to 100 °C, or 0 to 100%) is taken as the nearer end.
   That's what is judged and shown, so 7.04 °C is within a range that ends at 7.
 - Only the first 200 characters of a fault's description are kept.
-- A cabinet takes trays until it has drifted, even after 110 minutes far from its program. So does one
-  where another tray has stalled or is stranded.
+- A cabinet takes trays during its first hour away from its program, however far away it is, and again
+  after one good report. So does one where another tray has stalled or is stranded.
 - A plan doesn't swap trays between cabinets that are stuck. If two each hold a warm and a hot tray
   under a cold program, all four stay stranded until a technician takes one out to the bench.
 

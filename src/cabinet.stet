@@ -7,6 +7,7 @@ import ./tray { Description, longest_gap }
 
 const longest_silence = 30m
 const bad_time_to_drift = 4h
+const time_to_refuse_trays = 1h
 
 pub type Places = Int where 1 <= it <= 500
 
@@ -24,6 +25,8 @@ pub data Cabinet {
   program: Program? = none,  // The last one that it was sent.
   last_report: Report? = none,
   off_program: Lapse? = none,
+  // Whether that run had already lasted an hour. Its times forget that if the clock is set back.
+  was_long_off: Bool = false,
   // Time away from its program, less the time that it has since spent on it.
   bad_time: Duration = 0s,
   outage: Outage? = none,
@@ -50,6 +53,11 @@ pub fn Cabinet.suits(self, needs: Ranges) -> Bool {
   @program is some(program) and needs.allow(program)
 }
 
+// Whether it has been away from its program for too long to take trays, though it may be working.
+pub fn Cabinet.is_long_off(self) -> Bool {
+  @was_long_off or lapse.length(@off_program) >= time_to_refuse_trays
+}
+
 pub fn Cabinet.observe(edit self, report: Report) {
   gap = report.at - (@last_report?.at else report.at)
   @last_report = report
@@ -58,6 +66,7 @@ pub fn Cabinet.observe(edit self, report: Report) {
     @bad_time = if is_off { @bad_time + gap } else { max(@bad_time - gap, 0s) }
   }
 
+  @was_long_off = is_off and @is_long_off()
   @off_program = if is_off { lapse.extended(@off_program, report.at) } else { none }
   if lapse.is_long(@off_program) or @bad_time >= bad_time_to_drift {
     @outage = @outage else :drifted
@@ -72,5 +81,6 @@ pub fn Cabinet.return_to_service(edit self) {
   if @outage is none { return }
   @outage = none
   @off_program = none
+  @was_long_off = false
   @bad_time = 0s
 }

@@ -138,6 +138,10 @@ test "a tray earns, and is listed, as a diary of its cabinet's reports shows" (s
 
     if rng.chance(0.1) {
       for label in ["c", "t"] { bank.state.take_out(label, bank.now()) }
+
+      // A may have been away from its program for an hour, and ending an outage clears that.
+      bank.state.edit_cabinet("A", cabinet => cabinet.withdraw())
+      bank.state.edit_cabinet("A", cabinet => cabinet.return_to_service())
       bank.state.put_in("t", "A", bank.now())
       diary.entries.clear()
     }

@@ -9,4 +9,6 @@ pub fn extended(lapse: Lapse?, at: Moment) -> Lapse {
   Lapse { since: min(lapse?.since else at, at), until: at }
 }
 
-pub fn is_long(lapse: Lapse?) -> Bool { lapse is some(run) and run.until - run.since >= grace }
+pub fn length(lapse: Lapse?) -> Duration { lapse.map(run => run.until - run.since) else 0s }
+
+pub fn is_long(lapse: Lapse?) -> Bool { length(lapse) >= grace }

@@ -675,7 +675,7 @@ test "a listed move gives way to a failed cabinet's tray" {
     add_tray_in("A", "slow", [stage(1000, cold)])
     add_tray_in("A", "quick", [stage(1, cold), stage(1000, between(18, 22))])
     add_tray_in("D", "d", [stage(1000, cold)])
-    run_for(1h, [(a, 5), (b, 5), (d, 5)])
+    run_for(1h, [(a, 5), (b, 20), (d, 5)])
     expect replan().json_at("moves")
       == `[{"tray":"quick","from":"A","to":"B","reason":"no_shared_program"}]`
 

@@ -4,11 +4,12 @@ import ./cabinet { Cabinet }
 import ./climate { is_within, Program, Ranges }
 import ./tray { Summary }
 
-pub type Refusal = cabinet_not_working | cabinet_full | no_shared_program
+pub type Refusal = cabinet_not_working | cabinet_off_program | cabinet_full | no_shared_program
 
 // A tray that's leaving counts as held, so the moves can be made in any order.
 pub type Room {
   pub readonly is_working: Bool,
+  pub readonly is_long_off: Bool,
   pub readonly places: Size,
   pub readonly held: Size,
   pub readonly booked: Size = 0,
@@ -16,6 +17,7 @@ pub type Room {
   pub readonly window: Ranges?,     // A newcomer has to accept one of these programs.
 }
   claim @booked == 0 or (@is_working and @held + @booked <= @places and @window is not none)
+  claim @booked == 0 or not @is_long_off
 
 pub fn Room.new(cabinet: Cabinet, held: [Summary], now: Moment) -> Room {
   claim result.places == cabinet.places and result.held == held.size and result.booked == 0
@@ -34,6 +36,7 @@ pub fn Room.new(cabinet: Cabinet, held: [Summary], now: Moment) -> Room {
   common = climate.common_ranges(cabinet.limits, held.map(tray => tray.needs))
   Room {
     is_working: cabinet.status(now) == :working,
+    is_long_off: cabinet.is_long_off(),
     places: cabinet.places,
     held: held.size,
     has_diverged: common is none,
@@ -60,6 +63,7 @@ pub fn Room.free_places(self) -> Int { @places - @held - @booked }
 
 pub fn Room.refusal(self, needs: Ranges) -> Refusal? {
   if not @is_working { return :cabinet_not_working }
+  if @is_long_off { return :cabinet_off_program }
   if @free_places() <= 0 { return :cabinet_full }
   if @window?.overlap(needs) is none { return :no_shared_program }
   none
@@ -79,7 +83,7 @@ pub fn Room.book(edit self, needs: Ranges) -> Bool {
 
   // A tray isn't turned away from a free place that could suit it.
   claim every program: Program {
-    if @is_working and @held + old @booked < @places {
+    if @is_working and not @is_long_off and @held + old @booked < @places {
       if (old self).offers(program) and is_within(program, needs) { result }
     }
   }

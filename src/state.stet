@@ -772,5 +772,5 @@ fn keeps_holds(was: Tray, tray: Tray, last_report: Report?) -> Bool {
 fn lasts_two_hours(run: Lapse?) -> Bool { run is some(lapse) and lapse.until - lapse.since >= 2h }
 
 fn is_an_hour_away(cabinet: Cabinet) -> Bool {
-  cabinet.off_program is some(run) and run.until - run.since >= 1h
+  cabinet.was_long_off or (cabinet.off_program is some(run) and run.until - run.since >= 1h)
 }
