@@ -507,6 +507,51 @@ test "a fault of any length keeps its first 200 characters" {
   })
 }
 
+fn send_fault(caller: TestClient, body: [u8]) -> Int {
+  caller.call_with_bytes("POST", "/cabinets/A/faults", body).status()
+}
+
+fn shown_fault() -> Text { botanist().get("/cabinets/A").text_at("fault") }
+
+test "a cabinet's own fault fails it, whatever the body is" {
+  with_server(() => {
+    a = start_chilling()
+    faults: List<(List<u8>, Text)> = [
+      ([], ""),
+      (concat([`{}`]), ""),
+      (concat([`{"description": null}`]), ""),
+      (concat(["compressor"]), ""),
+      (concat([`{"description": "40 `, [0xB0], `C"}`]), "40 \u{FFFD}C"),
+      (concat([`{"description": "compressor", "code": 17}`]), "compressor"),
+    ]
+
+    for (body, shown) in faults {
+      expect send_fault(anonymous(), body) == 401 and send_fault(technician(), body) == 403
+      expect status_of("A") == "working"
+      expect send_fault(a, body) == 204
+      expect status_of("A") == "failed" and shown_fault() == shown
+      set_service("A", true)
+    }
+  })
+}
+
+test "a fault ignores an idempotency key that was used before a repair, or by an old cabinet" {
+  with_server(() => {
+    a = start_chilling().with_header("idempotency-key", "1")
+    for _ in 0..2 {
+      set_service("A", true)
+      expect send_fault(a, `{"description":"compressor"}`) == 204 and status_of("A") == "failed"
+    }
+
+    expect technician().delete("/trays/c/cabinet").status() == 204
+    expect technician().delete("/cabinets/A").status() == 204
+    new_a = start_cabinet("A", 10).with_header("idempotency-key", "1")
+    expect send_fault(new_a, `{"description":"door"}`) == 204 and status_of("A") == "failed"
+    expect replan().json_at("stranded")
+      == `[{"tray":"c","from":null,"to":null,"reason":"on_bench"}]`
+  })
+}
+
 test "needs, limits and a botanist's descriptions are never rounded or shortened" {
   with_server(() => {
     for mistake in [`"max":40.25`, `"max":120`] {
