@@ -552,6 +552,50 @@ test "a fault ignores an idempotency key that was used before a repair, or by an
   })
 }
 
+// Returns members to add to a JSON object, each with a comma before it. Their names may repeat.
+fn any_other_fields(edit rng: random.Rng) -> List<u8> {
+  values = [
+    concat([`"open"`]),
+    concat(["null"]),
+    concat(["-1e999"]),
+    concat(["NaN"]),
+    concat([`"40 `, [0xB0], `C"`]),
+    concat([`"\u0000\ud800"`]),
+    concat([`{"celsius":5,"celsius":null,"description":"other"}`]),
+    concat(["[".repeat(200), "]".repeat(200)]),
+  ]
+
+  var fields = List<u8>()
+  for _ in 0..rng.below(4) {
+    fields.extend([`,"door":`, `,"Celsius":`, `,"":`][rng.below(3)])
+    fields.extend(values[rng.below(values.size)])
+  }
+
+  fields
+}
+
+test "any fault that a cabinet sends fails it, and keeps a description that can be read" (
+  seed: u64,
+) {
+  var rng = random.new(seed)
+  with_server(() => {
+    a = start_cabinet("A", 1)
+    for _ in 0..8 {
+      var body = concat([`{"description":"fan"`, any_other_fields(edit rng), "\}"])
+      is_damaged = rng.chance(0.5)
+      if is_damaged {
+        body[rng.below(body.size)] = u8(rng.below(256))
+        if rng.chance(0.5) { body.truncate(rng.below(body.size)) }
+      }
+
+      sender = a.with_header("idempotency-key", ["1", "1", "2", "", "°"][rng.below(5)])
+      expect send_fault(sender, body) == 204 and status_of("A") == "failed"
+      expect is_damaged or shown_fault() == "fan"
+      set_service("A", true)
+    }
+  })
+}
+
 test "needs, limits and a botanist's descriptions are never rounded or shortened" {
   with_server(() => {
     for mistake in [`"max":40.25`, `"max":120`] {
