@@ -31,6 +31,7 @@
 17. A request that's refused changes nothing.
 18. A cabinet whose bad time has added up to four hours is out of service until a technician returns it.
 19. No tray is sent to a cabinet that has been away from its program for an unbroken hour.
+20. A cabinet that reports a fault is `failed`.
 
 ## Other rules that a user would notice
 - A program is in the middle of the ranges that its trays share. It also suits trays that are on
@@ -118,7 +119,10 @@
   it's in a spell of no length. A tray that had already finished gets no spells.
 - `was_in` goes by name, so it finds a cabinet that has been deleted, and can't tell it from a new one
   of that name. An open spell reaches up to now, so it doesn't touch a period that's still to come.
-- Reports and plans ignore an `idempotency-key`, so that their replies are never stale.
+- Reports, faults and plans ignore an `idempotency-key`, so that none is lost and no reply is stale. A
+  fault that's sent again after a repair fails its cabinet again.
+- A fault's description replaces any earlier one, even if it's empty. A byte that isn't UTF-8 is kept as
+  U+FFFD.
 - Names and labels have up to 64 letters, digits, hyphens and underscores, and case matters.
 - Someone who's both a botanist and a technician needs two tokens. One that's in both lists is a
   botanist's.

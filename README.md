@@ -56,7 +56,7 @@ Each of those settings is a comma-separated list of `name:token`. It listens on 
 | Technician | `PUT /cabinets/:name/service` | Withdraws it or returns it to service: `in_service` |
 | Technician | `DELETE /cabinets/:name` | Deletes an empty cabinet |
 | The cabinet | `POST /cabinets/:name/reports` | Takes a reading, and returns `program`. If that's null, keep running the last one |
-| The cabinet | `POST /cabinets/:name/faults` | Reports a failure: `description` |
+| The cabinet | `POST /cabinets/:name/faults` | Reports a failure, whatever the body is. Its `description` is empty if none can be read |
 | Anyone | `GET /healthz` | Says that the service is up |
 
 A stage's `needs` and a cabinet's `limits` have a range for `day_celsius` and `night_celsius`, and

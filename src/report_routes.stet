@@ -8,11 +8,15 @@ import ./climate { Program }
 import ./reading { Reading, Report }
 import ./rounding { nearest_level }
 import ./state { database }
-import ./tray { longest_description }
+import ./tray { Description, longest_description }
 
 pub fn add_routes(edit router: http.Router<Text>) {
   router.write("POST /cabinets/:name/reports", report)
-  router.write("POST /cabinets/:name/faults", report_fault)
+
+  // A failing cabinet may hang up and never retry, so even a busy server mustn't skip its fault.
+  router.with(http.Options { slow: :finish }, group => {
+    group.write("POST /cabinets/:name/faults", report_fault)
+  })
 }
 
 // A null tells the cabinet to keep running what it has.
@@ -45,11 +49,23 @@ fn report(own: OwnCabinet, request: Request, measured: Measured) -> Response {
   })
 }
 
-data Fault is Json { description: Text }
+// A cabinet can't mend what it sends, so a flaw in one field mustn't hide the others.
+fn parse_leniently(body: http.Body) -> json.Doc {
+  options = json.Options { allow_duplicates: true, keep_deeper_raw: true, from_request: true }
+  json.parse_with(json.make_strict(body.bytes.utf8_lossy(), :null), options)
+}
 
-fn report_fault(own: OwnCabinet, request: Request, fault: Fault) -> Response {
-  description = fault.description.first_chars(longest_description)
-  database.write(request, own.by, (state, _) => {
+fn description_in(body: http.Body) -> Description {
+  fault = parse_leniently(body) catch _ { return "" }
+  (fault.at("description").as_text() else "").first_chars(longest_description)
+}
+
+fn report_fault(own: OwnCabinet, request: Request, body: http.Body) -> Response {
+  description = description_in(body)
+
+  // The key may have been used before a repair, or by an earlier cabinet of this name.
+  by = rules.caller(own.by).ignore_idempotency_key()
+  database.write(request, by, (state, _) => {
     state.edit_cabinet(own.name, cabinet => cabinet.report_fault(description))
     http.empty(204)
   })
