@@ -483,6 +483,21 @@ test "a report that isn't three numbers is refused, and counts as no report" {
   })
 }
 
+test "a report with one more field counts like any other" {
+  with_server(() => {
+    a = start_chilling()
+    wait(5m)
+    body = `{"celsius": 40, "humidity_percent": 50, "light_percent": 0, "door": "open"}`
+    reply = a.post("/cabinets/A/reports", body)
+    expect reply.status() == 200 and reply.json_at("program.day_celsius") == "5.0"
+    wait(5m)
+    expect report(a, 5).status() == 200
+    expect botanist().get("/trays/c").int_at("earned_seconds") == 600
+    expect record_of("c").json_at("spells.0.readings.celsius") == `{"min":5.0,"max":40.0}`
+    expect report_raw(a, "5", "null").status() == 400
+  })
+}
+
 test "a fault with a long description fails the cabinet" {
   with_server(() => {
     a = start_cabinet("A", 1)
