@@ -589,6 +589,29 @@ fn any_other_fields(edit rng: random.Rng) -> List<u8> {
   fields
 }
 
+test "a report is accepted just if its three values are numbers, whatever else it has" (seed: u64) {
+  var rng = random.new(seed)
+  with_server(() => {
+    a = start_cabinet("A", 1)
+    for count in 1..=8 {
+      before = shown_reading()
+      sound = `"celsius":` + "{count}.0" + `,"humidity_percent":50.0,"light_percent":0.0`
+      values = match rng.below(8) {
+        0 => sound.replace("50.0", ["null", "NaN", `"50"`][rng.below(3)])
+        1 => sound.replace("light_percent", "light")
+        2 => sound + `,"celsius":40`
+        else => sound
+      }
+
+      (first, last) = (any_other_fields(edit rng), any_other_fields(edit rng))
+      body = concat([`{"id":1`, first, ",", values, last, "\}"])
+      status = a.call_with_bytes("POST", "/cabinets/A/reports", body).status()
+      expect (status, shown_reading())
+        == if values == sound { (200, "\{{sound}\}") } else { (400, before) }
+    }
+  })
+}
+
 test "any fault that a cabinet sends fails it, and keeps a description that can be read" (
   seed: u64,
 ) {
