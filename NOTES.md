@@ -41,6 +41,7 @@
 - A range that's left out allows anything, so a stage that needs darkness has to say so, and so does
   a cabinet that has no lamps.
 - A gap of over 15 minutes between reports earns nothing, and can't be filled in afterward.
+- A cabinet's JSON may have comments, trailing commas and repeated names. NaN and Infinity are read as null.
 - A report that's refused counts as no report, so trays earn across it, within the 15 minutes.
 - Reports are timed by the server's clock as they arrive. If it's set back, that interval earns
   nothing. If it's set forward, the step is earned like any other time, within the 15 minutes.

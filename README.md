@@ -133,7 +133,8 @@ A blank or malformed filter, a time without `was_in`, or a backward period gets 
   finish without a warm day.
 - If a move starts the record of a tray that's older than records, it gets no spell in the cabinet
   that it left. So `was_in` doesn't find it there.
-- A reading in quotes, such as `"celsius": "5"`, is refused.
+- A report gets 400 if one of its three values is missing, null, given twice or in quotes, such as
+  `"celsius": "5"`. So a cabinet with one broken sensor isn't heard. Any other fields are ignored.
 - A reading can be any three numbers. Each is rounded to the nearest tenth, with halves away from
   zero, and one that's beyond its scale (-100 to 100 °C, or 0 to 100%) is taken as the nearer end.
   That's what is judged and shown, so 7.04 °C is within a range that ends at 7.

@@ -471,7 +471,7 @@ test "a report that isn't three numbers is refused, and counts as no report" {
   with_server(() => {
     a = start_cabinet("A", 1)
     before = botanist().get("/cabinets/A").body
-    for bad in ["null", `"5"`, `"NaN"`, "NaN", "true", "[5]", "05", "", `5,"extra":1`] {
+    for bad in ["null", `"5"`, `"NaN"`, "NaN", "true", "[5]", "05", ""] {
       for reply in [report_raw(a, bad), report_raw(a, "5", bad), report_raw(a, "5", "50", bad)] {
         expect reply.status() == 400
       }

@@ -19,6 +19,12 @@ pub fn add_routes(edit router: http.Router<Text>) {
   })
 }
 
+// A cabinet can't mend what it sends, so a flaw in one field mustn't hide the others.
+fn parse_leniently(body: http.Body) -> json.Doc {
+  options = json.Options { allow_duplicates: true, keep_deeper_raw: true, from_request: true }
+  json.parse_with(json.make_strict(body.bytes.utf8_lossy(), :null), options)
+}
+
 // A null tells the cabinet to keep running what it has.
 data NextProgram { program: Program? }
 NextProgram is Json { writes_null = true }
@@ -38,8 +44,8 @@ fn Measured.rounded(self) -> Reading {
   }
 }
 
-fn report(own: OwnCabinet, request: Request, measured: Measured) -> Response {
-  reading = measured.rounded()
+fn report(own: OwnCabinet, request: Request, body: http.Body) -> Response {
+  reading = parse_leniently(body).root().decode<Measured>().rounded()
 
   // A stored reply could have a program that no longer suits the trays, and a repeat is harmless.
   by = rules.caller(own.by).ignore_idempotency_key()
@@ -47,12 +53,6 @@ fn report(own: OwnCabinet, request: Request, measured: Measured) -> Response {
     program = state.take_report(own.name, Report { at: tx.now, reading })
     http.json_of(200, NextProgram { program })
   })
-}
-
-// A cabinet can't mend what it sends, so a flaw in one field mustn't hide the others.
-fn parse_leniently(body: http.Body) -> json.Doc {
-  options = json.Options { allow_duplicates: true, keep_deeper_raw: true, from_request: true }
-  json.parse_with(json.make_strict(body.bytes.utf8_lossy(), :null), options)
 }
 
 fn description_in(body: http.Body) -> Description {
