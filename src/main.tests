@@ -1196,6 +1196,27 @@ test "a finished tray can be given more hours until it's taken out" {
   })
 }
 
+test "the reports that a finished tray heard reach its record when it goes on, even after a crash" {
+  with_server(() => {
+    a = start_chilling(hours: 1)
+    go_on(a, 5, 23)
+    finished = botanist().get("/trays/c")
+    expect finished.json_at("is_finished") == "true" and finished.int_at("interruptions") == 0
+    kill()
+    start([])
+    expect set_hours("c", 0, 2).status() == 200
+    go_on(a, 5, 6)
+
+    // Each request takes a moment, so the lost time is slightly over three hours.
+    record = record_of("c")
+    expect record.int_at("spells.1.earned_seconds") == 3600
+    expect record.int_at("spells.1.lost_seconds") / 60 == 180
+    expect record.int_at("spells.1.unknown_seconds") == 0
+    expect record.json_at("spells.1.until") != "null" and record.int_at("interruptions.size") == 1
+    expect record.json_at("interruptions.0.readings.celsius") == `{"min":5.0,"max":5.0}`
+  })
+}
+
 // ## Failures and hostile requests
 
 fn last_report_time() -> Moment {

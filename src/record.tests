@@ -289,15 +289,29 @@ test "a finished tray that's given more hours goes on, with no gap in its record
   expect state.progress("c") == (0, 1h) and not state.tray("c").is_finished()
   plan = state.replan(at(13, 5))
   expect (plan.moves + plan.stranded + plan.take_out).is_empty()
-  expect state.interruptions_at("c", at(13, 5)) == ["0, 10:00 to open, no readings"]
+  expect state.interruptions_at("c", at(13, 5)) == ["0, 10:00 to open, 5.0 to 5.0 °C"]
 
   state.run("A", 5, at(13, 10), at(14, 0))
   expect state.tray("c").is_finished() and not state.record("c", at(14, 0)).is_partial
   expect state.spells_at("c", at(14, 0)) == [
     "0 in A, 08:55 to 10:00, 3600/0/300, 5.0 to 5.0 °C",
-    "0 in A, 10:00 to 14:00, 3600/0/10800, 5.0 to 5.0 °C",
+    "0 in A, 10:00 to 14:00, 3600/10800/0, 5.0 to 5.0 °C",
   ]
-  expect state.interruptions_at("c", at(14, 0)) == ["0, 10:00 to 13:10, no readings"]
+  expect state.interruptions_at("c", at(14, 0)) == ["0, 10:00 to 13:10, 5.0 to 5.0 °C"]
+}
+
+test "the heat that a finished tray went through is in its record once it goes on" {
+  var state = finished()
+  state.run("A", 40, at(10, 10), at(11, 20))
+  state.run("A", 5, at(11, 30), at(11, 40))
+  first = "0 in A, 08:55 to 10:00, 3600/0/300, 5.0 to 5.0 °C"
+  expect state.spells_at("c", at(11, 45)) == [first]
+
+  state.set_hours("c", 0, 2)
+  state.run("A", 5, at(11, 50), at(12, 40))
+  expect state.tray("c").is_finished() and state.interruptions_at("c", at(12, 40)).is_empty()
+  expect state.spells_at("c", at(12, 40))
+    == [first, "0 in A, 10:00 to 12:40, 3600/6000/0, 5.0 to 40.0 °C"]
 }
 
 test "a tray whose needs were missed while it was finished is listed as soon as it goes on" {
@@ -306,7 +320,7 @@ test "a tray whose needs were missed while it was finished is listed as soon as 
   state.set_hours("c", 0, 2)
   expect state.replan(at(12, 15)).stranded.map(move => move.reason) == [:needs_not_met]
   state.report("A", 5, at(12, 20))
-  expect state.spells_at("c", at(12, 20))[1] == "0 in A, 10:00 to open, 0/600/7800, 5.0 to 5.0 °C"
+  expect state.spells_at("c", at(12, 20))[1] == "0 in A, 10:00 to open, 0/8400/0, 5.0 to 6.5 °C"
 }
 
 // ## Finding trays
