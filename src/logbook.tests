@@ -21,11 +21,10 @@ data Event {
   reading: Reading? = none,
   earned: Duration = 0s,
   ends_stage: Bool = false,
-  // If this report finished a tray that was then given more hours, its cabinet's latest by then.
-  resumed_at: Moment? = none,
+  is_resumed: Bool = false,  // This report finished a tray that was then given more hours.
 }
 
-fn Event.closes_spell(self) -> Bool { @reading is none or @ends_stage or @resumed_at is not none }
+fn Event.closes_spell(self) -> Bool { @reading is none or @ends_stage or @is_resumed }
 
 fn span(levels: [Level]) -> Range {
   sorted = levels.sorted()
@@ -56,7 +55,7 @@ fn spells(log: [Event], stage_count: Int, now: Moment) -> List<SpellView> {
     var earned = 0s, reported = 0s
     for i in first + 1..end {
       earned += log[i].earned
-      gap = log[i].at - (log[i - 1].resumed_at else log[i - 1].at)
+      gap = log[i].at - log[i - 1].at
       are_reports = log[i].reading is not none and log[i - 1].reading is not none
       if are_reports and 0s <= gap <= 15m { reported += gap }
     }
@@ -98,7 +97,13 @@ fn interruptions(log: [Event], now: Moment) -> List<Pause> {
 }
 
 // Cabinets A and B, and the tray t. Its neighbor t2 stays in A, and has a record of its own.
-type Bank { rng: Rng, state: State = State {}, now: Moment = Moment.epoch(), log: List<Event> = [] }
+type Bank {
+  rng: Rng,
+  state: State = State {},
+  now: Moment = Moment.epoch(),
+  log: List<Event> = [],
+  since_finish: List<Event> = [],  // These join the log if t is given more hours where it is.
+}
 
 fn Bank.one_of<T: Copy>(edit self, choices: [T]) -> T { choices[@rng.below(choices.size)] }
 
@@ -116,7 +121,10 @@ fn Bank.report(edit self, name: Str, celsius: Level) {
 
   _ = @state.take_report(name, Report { at: @now, reading })
   @state.edit_cabinet(name, cabinet => cabinet.return_to_service())
-  if was.cabinet != name or was.is_finished() { return }
+  if was.cabinet != name { return }
+  if was.is_finished() {
+    return @since_finish.push(Event { at: @now, stage: was.stage, cabinet: name, reading })
+  }
 
   tray = @state.tray("t")
   @log.push(Event {
@@ -136,9 +144,9 @@ fn Bank.move(edit self, cabinet: Text?) {
     none => @state.take_out("t", @now)
   }
 
-  if cabinet != was.cabinet and not was.is_finished() {
-    @log.push(Event { at: @now, stage: was.stage, cabinet })
-  }
+  if cabinet == was.cabinet { return }
+  @since_finish.clear()
+  if not was.is_finished() { @log.push(Event { at: @now, stage: was.stage, cabinet }) }
 }
 
 fn Bank.set_hours(edit self, number: Size, hours: Hours) {
@@ -157,9 +165,12 @@ fn Bank.set_hours(edit self, number: Size, hours: Hours) {
   wanted[number].hours = hours
   expect tray.stages == wanted and @state.tray("t2") == neighbor
   expect (tray.cabinet, tray.stage, tray.earned) == (was.cabinet, was.stage, was.earned)
-  if was.is_finished() and not tray.is_finished() and @log.pop() is some(last) {
-    resumed_at = @state.cabinet(last.cabinet else panic("a report finished it")).last_report?.at
-    @log.push(Event { ..last, ends_stage: false, resumed_at })
+  if was.is_finished() and not tray.is_finished() {
+    if @log.pop() is some(last) {
+      @log.push(Event { ..last, ends_stage: false, is_resumed: true })
+    }
+
+    @log.append(replace(edit @since_finish, []))
   }
 }
 
@@ -200,6 +211,7 @@ fn Bank.forget_record(edit self) {
   _ = @state.spells.remove_range(:under("t"))
   _ = @state.interruptions.remove_range(:under("t"))
   @log.clear()
+  @since_finish.clear()
 }
 
 test "a record is what a log of its tray's moves and reports shows" (
