@@ -103,9 +103,10 @@
   Its next report counts from the one before. Only a report ends a stage, so the current one's new
   hours have to be more than the tray has earned.
 - A finished tray that's given more hours goes on where it is. Its record gains a spell from the report
-  that finished it, and any interruption runs from there too. Up to its cabinet's latest report, that
-  time is unknown and has no readings. Good reports while it was finished don't count toward a stall.
-  One that finished before there were records can go on even from the bench.
+  that finished it, and any interruption runs from there too. Both take in the reports since then, as
+  ones that earned nothing. Good reports while it was finished don't count toward a stall.
+- A tray that finished before there were records can go on even from the bench, and its record then
+  starts at its next move. In its cabinet, it starts at the first report that was kept for it.
 - A tray's record starts when it first enters a cabinet, and ends at the report that finishes it. A
   move or a stage's end closes one spell and opens the next. A request that leaves it where it is
   opens none.
@@ -117,7 +118,7 @@
   are those of the reports that arrived between the two.
 - The record of a tray that's older than records starts at its next report or move, and lacks what that
   report earns. An interruption can start at that report, and no earlier. If the report ends a stage,
-  it's in a spell of no length. A tray that had already finished gets no spells.
+  it's in a spell of no length. A tray that had already finished gets no spells unless it goes on.
 - `was_in` goes by name, so it finds a cabinet that has been deleted, and can't tell it from a new one
   of that name. An open spell reaches up to now, so it doesn't touch a period that's still to come.
 - Reports, faults and plans ignore an `idempotency-key`, so that none is lost and no reply is stale. A

@@ -91,7 +91,8 @@ goes on. Sending the hours that a stage already has always succeeds. Any others 
 
 A tray's record starts when it first enters a cabinet, and ends at the report that finishes it. Its
 lists are oldest first, and nothing is dropped from them until the tray is deleted. If a finished
-tray is given more hours, its record goes on from that report, and the time in between is unknown.
+tray is given more hours, its record goes on from that report, and takes in the reports since. They
+earned it nothing, so their time is lost, and their readings are in its new spell and any interruption.
 
 A **spell** is a stretch in one place and one stage. It has `stage`, `cabinet` (null for the bench),
 `from` and `until`, which is null while it's open. Its length, up to now if it's open, is split into:
@@ -133,6 +134,8 @@ A blank or malformed filter, a time without `was_in`, or a backward period gets 
   finish without a warm day.
 - If a move starts the record of a tray that's older than records, it gets no spell in the cabinet
   that it left. So `was_in` doesn't find it there.
+- A finished tray's record doesn't show the reports since it finished until it's given more hours. It
+  never shows those that an earlier release didn't keep.
 - A report gets 400 if one of its three values is missing, null, given twice or in quotes, such as
   `"celsius": "5"`. So a cabinet with one broken sensor isn't heard. Any other fields are ignored.
 - A reading can be any three numbers. Each is rounded to the nearest tenth, with halves away from

@@ -54,14 +54,23 @@ pub fn Pause.is_interruption(self, now: Moment) -> Bool {
   (@until else now) - @from >= shortest_interruption
 }
 
+// The reports that a finished tray has had in its cabinet. They're shown only if it goes on.
+pub data Overstay {
+  from: Moment,  // The report that finished it, or the first of these if it has no record.
+  heard_at: Moment,
+  lost: Duration,
+  readings: Extremes,
+} where lost >= 0s
+
 // The end of a record, which is all that a report or a move needs. It's saved with its tray, and
 // what has closed is saved apart, so a long record slows nothing down.
 pub data OpenRecord {
   spell: Spell? = none,  // There's none before the record starts, or after it ends.
   closed_spells: Size = 0,
-  heard_at: Moment? = none,  // The tray's latest report, unless it has been moved since.
+  heard_at: Moment? = none,  // The record's latest report, unless the tray has been moved since.
   pause: Pause? = none,      // There's none until a stage starts to earn, or after its end.
   closed_interruptions: Size = 0,
+  overstay: Overstay? = none,
 }
 
 pub fn OpenRecord.open_interruption(self, now: Moment) -> Pause? {

@@ -418,3 +418,19 @@ test "a stored tray that had finished can go on, and its record starts at its ne
   expect state.spells_at("c", at(9, 50)) == ["0 in A, 09:40 to open, 600/0/0, 5.0 to 5.0 °C"]
   expect state.record("c", at(9, 50)).is_partial
 }
+
+test "a stored tray that had finished takes in the reports that were kept, when it goes on" {
+  var state = stored_with(1h, [stage(1, cold)])
+  state.run("A", 40, at(9, 40), at(9, 50))
+  state.set_hours("c", 0, 2)
+  expect state.spells_at("c", at(9, 55)) == ["0 in A, 09:40 to open, 0/600/300, 40.0 to 40.0 °C"]
+}
+
+test "reports that an earlier release didn't keep for a finished tray stay unknown" {
+  var state = finished()
+  state.run("A", 40, at(10, 10), at(11, 0))
+  _ = state.trays.update("c", tray => { tray.record.overstay = none })
+  state.run("A", 9, at(11, 10), at(11, 20))
+  state.set_hours("c", 0, 2)
+  expect state.spells_at("c", at(11, 20))[1] == "0 in A, 10:00 to open, 0/600/4200, 9.0 to 9.0 °C"
+}

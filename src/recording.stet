@@ -7,6 +7,7 @@ pub fn Tray.record_move(edit self, cabinet: Text?, now: Moment) -> Closed {
 
   @move_to(cabinet)
   @record.heard_at = none
+  @record.overstay = none
   Closed { spell: @next_spell(now) }
 }
 
@@ -20,7 +21,10 @@ pub fn Tray.record_report(edit self, report: Report, running: Program?) -> Close
 
   (stage, earned_before, was_finished) = (@stage, @earned, @is_finished())
   @observe(report, running)
-  if was_finished { return Closed {} }
+  if was_finished {
+    @add_to_overstay(report)
+    return Closed {}
+  }
 
   earned = (if @stage == stage { @earned } else { @stages[stage].duration() }) - earned_before
   @add_to_spell(report, stage, earned)
@@ -41,10 +45,26 @@ pub fn Tray.record_report(edit self, report: Report, running: Program?) -> Close
   Closed { interruption }
 }
 
+// Returns the time that a report accounts for, given the one before it.
+fn time_reported(previous: Moment?, report: Report) -> Duration {
+  gap = report.at - (previous else report.at)
+  if 0s < gap <= longest_gap { gap } else { 0s }
+}
+
+fn Tray.add_to_overstay(edit self, report: Report) {
+  earlier = @record.overstay
+  previous = earlier?.heard_at else @record.heard_at
+  @record.overstay = Overstay {
+    from: earlier?.from else previous else report.at,
+    heard_at: report.at,
+    lost: (earlier?.lost else 0s) + time_reported(previous, report),
+    readings: record.widened(earlier?.readings, report.reading),
+  }
+}
+
 // `earned` is what the report earned toward `stage`, which it may have ended.
 fn Tray.add_to_spell(edit self, report: Report, stage: Size, earned: Duration) {
-  gap = report.at - (@record.heard_at else report.at)
-  reported = if 0s < gap <= longest_gap { gap } else { 0s }
+  reported = time_reported(@record.heard_at, report)
   @record.heard_at = report.at
   readings = record.widened(@record.spell?.readings, report.reading)
   @record.spell = match @record.spell {
@@ -77,18 +97,21 @@ fn Tray.next_spell(edit self, now: Moment) -> Spell? {
   closed
 }
 
-// Starts the record again, for a finished tray that has been given more hours. `last` is the spell
-// that ended it, and `heard_at` is the latest report from that cabinet, where the tray still is.
-pub fn Tray.resume_record(edit self, last: Spell, heard_at: Moment?) {
-  claim if heard_at is some(latest) and (last.until else latest) <= latest and not @is_done() {
+// Starts the record again at `from`, for a finished tray that has been given more hours. `heard_at`
+// is the latest report from its cabinet, which it hasn't left.
+pub fn Tray.resume_record(edit self, from: Moment, heard_at: Moment?) {
+  spec waited = old @record.overstay?.lost else 0s
+  claim if heard_at is some(latest) and waited <= latest - from and not @is_done() {
     if @met_at is none or @met_at == latest { @is_recorded_by(latest) }
   }
 
-  from = last.until else panic("a closed spell has an end")
-  @record.spell = Spell { stage: @stage, cabinet: @cabinet, from }
+  overstay = @record.overstay.take()
+  (lost, readings) = (overstay?.lost else 0s, overstay?.readings)
+  @record.spell = Spell { stage: @stage, cabinet: @cabinet, from, lost, readings }
 
   // The last report that the record heard is the one that finished the tray, so it earned.
-  @record.pause = @record.heard_at.map(earned_at => Pause { stage: @stage, from: earned_at })
+  @record.pause =
+    @record.heard_at.map(earned_at => Pause { stage: @stage, from: earned_at, readings })
   @record.heard_at = heard_at
 }
 
@@ -116,9 +139,20 @@ pub fn continues_record(was: Tray, tray: Tray, closed: Spell?) -> Bool {
     }
 }
 
-// Whether a tray that had finished is still in a cabinet, with a new spell that follows `last`.
-pub fn resumes_record(tray: Tray, last: Spell) -> Bool {
-  tray.cabinet is not none and opens_spell(tray, last.until)
+// Whether a tray that had finished is still in a cabinet, with a new spell that follows `last` and
+// holds the reports since. If it has neither, its record has yet to start.
+pub fn resumes_record(was: Tray, tray: Tray, last: Spell?) -> Bool {
+  overstay = was.record.overstay
+  if last is none and overstay is none { return true }
+  from = (if last is some(closed) { closed.until } else { overstay?.from }) else return false
+  tray.cabinet is not none
+    and tray.record.spell == Spell {
+      stage: tray.stage,
+      cabinet: tray.cabinet,
+      from,
+      lost: overstay?.lost else 0s,
+      readings: overstay?.readings,
+    }
 }
 
 // Whether a tray has a new spell that starts at `from`, or has finished and has none.

@@ -82,8 +82,10 @@ pub fn State.spells_of(self, label: Str, tray: Tray) -> List<Spell> {
   spells
 }
 
-fn State.last_closed_spell(self, label: Str, tray: Tray) -> Spell? {
-  @spells.get((label, tray.record.closed_spells - 1))
+// Returns when a finished tray's next spell would start, or none if nothing has been kept about it.
+fn State.resumes_from(self, label: Str, tray: Tray) -> Moment? {
+  last = @spells.get((label, tray.record.closed_spells - 1)) else return tray.record.overstay?.from
+  last.until else panic("a closed spell has an end")
 }
 
 // Whether a tray has a spell in a cabinet that touches this period.
@@ -284,10 +286,10 @@ pub fn State.set_hours(edit self, label: Str, number: Size, hours: Hours) {
   was_finished = tray.is_finished()
   if was_finished and tray.record.spell is not none { panic("a finished tray has no open spell") }
   tray.stages[number].hours = hours
-  if was_finished and @last_closed_spell(label, tray) is some(last) {
+  if was_finished and @resumes_from(label, tray) is some(from) {
     // Nothing says when a finished tray was taken out, so its record would have a gap.
     name = tray.cabinet else fail error.conflict(code: "tray_finished")
-    tray.resume_record(last, @cabinet(name).last_report?.at)
+    tray.resume_record(from, @cabinet(name).last_report?.at)
   }
 
   @trays.put(label, tray)
@@ -656,8 +658,7 @@ pub State is saved_state.Stored {
       was = old_tray else return true
       tray = new_tray else return true
       if not was.is_finished() or tray.is_finished() { return true }
-      last = before.spells.get((label, was.record.closed_spells - 1)) else return true
-      resumes_record(tray, last)
+      resumes_record(was, tray, before.spells.get((label, was.record.closed_spells - 1)))
     })
 
     kept_records_resume =

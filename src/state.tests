@@ -246,13 +246,16 @@ test "a finished tray that goes on leaves no gap in its record" {
   var before = recording_bank()
   before.edit_t1(t1 => { t1.earned = 59m })
   _ = before.take_report("A", Report { at: now, reading: samples.reading(5) })
-  slip = each(0..4)
+  _ = before.take_report("A", Report { at: now + 1m, reading: samples.reading(40) })
+  slip = each(0..6)
   expect (slip == 0) == is_allowed(before: before, make_edit: state => {
     state.set_hours("t1", 0, 2)
     match slip {
       1 => state.edit_open_spell(spell => { spell.from += 1us })
       2 => state.edit_open_spell(spell => { spell.from -= 1us })
       3 => state.edit_t1(t1 => { t1.record.spell = none })
+      4 => state.edit_open_spell(spell => { spell.lost = 0s })
+      5 => state.edit_open_spell(spell => { spell.readings = none })
       else => {}
     }
   })

@@ -5,7 +5,7 @@ import json { Json }
 import ./climate { Program, Ranges }
 import ./lapse { Lapse }
 import ./reading { Phase, Report }
-import ./record { Closed, OpenRecord, Pause, Spell }
+import ./record { Closed, OpenRecord, Overstay, Pause, Spell }
 
 // Two reports that are further apart than this don't show what happened between them.
 pub const longest_gap = 15m
