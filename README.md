@@ -180,6 +180,12 @@ and don't rule out a request that fails or panics, so tests show that good reque
   last half hour. For each cabinet, there's a program that would suit both the trays that are sent
   there and those that stay, though it may not be running that yet. A stranded tray isn't counted as
   staying.
+- **Time away from a program (18).** Each report changes its cabinet's bad time and its unbroken time away
+  just as NOTES.md says. Nothing else changes them, except that ending an outage clears both. A report
+  takes a cabinet out of service just when those reach four hours or two, and never returns one.
+- **No refuge after an hour away (19).** A list sends no tray to a cabinet that has reached that hour, and
+  leaves no place reserved there. No route moves a tray into it. That lasts until a report follows its
+  program, or an outage ends.
 - **Trays in trouble (5, 10).** An unfinished tray is on the list if it's on the bench, its cabinet
   isn't working, or it has stalled. A finished tray in a cabinet is listed to be taken out.
 - **Giving way (11).** Whatever was listed before, the planner strands no more trays as
@@ -201,9 +207,9 @@ and don't rule out a request that fails or panics, so tests show that good reque
   tray stranded, moved trays for nothing, or had unfinished ones taken out.
 
 **Checked on every change,** which is refused otherwise: that only a cabinet saves its own report,
-only botanists add or delete trays or set their hours, and only technicians move them (6); that a list
-moves no tray twice; and the limits on cabinets and waiting trays. The rules that are proved for every
-route are checked then too.
+only botanists add or delete trays or set their hours, and only technicians move them (6); that only a
+technician ends an outage (18); that a list moves no tray twice; and the limits on cabinets and waiting
+trays. The rules that are proved for every route are checked then too.
 
 **Only tested:**
 - That a list's moves are accepted in any order, and that a refuge suits its newcomers while the list
@@ -222,7 +228,10 @@ route are checked then too.
   src/diary.tests has a plain model.
 - That a new stage has to give `day_hours` if its days and nights differ.
 - Rounding a reading, and shortening a fault. The proofs start from the rounded reading.
-- That drift, a fault or being withdrawn takes a cabinet out of service, until a technician returns it.
+- Whether a reading is away from a program (18, 19). The proofs take the code's word for that.
+  src/cabinet.tests has a plain model of a cabinet's reports taken together.
+- That any fault marks its cabinet `failed` (20), that being withdrawn takes one out of service, and that
+  a report's other fields are ignored.
 - That a spell's `from` and `until` are the times of the moves and reports that opened and closed it.
 - A record taken whole, as it's read back (12, 13): which time is lost and which is unknown, readings,
   finding interruptions, `is_partial`, starting a stored tray's record at a report, and the counts of

@@ -30,7 +30,7 @@ pub data Cabinet {
   // Time away from its program, less the time that it has since spent on it.
   bad_time: Duration = 0s,
   outage: Outage? = none,
-}
+} where bad_time >= 0s
 
 pub fn Cabinet.status(self, now: Moment) -> Status {
   // It's trusted with trays only while it has no outage, and has been heard from in the half hour.

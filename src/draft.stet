@@ -26,6 +26,7 @@ type Draft {
     room.places == @sites[at].cabinet.places
       and room.held == @sites[at].trays.size
       and room.is_working == (@sites[at].cabinet.status(@now) == :working)
+      and room.is_long_off == @sites[at].cabinet.is_long_off()
       and room.booked == sent_to(@before, at) + sent_to(@steps, at)
   }
 

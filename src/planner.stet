@@ -77,6 +77,7 @@ pub fn plan(sites: [Site], bench: [Summary], earlier: Map<Text, Text>, now: Mome
     arriving = result.moves.count(move => move.to == site.name)
     arriving == 0
       or (site.cabinet.status(now) == :working
+        and not site.cabinet.is_long_off()
         and site.trays.size + arriving <= site.cabinet.places)
   }
 

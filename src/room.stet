@@ -72,6 +72,7 @@ pub fn Room.refusal(self, needs: Ranges) -> Refusal? {
 // Books a place for a tray, unless it's refused.
 pub fn Room.book(edit self, needs: Ranges) -> Bool {
   claim @places == old @places and @held == old @held and @is_working == old @is_working
+  claim @is_long_off == old @is_long_off
   claim if result { @booked == old @booked + 1 and @window is not none } else { self == old self }
 
   // What's left on offer suits this tray, and all that it suited before.

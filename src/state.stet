@@ -565,6 +565,16 @@ pub State is saved_state.Stored {
 
     tx.guard_rule("a cabinet has a place for each tray that it holds or expects", trays_fit)
 
+    trouble_is_counted = cabinets.all_changes(before.cabinets, (_, old_cabinet, new_cabinet) => {
+      cabinet = new_cabinet else return true
+      was = old_cabinet else return has_no_time_away(cabinet)
+      keeps_time_away(was, cabinet) or counts_time_away(was, cabinet)
+    })
+
+    kept_trouble_is_counted =
+      tx.keeps_rule("a cabinet's time away is just what its reports show", trouble_is_counted)
+    proved require kept_trouble_is_counted
+
     refuges_are_sound = trays.all_changes(before.trays, (_, old_tray, new_tray) => {
       was = old_tray else return true
       name = new_tray?.cabinet else return true
@@ -685,6 +695,12 @@ pub State is saved_state.Stored {
 
     tx.guard_rule("only a cabinet reports its own conditions", reports_are_own)
 
+    outages_last = cabinets.all_changes(before.cabinets, (_, old_cabinet, cabinet) => {
+      old_cabinet?.outage is none or cabinet?.outage is not none or tx.role == technician_role
+    })
+
+    tx.guard_rule("only a technician ends an outage", outages_last)
+
     roles_are_kept = trays.all_changes(before.trays, (_, old_tray, new_tray) => {
       if old_tray is some(was) and new_tray is some(tray) {
         (tray.cabinet == was.cabinet or tx.role == technician_role)
@@ -771,6 +787,34 @@ fn keeps_holds(was: Tray, tray: Tray, last_report: Report?) -> Bool {
 }
 
 fn lasts_two_hours(run: Lapse?) -> Bool { run is some(lapse) and lapse.until - lapse.since >= 2h }
+
+// These say what a Cabinet's methods may do, so they mustn't share their code either.
+
+fn has_no_time_away(cabinet: Cabinet) -> Bool {
+  cabinet.bad_time == 0s and cabinet.off_program is none and not cabinet.was_long_off
+}
+
+// Without a report, a cabinet's counts stay as they are, unless its outage ends.
+fn keeps_time_away(was: Cabinet, cabinet: Cabinet) -> Bool {
+  if cabinet.last_report != was.last_report { return false }
+  if was.outage is not none and cabinet.outage is none { return has_no_time_away(cabinet) }
+  (cabinet.bad_time, cabinet.off_program, cabinet.was_long_off)
+    == (was.bad_time, was.off_program, was.was_long_off)
+}
+
+fn counts_time_away(was: Cabinet, cabinet: Cabinet) -> Bool {
+  report = cabinet.last_report else return false
+  is_away = was.program is some(program) and not report.follows(program)
+  gap = report.at - (was.last_report?.at else report.at)
+  change = if gap <= 0s or gap > 15m { 0s } else if is_away { gap } else { 0s - gap }
+  run = Lapse { since: min(was.off_program?.since else report.at, report.at), until: report.at }
+  has_drifted = cabinet.bad_time >= 4h or lasts_two_hours(cabinet.off_program)
+  cabinet.bad_time == max(was.bad_time + change, 0s)
+    and cabinet.off_program == (if is_away { some(run) } else { none })
+    and cabinet.was_long_off == (is_away and is_an_hour_away(was))
+    and cabinet.outage
+      == (if was.outage is none and has_drifted { some(:drifted) } else { was.outage })
+}
 
 fn is_an_hour_away(cabinet: Cabinet) -> Bool {
   cabinet.was_long_off or (cabinet.off_program is some(run) and run.until - run.since >= 1h)

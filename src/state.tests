@@ -69,9 +69,50 @@ test "no tray enters a cabinet that's an hour away from its program" {
 }
 
 fn State.record_report(edit self, at: Moment, celsius: Level) {
-  @edit_cabinet("A", a => {
-    a.last_report = Report { at, reading: samples.reading(celsius) }
+  @edit_cabinet("A", a => a.observe(Report { at, reading: samples.reading(celsius) }))
+}
+
+// The usual bank, in which A has been away from its program for 90 minutes, and 239 in all.
+fn troubled_bank() -> State {
+  var state = usual_bank()
+  state.record_report(now - 1m, 40)
+  state.edit_cabinet("A", a => {
+    a.off_program = Lapse { since: now - 91m, until: now - 1m }
+    a.bad_time = 239m
   })
+
+  state
+}
+
+test "a cabinet's time away is just what its reports show" {
+  slip = each(0..6)
+  expect (slip == 0) == is_allowed(before: troubled_bank(), make_edit: state => {
+    _ = state.take_report("A", Report { at: now, reading: samples.reading(40) })
+    state.edit_cabinet("A", a => match slip {
+      1 => a.outage = none
+      2 => a.bad_time -= 1us
+      3 => a.bad_time += 1us
+      4 => a.off_program = Lapse { since: now, until: now }
+      5 => a.was_long_off = false
+      else => {}
+    })
+  })
+
+  expect (slip == 0) == is_allowed(before: troubled_bank(), make_edit: state => {
+    state.edit_cabinet("A", a => match slip {
+      0 => a.return_to_service()
+      1 => a.bad_time = 0s
+      else => a.off_program = none
+    })
+  })
+}
+
+test "only a technician ends an outage" {
+  var before = troubled_bank()
+  before.edit_cabinet("A", a => a.report_fault(""))
+  expect who_may(state => state.edit_cabinet("A", a => a.return_to_service()), before)
+    == [:technician, :named_like_a]
+  expect not is_allowed(state => state.edit_cabinet("A", a => { a.outage = none }), before)
 }
 
 fn State.edit_t1(edit self, change: fn(edit Tray)) {
