@@ -196,6 +196,9 @@ and don't rule out a request that fails or panics, so tests show that good reque
   tray earns. A move starts the record of an unfinished tray that has none. While the clock isn't set
   back, each move and report keeps a spell's three counts adding up to its length. If a finished tray
   is given more hours, and has spells, its next starts where its last ended.
+- **Readings.** Counting a report keeps its reading within the `readings` of the tray's spell, along with
+  those before it. For a finished tray they're kept aside, and if it's given more hours, its new spell
+  starts with just the readings and the lost time that were kept.
 - **Closed spells and interruptions (14).** No route changes one, or removes it and leaves its tray.
 - **Keys (8).** Viewing a cabinet gives away nothing about any stored key.
 
@@ -233,8 +236,9 @@ trays. The rules that are proved for every route are checked then too.
 - That any fault marks its cabinet `failed` (20), that being withdrawn takes one out of service, and that
   a report's other fields are ignored.
 - That a spell's `from` and `until` are the times of the moves and reports that opened and closed it.
-- A record taken whole, as it's read back (12, 13): which time is lost and which is unknown, readings,
-  finding interruptions, `is_partial`, starting a stored tray's record at a report, and the counts of
+- A record taken whole, as it's read back (12, 13): which time is lost and which is unknown, that
+  readings are no wider than the reports and last between them, finding interruptions and their readings,
+  `is_partial`, starting a stored tray's record at a report, and the counts of
   a finished tray that goes on. src/logbook.tests has a plain model.
 - Reading a stage's number and hours from the request, which finished trays can be given more hours,
   and that sending the same hours changes nothing.

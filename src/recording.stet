@@ -19,6 +19,17 @@ pub fn Tray.record_report(edit self, report: Report, running: Program?) -> Close
     @is_recorded_by(report.at) and adds_up(result.spell, report.at)
   }
 
+  // No heat is hidden: this reading is kept along with those before it, even if it has finished.
+  claim every reading: Reading {
+    if reading == report.reading or spans((old self).open_readings(), reading) {
+      spans(if result.spell is some(closed) { closed.readings } else { @open_readings() }, reading)
+    }
+  }
+
+  claim if (old self).is_done() and (old self).has_waited_by(report.at) {
+    @has_waited_by(report.at)
+  }
+
   (stage, earned_before, was_finished) = (@stage, @earned, @is_finished())
   @observe(report, running)
   if was_finished {
@@ -162,6 +173,19 @@ fn opens_spell(tray: Tray, from: Moment?) -> Bool {
     and spell == Spell { stage: tray.stage, cabinet: tray.cabinet, from: from else return false }
 }
 
+// ## Why no reading is hidden. None of this runs.
+
+spec fn Tray.open_readings(self) -> Extremes? {
+  if @is_done() { @record.overstay?.readings } else { @record.spell?.readings }
+}
+
+spec fn spans(readings: Extremes?, reading: Reading) -> Bool {
+  Extremes { celsius, humidity_percent, light_percent } = readings else return false
+  celsius.min <= reading.celsius <= celsius.max
+    and humidity_percent.min <= reading.humidity_percent <= humidity_percent.max
+    and light_percent.min <= reading.light_percent <= light_percent.max
+}
+
 // ## Why a spell's counts add up, unless the clock is set back. None of this runs.
 
 spec fn adds_up(shown: Spell?, now: Moment) -> Bool {
@@ -179,6 +203,14 @@ spec fn Tray.is_recorded_by(self, now: Moment) -> Bool {
     and latest <= now
     and (@met_at is none or @met_at == @record.heard_at)
     and not @is_done()
+}
+
+// The same for a finished tray, so what it has lost will fit in its next spell.
+spec fn Tray.has_waited_by(self, now: Moment) -> Bool {
+  overstay = @record.overstay else return (@record.heard_at else now) <= now
+  overstay.from == (@record.heard_at else overstay.from)
+    and overstay.lost <= overstay.heard_at - overstay.from
+    and overstay.heard_at <= now
 }
 
 pub proof fn open_spell_adds_up(tray: Tray, earlier: Moment, now: Moment) {

@@ -4,8 +4,8 @@ part recording
 import json { Json }
 import ./climate { Program, Ranges }
 import ./lapse { Lapse }
-import ./reading { Phase, Report }
-import ./record { Closed, OpenRecord, Overstay, Pause, Spell }
+import ./reading { Phase, Reading, Report }
+import ./record { Closed, Extremes, OpenRecord, Overstay, Pause, Spell }
 
 // Two reports that are further apart than this don't show what happened between them.
 pub const longest_gap = 15m
