@@ -1,12 +1,7 @@
 # Notes
 
 ## Open questions about the spec
-- **Should a botanist be able to end a stage on the spot, or change one that has ended?** Both get 409,
-  since the stage's spells would no longer hold its hours (rules 13 and 14). The soonest that a stage
-  can be made to end is at the next whole hour that its tray earns.
-- **Should a finished tray be given more hours after it has been taken out?** That gets 409. Nothing
-  says when it left its cabinet, so its record would have a gap (rule 12). One that's still in its
-  cabinet can be given more.
+None.
 
 ## Rules that must always hold
 1. A cabinet's new program is within the ranges of every tray that it holds.
@@ -43,8 +38,9 @@
 - A gap of over 15 minutes between reports earns nothing, and can't be filled in afterward.
 - A cabinet's JSON may have comments, trailing commas and repeated names. NaN and Infinity are read as null.
 - A report that's refused counts as no report, so trays earn across it, within the 15 minutes.
-- Reports are timed by the server's clock as they arrive. If it's set back, that interval earns
-  nothing. If it's set forward, the step is earned like any other time, within the 15 minutes.
+- Reports are timed by the server's clock as they arrive. If it's set back, that interval is shorter, and
+  earns whatever is left of it. If it's set forward, the step is earned like any other time, within the 15
+  minutes.
 - A stage that allows 8 to 12 hours of day needs day for the first 8 after dawn, and night after the
   12th. Either will do in between. Time spent changing temperature outside the ranges earns nothing.
 - A report earns a tray nothing unless the program that its cabinet was last sent suits it. If its

@@ -68,8 +68,8 @@ to 24. A cabinet should report about every five minutes.
 A plan has three lists: `moves`, `stranded` for trays that have to move and have nowhere to go, and
 `take_out` for finished ones. Each entry has a `tray`, `from`, `to` and a `reason`, which is
 `cabinet_not_working`, `no_shared_program`, `needs_not_met`, `on_bench` or `finished`. The moves can
-be made in any order, though one may be refused if a cabinet fails or a stage ends in the meantime,
-or if a later list has given its place to a tray from a cabinet that isn't working.
+be made in any order, though one may be refused if a cabinet fails or strays, or a stage ends, in the
+meantime, or if a later list has given its place to a tray from a cabinet that isn't working.
 Ask again afterward, since they may have made room for a stranded tray.
 
 A cabinet that has been away from its program for an unbroken hour takes no trays until a report
@@ -123,6 +123,12 @@ A blank or malformed filter, a time without `was_in`, or a backward period gets 
 
 ## Limits
 
+- A stage can't be ended on the spot, or changed once it has ended. The soonest that it can be made to
+  end is at the next whole hour that its tray earns.
+- A finished tray that has been taken out can't be given more hours, unless it finished before there
+  were records. Such a tray's record then lacks the reports since it finished.
+- An interval in which the clock is set back is measured by the clock as it stands, so it can earn. Five
+  minutes with a step back of two earn three.
 - A tray whose days or nights are missed for two hours earns nothing until they're met again, or it's
   moved. Days or nights that are missed for under two hours hold nothing back, so a stage that allows
   a day of two hours or less can be finished on its nights.
