@@ -1321,6 +1321,20 @@ test "whatever fails, a stage that's made longer as a report ends it does one or
   })
 }
 
+test "whatever fails, a fault that's answered isn't undone by a report or a withdrawal beside it" {
+  set_time_limit(120s)
+  with_server(() => {
+    a = start_cabinet("A", 1)
+    replies = simulate(() => tasks.map_index(3, i => match i {
+      0 => a.post("/cabinets/A/faults", "")
+      1 => report(a, 20)
+      else => technician().put("/cabinets/A/service", `{"in_service":false}`)
+    }))
+
+    if replies[0].end is :status(204) { expect status_of("A") == "failed" }
+  })
+}
+
 // Everyone works for one bank and shares its data, so a "customer" here is just some of it.
 fn set_up(name: Str) -> Customer {
   (main_cabinet, spare) = (start_cabinet("{name}-1", 2), start_cabinet("{name}-2", 1))
