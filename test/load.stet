@@ -63,8 +63,11 @@ fn add_tray(botanist: web.Client, label: Str, recipe: List<Stage>) {
   send(botanist, "POST", "/trays", json.object().put("label", label).put("stages", recipe).finish())
 }
 
+// Returns an object with these members, and enough others to be about as large as a body can be.
+fn padded(members: Str) -> Text { "\{{members}{`,"":0`.repeat(13_090)}\}" }
+
 fn report(name: Str, key: Str) {
-  reading = `{"celsius":5,"humidity_percent":50,"light_percent":0}`
+  reading = padded(`"celsius":5,"humidity_percent":50,"light_percent":0`)
   send(client(key), "POST", "/cabinets/{name}/reports", reading)
 }
 
@@ -85,7 +88,7 @@ fn fill_cabinet(number: Int) {
 
   report(name, key)
   if number % 2 == 0 {
-    send(client(key), "POST", "/cabinets/{name}/faults", `{"description":"power"}`)
+    send(client(key), "POST", "/cabinets/{name}/faults", padded(`"description":"power"`))
   }
 }
 
