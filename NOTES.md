@@ -1,7 +1,9 @@
 # Notes
 
 ## Open questions about the spec
-None.
+- **Should a cabinet that's returned to service wait for a good report before it takes trays?** It doesn't.
+  Its hour away (rule 19) is counted as for drift, so it starts again when an outage ends. One that's
+  returned while it's still at 60 °C can be sent trays for another hour.
 
 ## Rules that must always hold
 1. A cabinet's new program is within the ranges of every tray that it holds.
@@ -36,7 +38,8 @@ None.
 - A range that's left out allows anything, so a stage that needs darkness has to say so, and so does
   a cabinet that has no lamps.
 - A gap of over 15 minutes between reports earns nothing, and can't be filled in afterward.
-- A cabinet's JSON may have comments, trailing commas and repeated names. NaN and Infinity are read as null.
+- A cabinet's JSON may have comments and trailing commas, and repeat any name but a report's three. NaN
+  and Infinity are read as null.
 - A report that's refused counts as no report, so trays earn across it, within the 15 minutes.
 - Reports are timed by the server's clock as they arrive. If it's set back, that interval is shorter, and
   earns whatever is left of it. If it's set forward, the step is earned like any other time, within the 15

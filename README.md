@@ -68,8 +68,8 @@ to 24. A cabinet should report about every five minutes.
 A plan has three lists: `moves`, `stranded` for trays that have to move and have nowhere to go, and
 `take_out` for finished ones. Each entry has a `tray`, `from`, `to` and a `reason`, which is
 `cabinet_not_working`, `no_shared_program`, `needs_not_met`, `on_bench` or `finished`. The moves can
-be made in any order, though one may be refused if a cabinet fails or strays, or a stage ends, in the
-meantime, or if a later list has given its place to a tray from a cabinet that isn't working.
+be made in any order, though one may be refused if a cabinet fails or a stage ends in the meantime,
+or if a later list has given its place to a tray from a cabinet that isn't working.
 Ask again afterward, since they may have made room for a stranded tray.
 
 A cabinet that has been away from its program for an unbroken hour takes no trays until a report
@@ -186,9 +186,10 @@ and don't rule out a request that fails or panics, so tests show that good reque
   last half hour. For each cabinet, there's a program that would suit both the trays that are sent
   there and those that stay, though it may not be running that yet. A stranded tray isn't counted as
   staying.
-- **Time away from a program (18).** Each report changes its cabinet's bad time and its unbroken time away
-  just as NOTES.md says. Nothing else changes them, except that ending an outage clears both. A report
-  takes a cabinet out of service just when those reach four hours or two, and never returns one.
+- **Time away from a program (18).** Each report that's saved changes its cabinet's bad time and its
+  unbroken time away just as NOTES.md says. Nothing else changes them, except that ending an outage clears
+  both. A report takes a cabinet out of service just when its bad time reaches four hours, or its unbroken
+  time two, and never returns one to service.
 - **No refuge after an hour away (19).** A list sends no tray to a cabinet that has reached that hour, and
   leaves no place reserved there. No route moves a tray into it. That lasts until a report follows its
   program, or an outage ends.
@@ -212,6 +213,8 @@ and don't rule out a request that fails or panics, so tests show that good reque
 - Earning, holds and stalls are proved one report at a time. The proofs would let another request,
   between two reports, cost a tray that interval, or restart the two hours toward a hold or a stall.
   No route does so today, but the tests could miss such a restart too.
+- Readings are proved one report at a time too, so the proofs would let another request drop some. They
+  would also let it count a cabinet's latest report again, which could end its unbroken time away.
 - The proofs about a list stop before its JSON is written. They would pass a list that called every
   tray stranded, moved trays for nothing, or had unfinished ones taken out.
 
@@ -243,9 +246,9 @@ trays. The rules that are proved for every route are checked then too.
   a report's other fields are ignored.
 - That a spell's `from` and `until` are the times of the moves and reports that opened and closed it.
 - A record taken whole, as it's read back (12, 13): which time is lost and which is unknown, that
-  readings are no wider than the reports and last between them, finding interruptions and their readings,
-  `is_partial`, starting a stored tray's record at a report, and the counts of
-  a finished tray that goes on. src/logbook.tests has a plain model.
+  readings are no wider than the reports, finding interruptions and their readings, `is_partial`,
+  starting a stored tray's record at a report, and the counts of a finished tray that goes on.
+  src/logbook.tests has a plain model.
 - Reading a stage's number and hours from the request, which finished trays can be given more hours,
   and that sending the same hours changes nothing.
 - That a refused request changes nothing (17).
