@@ -13,6 +13,7 @@ import ./bank {
 }
 import ./climate { Level, Range, Ranges }
 import ./model
+import ./rounds { listed, Rounds }
 import ./samples { alternating, between, cold, stage, warm }
 import ./tray { Hours }
 
@@ -917,6 +918,80 @@ test "a tray that has waited for its program isn't moved while the cabinet gets 
     expect botanist().delete("/trays/slow").status() == 204
     run_for(1h, [(a, 10)])
     expect replan().body.trim() == nothing_to_do
+  })
+}
+
+// ## Delayed moves
+
+const c_to_b = `[{"tray":"c","from":"A","to":"B","reason":"cabinet_not_working"}]`
+
+fn expected_in(name: Str) -> Text { botanist().get("/cabinets/{name}").json_at("expected_trays") }
+
+// At 08:55, the cold tray c is put in A, which fails and then stays at 5 °C.
+fn start_rescue(names: [Str] = ["A", "B", "C"]) -> Rounds {
+  var cabinets = Rounds(names)
+  add_tray_in("A", "c", [stage(1000, between(4, 6))])
+  expect send_fault(cabinets.client("A"), "") == 204
+  cabinets.stick("A", 5)
+  cabinets
+}
+
+test "a refuge that takes over an hour to cool keeps its tray, which then moves in" {
+  with_server(() => {
+    var cabinets = start_rescue()
+    expect listed() == "moves {c_to_b}"
+    expect cabinets.plans_until(10h + 5m) == ["moves {c_to_b}"]
+    expect cabinets.plans_until(10h + 25m) == ["delayed {c_to_b}"]
+
+    refusal = put_in("c", "B")
+    expect refusal.status() == 409 and refusal.text_at("error") == "cabinet_off_program"
+    expect expected_in("B") == `["c"]` and expected_in("C") == "[]"
+    expect botanist().get("/cabinets/B").json_at("program.day_celsius") == "5.0"
+    expect botanist().get("/cabinets/C").json_at("program.day_celsius") == "20.0"
+
+    expect cabinets.plans_until(10h + 35m) == ["moves {c_to_b}"] and cabinets.celsius("B") == 6.5
+    expect put_in("c", "B").status() == 204
+  })
+}
+
+test "asking for the list all day spoils no refuge, even across a crash" {
+  with_server(() => {
+    var cabinets = start_rescue()
+    expect listed() == "moves {c_to_b}"
+    expect cabinets.plans_until(10h + 15m) == ["moves {c_to_b}", "delayed {c_to_b}"]
+    wait(2m)
+    kill()
+    start([])
+    expect listed() == "delayed {c_to_b}"
+    expect cabinets.plans_until(10h + 25m) == ["delayed {c_to_b}"]
+    expect cabinets.plans_until(24h + 9h + 5m) == ["moves {c_to_b}"]
+    expect status_of("B") == "working" and status_of("C") == "working"
+  })
+}
+
+test "a cabinet that's changing from day to night keeps the tray that it expects" {
+  with_server(() => {
+    var cabinets = Rounds(["B", "C"])
+    needs = Ranges {
+      day_celsius: Range { min: 23, max: 27 },
+      night_celsius: Range { min: 8, max: 12 },
+      day_hours: Range { min: 8, max: 12 },
+    }
+
+    add_tray_in("B", "w", [stage(1000, needs)])
+    cabinets.run_until(15h + 5m)
+    add_tray("x", [stage(1000, needs)])
+    x_to_b = `[{"tray":"x","from":null,"to":"B","reason":"on_bench"}]`
+    for (until, list, celsius) in [
+      (16h + 5m, "moves", Level.units(235)),
+      (16h + 55m, "moves", Level.units(160)),
+      (17h + 5m, "delayed", Level.units(145)),
+      (17h + 15m, "delayed", Level.units(130)),
+      (17h + 25m, "moves", Level.units(115)),
+    ] {
+      expect cabinets.plans_until(until) == ["{list} {x_to_b}"]
+      expect cabinets.celsius("B") == celsius and expected_in("C") == "[]"
+    }
   })
 }
 
