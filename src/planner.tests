@@ -481,6 +481,51 @@ test "when a cabinet fails, only moves that are in the way change, and only once
   )
 }
 
+// The same bank, if every cabinet were following its program.
+fn Bank.on_program(self) -> Bank {
+  sites = @sites.map(at => Site { ..at, cabinet: Cabinet { ..at.cabinet, off_program: none } })
+  Bank { sites, bench: @bench }
+}
+
+test "time away from a program changes no destination, unless a rescue needs it to" (
+  drawn: DrawnBank,
+  seed: u64,
+) {
+  var rng = random.new(seed)
+  bank = drawn.build()
+  ready = bank.on_program()
+  afresh = bank.left_in_failed(plan(bank.sites, bank.bench, Map(), now))
+  var earlier = bank.any_earlier_list(edit rng)
+  for _ in 0..4 {
+    made = plan(ready.sites, ready.bench, earlier, now)
+    if made.destinations() == earlier and bank.left_in_failed(made) <= afresh {
+      expect plan(bank.sites, bank.bench, earlier, now).destinations() == earlier
+    }
+
+    earlier = made.destinations()
+  }
+}
+
+test "a tray that has to move keeps its place in a cabinet that's an hour away, if it still fits" (
+  drawn: DrawnBank,
+  seed: u64,
+) {
+  var rng = random.new(seed)
+  bank = drawn.build()
+  for _ in 0..32 {
+    earlier = bank.any_earlier_list(edit rng)
+    made = plan(bank.sites, bank.bench, earlier, now)
+    leaving = (made.moves + made.stranded).map(move => move.tray)
+    for at in bank.sites.filter(at => at.cabinet.outage is none and not at.takes_trays()) {
+      for other in bank.all_trays().filter(other => earlier.get(other.label) == at.name) {
+        together = at.trays + bank.arriving(made, at) + [other]
+        fits = together.size <= at.cabinet.places and has_program(at, together)
+        expect not (fits and leaving.has(other.label))
+      }
+    }
+  }
+}
+
 test "asking again doesn't send a cabinet's tray somewhere else" (drawn: DrawnBank) {
   bank = drawn.build()
   first = plan(bank.sites, bank.bench, Map(), now)
