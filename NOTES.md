@@ -1,9 +1,13 @@
 # Notes
 
 ## Open questions about the spec
-- **Should a cabinet that's returned to service wait for a good report before it takes trays?** It doesn't.
-  Its hour away (rule 19) is counted as for drift, so it starts again when an outage ends. One that's
-  returned while it's still at 60 °C can be sent trays for another hour.
+- **May a move still give way to a rescue, when a cabinet's hour away is why the rescue needs it to?** It
+  does: rule 11 comes before rule 21, since the rescue is a second cause. Even a delayed move gives way, if
+  its tray has to stay for its diverged cabinet to be a refuge.
+- **Should a delayed tray count against the rescues that a first list would make?** It doesn't, since it
+  isn't stranded (rule 11). Say that one failed cabinet's tray is delayed, and the only other place is
+  reserved for a tray that has stalled. If a second tray then needs rescue, it's stranded until the delay
+  ends, since a first list would strand one too.
 
 ## Rules that must always hold
 1. A cabinet's new program is within the ranges of every tray that it holds.
@@ -18,7 +22,8 @@
    until they're met again or it's moved.
 10. A tray whose cabinet's reports have earned it nothing for two hours, under a program that suits it,
     is on the list unless it has finished.
-11. An earlier list never leaves more trays stranded in cabinets that aren't working.
+11. An earlier list never leaves more trays stranded in cabinets that aren't working. A delayed tray
+    isn't stranded.
 12. A tray's spells follow one another with no gap or overlap. Unless the clock was set back, each one's
     three counts add up to its length.
 13. Unless its record is partial, a stage's spells hold exactly the time that the tray earned toward it.
@@ -27,8 +32,11 @@
 16. Setting one stage's hours changes no other stage's hours, and no other tray.
 17. A request that's refused changes nothing.
 18. A cabinet whose bad time has added up to four hours is out of service until a technician returns it.
-19. No tray is sent to a cabinet that has been away from its program for an unbroken hour.
+19. No tray is in `moves` to, or is let into, a cabinet that has been away from its program for an
+    unbroken hour.
 20. A cabinet that reports a fault is `failed`.
+21. A cabinet's hour away from its program never, by itself, costs a tray its reserved place.
+22. A delayed tray's place counts toward its cabinet's limit on places.
 
 ## Other rules that a user would notice
 - A program is in the middle of the ranges that its trays share. It also suits trays that are on
@@ -64,9 +72,9 @@
   nothing, and nor does a negative one. At four hours the cabinet has `drifted`. The count starts at zero,
   even for a cabinet that was stored without one.
 - After one unbroken hour away from its program, counted as for drift, a working cabinet takes no trays
-  until a report follows its program, even if the clock is set back. The next plan drops its reservations,
-  and a move into it gets 409 `cabinet_off_program`, ahead of `cabinet_full` and `no_shared_program`. It
-  stays `working`, and this alone lists none of its trays.
+  until a report follows its program, even if the clock is set back. A move into it gets 409
+  `cabinet_off_program`, ahead of `cabinet_full` and `no_shared_program`. It stays `working`, and this
+  alone lists none of its trays.
 - Ending an outage clears the count and the unbroken time, so the cabinet takes trays at once. A silence
   isn't an outage, and returning a cabinet that's already in service clears nothing.
 - A cabinet that's `drifted`, `failed` or `withdrawn` stays so until a technician returns it to
@@ -89,7 +97,8 @@
   first list would. Even a move out of such a cabinet may. The ones that are in nobody's way are kept.
   A tray that gives way is sent elsewhere or stranded, and its old move is no longer on the list.
 - A listed move is dropped once it has no cause, as when an outage ends or the tray that was in the way
-  finishes. The other moves from that cabinet are then planned afresh, and may go somewhere else.
+  finishes. The other moves from that cabinet are then planned afresh, and may go somewhere else. But a
+  delayed tray that still has to move keeps its place.
 - The planner is greedy, and never moves trays out of an untroubled cabinet to make room. So it can
   list a tray as stranded that a technician could fit in by rearranging others, and asking again may
   add a move. For the same reason, it may cancel a move that some rearranging could have kept.

@@ -65,8 +65,9 @@ have at most one decimal place. **The day starts at 06:00 UTC,** and nights are 
 day and night temperatures differ, or whose light can't be 0, has to give `day_hours`, and not as 0
 to 24. A cabinet should report about every five minutes.
 
-A plan has three lists: `moves`, `stranded` for trays that have to move and have nowhere to go, and
-`take_out` for finished ones. Each entry has a `tray`, `from`, `to` and a `reason`, which is
+A plan has four lists: `moves`, `stranded` for trays that have to move and have nowhere to go,
+`take_out` for finished ones, and `delayed` for moves that have to wait until their cabinet is back on
+its program. Each entry has a `tray`, `from`, `to` and a `reason`, which is
 `cabinet_not_working`, `no_shared_program`, `needs_not_met`, `on_bench` or `finished`. The moves can
 be made in any order, though one may be refused if a cabinet fails or a stage ends in the meantime,
 or if a later list has given its place to a tray from a cabinet that isn't working.
@@ -75,6 +76,12 @@ Ask again afterward, since they may have made room for a stranded tray.
 A cabinet that has been away from its program for an unbroken hour takes no trays until a report
 follows its program. A move into it gets 409 `cabinet_off_program`, even if it's on a list. The cabinet
 has `drifted` after two such hours, or once its bad time has added up to four.
+
+While it's working, such a cabinet keeps the places that earlier lists reserved, and gets no new ones.
+Those moves are in `delayed`, and in no other list. It still expects their trays, and its program
+allows for them. After a report that follows the program, the next plan has them in `moves` again. If
+the cabinet stops working, they're planned afresh. A delayed move is dropped if it has no cause, or the
+cabinet can no longer suit the tray. A technician may move the tray elsewhere, which frees its place.
 
 ## Changing a stage's hours
 
@@ -150,6 +157,10 @@ A blank or malformed filter, a time without `was_in`, or a backward period gets 
 - Only the first 200 characters of a fault's description are kept.
 - A cabinet takes trays during its first hour away from its program, however far away it is, and again
   after one good report. So does one where another tray has stalled or is stranded.
+- A cabinet that's returned to service takes trays at once. So one that's still at 60 °C can be sent
+  trays for another hour.
+- A delayed tray waits even if another refuge has room. If its refuge is really broken, it waits until
+  that has drifted, unless a technician moves it.
 - A plan doesn't swap trays between cabinets that are stuck. If two each hold a warm and a hot tray
   under a cold program, all four stay stranded until a technician takes one out to the bench.
 

@@ -11,6 +11,7 @@ data Step { leaver: Leaver, to: Size? }
 type Draft {
   sites: [Site],
   bench: [Summary],
+  reserved: read Map<Text, Text>,  // The cabinet where the last plan reserved each tray a place.
   now: Moment,
   rooms: List<Room>,
   steps: List<Step> = [],
@@ -62,13 +63,17 @@ spec fn suits_all(program: Program, site: Site) -> Bool {
 
 spec fn sent_to(steps: [Step], at: Int) -> Int { steps.count(step => step.to == at) }
 
-fn Draft.new(sites: [Site], bench: [Summary], now: Moment) -> Draft {
+fn Draft.new(sites: [Site], bench: [Summary], reserved: Map<Text, Text>, now: Moment) -> Draft {
   rooms = sites.map(site => Room(site.cabinet, site.trays, now))
   prove every room in rooms {
     if room.window is some(window) { room.offers(window.middle()) }
   }
 
-  Draft { sites, bench, now, rooms }
+  Draft { sites, bench, reserved, now, rooms }
+}
+
+fn Draft.is_reserved(self, tray: Summary, at: Size) -> Bool {
+  @reserved.get(tray.label) == @sites[at].name
 }
 
 // Lists a tray and books its place, unless that's refused.
@@ -77,7 +82,7 @@ fn Draft.send(edit self, leaver: Leaver, to: Size) -> Bool {
   claim @extends(old self)
   claim if result { lists(@steps, leaver.tray.label) }
 
-  if not @rooms[to].book(leaver.tray.needs) { return false }
+  if not @rooms[to].book(leaver.tray.needs, @is_reserved(leaver.tray, to)) { return false }
   @steps.push(Step { leaver, to })
   true
 }
@@ -101,6 +106,7 @@ fn Draft.trial(self) -> Draft {
   Draft {
     sites: @sites,
     bench: @bench,
+    reserved: @reserved,
     now: @now,
     rooms: @rooms,
     before: proof_only(@before + @steps),

@@ -19,7 +19,9 @@ fn give_way(kept: Draft, fresh: Draft, earlier: Map<Text, Text>) -> Map<Text, Te
     is_done = true
     for to, edit moves in waiting {
       // Those that displace nobody go first, so that one which has to give way can't block them.
-      moves.sort_by(move => layout.filled[to].refusal(move.leaver.tray.needs) is not none)
+      moves.sort_by(
+        move => layout.filled[to].refusal(move.leaver.tray.needs, is_reserved: true) is not none
+      )
       count =
         longest_prefix(moves, first => layout.restoring(first, to, kept).unrescued() <= allowed)
       if count == 0 { continue }
@@ -32,7 +34,14 @@ fn give_way(kept: Draft, fresh: Draft, earlier: Map<Text, Text>) -> Map<Text, Te
   }
 
   for rescue in layout.rescues {
-    if rescue.to is some(to) { revised[rescue.leaver.tray.label] = kept.sites[to].name }
+    tray = rescue.leaver.tray
+    if rescue.to is some(to) { revised[tray.label] = kept.sites[to].name }
+
+    // `kept` may have given its reserved place to a tray whose move has now given way.
+    if kept.awaited_refuge(tray) is some(to)
+        and layout.filled[to].book(tray.needs, is_reserved: true) {
+      revised[tray.label] = kept.sites[to].name
+    }
   }
 
   revised
@@ -71,7 +80,7 @@ data Layout {
 }
 
 fn Layout.new(fresh: Draft) -> Layout {
-  var start = Draft(fresh.sites, fresh.bench, fresh.now)
+  var start = Draft(fresh.sites, fresh.bench, fresh.reserved, fresh.now)
   start.close_unsettled(Map())
   rescues = fresh.steps
     .filter(step => step.is_rescue())
@@ -89,7 +98,9 @@ fn Layout.restoring(self, moves: [Step], to: Size, kept: Draft) -> Layout {
   for move in moves {
     Leaver { tray, site, .. } = move.leaver
     from = site else panic("a move that's restored is out of a cabinet")
-    if not layout.rooms[to].book(tray.needs) { panic("one draft's moves fit together") }
+    if not layout.rooms[to].book(tray.needs, is_reserved: true) {
+      panic("one draft's moves fit together")
+    }
 
     // A diverged cabinet may be a refuge only while this tray stays (see `close_unsettled`).
     keeps_program = not tray.is_stalled and kept.sites[from].cabinet.suits(tray.needs)

@@ -651,7 +651,7 @@ test "needs, limits and a botanist's descriptions are never rounded or shortened
 
 // ## The list of moves
 
-const nothing_to_do = `{"moves":[],"stranded":[],"take_out":[]}`
+const nothing_to_do = `{"moves":[],"stranded":[],"take_out":[],"delayed":[]}`
 
 test "a failed cabinet's tray is sent to a refuge, which gets ready for it" {
   with_server(() => {
@@ -675,7 +675,7 @@ test "a failed cabinet's tray is sent to a refuge, which gets ready for it" {
   })
 }
 
-test "a cabinet that has been away from its program for an hour is no refuge, until it's back" {
+test "a cabinet that has been away from its program for an hour takes no tray, until it's back" {
   with_server(() => {
     (a, b) = (start_chilling(), start_cabinet("B", 10))
     add_tray_in("B", "d", [stage(1000, between(4, 6))])
@@ -689,11 +689,10 @@ test "a cabinet that has been away from its program for an hour is no refuge, un
     refusal = put_in("d", "A")
     expect refusal.status() == 409 and refusal.text_at("error") == "cabinet_off_program"
     plan = replan()
-    expect plan.json_at("moves") == "[]"
-      and plan.json_at("stranded")
-        == `[{"tray":"d","from":"B","to":null,"reason":"cabinet_not_working"}]`
+    expect plan.json_at("moves") == "[]" and plan.json_at("stranded") == "[]"
+    expect plan.json_at("delayed") == d_to_a
     expect status_of("A") == "working"
-    expect botanist().get("/cabinets/A").json_at("expected_trays") == "[]"
+    expect botanist().get("/cabinets/A").json_at("expected_trays") == `["d"]`
 
     go_on(a, 5, 1)
     expect replan().json_at("moves") == d_to_a

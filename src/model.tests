@@ -223,7 +223,7 @@ fn Model.work_through_list(edit self, finishes: Bool) {
 
 // Rules 3, 4, 5 and 19.
 fn Model.check_list(self, plan: Plan) {
-  entries = plan.moves + plan.stranded + plan.take_out
+  entries = plan.moves + plan.stranded + plan.take_out + plan.delayed
   for tray in @trays {
     own = entries.filter(entry => entry.tray == tray.label)
     expect own.size <= 1 and own.all(entry => entry.from == tray.cabinet)
@@ -235,13 +235,14 @@ fn Model.check_list(self, plan: Plan) {
   for cabinet in @cabinets {
     held = @held_in(cabinet.name())
     staying = held.filter(tray => entries.all(entry => entry.tray != tray.label))
-    arriving = plan.moves
+    arriving = (plan.moves + plan.delayed)
       .filter(move => move.to == cabinet.name())
       .map(move => copy @trays[@position_of(move.tray)])
     expect held.size + arriving.size <= cabinet.places
     expect staying.all(tray => not tray.is_stalled) and share_a_program(staying + arriving)
     expect @is_working(cabinet) or (staying.is_empty() and arriving.is_empty())
-    expect not cabinet.is_an_hour_away or arriving.is_empty()
+    wrong_list = if cabinet.is_an_hour_away { plan.moves } else { plan.delayed }
+    expect wrong_list.all(move => move.to != cabinet.name())
 
     // A newcomer that can't share with them all has to have an ally that keeps the old program.
     if not arriving.is_empty() and not share_a_program(held + arriving) {
@@ -252,7 +253,8 @@ fn Model.check_list(self, plan: Plan) {
     // A working cabinet is never emptied of trays that would do well there alone.
     sound = held.filter(tray => not tray.is_stalled and not tray.is_finished())
     if @is_working(cabinet) and not sound.is_empty() {
-      expect held.any(tray => (plan.moves + plan.take_out).all(job => job.tray != tray.label))
+      jobs = plan.moves + plan.take_out + plan.delayed
+      expect held.any(tray => jobs.all(job => job.tray != tray.label))
     }
 
     // A sound cabinet's trays are left in peace.

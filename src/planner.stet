@@ -20,11 +20,14 @@ pub data Plan is Json {
   moves: List<Move>,     // from cabinets first, and then from the bench
   stranded: List<Move>,  // These have to move, but no cabinet can take them.
   take_out: List<Move>,  // These have finished.
+  delayed: List<Move>,   // These keep their places in cabinets that can't take them yet.
 }
 
-// A stranded tray counts as one that has to move, and not as one that stays.
+// A stranded or delayed tray counts as one that has to move, and not as one that stays.
 pub spec fn Plan.has_to_move(self, label: Str) -> Bool {
-  (any move in @moves { move.tray == label }) or (any move in @stranded { move.tray == label })
+  (any move in @moves { move.tray == label })
+    or (any move in @stranded { move.tray == label })
+    or (any move in @delayed { move.tray == label })
 }
 
 pub spec fn is_in_trouble(tray: Summary, site: Site, now: Moment) -> Bool {
@@ -114,9 +117,13 @@ pub fn plan(sites: [Site], bench: [Summary], earlier: Map<Text, Text>, now: Mome
   draft = choose(sites, bench, earlier, now)
   steps = draft.steps
   made = Plan {
-    moves: described(sites, steps.filter(step => step.to is not none)),
+    moves: described(
+      sites,
+      steps.filter(step => step.to is not none and not step.is_delayed(sites)),
+    ),
     stranded: described(sites, steps.filter(step => step.to is none)),
     take_out: sites.flat_map(site => finished(site)),
+    delayed: described(sites, steps.filter(step => step.is_delayed(sites))),
   }
 
   // This step only makes the proof quicker.
@@ -141,41 +148,55 @@ pub fn plan(sites: [Site], bench: [Summary], earlier: Map<Text, Text>, now: Mome
   made
 }
 
+const nothing_reserved = Map<Text, Text>()
+
 // Keeps the `earlier` destinations, unless that would strand more trays in cabinets that aren't
 // working than a first list would.
 fn choose(sites: [Site], bench: [Summary], earlier: Map<Text, Text>, now: Moment) -> Draft {
   claim result.is_complete(sites, bench, now)
   claim if earlier.is_empty() {
-    result.unrescued() == settle(sites, bench, earlier, now).unrescued()
+    result.unrescued() == settle(sites, bench, earlier, earlier, now).unrescued()
   } else {
-    result.unrescued() == 0 or result.unrescued() <= settle(sites, bench, Map(), now).unrescued()
+    result.unrescued() == 0
+      or result.unrescued() <= settle(sites, bench, Map(), Map(), now).unrescued()
   }
 
-  kept = settle(sites, bench, earlier, now)
+  kept = settle(sites, bench, earlier, earlier, now)
   if earlier.is_empty() or kept.unrescued() == 0 { return kept }
-  fresh = settle(sites, bench, Map(), now)
+  fresh = settle(sites, bench, Map(), nothing_reserved, now)
   if kept.unrescued() <= fresh.unrescued() { return kept }
 
   // The proof doesn't follow `give_way`, so its proposal is checked.
-  revised = settle(sites, bench, give_way(kept, fresh, earlier), now)
+  revised = settle(sites, bench, give_way(kept, fresh, earlier), earlier, now)
   if revised.unrescued() <= fresh.unrescued() { revised } else { fresh }
 }
 
 fn Step.is_rescue(self) -> Bool { @leaver.reason == :cabinet_not_working }
 
+fn Step.is_delayed(self, sites: [Site]) -> Bool {
+  @to is some(at) and sites[at].cabinet.is_long_off()
+}
+
 fn Draft.unrescued(self) -> Int { @steps.count(step => step.is_rescue() and step.to is none) }
 
-// Keeps those of the `earlier` moves that still have a cause.
-fn settle(sites: [Site], bench: [Summary], earlier: Map<Text, Text>, now: Moment) -> Draft {
-  from sites, bench
+// Keeps those of the `earlier` moves that still have a cause. `reserved` has all of the last list's
+// destinations, even those that have been dropped from `earlier` to be planned afresh.
+fn settle(
+  sites: [Site],
+  bench: [Summary],
+  earlier: Map<Text, Text>,
+  reserved: Map<Text, Text>,
+  now: Moment,
+) -> Draft {
+  from sites, bench, reserved
   decreases earlier.size
   claim result.is_complete(sites, bench, now)
 
-  draft = decide(sites, bench, earlier, now)
+  draft = decide(sites, bench, earlier, reserved, now)
   current = draft.without_outdated(earlier)
 
   // allow(deep-input): each round drops a whole cabinet's moves, so there's one per cabinet at most.
-  if current.size < earlier.size { settle(sites, bench, current, now) } else { draft }
+  if current.size < earlier.size { settle(sites, bench, current, reserved, now) } else { draft }
 }
 
 // A move can outlast its cause, as when an outage ends, or the tray that was in the way finishes.
@@ -224,8 +245,14 @@ fn described(sites: [Site], steps: [Step]) -> List<Move> {
   })
 }
 
-fn decide(sites: [Site], bench: [Summary], earlier: Map<Text, Text>, now: Moment) -> Draft {
-  from sites, bench
+fn decide(
+  sites: [Site],
+  bench: [Summary],
+  earlier: Map<Text, Text>,
+  reserved: Map<Text, Text>,
+  now: Moment,
+) -> Draft {
+  from sites, bench, reserved
   claim identical(result.sites, sites) and identical(result.bench, bench)
   claim result.now == now and result.before == []
   claim every tray in bench { lists(result.steps, tray.label) }
@@ -245,7 +272,7 @@ fn decide(sites: [Site], bench: [Summary], earlier: Map<Text, Text>, now: Moment
     separated_has_program(result, at)
   }
 
-  var draft = Draft(sites, bench, now)
+  var draft = Draft(sites, bench, reserved, now)
   promised = positions(sites, earlier)
   draft.close_unsettled(promised)
 
@@ -398,7 +425,8 @@ fn Draft.close_unsettled(edit self, promised: Map<Text, Size>) {
 fn Draft.may_leave(self, tray: Summary, promised: Map<Text, Size>) -> Bool {
   tray.is_finished
     or tray.is_stalled
-    or (promised.get(tray.label) is some(to) and @rooms[to].refusal(tray.needs) is none)
+    or (promised.get(tray.label) is some(to)
+      and @rooms[to].refusal(tray.needs, @is_reserved(tray, to)) is none)
 }
 
 // Whether the trays that are `staying` leave a cabinet no new program to run, until the last tray
@@ -548,10 +576,19 @@ fn Draft.place(edit self, leavers: [Leaver]) {
     }
 
     leaver = leavers[i]
+    if @awaited_refuge(leaver.tray) is some(to) and @send(leaver, to) { continue }
     if not (best_refuge(leaver, @sites, @rooms) is some(to) and @send(leaver, to)) {
       @strand(leaver)
     }
   }
+}
+
+// Returns the cabinet where a tray's place is reserved, if that has been away from its program too
+// long to be chosen as a refuge. A tray that's planned afresh tries it first, or would lose its
+// place.
+fn Draft.awaited_refuge(self, tray: Summary) -> Size? {
+  name = try @reserved.get(tray.label)
+  @sites.find_where(site => site.name == name and site.cabinet.is_long_off())
 }
 
 // A cabinet where the tray has stalled is a last resort. Those take turns, since one may have been

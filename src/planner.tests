@@ -26,10 +26,18 @@ fn Site.drifted(self) -> Site {
   Site { ..self, cabinet: Cabinet { ..@cabinet, outage: :drifted } }
 }
 
-// Lists the moves as in "t1>B t2>?", where t2 is stranded.
+fn Site.an_hour_away(self) -> Site {
+  Site {
+    ..self,
+    cabinet: Cabinet { ..@cabinet, off_program: Lapse { since: now - 1h, until: now } },
+  }
+}
+
+// Lists the moves as in "t1>B t2>? t3~C", where t2 is stranded and t3 is delayed.
 fn outline(sites: [Site], bench: [Summary] = [], earlier: [(Text, Text)] = []) -> Text {
   made = plan(sites, bench, Map.of_pairs(earlier), now)
-  (made.moves + made.stranded).map(move => "{move.tray}>{move.to else "?"}").join(" ")
+  entries = (made.moves + made.stranded).map(move => "{move.tray}>{move.to else "?"}")
+  (entries + made.delayed.map(move => "{move.tray}~{move.to else "?"}")).join(" ")
 }
 
 test "nothing moves while all is well" {
@@ -250,6 +258,60 @@ test "a move that's in nobody's way keeps its destination while another gives wa
   expect outline(sites, earlier: [("c", "B"), ("h", "H2"), ("w", "W2")]) == "h>H2 d>B w>W2 c>?"
 }
 
+// ## Delayed moves
+
+test "a delayed tray waits though another refuge has room, and no other is given a place there" {
+  failed = site("A", 2, cold, [tray("c1", cold), tray("c2", cold)]).drifted()
+  (b, c) = (site("B", 9, cold, []).an_hour_away(), site("C", 9, cold, []))
+  expect outline([failed, b, c], earlier: [("c1", "B")]) == "c2>C c1~B"
+  expect outline([failed, b], earlier: [("c1", "B")]) == "c2>? c1~B"
+  expect outline([failed, b.drifted(), c], earlier: [("c1", "B")]) == "c1>C c2>C"
+}
+
+test "a delayed move is dropped if its cabinet can no longer suit the tray" {
+  sites = [site("B", 9, warm, [tray("w", warm)]).an_hour_away(), site("C", 1, cold, [])]
+  expect outline(sites, [tray("c", cold)], earlier: [("c", "B")]) == "c>C"
+}
+
+test "a delayed move that has a cause outlasts those from its cabinet that have none" {
+  a = site("A", 3, cold, [tray("c1", cold), tray("c2", cold), tray("w", warm)])
+  (b, c) = (site("B", 3, warm, []).an_hour_away(), site("C", 3, cold, []))
+  earlier: List<(Text, Text)> = [("c1", "C"), ("c2", "C"), ("w", "B")]
+  expect outline([a.drifted(), b, c], earlier: earlier) == "c1>C c2>C w~B"
+  expect outline([a, b, c], earlier: earlier) == "w~B"
+  expect outline([a, b, c.an_hour_away()], earlier: earlier) == "w~B"
+}
+
+test "a delayed move keeps its place while another gives way" {
+  sites = [
+    site("A", 2, warm, [stalled_tray("w1", warm), stalled_tray("w2", warm)]),
+    site("B", 1, warm, []).an_hour_away(),
+    site("C", 1, cold, []),
+    site("D", 1, cold, [tray("d", cold)]).drifted(),
+  ]
+
+  expect outline(sites, earlier: [("w1", "B"), ("w2", "C")]) == "d>C w2>? w1~B"
+}
+
+test "a diverged cabinet is no refuge while its program is for a delayed tray, unless that gives way" {
+  (trays, b) = ([tray("c", cold), tray("w", warm)], site("B", 1, cold, []).an_hour_away())
+  expect refuge_in(trays, [b, site("C", 1, cold, [])], earlier: [("c", "B")]) == "d>C c~B"
+  expect refuge_in(trays, [b], earlier: [("c", "B")]) == "d>A w>?"
+}
+
+test "a delayed move outlasts one that it clashed with, if that gives way" {
+  // B was to take both c and h, until h went on to a hot stage.
+  hot = between(30, 35)
+  sites = [
+    site("A", 3, cold, [tray("c", cold), tray("w", warm)]),
+    site("B", 2, cold, []).an_hour_away(),
+    site("C", 2, hot, [tray("h1", hot)]),
+    site("D", 2, cold, [tray("d", cold), tray("h", hot)]).drifted(),
+  ]
+
+  expect outline(sites, earlier: [("c", "B"), ("h", "B")]) == "d>A w>? h~B"
+}
+
 // ## Generated banks
 
 // Small numbers make ranges overlap, and cabinets fill up. A band is a range of whole degrees.
@@ -267,7 +329,10 @@ data DrawnSite {
 }
 
 type TrayState = growing | stalled | finished
-data DrawnBank { sites: [DrawnSite; 4], trays: DrawnTrays }
+
+// Few of the four sites could suit a newcomer, so there may be an empty one that's an hour away
+// too.
+data DrawnBank { sites: [DrawnSite; 4], trays: DrawnTrays, unready_places: Small }
 
 data Bank { sites: List<Site>, bench: List<Summary> }
 
@@ -287,7 +352,7 @@ fn DrawnBank.build(self) -> Bank {
     }
   }
 
-  sites = List.filled_by(4, at => {
+  var sites = List.filled_by(4, at => {
     drawn = @sites[at]
     running = between(degrees(drawn.running * 2), degrees(drawn.running * 2))
     var made = site("s{at}", max(held[at].size + drawn.spare_places, 1), running, held[at])
@@ -298,6 +363,10 @@ fn DrawnBank.build(self) -> Bank {
     made.cabinet.off_program = Lapse { since: now - drawn.away * 20m, until: now }
     if drawn.is_broken { made.drifted() } else { made }
   })
+
+  if @unready_places > 0 {
+    sites.push(site("unready", @unready_places, cold, []).an_hour_away())
+  }
 
   Bank { sites, bench }
 }
@@ -318,10 +387,12 @@ fn Site.takes_trays(self) -> Bool {
 
 fn Bank.all_trays(self) -> List<Summary> { @sites.flat_map(at => at.trays) + @bench }
 
-fn Plan.listed(self) -> List<Text> { (@moves + @stranded + @take_out).map(move => move.tray) }
+fn Plan.listed(self) -> List<Text> {
+  (@moves + @stranded + @take_out + @delayed).map(move => move.tray)
+}
 
 fn Bank.arriving(self, made: Plan, at: Site) -> List<Summary> {
-  labels = made.moves.filter(move => move.to == at.name).map(move => move.tray)
+  labels = (made.moves + made.delayed).filter(move => move.to == at.name).map(move => move.tray)
   @all_trays()
     .filter(other => labels.has(other.label))
     .map(other => Summary { ..other, is_stalled: false })
@@ -390,13 +461,18 @@ test "a refuge suits its newcomers, whichever trays have left it" (drawn: DrawnB
   var rng = random.new(seed)
   bank = drawn.build()
   for _ in 0..8 {
-    made = plan(bank.sites, bank.bench, bank.any_earlier_list(edit rng), now)
+    earlier = bank.any_earlier_list(edit rng)
+    made = plan(bank.sites, bank.bench, earlier, now)
     listed = made.listed()
     expect Set.of(listed).size == listed.size
+    expect made.delayed.all(move => earlier.get(move.tray) == move.to)
     for at in bank.sites {
       arriving = bank.arriving(made, at)
       if arriving.is_empty() { continue }
-      expect at.takes_trays() and at.trays.size + arriving.size <= at.cabinet.places
+      expect at.cabinet.outage is none and at.trays.size + arriving.size <= at.cabinet.places
+      expect (if at.takes_trays() { made.delayed } else { made.moves }).all(
+        move => move.to != at.name
+      )
       for _ in 0..8 {
         present = at.trays.filter(held => not listed.has(held.label) or rng.below(2) == 0)
         expect is_refuge(at, present, arriving, listed)
@@ -414,9 +490,10 @@ fn has_cause_to_move(moved: Summary, at: Site, made: Plan) -> Bool {
   if moved.is_stalled or not has_program(at, staying + [moved]) { return true }
 
   growing = at.trays.filter(held => not held.is_finished)
+  sent = made.destinations()
   not at.cabinet.suits(moved.needs)
     and not has_program(at, growing)
-    and growing.any(held => made.moves.all(move => move.tray != held.label))
+    and growing.any(held => not sent.has(held.label))
 }
 
 test "no tray is moved without cause, whatever was listed before" (drawn: DrawnBank, seed: u64) {
@@ -424,15 +501,16 @@ test "no tray is moved without cause, whatever was listed before" (drawn: DrawnB
   bank = drawn.build()
   for _ in 0..8 {
     made = plan(bank.sites, bank.bench, bank.any_earlier_list(edit rng), now)
+    sent = made.destinations()
     for at in bank.sites.filter(at => at.cabinet.outage is none) {
-      moved = at.trays.filter(held => made.moves.any(move => move.tray == held.label))
+      moved = at.trays.filter(held => sent.has(held.label))
       expect moved.all(held => has_cause_to_move(held, at, made))
     }
   }
 }
 
 fn Plan.destinations(self) -> Map<Text, Text> {
-  Map.of(@moves, move => (move.tray, move.to else panic("a move has a destination")))
+  Map.of(@moves + @delayed, move => (move.tray, move.to else panic("a move has a destination")))
 }
 
 fn Bank.left_in_failed(self, made: Plan) -> Int {

@@ -17,7 +17,6 @@ pub type Room {
   pub readonly window: Ranges?,     // A newcomer has to accept one of these programs.
 }
   claim @booked == 0 or (@is_working and @held + @booked <= @places and @window is not none)
-  claim @booked == 0 or not @is_long_off
 
 pub fn Room.new(cabinet: Cabinet, held: [Summary], now: Moment) -> Room {
   claim result.places == cabinet.places and result.held == held.size and result.booked == 0
@@ -61,18 +60,20 @@ pub spec fn Room.offers(self, program: Program) -> Bool {
 
 pub fn Room.free_places(self) -> Int { @places - @held - @booked }
 
-pub fn Room.refusal(self, needs: Ranges) -> Refusal? {
+// Time away from its program closes a cabinet only to a tray whose place isn't reserved already.
+pub fn Room.refusal(self, needs: Ranges, is_reserved: Bool = false) -> Refusal? {
   if not @is_working { return :cabinet_not_working }
-  if @is_long_off { return :cabinet_off_program }
+  if @is_long_off and not is_reserved { return :cabinet_off_program }
   if @free_places() <= 0 { return :cabinet_full }
   if @window?.overlap(needs) is none { return :no_shared_program }
   none
 }
 
 // Books a place for a tray, unless it's refused.
-pub fn Room.book(edit self, needs: Ranges) -> Bool {
+pub fn Room.book(edit self, needs: Ranges, is_reserved: Bool = false) -> Bool {
   claim @places == old @places and @held == old @held and @is_working == old @is_working
   claim @is_long_off == old @is_long_off
+  claim if result and @is_long_off { is_reserved }
   claim if result { @booked == old @booked + 1 and @window is not none } else { self == old self }
 
   // What's left on offer suits this tray, and all that it suited before.
@@ -84,12 +85,12 @@ pub fn Room.book(edit self, needs: Ranges) -> Bool {
 
   // A tray isn't turned away from a free place that could suit it.
   claim every program: Program {
-    if @is_working and not @is_long_off and @held + old @booked < @places {
+    if @is_working and (is_reserved or not @is_long_off) and @held + old @booked < @places {
       if (old self).offers(program) and is_within(program, needs) { result }
     }
   }
 
-  if @refusal(needs) is not none { return false }
+  if @refusal(needs, is_reserved) is not none { return false }
   @window = @window?.overlap(needs)
   @booked += 1
   true

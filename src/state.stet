@@ -241,7 +241,7 @@ fn State.book_expected(edit self, name: Str, now: Moment) -> Room {
     invariant @reserved(name) == room.booked + expected.size - done
     invariant every i in done..expected.size { @reservations.row(expected[i]) == name }
 
-    if not room.book(@tray(label).needs()) { @reservations.remove(label) }
+    if not room.book(@tray(label).needs(), is_reserved: true) { @reservations.remove(label) }
   }
 
   room
@@ -327,7 +327,7 @@ pub fn State.remove_tray(edit self, label: Str) {
   _ = @interruptions.remove_range(:under(label))
 }
 
-// Brings the list of moves up to date, and reserves a place for each.
+// Brings the list of moves up to date, and reserves a place for each, even if it's delayed.
 pub fn State.replan(edit self, now: Moment) -> Plan {
   claim every name: Text {
     if (old self).fits(name) { @fits(name) }
@@ -342,10 +342,13 @@ pub fn State.replan(edit self, now: Moment) -> Plan {
         and @held(name) + arriving <= cabinet.places)
   }
 
-  // Nor does it send any to a cabinet that has been away from its program for an hour.
+  // Nor does it send any to a cabinet that has been away from its program for an hour, or reserve
+  // a new place there.
   claim every name: Text {
     if @cabinets.row(name) is some(cabinet) and is_an_hour_away(cabinet) {
-      result.moves.count(move => move.to == name) == 0 and @reserved(name) == 0
+      result.moves.count(move => move.to == name) == 0 and every label: Text {
+        if @reservations.row(label) == name { (old @reservations).row(label) == name }
+      }
     }
   }
 
@@ -367,7 +370,7 @@ pub fn State.replan(edit self, now: Moment) -> Plan {
   bench = @bench()
   earlier = @reservations.all().to_map()
   plan = planner.plan(sites, bench, earlier, now)
-  @reserve(plan.moves, earlier)
+  @reserve(plan.moves + plan.delayed, earlier)
   plan
 }
 
