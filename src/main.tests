@@ -968,6 +968,75 @@ test "asking for the list all day spoils no refuge, even across a crash" {
   })
 }
 
+// B never cools, so c is delayed at 10:15.
+fn start_delay() -> Rounds {
+  var cabinets = start_rescue()
+  cabinets.stick("B", 20)
+  expect listed() == "moves {c_to_b}"
+  expect cabinets.plans_until(10h + 5m) == ["moves {c_to_b}"]
+  expect cabinets.plans_until(10h + 15m) == ["delayed {c_to_b}"]
+  cabinets
+}
+
+test "a delayed tray is planned afresh once its refuge has drifted" {
+  with_server(() => {
+    var cabinets = start_delay()
+    expect cabinets.plans_until(11h + 5m) == ["delayed {c_to_b}"]
+    expect cabinets.plans_until(11h + 15m) == ["moves {c_to_b.replace("B", "C")}"]
+    expect status_of("B") == "drifted" and expected_in("B") == "[]"
+  })
+}
+
+test "a new tray isn't delayed, and a technician can move a delayed one elsewhere" {
+  with_server(() => {
+    _ = start_delay()
+    add_tray("e", [stage(1000, between(4, 6))])
+    e_to_c = `[{"tray":"e","from":null,"to":"C","reason":"on_bench"}]`
+    expect listed() == "moves {e_to_c} delayed {c_to_b}"
+    expect put_in("c", "C").status() == 204 and expected_in("B") == "[]"
+    expect listed() == "moves {e_to_c}"
+  })
+}
+
+test "a delayed move is dropped once its tray's cabinet is back in service" {
+  with_server(() => {
+    _ = start_delay()
+    set_service("A", true)
+    expect replan().body.trim() == nothing_to_do and expected_in("B") == "[]"
+  })
+}
+
+test "no place is reserved in a cabinet that's already an hour away" {
+  with_server(() => {
+    var cabinets = start_rescue(["A", "B"])
+    cabinets.stick("B", 60)
+    cabinets.run_until(10h + 5m)
+    expect listed() == `stranded [{"tray":"c","from":"A","to":null,"reason":"cabinet_not_working"}]`
+    expect expected_in("B") == "[]"
+  })
+}
+
+test "a delayed tray's place isn't taken by a move, a plan and a good report that come at once" {
+  with_server(() => {
+    b = start_cabinet("B", 1)
+    add_tray("c", [stage(1000, cold)])
+    first = replan().json_at("moves")
+    run_for(70m, [(b, 20)])
+    add_tray("another", [stage(1000, cold)])
+    expect replan().json_at("delayed") == first
+
+    replies = simulate(only: [], () => tasks.map_index(3, i => match i {
+      0 => put_in("another", "B")
+      1 => replan()
+      else => report(b, 5)
+    }))
+
+    expect replies[0].text_at("error") is "cabinet_off_program" | "cabinet_full"
+    expect [replies[1].json_at("moves"), replies[1].json_at("delayed")].sorted() == ["[]", first]
+    expect expected_in("B") == `["c"]` and put_in("c", "B").status() == 204
+  })
+}
+
 test "a cabinet that's changing from day to night keeps the tray that it expects" {
   with_server(() => {
     var cabinets = Rounds(["B", "C"])
