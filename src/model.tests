@@ -90,6 +90,7 @@ type Model {
   rng: Rng,
   cabinets: List<ModelCabinet> = [],
   trays: List<ModelTray> = [],
+  reserved: Map<Text, Text> = Map(),  // Where the last list sent each tray that has yet to go in.
   now: Int = 0,
 }
 
@@ -104,6 +105,7 @@ fn Model.position_of(self, label: Str) -> Size {
 }
 
 fn Model.move(edit self, at: Size, cabinet: Text?) {
+  if cabinet is not none { _ = @reserved.swap_remove(@trays[at].label) }
   @trays[at] = ModelTray {
     ..@trays[at],
     cabinet,
@@ -195,6 +197,10 @@ fn Model.try_move(edit self, at: Size, cabinet: ModelCabinet) {
 fn Model.work_through_list(edit self, finishes: Bool) {
   plan = json.decode<Plan>(bank.replan().body)
   @check_list(plan)
+  @reserved = Map.of(
+    plan.moves + plan.delayed,
+    move => (move.tray, move.to else panic("a move has a destination")),
+  )
 
   var jobs = plan.moves + plan.take_out
   @rng.shuffle(edit jobs)
@@ -221,9 +227,10 @@ fn Model.work_through_list(edit self, finishes: Bool) {
 
 // ## What has to hold
 
-// Rules 3, 4, 5 and 19.
+// Rules 3, 4, 5, 19, 21 and 22.
 fn Model.check_list(self, plan: Plan) {
   entries = plan.moves + plan.stranded + plan.take_out + plan.delayed
+  expect plan.delayed.all(move => @reserved.get(move.tray) == move.to)
   for tray in @trays {
     own = entries.filter(entry => entry.tray == tray.label)
     expect own.size <= 1 and own.all(entry => entry.from == tray.cabinet)
@@ -243,6 +250,15 @@ fn Model.check_list(self, plan: Plan) {
     expect @is_working(cabinet) or (staying.is_empty() and arriving.is_empty())
     wrong_list = if cabinet.is_an_hour_away { plan.moves } else { plan.delayed }
     expect wrong_list.all(move => move.to != cabinet.name())
+
+    // A tray that has to move loses its place there only if the cabinet can no longer suit it.
+    if @is_working(cabinet) and cabinet.is_an_hour_away {
+      for entry in plan.moves + plan.stranded {
+        tray = @trays[@position_of(entry.tray)]
+        expect @reserved.get(tray.label) != cabinet.name()
+          or not share_a_program(held + arriving + [tray])
+      }
+    }
 
     // A newcomer that can't share with them all has to have an ally that keeps the old program.
     if not arriving.is_empty() and not share_a_program(held + arriving) {
