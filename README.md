@@ -190,20 +190,21 @@ and don't rule out a request that fails or panics, so tests show that good reque
   those hours, and never finishes the tray. It changes no other stage, tray or reservation, and nothing
   else about the tray, except that a finished one's record goes on. None of the three 409s above is
   given for hours that an unfinished tray has yet to earn.
-- **Places (3).** The trays that a list sends to a cabinet fit beside all that it holds, even if none
-  of those leave, and each has its place reserved. A cabinet's trays and reserved places together
-  never outnumber its places.
+- **Places (3, 22).** The trays that a list sends to a cabinet, delayed or not, fit beside all that it
+  holds, even if none of those leave, and each has its place reserved. A cabinet's trays and reserved
+  places together never outnumber its places.
 - **Refuges (4).** A list sends trays only to cabinets that are in service, and have reported in the
   last half hour. For each cabinet, there's a program that would suit both the trays that are sent
-  there and those that stay, though it may not be running that yet. A stranded tray isn't counted as
-  staying.
+  there and those that stay, though it may not be running that yet. That goes for delayed moves too. A
+  stranded or delayed tray isn't counted as staying.
 - **Time away from a program (18).** Each report that's saved changes its cabinet's bad time and its
   unbroken time away just as NOTES.md says. Nothing else changes them, except that ending an outage clears
   both. A report takes a cabinet out of service just when its bad time reaches four hours, or its unbroken
   time two, and never returns one to service.
-- **No refuge after an hour away (19).** A list sends no tray to a cabinet that has reached that hour, and
-  leaves no place reserved there. No route moves a tray into it. That lasts until a report follows its
-  program, or an outage ends.
+- **No refuge after an hour away (19).** A list's `moves` send no tray to a cabinet that has reached that
+  hour, and it reserves no new place there. No route moves a tray into it. That lasts until a report
+  follows its program, or an outage ends. A move is `delayed` only if its place was already reserved in
+  such a cabinet. That the place is kept is only tested.
 - **Trays in trouble (5, 10).** An unfinished tray is on the list if it's on the bench, its cabinet
   isn't working, or it has stalled. A finished tray in a cabinet is listed to be taken out.
 - **Giving way (11).** Whatever was listed before, the planner strands no more trays as
@@ -227,7 +228,8 @@ and don't rule out a request that fails or panics, so tests show that good reque
 - Readings are proved one report at a time too, so the proofs would let another request drop some. They
   would also let it count a cabinet's latest report again, which could end its unbroken time away.
 - The proofs about a list stop before its JSON is written. They would pass a list that called every
-  tray stranded, moved trays for nothing, or had unfinished ones taken out.
+  tray stranded, dropped every delayed move, moved trays for nothing, or had unfinished ones taken
+  out.
 
 **Checked on every change,** which is refused otherwise: that only a cabinet saves its own report,
 only botanists add or delete trays or set their hours, and only technicians move them (6); that only a
@@ -246,6 +248,8 @@ trays. The rules that are proved for every route are checked then too.
 - That no tray is moved without cause or taken out before it has finished, and that one that has
   stalled reaches a sound cabinet.
 - That moves keep their destinations unless they're in the way.
+- That a cabinet's hour away costs no tray its reserved place (21), and that its program allows for a
+  delayed tray. src/planner.tests plans drawn banks with and without that hour, after any earlier list.
 - Which moves are accepted that aren't on a list, apart from the limit on places.
 - What a tray earns, and when it's listed, over days of reports taken together (2, 9, 10).
   src/diary.tests has a plain model.
@@ -269,6 +273,7 @@ trays. The rules that are proved for every route are checked then too.
 
 The tests in src/ run on a simulated clock and disk. slow/full_bank.stet runs the built program with
 200 cabinets and 60,000 trays, where a plan takes about half a second. One in which 10,000 moves gave
-way took just over a second, when that was measured by hand. A search of every record
-there takes about 50 ms. Also by hand, a tray with 220,000 spells slowed no report or plan, and took
-0.2 s to read and 0.6 s to delete.
+way took just over a second, when that was measured by hand. One with 49,900 delayed moves was no
+slower than the first, in a build whose hour was cut to a second. A search of every record there takes
+about 50 ms. Also by hand, a tray with 220,000 spells slowed no report or plan, and took 0.2 s to read
+and 0.6 s to delete.

@@ -31,6 +31,13 @@ type Draft {
       and room.booked == sent_to(@before, at) + sent_to(@steps, at)
   }
 
+  // No new place is booked in a cabinet that has been away from its program for an hour.
+  claim every step in @steps {
+    if step.to is some(at) and at < @sites.size and @sites[at].cabinet.is_long_off() {
+      @reserved.get(step.leaver.tray.label) == @sites[at].name
+    }
+  }
+
   // What a room offers suits its newcomers. It suits its own trays too, unless they have diverged.
   claim every at, room in @rooms {
     every program: Program {

@@ -54,6 +54,18 @@ pub spec fn is_suited(label: Str, program: Program, sites: [Site], bench: [Summa
   }
 }
 
+pub spec fn suits_moves(
+  program: Program,
+  moves: [Move],
+  to: Site,
+  sites: [Site],
+  bench: [Summary],
+) -> Bool {
+  every move in moves {
+    if move.to == to.name { is_suited(move.tray, program, sites, bench) }
+  }
+}
+
 spec fn Plan.unrescued(self) -> Int { @stranded.count(move => move.reason == :cabinet_not_working) }
 
 // Nothing calls this. Its claim is that an earlier list never leaves more trays stranded in
@@ -78,14 +90,19 @@ pub fn plan(sites: [Site], bench: [Summary], earlier: Map<Text, Text>, now: Mome
   // The trays that are leaving a cabinet are counted too, so the order of the moves doesn't matter.
   claim every site in sites {
     arriving = result.moves.count(move => move.to == site.name)
-    arriving == 0
-      or (site.cabinet.status(now) == :working
-        and not site.cabinet.is_long_off()
-        and site.trays.size + arriving <= site.cabinet.places)
+    waiting = result.delayed.count(move => move.to == site.name)
+    (if site.cabinet.is_long_off() { arriving == 0 } else { waiting == 0 })
+      and (arriving + waiting == 0
+        or (site.cabinet.status(now) == :working
+          and site.trays.size + arriving + waiting <= site.cabinet.places))
   }
 
   claim every move in result.moves {
     any site in sites { move.to == site.name }
+  }
+
+  claim every move in result.delayed {
+    earlier.get(move.tray) == move.to and any site in sites { move.to == site.name }
   }
 
   // No tray that has to move is left off the list.
@@ -100,14 +117,13 @@ pub fn plan(sites: [Site], bench: [Summary], earlier: Map<Text, Text>, now: Mome
     }
   }
 
-  // Each cabinet has a program that suits both the trays that stay and those that are sent there.
+  // Each cabinet has a program that suits both the trays that stay and those that it expects.
   claim every site in sites {
     any program: Program {
       can_run(site.cabinet, program)
         and result.leaves_suited(site, program)
-        and every move in result.moves {
-          if move.to == site.name { is_suited(move.tray, program, sites, bench) }
-        }
+        and suits_moves(program, result.moves, site, sites, bench)
+        and suits_moves(program, result.delayed, site, sites, bench)
     }
   }
 
@@ -126,6 +142,16 @@ pub fn plan(sites: [Site], bench: [Summary], earlier: Map<Text, Text>, now: Mome
     delayed: described(sites, steps.filter(step => step.is_delayed(sites))),
   }
 
+  prove every at, site in sites {
+    sent = if site.cabinet.is_long_off() { 0 } else { sent_to(steps, at) }
+    made.moves.count(move => move.to == site.name) == sent
+  }
+
+  prove every at, site in sites {
+    sent = if site.cabinet.is_long_off() { sent_to(steps, at) } else { 0 }
+    made.delayed.count(move => move.to == site.name) == sent
+  }
+
   // This step only makes the proof quicker.
   prove every site in sites {
     every job in finished(site) { made.take_out.has(job) }
@@ -138,9 +164,8 @@ pub fn plan(sites: [Site], bench: [Summary], earlier: Map<Text, Text>, now: Mome
   prove every at, site in sites {
     every program: Program {
       if suits_sent(program, steps, at) {
-        every move in made.moves {
-          if move.to == site.name { is_suited(move.tray, program, sites, bench) }
-        }
+        suits_moves(program, made.moves, site, sites, bench)
+          and suits_moves(program, made.delayed, site, sites, bench)
       }
     }
   }
@@ -154,6 +179,7 @@ const nothing_reserved = Map<Text, Text>()
 // working than a first list would.
 fn choose(sites: [Site], bench: [Summary], earlier: Map<Text, Text>, now: Moment) -> Draft {
   claim result.is_complete(sites, bench, now)
+  claim identical(result.reserved, earlier) or result.reserved.is_empty()
   claim if earlier.is_empty() {
     result.unrescued() == settle(sites, bench, earlier, earlier, now).unrescued()
   } else {
@@ -190,7 +216,7 @@ fn settle(
 ) -> Draft {
   from sites, bench, reserved
   decreases earlier.size
-  claim result.is_complete(sites, bench, now)
+  claim result.is_complete(sites, bench, now) and identical(result.reserved, reserved)
 
   draft = decide(sites, bench, earlier, reserved, now)
   current = draft.without_outdated(earlier)
@@ -254,7 +280,7 @@ fn decide(
 ) -> Draft {
   from sites, bench, reserved
   claim identical(result.sites, sites) and identical(result.bench, bench)
-  claim result.now == now and result.before == []
+  claim identical(result.reserved, reserved) and result.now == now and result.before == []
   claim every tray in bench { lists(result.steps, tray.label) }
   claim every site in sites {
     every tray in site.trays {

@@ -48,6 +48,7 @@ spec fn Draft.is_trial_of(self, draft: Draft) -> Bool {
 spec fn Draft.follows(self, earlier: Draft) -> Bool {
   identical(@sites, earlier.sites)
     and identical(@bench, earlier.bench)
+    and identical(@reserved, earlier.reserved)
     and @now == earlier.now
     and @rooms.size == earlier.rooms.size
     and every at, room in @rooms {

@@ -333,9 +333,10 @@ pub fn State.replan(edit self, now: Moment) -> Plan {
     if (old self).fits(name) { @fits(name) }
   }
 
-  // The list never sends a cabinet more trays than it has free places.
+  // The list never sends a cabinet more trays than it has free places, counting the delayed ones.
   claim every name: Text {
-    arriving = result.moves.count(move => move.to == name)
+    arriving =
+      result.moves.count(move => move.to == name) + result.delayed.count(move => move.to == name)
     arriving == 0
       or (@cabinets.row(name) is some(cabinet)
         and cabinet.status(now) == :working
@@ -352,7 +353,16 @@ pub fn State.replan(edit self, now: Moment) -> Plan {
     }
   }
 
+  // No other cabinet delays a move.
+  claim every name: Text {
+    result.delayed.count(move => move.to == name) == 0
+      or (@cabinets.row(name) is some(cabinet) and is_an_hour_away(cabinet))
+  }
+
   claim every move in result.moves { @reservations.row(move.tray) == move.to }
+  claim every move in result.delayed {
+    @reservations.row(move.tray) == move.to and (old @reservations).row(move.tray) == move.to
+  }
 
   // No tray that has to move is left off the list.
   claim every label: Text {
@@ -391,6 +401,9 @@ fn State.reserve(edit self, moves: [Move], earlier: Map<Text, Text>) {
   }
 
   claim every move in moves { @reservations.row(move.tray) == move.to }
+  claim every label: Text {
+    @reservations.row(label) is none or any move in moves { move.tray == label }
+  }
 
   planned = Map.of(moves, move => (move.tray, move.to else panic("a move has a destination")))
   if planned.size != moves.size { panic("no tray is moved twice") }
