@@ -1,42 +1,32 @@
 # Notes
 
-## Open questions about the spec
-- **May a move still give way to a rescue, when a cabinet's hour away is why the rescue needs it to?** It
-  does: rule 11 comes before rule 21, since the rescue is a second cause. Even a delayed move gives way, if
-  its tray has to stay for its diverged cabinet to be a refuge.
-- **Should a delayed tray count against the rescues that a first list would make?** It doesn't, since it
-  isn't stranded (rule 11). Say that one failed cabinet's tray is delayed, and the only other place is
-  reserved for a tray that has stalled. If a second tray then needs rescue, it's stranded until the delay
-  ends, since a first list would strand one too.
-
 ## Rules that must always hold
 1. A cabinet's new program is within the ranges of every tray that it holds.
 2. A tray earns time toward a stage only while reported conditions meet that stage's needs.
-3. Planned moves never put more trays in a cabinet than it has places, in whatever order they're made.
-4. A tray is only sent to a working cabinet that can suit it along with the trays that stay there.
-5. A tray that has to move is never left off the list, even if there's nowhere to put it.
+3. Planned moves, delayed or not, never put more trays in a cabinet than it has places, in whatever
+   order they're made.
+4. A tray is only sent to a working cabinet that can suit it along with the trays that stay there. None
+   is in `moves` to, or is let into, a cabinet that has been away from its program for an unbroken hour.
+5. A tray that has to move is never left off the list, even if there's nowhere to put it. That includes
+   an unfinished one whose cabinet's reports have earned it nothing for two hours, under a program that
+   suits it.
 6. Only a cabinet reports its own conditions, only botanists set stages, and only technicians move trays.
 7. A list's moves can be made in any order, as long as nothing else has changed in the bank.
 8. A cabinet's key is shown once, to the technician who asked for it.
 9. A tray whose days or nights were missed for two hours, under a program that suits it, earns nothing
    until they're met again or it's moved.
-10. A tray whose cabinet's reports have earned it nothing for two hours, under a program that suits it,
-    is on the list unless it has finished.
-11. An earlier list never leaves more trays stranded in cabinets that aren't working. A delayed tray
+10. An earlier list never leaves more trays stranded in cabinets that aren't working. A delayed tray
     isn't stranded.
+11. A cabinet's hour away from its program never, by itself, costs a tray its reserved place.
 12. A tray's spells follow one another with no gap or overlap. Unless the clock was set back, each one's
     three counts add up to its length.
 13. Unless its record is partial, a stage's spells hold exactly the time that the tray earned toward it.
 14. A closed spell or interruption never changes, and is kept until its tray is deleted.
-15. A stage's name and needs, and the number and order of a tray's stages, never change.
-16. Setting one stage's hours changes no other stage's hours, and no other tray.
-17. A request that's refused changes nothing.
-18. A cabinet whose bad time has added up to four hours is out of service until a technician returns it.
-19. No tray is in `moves` to, or is let into, a cabinet that has been away from its program for an
-    unbroken hour.
-20. A cabinet that reports a fault is `failed`.
-21. A cabinet's hour away from its program never, by itself, costs a tray its reserved place.
-22. A delayed tray's place counts toward its cabinet's limit on places.
+15. A stage's name and needs, and the number and order of a tray's stages, never change. Setting one
+    stage's hours changes no other stage's hours, and no other tray.
+16. A request that's refused changes nothing.
+17. A cabinet whose bad time has added up to four hours is out of service until a technician returns it.
+18. A cabinet that reports a fault is `failed`.
 
 ## Other rules that a user would notice
 - A program is in the middle of the ranges that its trays share. It also suits trays that are on

@@ -161,6 +161,11 @@ A blank or malformed filter, a time without `was_in`, or a backward period gets 
   trays for another hour.
 - A delayed tray waits even if another refuge has room. If its refuge is really broken, it waits until
   that has drifted, unless a technician moves it.
+- Even a delayed move may give way to a rescue. That happens if its tray has to stay for its diverged
+  cabinet to be a refuge.
+- A second tray may stay stranded until a delay ends. Say that one failed cabinet's tray is delayed, and
+  the only other place is reserved for a tray that has stalled. That move doesn't give way if a second
+  tray then needs rescue, since a list made from scratch would strand one of the two as well.
 - A plan doesn't swap trays between cabinets that are stuck. If two each hold a warm and a hot tray
   under a cold program, all four stay stranded until a technician takes one out to the bench.
 
@@ -183,31 +188,31 @@ and don't rule out a request that fails or panics, so tests show that good reque
 - **Missed days and nights (9).** A tray is held back from earning once reports have missed its day, or
   its night, for two hours, counted as NOTES.md says. It stays so until it's moved, or a report meets
   what it missed.
-- **Stalls (10).** An unfinished tray has stalled once reports have earned it nothing for two hours,
+- **Stalls (5).** An unfinished tray has stalled once reports have earned it nothing for two hours,
   under a program that suits it. It stays so until it earns or is moved.
-- **Setting hours (15, 16).** No route changes a stage's name or needs, the number or order of a
+- **Setting hours (15).** No route changes a stage's name or needs, the number or order of a
   tray's stages, or the hours of a stage that the tray has left. Setting a stage's hours gives it just
   those hours, and never finishes the tray. It changes no other stage, tray or reservation, and nothing
   else about the tray, except that a finished one's record goes on. None of the three 409s above is
   given for hours that an unfinished tray has yet to earn.
-- **Places (3, 22).** The trays that a list sends to a cabinet, delayed or not, fit beside all that it
+- **Places (3).** The trays that a list sends to a cabinet, delayed or not, fit beside all that it
   holds, even if none of those leave, and each has its place reserved. A cabinet's trays and reserved
   places together never outnumber its places.
 - **Refuges (4).** A list sends trays only to cabinets that are in service, and have reported in the
   last half hour. For each cabinet, there's a program that would suit both the trays that are sent
   there and those that stay, though it may not be running that yet. That goes for delayed moves too. A
   stranded or delayed tray isn't counted as staying.
-- **Time away from a program (18).** Each report that's saved changes its cabinet's bad time and its
+- **Time away from a program (17).** Each report that's saved changes its cabinet's bad time and its
   unbroken time away just as NOTES.md says. Nothing else changes them, except that ending an outage clears
   both. A report takes a cabinet out of service just when its bad time reaches four hours, or its unbroken
   time two, and never returns one to service.
-- **No refuge after an hour away (19).** A list's `moves` send no tray to a cabinet that has reached that
+- **No refuge after an hour away (4).** A list's `moves` send no tray to a cabinet that has reached that
   hour, and it reserves no new place there. No route moves a tray into it. That lasts until a report
   follows its program, or an outage ends. A move is `delayed` only if its place was already reserved in
   such a cabinet. That the place is kept is only tested.
-- **Trays in trouble (5, 10).** An unfinished tray is on the list if it's on the bench, its cabinet
+- **Trays in trouble (5).** An unfinished tray is on the list if it's on the bench, its cabinet
   isn't working, or it has stalled. A finished tray in a cabinet is listed to be taken out.
-- **Giving way (11).** Whatever was listed before, the planner strands no more trays as
+- **Giving way (10).** Whatever was listed before, the planner strands no more trays as
   `cabinet_not_working` than it would with nothing listed. That holds because it also makes a list
   from scratch, and would use that one if its own were worse.
 - **Spells (12, 13).** A move or a stage's end closes the open spell, and nothing else does. The next
@@ -233,7 +238,7 @@ and don't rule out a request that fails or panics, so tests show that good reque
 
 **Checked on every change,** which is refused otherwise: that only a cabinet saves its own report,
 only botanists add or delete trays or set their hours, and only technicians move them (6); that only a
-technician ends an outage (18); that a list moves no tray twice; and the limits on cabinets and waiting
+technician ends an outage (17); that a list moves no tray twice; and the limits on cabinets and waiting
 trays. The rules that are proved for every route are checked then too.
 
 **Only tested:**
@@ -242,22 +247,22 @@ trays. The rules that are proved for every route are checked then too.
   and a plain model (src/model.tests), with lists left unfinished and the bank changed between them.
   src/any_order.tests does the same for cabinets that differ.
 - That the planner is given just the trays that are stored, and its list is passed on unchanged
-  (4, 11).
+  (4, 10).
 - That a refuge is found when an untroubled cabinet has room, which one is chosen, and each entry's
   `from` and `reason`.
 - That no tray is moved without cause or taken out before it has finished, and that one that has
   stalled reaches a sound cabinet.
 - That moves keep their destinations unless they're in the way.
-- That a cabinet's hour away costs no tray its reserved place (21), and that its program allows for a
+- That a cabinet's hour away costs no tray its reserved place (11), and that its program allows for a
   delayed tray. src/planner.tests plans drawn banks with and without that hour, after any earlier list.
 - Which moves are accepted that aren't on a list, apart from the limit on places.
-- What a tray earns, and when it's listed, over days of reports taken together (2, 9, 10).
+- What a tray earns, and when it's listed, over days of reports taken together (2, 5, 9).
   src/diary.tests has a plain model.
 - That a new stage has to give `day_hours` if its days and nights differ.
 - Rounding a reading, and shortening a fault. The proofs start from the rounded reading.
-- Whether a reading is away from a program (18, 19). The proofs take the code's word for that.
+- Whether a reading is away from a program (4, 17). The proofs take the code's word for that.
   src/cabinet.tests has a plain model of a cabinet's reports taken together.
-- That any fault marks its cabinet `failed` (20), that being withdrawn takes one out of service, and that
+- That any fault marks its cabinet `failed` (18), that being withdrawn takes one out of service, and that
   a report's other fields are ignored.
 - That a spell's `from` and `until` are the times of the moves and reports that opened and closed it.
 - A record taken whole, as it's read back (12, 13): which time is lost and which is unknown, that
@@ -266,7 +271,7 @@ trays. The rules that are proved for every route are checked then too.
   src/logbook.tests has a plain model.
 - Reading a stage's number and hours from the request, which finished trays can be given more hours,
   and that sending the same hours changes nothing.
-- That a refused request changes nothing (17).
+- That a refused request changes nothing (16).
 - The filters on trays, and that deleting a tray deletes its record.
 - Signing in, who may call each route, and that no other reply gives away a key.
 - The JSON that's sent, and what survives a crash.

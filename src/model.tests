@@ -227,7 +227,7 @@ fn Model.work_through_list(edit self, finishes: Bool) {
 
 // ## What has to hold
 
-// Rules 3, 4, 5, 19, 21 and 22.
+// Rules 3, 4, 5 and 11.
 fn Model.check_list(self, plan: Plan) {
   entries = plan.moves + plan.stranded + plan.take_out + plan.delayed
   expect plan.delayed.all(move => @reserved.get(move.tray) == move.to)
