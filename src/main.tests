@@ -186,6 +186,25 @@ test "a tray can't go where there's no place or no program for it" {
   })
 }
 
+test "a move is refused for its cabinet's worst trouble, unless the tray is already there" {
+  with_server(() => {
+    var cabinets = Rounds(["A"], places: 1)
+    cabinets.stick("A", 20)
+    add_tray_in("A", "c", [stage(1000, between(4, 6))])
+    add_tray("w", [stage(1000, between(18, 22))])
+    for (time, code) in [
+      (10h + 5m, "cabinet_full"),
+      (10h + 15m, "cabinet_off_program"),
+      (11h + 15m, "cabinet_not_working"),
+    ] {
+      cabinets.run_until(time)
+      refusal = put_in("w", "A")
+      expect refusal.status() == 409 and refusal.text_at("error") == code
+      expect put_in("c", "A").status() == 204
+    }
+  })
+}
+
 test "when two technicians want the last place, only one gets it" {
   with_server(() => {
     _ = start_cabinet("A", 1)
@@ -278,6 +297,22 @@ test "a tray whose day was missed doesn't earn its night, even after a crash" {
     wait(3h)
     run_for(10m, [(a, 5)])
     expect botanist().get("/trays/t").int_at("earned_seconds") == 0
+  })
+}
+
+test "putting a tray where it already is doesn't restart the two hours toward a hold" {
+  (last_miss, night_seconds) = each((11h, 600), (11h + 10m, 0))
+  with_server(() => {
+    var cabinets = Rounds(["A"])
+    cabinets.stick("A", 5)
+    add_tray_in("A", "t", [stage(1000, alternating)])
+    cabinets.run_until(10h + 5m)
+    expect put_in("t", "A").status() == 204
+    cabinets.run_until(last_miss + 5m)
+
+    wait(18h - (last_miss + 5m))
+    run_for(10m, [(cabinets.client("A"), 5)])
+    expect botanist().get("/trays/t").int_at("earned_seconds") == night_seconds
   })
 }
 
@@ -496,6 +531,15 @@ test "a report with one more field counts like any other" {
     expect botanist().get("/trays/c").int_at("earned_seconds") == 600
     expect record_of("c").json_at("spells.0.readings.celsius") == `{"min":5.0,"max":40.0}`
     expect report_raw(a, "5", "null").status() == 400
+  })
+}
+
+test "a report may have a comment and a trailing comma" {
+  with_server(() => {
+    a = start_cabinet("A", 10)
+    body = `{"celsius": 5, /* probe 2 */ "humidity_percent": 50, "light_percent": 0,}`
+    expect a.post("/cabinets/A/reports", body).status() == 200
+    expect shown_reading() == `{"celsius":5.0,"humidity_percent":50.0,"light_percent":0.0}`
   })
 }
 
@@ -738,6 +782,17 @@ test "a reservation ends with its tray, its cabinet, or the need for it" {
   })
 }
 
+test "a repeated idempotency key doesn't bring back an old list" {
+  with_server(() => {
+    _ = start_cabinet("A", 10)
+    repeater = technician().with_header("idempotency-key", "1")
+    expect repeater.post("/plan", "").body.trim() == nothing_to_do
+    add_tray("c", [stage(1000, between(4, 6))])
+    expect repeater.post("/plan", "").json_at("moves")
+      == `[{"tray":"c","from":null,"to":"A","reason":"on_bench"}]`
+  })
+}
+
 test "a plan and a technician can't both have the last place" {
   with_server(() => {
     _ = start_cabinet("A", 1)
@@ -878,6 +933,20 @@ test "a tray whose narrow range is missed for two hours moves, and the others st
   })
 }
 
+test "putting a tray where it already is doesn't restart the two hours toward a stall" {
+  with_server(() => {
+    var cabinets = Rounds(["A"])
+    cabinets.stick("A", 6.5)
+    add_tray_in("A", "c", [stage(1000, between(4, 6))])
+    cabinets.run_until(10h + 5m)
+    expect put_in("c", "A").status() == 204
+    cabinets.run_until(11h + 5m)
+    expect replan().body.trim() == nothing_to_do
+    cabinets.run_until(11h + 15m)
+    expect listed() == `stranded [{"tray":"c","from":"A","to":null,"reason":"needs_not_met"}]`
+  })
+}
+
 test "a tray is listed if its cabinet reports every 20 minutes" {
   with_server(() => {
     a = start_cabinet("A", 1)
@@ -978,12 +1047,46 @@ fn start_delay() -> Rounds {
   cabinets
 }
 
+// The same, but A is withdrawn and says no more, and B is the only refuge.
+fn start_delay_from_withdrawn() -> Rounds {
+  var cabinets = Rounds(["A", "B"])
+  add_tray_in("A", "c", [stage(1000, between(4, 6))])
+  set_service("A", false)
+  cabinets.silence("A")
+  cabinets.stick("B", 20)
+  expect listed() == "moves {c_to_b}"
+  cabinets.run_until(10h + 15m)
+  expect listed() == "delayed {c_to_b}"
+  cabinets
+}
+
 test "a delayed tray is planned afresh once its refuge has drifted" {
   with_server(() => {
     var cabinets = start_delay()
     expect cabinets.plans_until(11h + 5m) == ["delayed {c_to_b}"]
     expect cabinets.plans_until(11h + 15m) == ["moves {c_to_b.replace("B", "C")}"]
     expect status_of("B") == "drifted" and expected_in("B") == "[]"
+  })
+}
+
+test "a delayed tray loses its place once its refuge has fallen silent" {
+  with_server(() => {
+    var cabinets = start_delay_from_withdrawn()
+    cabinets.silence("B")
+    expect cabinets.plans_until(10h + 35m) == ["delayed {c_to_b}"]
+    expect cabinets.plans_until(10h + 45m)
+      == [`stranded [{"tray":"c","from":"A","to":null,"reason":"cabinet_not_working"}]`]
+    expect status_of("B") == "silent" and expected_in("B") == "[]"
+  })
+}
+
+test "a delayed tray keeps its place when it's taken out to the bench, and its hours are set" {
+  with_server(() => {
+    _ = start_delay_from_withdrawn()
+    expect technician().delete("/trays/c/cabinet").status() == 204
+    expect set_hours("c", 0, 500).status() == 200
+    expect listed() == `delayed [{"tray":"c","from":null,"to":"B","reason":"on_bench"}]`
+    expect expected_in("B") == `["c"]`
   })
 }
 

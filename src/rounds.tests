@@ -20,12 +20,12 @@ fn Machine.report(edit self, time: Duration) {
 
 pub type Rounds { machines: Map<Text, Machine>, time: Duration }
 
-// Adds cabinets of ten places, which report 20 °C at 08:50, and waits until 08:55.
-pub fn Rounds.new(names: [Str]) -> Rounds {
+// Adds cabinets, which report 20 °C at 08:50, and waits until 08:55.
+pub fn Rounds.new(names: [Str], places: Int = 10) -> Rounds {
   wait(23h + 50m)  // A scene starts at 09:00.
   var machines = Map<Text, Machine>()
   for name in names {
-    client = bank.add_cabinet(name, 10)
+    client = bank.add_cabinet(name, places)
     program = json.decode<Program>(bank.report(client, 20).json_at("program"))
     machines[name] = Machine { client, program }
   }
@@ -43,6 +43,9 @@ pub fn Rounds.stick(edit self, name: Str, celsius: Level) {
   @machines[name].celsius = celsius
   @machines[name].is_stuck = true
 }
+
+// Has a cabinet make no more reports.
+pub fn Rounds.silence(edit self, name: Str) { @machines.retain((other, _) => other != name) }
 
 pub fn Rounds.run_until(edit self, time: Duration) {
   while @time < time {
