@@ -10,16 +10,15 @@ import server/two_worlds
 import ./bank {
   add_cabinet, add_tray, add_tray_in, put_in, run_for, replan, set_hours, set_service, status_of,
   start_cabinet, bearer, botanist, cabinet_body, report, report_raw, technician, tray_body,
+  expected_in, go_on, nothing_to_do, record_of, send_fault, send_raw_fault, start_chilling,
+  take_out, with_server, listed,
 }
 import ./climate { Level, Range, Ranges }
 import ./model
-import ./rounds { listed, Rounds }
+import ./rounds { Rounds }
 import ./samples { alternating, between, cold, stage, warm }
-import ./tray { Hours }
 
 with scenarios
-
-fn with_server(scene: fn()) { scenarios.run(main, settings: bank.staff_settings, scene) }
 
 // ## Cabinets
 
@@ -156,7 +155,7 @@ test "a cabinet's program suits the trays that are in it now" {
     add_tray_in("A", "t2", [stage(1, between(20, 30))])
     expect report(a, 20).json_at("program.day_celsius") == "22.5"
 
-    expect technician().delete("/trays/t1/cabinet").status() == 204
+    expect take_out("t1").status() == 204
     expect report(a, 20).json_at("program.day_celsius") == "25.0"
     expect botanist().get("/cabinets/A").json_at("trays") == `["t2"]`
   })
@@ -221,7 +220,7 @@ test "neither a tray nor its cabinet can be removed until the tray is taken out"
     expect botanist().delete("/trays/t1").text_at("error") == "tray_in_cabinet"
     expect technician().delete("/cabinets/A").text_at("error") == "cabinet_not_empty"
 
-    expect technician().delete("/trays/t1/cabinet").status() == 204
+    expect take_out("t1").status() == 204
     expect technician().delete("/cabinets/A").status() == 204
     expect report(a, 20).status() == 401
   })
@@ -245,7 +244,7 @@ test "a tray is chilled, and then warmed, and then it's finished" {
     run_for(1h, [(a, 22)])
     expect botanist().get("/trays/t1").json_at("is_finished") == "true"
 
-    expect technician().delete("/trays/t1/cabinet").status() == 204
+    expect take_out("t1").status() == 204
     expect put_in("t1", "A").text_at("error") == "tray_finished"
   })
 }
@@ -256,7 +255,7 @@ test "a tray earns nothing on the bench or on its way, however good the reports 
     add_tray_in("A", "t1", [stage(9, cold)])
     run_for(10m, [(a, 5), (b, 5)])
 
-    expect technician().delete("/trays/t1/cabinet").status() == 204
+    expect take_out("t1").status() == 204
     wait(5m)
     expect put_in("t1", "A").status() == 204
     run_for(10m, [(a, 5), (b, 5)])
@@ -362,27 +361,11 @@ test "a cabinet can fall silent, report a fault, or be withdrawn" {
     set_service("A", false)
     expect status_of("A") == "withdrawn"
 
-    expect a.post("/cabinets/A/faults", `{"description":"compressor"}`).status() == 204
+    expect send_fault(a, `{"description":"compressor"}`).status() == 204
     _ = report(a, 20)
     expect status_of("A") == "failed"
     expect botanist().get("/cabinets/A").text_at("fault") == "compressor"
   })
-}
-
-// Cabinet A is given the tray c, which needs 4 to 6 °C, and makes two good reports.
-fn start_chilling(hours: Hours = 1000) -> TestClient {
-  a = start_cabinet("A", 10)
-  wait(5m)
-  add_tray_in("A", "c", [stage(hours, between(4, 6))])
-  wait(5m)
-  run_for(10m, [(a, 5)])
-  a
-}
-
-// Has a cabinet make this many more reports, each ten minutes after the one before.
-fn go_on(cabinet: TestClient, celsius: Level, count: Int) {
-  wait(10m)
-  run_for((count - 1) * 10m, [(cabinet, celsius)])
 }
 
 test "a cabinet that recovers now and then still drifts, even across a crash" {
@@ -547,7 +530,7 @@ test "a fault with a long description fails the cabinet" {
   with_server(() => {
     a = start_cabinet("A", 1)
     body = json.object().put("description", "x".repeat(200) + "y").finish()
-    expect a.post("/cabinets/A/faults", body).status() == 204
+    expect send_fault(a, body).status() == 204
     expect status_of("A") == "failed"
     expect botanist().get("/cabinets/A").text_at("fault") == "x".repeat(200)
   })
@@ -560,15 +543,11 @@ test "a fault of any length keeps its first 200 characters" {
       for count in [0, 199, 200, 201, 65_500 / letter.size] {
         set_service("A", true)
         body = json.object().put("description", letter.repeat(count)).finish()
-        expect a.post("/cabinets/A/faults", body).status() == 204 and status_of("A") == "failed"
+        expect send_fault(a, body).status() == 204 and status_of("A") == "failed"
         expect botanist().get("/cabinets/A").text_at("fault") == letter.repeat(min(count, 200))
       }
     }
   })
-}
-
-fn send_fault(caller: TestClient, body: [u8]) -> Int {
-  caller.call_with_bytes("POST", "/cabinets/A/faults", body).status()
 }
 
 fn shown_fault() -> Text { botanist().get("/cabinets/A").text_at("fault") }
@@ -586,9 +565,9 @@ test "a cabinet's own fault fails it, whatever the body is" {
     ]
 
     for (body, shown) in faults {
-      expect send_fault(anonymous(), body) == 401 and send_fault(technician(), body) == 403
+      expect send_raw_fault(anonymous(), body) == 401 and send_raw_fault(technician(), body) == 403
       expect status_of("A") == "working"
-      expect send_fault(a, body) == 204
+      expect send_raw_fault(a, body) == 204
       expect status_of("A") == "failed" and shown_fault() == shown
       set_service("A", true)
     }
@@ -600,13 +579,13 @@ test "a fault ignores an idempotency key that was used before a repair, or by an
     a = start_chilling().with_header("idempotency-key", "1")
     for _ in 0..2 {
       set_service("A", true)
-      expect send_fault(a, `{"description":"compressor"}`) == 204 and status_of("A") == "failed"
+      expect send_raw_fault(a, `{"description":"compressor"}`) == 204 and status_of("A") == "failed"
     }
 
-    expect technician().delete("/trays/c/cabinet").status() == 204
+    expect take_out("c").status() == 204
     expect technician().delete("/cabinets/A").status() == 204
     new_a = start_cabinet("A", 10).with_header("idempotency-key", "1")
-    expect send_fault(new_a, `{"description":"door"}`) == 204 and status_of("A") == "failed"
+    expect send_raw_fault(new_a, `{"description":"door"}`) == 204 and status_of("A") == "failed"
     expect replan().json_at("stranded")
       == `[{"tray":"c","from":null,"to":null,"reason":"on_bench"}]`
   })
@@ -672,7 +651,7 @@ test "any fault that a cabinet sends fails it, and keeps a description that can 
       }
 
       sender = a.with_header("idempotency-key", ["1", "1", "2", "", "°"][rng.below(5)])
-      expect send_fault(sender, body) == 204 and status_of("A") == "failed"
+      expect send_raw_fault(sender, body) == 204 and status_of("A") == "failed"
       expect is_damaged or shown_fault() == "fan"
       set_service("A", true)
     }
@@ -695,8 +674,6 @@ test "needs, limits and a botanist's descriptions are never rounded or shortened
 
 // ## The list of moves
 
-const nothing_to_do = `{"moves":[],"stranded":[],"take_out":[],"delayed":[]}`
-
 test "a failed cabinet's tray is sent to a refuge, which gets ready for it" {
   with_server(() => {
     (a, b) = (start_cabinet("A", 2), start_cabinet("B", 1))
@@ -704,7 +681,7 @@ test "a failed cabinet's tray is sent to a refuge, which gets ready for it" {
     run_for(30m, [(a, 5), (b, 20)])
     expect replan().body.trim() == nothing_to_do
 
-    _ = a.post("/cabinets/A/faults", `{"description":"compressor"}`)
+    _ = send_fault(a, `{"description":"compressor"}`)
     plan = replan()
     expect plan.json_at("moves")
       == `[{"tray":"t1","from":"A","to":"B","reason":"cabinet_not_working"}]`
@@ -736,7 +713,7 @@ test "a cabinet that has been away from its program for an hour takes no tray, u
     expect plan.json_at("moves") == "[]" and plan.json_at("stranded") == "[]"
     expect plan.json_at("delayed") == d_to_a
     expect status_of("A") == "working"
-    expect botanist().get("/cabinets/A").json_at("expected_trays") == `["d"]`
+    expect expected_in("A") == `["d"]`
 
     go_on(a, 5, 1)
     expect replan().json_at("moves") == d_to_a
@@ -767,18 +744,18 @@ test "a reservation ends with its tray, its cabinet, or the need for it" {
     for label in ["t1", "t2"] { add_tray(label, [stage(1, cold)]) }
     _ = replan()
     expect botanist().delete("/trays/t1").status() == 204
-    expect botanist().get("/cabinets/A").json_at("expected_trays") == `["t2"]`
+    expect expected_in("A") == `["t2"]`
     expect technician().delete("/cabinets/A").status() == 204
 
     _ = start_cabinet("A", 2)
-    expect botanist().get("/cabinets/A").json_at("expected_trays") == "[]"
+    expect expected_in("A") == "[]"
     _ = start_cabinet("B", 2)
     expect put_in("t2", "B").status() == 204
     set_service("B", false)
     expect replan().text_at("moves.0.to") == "A"
     set_service("B", true)
     expect replan().body.trim() == nothing_to_do
-    expect botanist().get("/cabinets/A").json_at("expected_trays") == "[]"
+    expect expected_in("A") == "[]"
   })
 }
 
@@ -861,7 +838,7 @@ test "a listed move gives way to a failed cabinet's tray" {
     expect replan().json_at("moves")
       == `[{"tray":"quick","from":"A","to":"B","reason":"no_shared_program"}]`
 
-    expect d.post("/cabinets/D/faults", `{"description":"compressor"}`).status() == 204
+    expect send_fault(d, `{"description":"compressor"}`).status() == 204
     plan = replan()
     expect plan.json_at("moves")
       == `[{"tray":"d","from":"D","to":"B","reason":"cabinet_not_working"}]`
@@ -886,7 +863,7 @@ test "a cabinet that's heard from again isn't emptied because its stages have di
     expect replan().int_at("moves.size") == 3
     _ = report(a, 5)
     expect replan().json_at("moves") == quick_to_b
-    expect botanist().get("/cabinets/C").json_at("expected_trays") == "[]"
+    expect expected_in("C") == "[]"
   })
 }
 
@@ -982,7 +959,7 @@ test "a tray that has waited for its program isn't moved while the cabinet gets 
     add_tray_in("A", "quick", [stage(1, cold), stage(1, warm)])
     add_tray_in("A", "slow", [stage(9, cold)])
     run_for(4h, [(a, 5)])
-    expect technician().delete("/trays/slow/cabinet").status() == 204
+    expect take_out("slow").status() == 204
     expect botanist().delete("/trays/slow").status() == 204
     run_for(1h, [(a, 10)])
     expect replan().body.trim() == nothing_to_do
@@ -993,13 +970,11 @@ test "a tray that has waited for its program isn't moved while the cabinet gets 
 
 const c_to_b = `[{"tray":"c","from":"A","to":"B","reason":"cabinet_not_working"}]`
 
-fn expected_in(name: Str) -> Text { botanist().get("/cabinets/{name}").json_at("expected_trays") }
-
 // At 08:55, the cold tray c is put in A, which fails and then stays at 5 °C.
 fn start_rescue(names: [Str] = ["A", "B", "C"]) -> Rounds {
   var cabinets = Rounds(names)
   add_tray_in("A", "c", [stage(1000, between(4, 6))])
-  expect send_fault(cabinets.client("A"), "") == 204
+  expect send_fault(cabinets.client("A"), "").status() == 204
   cabinets.stick("A", 5)
   cabinets
 }
@@ -1083,7 +1058,7 @@ test "a delayed tray loses its place once its refuge has fallen silent" {
 test "a delayed tray keeps its place when it's taken out to the bench, and its hours are set" {
   with_server(() => {
     _ = start_delay_from_withdrawn()
-    expect technician().delete("/trays/c/cabinet").status() == 204
+    expect take_out("c").status() == 204
     expect set_hours("c", 0, 500).status() == 200
     expect listed() == `delayed [{"tray":"c","from":null,"to":"B","reason":"on_bench"}]`
     expect expected_in("B") == `["c"]`
@@ -1169,8 +1144,6 @@ test "a cabinet that's changing from day to night keeps the tray that it expects
 // ## Records
 
 // record.tests has the cases that need exact times.
-fn record_of(label: Str) -> scenarios.Reply { botanist().get("/trays/{label}/record") }
-
 test "staff read a tray's record, which survives a crash and goes with its tray" {
   with_server(() => {
     a = start_cabinet("A", 2)
@@ -1183,7 +1156,7 @@ test "staff read a tray's record, which survives a crash and goes with its tray"
 
     expect put_in("c", "A").status() == 204
     run_for(30m, [(a, 5)])
-    expect technician().delete("/trays/c/cabinet").status() == 204
+    expect take_out("c").status() == 204
     expect record_of("c").json_at("spells.1.cabinet") == "null"
     expect record_of("c").json_at("spells.1.until") == "null"
     wait(2h)
@@ -1198,9 +1171,7 @@ test "staff read a tray's record, which survives a crash and goes with its tray"
 
     power_loss()
     start([])
-    for label in ["c", "c2"] {
-      expect technician().delete("/trays/{label}/cabinet").status() == 204
-    }
+    for label in ["c", "c2"] { expect take_out(label).status() == 204 }
 
     expect technician().delete("/cabinets/A").status() == 204
     expect record_of("c").body == record.body
@@ -1288,7 +1259,7 @@ test "trays are found by their interruptions, and by where they've been" {
       expect stranger.get("/trays?was_in=A&since={shown}&until={shown}").status() == status
     }
 
-    expect technician().delete("/trays/c/cabinet").status() == 204
+    expect take_out("c").status() == 204
     expect botanist().delete("/trays/c").status() == 204
     add_tray("c", [stage(1000, cold)])
     expect found("was_in=A") == ["e"] and found("interrupted=true").is_empty()
@@ -1346,7 +1317,7 @@ test "new hours survive a crash, and a listed move keeps its place" {
     start([])
     expect botanist().get("/trays/c").int_at("stages.0.hours") == 500
     expect record_of("c").body.trim() == `{"is_partial":false,"spells":[],"interruptions":[]}`
-    expect botanist().get("/cabinets/A").json_at("expected_trays") == `["c"]`
+    expect expected_in("A") == `["c"]`
     expect put_in("c", "A").status() == 204
   })
 }
@@ -1366,7 +1337,7 @@ test "a tray that has stalled stays so when its hours are set, even in a failed 
     expect reply.int_at("earned_seconds") == 600 and reply.int_at("interruptions") == 1
     expect replan().json_at("stranded") == stranded
 
-    expect a.post("/cabinets/A/faults", `{"description":"fan"}`).status() == 204
+    expect send_fault(a, `{"description":"fan"}`).status() == 204
     expect set_hours("c", 0, 3000).int_at("stages.0.hours") == 3000
     set_service("A", true)
     expect replan().json_at("stranded") == stranded
@@ -1428,7 +1399,7 @@ test "a finished tray can be given more hours until it's taken out" {
     a = start_cabinet("A", 2)
     for label in ["kept", "out"] { add_tray_in("A", label, [stage(1, cold)]) }
     run_for(1h, [(a, 5)])
-    expect technician().delete("/trays/out/cabinet").status() == 204
+    expect take_out("out").status() == 204
     before = botanist().get("/trays/out").body
     refusal = set_hours("out", 0, 2)
     expect refusal.status() == 409 and refusal.text_at("error") == "tray_finished"
@@ -1528,7 +1499,7 @@ test "whatever fails, a report and two moves at once leave a record that agrees 
     _ = simulate(() => tasks.map_index(3, i => match i {
       0 => report(a, 5)
       1 => put_in("t", "B")
-      else => technician().delete("/trays/t/cabinet")
+      else => take_out("t")
     }))
 
     (tray, record) = (botanist().get("/trays/t"), record_of("t"))
@@ -1572,7 +1543,7 @@ test "whatever fails, a fault that's answered isn't undone by a report or a with
   with_server(() => {
     a = start_cabinet("A", 1)
     replies = simulate(() => tasks.map_index(3, i => match i {
-      0 => a.post("/cabinets/A/faults", "")
+      0 => send_fault(a, "")
       1 => report(a, 20)
       else => technician().put("/cabinets/A/service", `{"in_service":false}`)
     }))
@@ -1589,7 +1560,7 @@ fn set_up(name: Str) -> Customer {
   add_tray("{name}-c", [stage(1, warm)])
   _ = set_hours("{name}-b", 0, 3)
   _ = report(main_cabinet, 5)
-  _ = spare.post("/cabinets/{spare.name}/faults", `{"description":"fan"}`)
+  _ = send_fault(spare, `{"description":"fan"}`)
   set_service(spare.name, true)
   _ = replan()
 

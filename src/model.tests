@@ -4,7 +4,7 @@
 import json
 import random { Rng }
 import server/scenarios { TestClient, kill, start, wait }
-import ./bank { botanist, technician }
+import ./bank { botanist }
 import ./climate { Level }
 import ./planner { Move, Plan }
 import ./samples
@@ -162,7 +162,7 @@ fn Model.report_after(edit self, ticks: Int) {
 }
 
 fn Model.take_out(edit self, label: Str) {
-  expect technician().delete("/trays/{label}/cabinet").status() == 204
+  expect bank.take_out(label).status() == 204
   @move(@position_of(label), none)
 }
 
@@ -302,8 +302,7 @@ fn Model.change_bank(edit self) {
     4 => @try_move(tray, cabinet)
     5 | 6 => @take_out(copy @trays[tray].label)
     7 | 8 => {
-      fault = cabinet.client.post("/cabinets/{cabinet.name()}/faults", `{"description":"fan"}`)
-      expect fault.status() == 204
+      expect bank.send_fault(cabinet.client, `{"description":"fan"}`).status() == 204
       @cabinets[at].has_failed = true
     }
     9 | 10 => for edit mended in @cabinets {

@@ -56,24 +56,14 @@ pub fn Rounds.run_until(edit self, time: Duration) {
   }
 }
 
-// Asks for a plan after each round up to this time, and returns the different ones, as `listed`
-// does.
+// Asks for a plan after each round up to this time, and returns the different ones, as
+// `bank.listed` does.
 pub fn Rounds.plans_until(edit self, time: Duration) -> List<Text> {
   var plans = List<Text>()
   while @time < time {
     @run_until(@time + 10m)
-    plans.push_unique(listed())
+    plans.push_unique(bank.listed())
   }
 
   plans
-}
-
-// Asks for a plan, and returns the name and the JSON of each list that isn't empty.
-pub fn listed() -> Text {
-  var lists = List<Text>()
-  for list in json.parse(bank.replan().body).root().entries() {
-    if list.value.json() != "[]" { lists.push("{list.name} {list.value.json()}") }
-  }
-
-  lists.join(" ")
 }
