@@ -244,7 +244,7 @@ trays. The rules that are proved for every route are checked then too.
 **Only tested:**
 - That a list's moves are accepted in any order, and that a refuge suits its newcomers while the list
   is half done or a stranded tray is still there (4, 7). Drawn days of work run through the server
-  and a plain model (src/model.tests), with lists left unfinished and the bank changed between them.
+  and a plain model (src/scenes/model.tests), with lists left unfinished and the bank changed between them.
   src/any_order.tests does the same for cabinets that differ.
 - That the planner is given just the trays that are stored, and its list is passed on unchanged
   (4, 10).

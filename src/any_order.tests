@@ -1,5 +1,5 @@
 // Rules 4 and 7, where cabinets have different limits, and trays can disagree in more than one way.
-// The drawn days in model.tests go through the server, but have just one temperature.
+// The drawn days in scenes/model.tests go through the server, but have just one temperature.
 import random { Rng }
 import ./cabinet { Cabinet }
 import ./climate { Level, Range, Ranges }

@@ -1,10 +1,10 @@
 // The people and steps that the scenario tests share.
 import json
 import server/scenarios { Reply, TestClient, as_user, wait }
-import ./climate { Level, Range, Ranges }
-import ./main
-import ./samples { any_climate, between, stage }
-import ./tray { Hours, Stage }
+import ../climate { Level, Range, Ranges }
+import ../main
+import ../samples { any_climate, between, stage }
+import ../tray { Hours, Stage }
 
 const staff_settings: List<Text> = [
   "BOTANIST_TOKENS=bea:botanist-token-for-tests",

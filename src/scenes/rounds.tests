@@ -3,7 +3,7 @@
 import json
 import server/scenarios { TestClient, wait }
 import ./bank
-import ./climate { Level, Program }
+import ../climate { Level, Program }
 
 // `program` is the last one that it was sent.
 data Machine { client: TestClient, celsius: Level = 20, program: Program, is_stuck: Bool = false }

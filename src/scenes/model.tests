@@ -5,9 +5,9 @@ import json
 import random { Rng }
 import server/scenarios { TestClient, kill, start, wait }
 import ./bank { botanist }
-import ./climate { Level }
-import ./planner { Move, Plan }
-import ./samples
+import ../climate { Level }
+import ../planner { Move, Plan }
+import ../samples
 
 const ticks_in_hour = 6
 
