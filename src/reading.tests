@@ -2,7 +2,7 @@ import ./climate { Range }
 import ./samples { cold }
 
 // 30 °C in the light for 8 to 12 hours, and then 20 °C in the dark.
-const alternating = Ranges {
+const hot_bright_days = Ranges {
   day_celsius: Range { min: 28, max: 32 },
   night_celsius: Range { min: 18, max: 22 },
   humidity_percent: Range { min: 80, max: 100 },
@@ -14,7 +14,7 @@ const day = Reading { celsius: 30, humidity_percent: 90, light_percent: 75 }
 const night = Reading { celsius: 20, humidity_percent: 90, light_percent: 0 }
 
 fn meets_at(utc: Duration, reading: Reading) -> Bool {
-  Report { at: Moment.epoch() + utc, reading }.meets(alternating)
+  Report { at: Moment.epoch() + utc, reading }.meets(hot_bright_days)
 }
 
 test "it has to be day from dawn for the shortest day, and night after the longest" {
@@ -50,5 +50,5 @@ test "a cabinet follows its program only if it keeps time, and holds its humidit
   )
 
   (utc, reading, expected) = sample
-  expect Report { at: Moment.epoch() + utc, reading }.follows(alternating.middle()) == expected
+  expect Report { at: Moment.epoch() + utc, reading }.follows(hot_bright_days.middle()) == expected
 }

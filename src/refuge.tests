@@ -1,8 +1,8 @@
 // Follows one list after another, and asks what becomes of the trays.
 import ./cabinet { Cabinet }
-import ./climate { Level, Range, Ranges }
+import ./climate { Level, Ranges }
 import ./reading { Report }
-import ./samples { any_climate, between, stage }
+import ./samples { between, no_lamps, stage }
 import ./state { State }
 import ./tray { Tray }
 
@@ -12,8 +12,6 @@ type Flaw = weak | too_warm | too_cold
 type Tolerance = Int where 3 <= it <= 8
 type Few = Int where 1 <= it <= 3
 type Roomy = Int where 7 <= it <= 9  // Any cabinet has places for all of the trays.
-
-const limits = Ranges { ..any_climate, light_percent: Range { min: 0, max: 0 } }
 
 // A cabinet may hold a tray that accepts any temperature from 2 °C to 2 °C plus its tolerance.
 data DrawnCabinet { flaw: Flaw, resident: Tolerance?, places: Roomy }
@@ -44,7 +42,7 @@ fn Bank.new(drawn: DrawnBank) -> Bank {
   for at, cabinet in drawn.cabinets {
     bank.state.cabinets.insert("c{at}", Cabinet {
       places: cabinet.places,
-      limits,
+      limits: no_lamps,
       key_hash: "{at}",
     })
 

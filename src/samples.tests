@@ -12,6 +12,10 @@ pub fn between(low: Level, high: Level) -> Ranges {
 }
 
 pub const any_climate = between(0, 40)
+
+// A cabinet with these limits is following its program when it reports darkness by day.
+pub const no_lamps = Ranges { ..any_climate, light_percent: Range { min: 0, max: 0 } }
+
 pub const cold = between(3, 7)
 pub const warm = between(18, 26)
 

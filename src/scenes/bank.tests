@@ -1,9 +1,9 @@
 // The people and steps that the scenario tests share.
 import json
 import server/scenarios { Reply, TestClient, as_user, wait }
-import ../climate { Level, Range, Ranges }
+import ../climate { Level }
 import ../main
-import ../samples { any_climate, between, stage }
+import ../samples { between, no_lamps, stage }
 import ../tray { Hours, Stage }
 
 const staff_settings: List<Text> = [
@@ -22,10 +22,8 @@ pub fn technician() -> TestClient { bearer("tom", "technician-token-for-tests") 
 
 // ## Cabinets
 
-// These cabinets have no lamps, so one that reports darkness by day is following its program.
 pub fn cabinet_body(name: Str, places: Int) -> Text {
-  limits = Ranges { ..any_climate, light_percent: Range { min: 0, max: 0 } }
-  json.object().put("name", name).put("places", places).put("limits", limits).finish()
+  json.object().put("name", name).put("places", places).put("limits", no_lamps).finish()
 }
 
 // Returns the cabinet as a client, which has yet to report.
