@@ -1,7 +1,7 @@
 import random
 import ./climate { Level }
 import ./room { Room }
-import ./samples { any_climate, cold }
+import ./samples { any_climate, cold, one_of }
 
 fn minute(n: Int) -> Moment { Moment.epoch() + n * 1m }
 
@@ -87,12 +87,12 @@ test "a cabinet is out of service, or takes no trays, just when a log of its rep
 ) {
   var rng = random.new(seed), cabinet = after([(0, 5)]), now = 0
   var log = List<Heard>(), outage: Status? = none
-  share_away = [0.5, 0.7, 0.85][rng.below(3)]
+  share_away = one_of(edit rng, [0.5, 0.7, 0.85])
   for _ in 0..400 {
     gap = if rng.chance(0.9) {
-      [5, 10, 15][rng.below(3)]
+      one_of(edit rng, [5, 10, 15])
     } else {
-      [0, 16, 60, -3, -90][rng.below(5)]
+      one_of(edit rng, [0, 16, 60, -3, -90])
     }
 
     now += gap

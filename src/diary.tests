@@ -4,7 +4,7 @@ import random { Rng }
 import ./cabinet { Cabinet }
 import ./climate { Level, Range, Ranges }
 import ./reading { Report }
-import ./samples { alternating, any_climate, cold, stage }
+import ./samples { alternating, any_climate, cold, one_of, stage }
 import ./state { State }
 import ./tray { Hours, Stage, Tray }
 
@@ -72,8 +72,6 @@ fn Diary.has_stalled(self) -> Bool {
   idle = @entries[before + 1..]
   not idle.is_empty() and idle[idle.size - 1].minute - idle[0].minute >= 120
 }
-
-fn one_of<T: Copy>(edit rng: Rng, choices: [T]) -> T { choices[rng.below(choices.size)] }
 
 // Days may be too short to be missed for two hours, and may be as cold as the nights.
 fn any_needs(edit rng: Rng) -> Ranges {

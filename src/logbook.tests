@@ -8,7 +8,7 @@ import ./climate { Level, Range }
 import ./reading { Reading, Report }
 import ./record { Extremes, Pause }
 import ./record_routes { RecordView, SpellView }
-import ./samples { any_climate, between, cold, stage }
+import ./samples { any_climate, between, cold, one_of, stage }
 import ./state { State }
 import ./tray { Hours, Tray }
 
@@ -105,8 +105,6 @@ type Bank {
   since_finish: List<Event> = [],  // These join the log if t is given more hours where it is.
 }
 
-fn Bank.one_of<T: Copy>(edit self, choices: [T]) -> T { choices[@rng.below(choices.size)] }
-
 fn progress(tray: Tray) -> Duration {
   tray.stages[..tray.stage].sum(stage => stage.hours * 1h) + tray.earned
 }
@@ -115,7 +113,7 @@ fn Bank.report(edit self, name: Str, celsius: Level) {
   was = @state.tray("t")
   reading = Reading {
     celsius,
-    humidity_percent: @one_of<Level>([40, 50, 50, 60]),
+    humidity_percent: one_of<Level>(edit @rng, [40, 50, 50, 60]),
     light_percent: if @rng.chance(0.03) { 5 } else { 0 },
   }
 
@@ -176,7 +174,7 @@ fn Bank.set_hours(edit self, number: Size, hours: Hours) {
 
 fn Bank.new(seed: u64) -> Bank {
   var bank = Bank { rng: random.new(seed) }
-  stages = [stage(1, cold), stage(2, between(4, 22)), stage(bank.one_of([1, 1000]), cold)]
+  stages = [stage(1, cold), stage(2, between(4, 22)), stage(one_of(edit bank.rng, [1, 1000]), cold)]
   bank.state.trays.insert("t", Tray { sample: "", stages })
   bank.state.trays.insert("t2", Tray { sample: "", stages: [stage(1000, cold)] })
   for name in ["A", "B"] {
@@ -190,18 +188,24 @@ fn Bank.new(seed: u64) -> Bank {
 
 fn Bank.step(edit self, may_set_clock_back: Bool) {
   @now += match @rng.below(25) {
-    0 => @one_of([15m + 1us, 110m, 2h, 3h])
-    1 if may_set_clock_back => 0s - @one_of([1us, 10m, 3h])
-    2..=5 => @one_of([0s, 700ms, 5m, 15m])
+    0 => one_of(edit @rng, [15m + 1us, 110m, 2h, 3h])
+    1 if may_set_clock_back => 0s - one_of(edit @rng, [1us, 10m, 3h])
+    2..=5 => one_of(edit @rng, [0s, 700ms, 5m, 15m])
     else => 10m
   }
 
   if @rng.chance(0.1) {
-    @set_hours(@one_of<Size>([0, 1, 2, 2]), @one_of<Hours>([1, 1, 2, 3]))
+    number = one_of<Size>(edit @rng, [0, 1, 2, 2])
+    @set_hours(number, one_of<Hours>(edit @rng, [1, 1, 2, 3]))
   }
 
-  if @rng.chance(0.12) { return @move(@one_of<Text?>(["A", "A", "B", none])) }
-  for name in ["A", "B"] { @report(name, @one_of<Level>([3, 5, 5, 5, 5, 7, 20, 30])) }
+  if @rng.chance(0.12) {
+    return @move(one_of<Text?>(edit @rng, ["A", "A", "B", none]))
+  }
+
+  for name in ["A", "B"] {
+    @report(name, one_of<Level>(edit @rng, [3, 5, 5, 5, 5, 7, 20, 30]))
+  }
 }
 
 // Leaves t as a release that kept no records would have.
@@ -228,7 +232,7 @@ test "a record is what a log of its tray's moves and reports shows" (
   unrecorded = progress(bank.state.tray("t"))
   for _ in 0..120 {
     bank.step(may_set_clock_back)
-    now = bank.now + bank.one_of([0s, 1m, 2h])
+    now = bank.now + one_of(edit bank.rng, [0s, 1m, 2h])
     expected = RecordView {
       is_partial: unrecorded > 0s or (bank.log.first()?.earned else 0s) > 0s,
       spells: spells(bank.log, 3, now),

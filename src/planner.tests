@@ -3,7 +3,7 @@ import ./cabinet { Places }
 import ./climate { Level, Ranges }
 import ./lapse { Lapse }
 import ./reading { Report }
-import ./samples { any_climate, between, cold, warm }
+import ./samples { any_climate, between, cold, degrees, warm }
 
 const now = Moment.epoch()
 
@@ -370,8 +370,6 @@ fn DrawnBank.build(self) -> Bank {
 
   Bank { sites, bench }
 }
-
-fn degrees(n: Int) -> Level { Level.units(n * 10) }
 
 // Tries each whole degree, so that it shares nothing with the code that it checks.
 fn has_program(at: Site, trays: [Summary]) -> Bool {

@@ -2,7 +2,7 @@
 import ./cabinet { Cabinet }
 import ./climate { Level, Ranges }
 import ./reading { Report }
-import ./samples { between, no_lamps, stage }
+import ./samples { between, degrees, no_lamps, stage }
 import ./state { State }
 import ./tray { Tray }
 
@@ -47,7 +47,7 @@ fn Bank.new(drawn: DrawnBank) -> Bank {
     })
 
     if cabinet.resident is some(tolerance) {
-      bank.add_tray("resident{at}", between(2, Level.units((2 + tolerance) * 10)), "c{at}")
+      bank.add_tray("resident{at}", between(2, degrees(2 + tolerance)), "c{at}")
     }
   }
 

@@ -1,7 +1,10 @@
-// Ranges, stages and readings that several test files use.
+// Values and helpers that several test files use.
+import random { Rng }
 import ./climate { Level, Range, Ranges }
 import ./reading { Reading }
 import ./tray { Hours, Stage }
+
+pub fn degrees(n: Int) -> Level { Level.units(n * 10) }
 
 // The same range of temperatures by day and by night, with any humidity, light and length of day.
 pub fn between(low: Level, high: Level) -> Ranges {
@@ -32,3 +35,5 @@ pub fn stage(hours: Hours, needs: Ranges) -> Stage { Stage { name: "stage", hour
 pub fn reading(celsius: Level) -> Reading {
   Reading { celsius, humidity_percent: 50, light_percent: 0 }
 }
+
+pub fn one_of<T: Copy>(edit rng: Rng, choices: [T]) -> T { choices[rng.below(choices.size)] }

@@ -7,7 +7,7 @@ import server/scenarios { TestClient, kill, start, wait }
 import ./bank { botanist }
 import ../climate { Level }
 import ../planner { Move, Plan }
-import ../samples
+import ../samples { degrees, one_of }
 
 const ticks_in_hour = 6
 
@@ -22,8 +22,6 @@ const bands = [
   Band { low: 18, high: 22 },
   Band { low: 18, high: 22 },
 ]
-
-fn degrees(n: Int) -> Level { Level.units(n * 10) }
 
 fn Band.has(self, celsius: Level) -> Bool { degrees(@low) <= celsius <= degrees(@high) }
 
@@ -350,7 +348,7 @@ pub fn work_a_day(seed: u64) {
   for _ in 0..8 {
     model.work_through_list(finishes: false)
     model.change_bank()
-    hours = [1, 2, 100][model.rng.below(3)]
+    hours = one_of(edit model.rng, [1, 2, 100])
     model.set_hours(model.rng.below(model.trays.size), model.rng.below(2), hours)
     if model.rng.chance(0.3) { model.work_through_list(finishes: true) }
   }
