@@ -314,7 +314,8 @@ test "a tray wasn't in a cabinet between two of its spells there" {
 
 // ## Trays that are older than records
 
-// The tray c is in A, as the last release left it after a good report at 09:30.
+// The tray c is in A, as a release that kept no records would leave it after a good report at
+// 09:30.
 fn stored_with(earned: Duration, stages: Stages = [stage(1000, cold)]) -> State {
   var state = State {}
   add_cabinet(edit state, "A", at(8, 50))

@@ -205,15 +205,11 @@ test "a tray that arrives, moves or leaves isn't timed from an earlier report" {
   }
 }
 
-test "a tray's stages aren't swapped under the time that it has earned" {
-  expect not is_allowed(state => state.edit_t1(t1 => { t1.stages = [stage(1, warm)] }))
-}
-
 test "a tray's stages change only in hours that it has yet to earn" {
   var before = usual_bank()
   stages = [stage(2, warm), stage(2, cold), stage(2, warm)]
   before.edit_t1(t1 => { t1 = Tray { ..t1, stages, stage: 1, earned: 1h } })
-  slip = each(0..10)
+  slip = each(0..11)
   expect (slip == 0) == is_allowed(before: before, make_edit: state => {
     state.set_hours("t1", 1, 3)
     state.edit_t1(t1 => match slip {
@@ -226,6 +222,7 @@ test "a tray's stages change only in hours that it has yet to earn" {
       7 => t1.stages = [t1.stages[0], t1.stages[2], t1.stages[1]]
       8 => t1.met_at = none
       9 => t1.earned = 0s
+      10 => t1.stages[1].needs = warm
       else => {}
     })
   })
