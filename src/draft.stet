@@ -27,13 +27,13 @@ type Draft {
     room.places == @sites[at].cabinet.places
       and room.held == @sites[at].trays.size
       and room.is_working == (@sites[at].cabinet.status(@now) == :working)
-      and room.is_long_off == @sites[at].cabinet.is_long_off()
+      and room.is_an_hour_away == @sites[at].cabinet.is_an_hour_away()
       and room.booked == sent_to(@before, at) + sent_to(@steps, at)
   }
 
   // No new place is booked in a cabinet that has been away from its program for an hour.
   claim every step in @steps {
-    if step.to is some(at) and at < @sites.size and @sites[at].cabinet.is_long_off() {
+    if step.to is some(at) and at < @sites.size and @sites[at].cabinet.is_an_hour_away() {
       @reserved.get(step.leaver.tray.label) == @sites[at].name
     }
   }

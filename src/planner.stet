@@ -91,7 +91,7 @@ pub fn plan(sites: [Site], bench: [Summary], earlier: Map<Text, Text>, now: Mome
   claim every site in sites {
     arriving = result.moves.count(move => move.to == site.name)
     waiting = result.delayed.count(move => move.to == site.name)
-    (if site.cabinet.is_long_off() { arriving == 0 } else { waiting == 0 })
+    (if site.cabinet.is_an_hour_away() { arriving == 0 } else { waiting == 0 })
       and (arriving + waiting == 0
         or (site.cabinet.status(now) == :working
           and site.trays.size + arriving + waiting <= site.cabinet.places))
@@ -143,12 +143,12 @@ pub fn plan(sites: [Site], bench: [Summary], earlier: Map<Text, Text>, now: Mome
   }
 
   prove every at, site in sites {
-    sent = if site.cabinet.is_long_off() { 0 } else { sent_to(steps, at) }
+    sent = if site.cabinet.is_an_hour_away() { 0 } else { sent_to(steps, at) }
     made.moves.count(move => move.to == site.name) == sent
   }
 
   prove every at, site in sites {
-    sent = if site.cabinet.is_long_off() { sent_to(steps, at) } else { 0 }
+    sent = if site.cabinet.is_an_hour_away() { sent_to(steps, at) } else { 0 }
     made.delayed.count(move => move.to == site.name) == sent
   }
 
@@ -200,7 +200,7 @@ fn choose(sites: [Site], bench: [Summary], earlier: Map<Text, Text>, now: Moment
 fn Step.is_rescue(self) -> Bool { @leaver.reason == :cabinet_not_working }
 
 fn Step.is_delayed(self, sites: [Site]) -> Bool {
-  @to is some(at) and sites[at].cabinet.is_long_off()
+  @to is some(at) and sites[at].cabinet.is_an_hour_away()
 }
 
 fn Draft.unrescued(self) -> Int { @steps.count(step => step.is_rescue() and step.to is none) }
@@ -614,7 +614,7 @@ fn Draft.place(edit self, leavers: [Leaver]) {
 // place.
 fn Draft.awaited_refuge(self, tray: Summary) -> Size? {
   name = try @reserved.get(tray.label)
-  @sites.find_where(site => site.name == name and site.cabinet.is_long_off())
+  @sites.find_where(site => site.name == name and site.cabinet.is_an_hour_away())
 }
 
 // A cabinet where the tray has stalled is a last resort. Those take turns, since one may have been

@@ -27,10 +27,7 @@ fn Site.drifted(self) -> Site {
 }
 
 fn Site.an_hour_away(self) -> Site {
-  Site {
-    ..self,
-    cabinet: Cabinet { ..@cabinet, off_program: Lapse { since: now - 1h, until: now } },
-  }
+  Site { ..self, cabinet: Cabinet { ..@cabinet, away: Lapse { since: now - 1h, until: now } } }
 }
 
 // Lists the moves as in "t1>B t2>? t3~C", where t2 is stranded and t3 is delayed.
@@ -360,7 +357,7 @@ fn DrawnBank.build(self) -> Bank {
       made.cabinet.limits = between(0, degrees(drawn.running * 2 + extra))
     }
 
-    made.cabinet.off_program = Lapse { since: now - drawn.away * 20m, until: now }
+    made.cabinet.away = Lapse { since: now - drawn.away * 20m, until: now }
     if drawn.is_broken { made.drifted() } else { made }
   })
 
@@ -380,7 +377,7 @@ fn has_program(at: Site, trays: [Summary]) -> Bool {
 }
 
 fn Site.takes_trays(self) -> Bool {
-  @cabinet.outage is none and now - (@cabinet.off_program?.since else now) < 1h
+  @cabinet.outage is none and now - (@cabinet.away?.since else now) < 1h
 }
 
 fn Bank.all_trays(self) -> List<Summary> { @sites.flat_map(at => at.trays) + @bench }
@@ -559,7 +556,7 @@ test "when a cabinet fails, only moves that are in the way change, and only once
 
 // The same bank, if every cabinet were following its program.
 fn Bank.on_program(self) -> Bank {
-  sites = @sites.map(at => Site { ..at, cabinet: Cabinet { ..at.cabinet, off_program: none } })
+  sites = @sites.map(at => Site { ..at, cabinet: Cabinet { ..at.cabinet, away: none } })
   Bank { sites, bench: @bench }
 }
 

@@ -4,12 +4,13 @@ import ./cabinet { Cabinet }
 import ./climate { is_within, Program, Ranges }
 import ./tray { Summary }
 
+// These are the codes that a refused move gets. `cabinet_off_program` means an hour away from it.
 pub type Refusal = cabinet_not_working | cabinet_off_program | cabinet_full | no_shared_program
 
 // A tray that's leaving counts as held, so the moves can be made in any order.
 pub type Room {
   pub readonly is_working: Bool,
-  pub readonly is_long_off: Bool,
+  pub readonly is_an_hour_away: Bool,
   pub readonly places: Size,
   pub readonly held: Size,
   pub readonly booked: Size = 0,
@@ -35,7 +36,7 @@ pub fn Room.new(cabinet: Cabinet, held: [Summary], now: Moment) -> Room {
   common = climate.common_ranges(cabinet.limits, held.map(tray => tray.needs))
   Room {
     is_working: cabinet.status(now) == :working,
-    is_long_off: cabinet.is_long_off(),
+    is_an_hour_away: cabinet.is_an_hour_away(),
     places: cabinet.places,
     held: held.size,
     has_diverged: common is none,
@@ -63,7 +64,7 @@ pub fn Room.free_places(self) -> Int { @places - @held - @booked }
 // Time away from its program closes a cabinet only to a tray whose place isn't reserved already.
 pub fn Room.refusal(self, needs: Ranges, is_reserved: Bool = false) -> Refusal? {
   if not @is_working { return :cabinet_not_working }
-  if @is_long_off and not is_reserved { return :cabinet_off_program }
+  if @is_an_hour_away and not is_reserved { return :cabinet_off_program }
   if @free_places() <= 0 { return :cabinet_full }
   if @window?.overlap(needs) is none { return :no_shared_program }
   none
@@ -72,8 +73,8 @@ pub fn Room.refusal(self, needs: Ranges, is_reserved: Bool = false) -> Refusal? 
 // Books a place for a tray, unless it's refused.
 pub fn Room.book(edit self, needs: Ranges, is_reserved: Bool = false) -> Bool {
   claim @places == old @places and @held == old @held and @is_working == old @is_working
-  claim @is_long_off == old @is_long_off
-  claim if result and @is_long_off { is_reserved }
+  claim @is_an_hour_away == old @is_an_hour_away
+  claim if result and @is_an_hour_away { is_reserved }
   claim if result { @booked == old @booked + 1 and @window is not none } else { self == old self }
 
   // What's left on offer suits this tray, and all that it suited before.
@@ -85,7 +86,7 @@ pub fn Room.book(edit self, needs: Ranges, is_reserved: Bool = false) -> Bool {
 
   // A tray isn't turned away from a free place that could suit it.
   claim every program: Program {
-    if @is_working and (is_reserved or not @is_long_off) and @held + old @booked < @places {
+    if @is_working and (is_reserved or not @is_an_hour_away) and @held + old @booked < @places {
       if (old self).offers(program) and is_within(program, needs) { result }
     }
   }

@@ -807,15 +807,15 @@ fn lasts_two_hours(run: Lapse?) -> Bool { run is some(lapse) and lapse.until - l
 // These say what a Cabinet's methods may do, so they mustn't share their code either.
 
 fn has_no_time_away(cabinet: Cabinet) -> Bool {
-  cabinet.bad_time == 0s and cabinet.off_program is none and not cabinet.was_long_off
+  cabinet.bad_time == 0s and cabinet.away is none and not cabinet.was_an_hour_away
 }
 
 // Without a report, a cabinet's counts stay as they are, unless its outage ends.
 fn keeps_time_away(was: Cabinet, cabinet: Cabinet) -> Bool {
   if cabinet.last_report != was.last_report { return false }
   if was.outage is not none and cabinet.outage is none { return has_no_time_away(cabinet) }
-  (cabinet.bad_time, cabinet.off_program, cabinet.was_long_off)
-    == (was.bad_time, was.off_program, was.was_long_off)
+  (cabinet.bad_time, cabinet.away, cabinet.was_an_hour_away)
+    == (was.bad_time, was.away, was.was_an_hour_away)
 }
 
 fn counts_time_away(was: Cabinet, cabinet: Cabinet) -> Bool {
@@ -823,15 +823,15 @@ fn counts_time_away(was: Cabinet, cabinet: Cabinet) -> Bool {
   is_away = was.program is some(program) and not report.follows(program)
   gap = report.at - (was.last_report?.at else report.at)
   change = if gap <= 0s or gap > 15m { 0s } else if is_away { gap } else { 0s - gap }
-  run = Lapse { since: min(was.off_program?.since else report.at, report.at), until: report.at }
-  has_drifted = cabinet.bad_time >= 4h or lasts_two_hours(cabinet.off_program)
+  run = Lapse { since: min(was.away?.since else report.at, report.at), until: report.at }
+  has_drifted = cabinet.bad_time >= 4h or lasts_two_hours(cabinet.away)
   cabinet.bad_time == max(was.bad_time + change, 0s)
-    and cabinet.off_program == (if is_away { some(run) } else { none })
-    and cabinet.was_long_off == (is_away and is_an_hour_away(was))
+    and cabinet.away == (if is_away { some(run) } else { none })
+    and cabinet.was_an_hour_away == (is_away and is_an_hour_away(was))
     and cabinet.outage
       == (if was.outage is none and has_drifted { some(:drifted) } else { was.outage })
 }
 
 fn is_an_hour_away(cabinet: Cabinet) -> Bool {
-  cabinet.was_long_off or (cabinet.off_program is some(run) and run.until - run.since >= 1h)
+  cabinet.was_an_hour_away or (cabinet.away is some(run) and run.until - run.since >= 1h)
 }

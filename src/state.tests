@@ -62,7 +62,7 @@ test "a cabinet has a place for each tray that it holds or expects" {
 test "no tray enters a cabinet that's an hour away from its program" {
   var before = usual_bank()
   away = each(59m, 1h)
-  before.edit_cabinet("E", e => { e.off_program = Lapse { since: now - away, until: now } })
+  before.edit_cabinet("E", e => { e.away = Lapse { since: now - away, until: now } })
   expect (away < 1h) == is_allowed(before: before, make_edit: state => {
     state.edit_t1(t1 => { _ = t1.record_move("E", now) })
   })
@@ -77,7 +77,7 @@ fn troubled_bank() -> State {
   var state = usual_bank()
   state.record_report(now - 1m, 40)
   state.edit_cabinet("A", a => {
-    a.off_program = Lapse { since: now - 91m, until: now - 1m }
+    a.away = Lapse { since: now - 91m, until: now - 1m }
     a.bad_time = 239m
   })
 
@@ -92,8 +92,8 @@ test "a cabinet's time away is just what its reports show" {
       1 => a.outage = none
       2 => a.bad_time -= 1us
       3 => a.bad_time += 1us
-      4 => a.off_program = Lapse { since: now, until: now }
-      5 => a.was_long_off = false
+      4 => a.away = Lapse { since: now, until: now }
+      5 => a.was_an_hour_away = false
       else => {}
     })
   })
@@ -102,7 +102,7 @@ test "a cabinet's time away is just what its reports show" {
     state.edit_cabinet("A", a => match slip {
       0 => a.return_to_service()
       1 => a.bad_time = 0s
-      else => a.off_program = none
+      else => a.away = none
     })
   })
 }
