@@ -49,7 +49,7 @@ fn change_bank(edit state: State, edit rng: Rng) {
   var tray = state.tray(label)
   match rng.below(6) {
     0 | 1 | 2 => if tray.stage < 2 { tray.stage += 1 } else { tray.earned = 1h }
-    3 => if tray.cabinet is not none { tray.unmet = Lapse { since: now - 2h, until: now } }
+    3 => if tray.cabinet is not none { tray.stalling = Lapse { since: now - 2h, until: now } }
     4 => state.edit_cabinet(names[rng.below(names.size)], cabinet => cabinet.withdraw())
     else => for name in names {
       state.edit_cabinet(name, cabinet => cabinet.return_to_service())

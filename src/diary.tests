@@ -69,8 +69,8 @@ fn Diary.hear(edit self, minute: Int, celsius: Level, program: climate.Program) 
 
 fn Diary.has_stalled(self) -> Bool {
   before = @entries.find_last_where(entry => entry.has_earned or not entry.is_suited) else -1
-  idle = @entries[before + 1..]
-  not idle.is_empty() and idle[idle.size - 1].minute - idle[0].minute >= 120
+  stalling = @entries[before + 1..]
+  not stalling.is_empty() and stalling[stalling.size - 1].minute - stalling[0].minute >= 120
 }
 
 // Days may be too short to be missed for two hours, and may be as cold as the nights.

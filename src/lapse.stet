@@ -1,6 +1,3 @@
-// Long enough for a door to be opened, or for a cabinet to reach a new temperature.
-const grace = 2h
-
 // An unbroken run of bad reports, from the first to the latest.
 pub data Lapse { since: Moment, until: Moment }
 
@@ -10,5 +7,3 @@ pub fn extended(lapse: Lapse?, at: Moment) -> Lapse {
 }
 
 pub fn length(lapse: Lapse?) -> Duration { lapse.map(run => run.until - run.since) else 0s }
-
-pub fn is_long(lapse: Lapse?) -> Bool { length(lapse) >= grace }

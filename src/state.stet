@@ -537,7 +537,7 @@ spec fn is_passed_on(
       and earns_what_is_shown(was, tray, report, running)
       and tray.counts_misses(was, :day, report, running)
       and tray.counts_misses(was, :night, report, running)
-      and tray.counts_idle_time(was, report, running)
+      and tray.counts_stalling(was, report, running)
   } else {
     identical(after, before)
   }
@@ -647,8 +647,8 @@ pub State is saved_state.Stored {
       (tray.cabinet, tray.stage, tray.earned) != (was.cabinet, was.stage, was.earned)
         or was.cabinet is none
         or was.is_finished()
-        or not lasts_two_hours(was.unmet)
-        or lasts_two_hours(tray.unmet)
+        or not lasts_two_hours(was.stalling)
+        or lasts_two_hours(tray.stalling)
     })
 
     kept_stalls_last = tx.keeps_rule("a tray stays stalled until it earns or is moved", stalls_last)

@@ -181,12 +181,12 @@ test "a tray is held back until what it missed is met, or it's moved" {
 
 test "a tray stays stalled until it earns or is moved" {
   var before = usual_bank()
-  before.edit_t1(t1 => { t1.unmet = two_hours })
-  expect not is_allowed(state => state.edit_t1(t1 => { t1.unmet = none }), before)
+  before.edit_t1(t1 => { t1.stalling = two_hours })
+  expect not is_allowed(state => state.edit_t1(t1 => { t1.stalling = none }), before)
   expect is_allowed(state => state.take_out("t1", now), before)
   expect is_allowed(before: before, make_edit: state => {
     state.record_report(now, 5)
-    state.trays.put("t1", Tray { ..state.tray("t1"), earned: 1m, met_at: now, unmet: none })
+    state.trays.put("t1", Tray { ..state.tray("t1"), earned: 1m, met_at: now, stalling: none })
   })
 }
 

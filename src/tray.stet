@@ -2,6 +2,7 @@
 part recording
 
 import json { Json }
+import server/store
 import ./climate { Program, Ranges }
 import ./lapse { Lapse }
 import ./reading { Phase, Reading, Report }
@@ -9,6 +10,10 @@ import ./record { Closed, Extremes, OpenRecord, Overstay, Pause, Spell }
 
 // Two reports that are further apart than this don't show what happened between them.
 pub const longest_gap = 15m
+
+// Each is long enough for a door to be opened, or for a cabinet to reach a new temperature.
+const time_to_stall = 2h
+const time_to_hold_back = 2h
 
 pub const longest_description = 200
 
@@ -27,17 +32,21 @@ pub data Tray {
   earned: Duration = 0s,   // toward the current stage
   cabinet: Text? = none,   // Where it is, unless it's on the bench.
   met_at: Moment? = none,  // When its cabinet last reported, if that met the current stage's needs.
-  unmet: Lapse? = none,    // Reports that earned it nothing, under a program that suits it.
+  // Reports that earned it nothing, under a program that suits it. After two hours it has stalled.
+  stalling: Lapse? = none,
   // The cabinets where it has stalled in the current stage, with the latest last.
   stalled_in: List<Text> = [],
-  // Reports that missed its needs while it needed day, or night. A long run is kept until those
-  // needs are met, and holds the tray back.
+  // Reports that missed its needs while it needed day, or night. A run of two hours is kept until
+  // those needs are met, and holds the tray back.
   missed_day: Lapse? = none,
   missed_night: Lapse? = none,
   record: OpenRecord = OpenRecord {},
 }
   where stage < stages.size and 0s <= earned <= stages[stage].duration(),
     earned < stages[stage].duration() or stage == stages.size - 1
+
+// This field is stored under the name that it first had.
+pub Tray is store.Row { stalling as "unmet" }
 
 // A finished tray keeps its last stage's needs until it's taken out.
 pub fn Tray.needs(self) -> Ranges { @stages[@stage].needs }
@@ -48,12 +57,18 @@ pub fn Tray.is_finished(self) -> Bool {
 
 // What one cabinet reported says nothing about the next, or about the way there.
 fn Tray.move_to(edit self, cabinet: Text?) {
-  claim self
-    == Tray { ..old self, cabinet, met_at: none, unmet: none, missed_day: none, missed_night: none }
+  claim self == Tray {
+    ..old self,
+    cabinet,
+    met_at: none,
+    stalling: none,
+    missed_day: none,
+    missed_night: none,
+  }
 
   @cabinet = cabinet
   @met_at = none
-  @unmet = none
+  @stalling = none
   @missed_day = none
   @missed_night = none
 }
@@ -62,8 +77,12 @@ fn Tray.is_suited_by(self, running: Program?) -> Bool {
   running is some(program) and @needs().allow(program)
 }
 
+fn Tray.is_stalled(self) -> Bool { lapse.length(@stalling) >= time_to_stall }
+
+fn holds_back(missed: Lapse?) -> Bool { lapse.length(missed) >= time_to_hold_back }
+
 // Nights are no use to a tray without its days, nor days without its nights.
-fn Tray.is_held_back(self) -> Bool { lapse.is_long(@missed_day) or lapse.is_long(@missed_night) }
+fn Tray.is_held_back(self) -> Bool { holds_back(@missed_day) or holds_back(@missed_night) }
 
 // The time for which a report, together with the one before it, shows that the needs were met.
 spec fn Tray.time_shown_by(self, report: Report, running: Program?) -> Duration {
@@ -89,13 +108,13 @@ fn Tray.observe(edit self, report: Report, running: Program?) {
   claim @stages == old @stages and @cabinet == old @cabinet
   claim @counts_misses(old self, :day, report, running)
   claim @counts_misses(old self, :night, report, running)
-  claim @counts_idle_time(old self, report, running)
+  claim @counts_stalling(old self, report, running)
 
   may_earn = @is_suited_by(running) and not @is_held_back() and report.meets(@needs())
   gap = report.at - (@met_at else report.at)
   if may_earn and 0s < gap <= longest_gap {
     @earn(gap)
-    @unmet = none
+    @stalling = none
   } else {
     @watch_for_stall(report, running)
   }
@@ -108,7 +127,7 @@ fn Tray.observe(edit self, report: Report, running: Program?) {
 // Returns what a report makes of a run of missed days, or of missed nights.
 fn Tray.missed_after(self, run: Lapse?, phase: Phase, report: Report, running: Program?) -> Lapse? {
   if report.meets_as(phase, @needs()) { return none }
-  if lapse.is_long(run) { return run }
+  if holds_back(run) { return run }
   if report.needed_phase(@needs()) != phase or not @is_suited_by(running) { return none }
 
   // A silence doesn't join the end of one day or night to the start of the next.
@@ -132,10 +151,10 @@ fn Tray.earn(edit self, time: Duration) {
 // or report too seldom.
 fn Tray.watch_for_stall(edit self, report: Report, running: Program?) {
   // Once it has stalled it stays so, even if the clock is set back.
-  if lapse.is_long(@unmet) { return }
+  if @is_stalled() { return }
 
-  @unmet = if @is_suited_by(running) { lapse.extended(@unmet, report.at) } else { none }
-  if lapse.is_long(@unmet) and @cabinet is some(name) {
+  @stalling = if @is_suited_by(running) { lapse.extended(@stalling, report.at) } else { none }
+  if @is_stalled() and @cabinet is some(name) {
     @stalled_in = @stalled_in.filter(other => other != name) + [name]
   }
 }
@@ -186,22 +205,24 @@ pub spec fn Tray.counts_misses(
 
 // A tray that has stalled stays so until it earns. Any other counts from the first report that
 // earned it nothing, under a program that suits it.
-pub spec fn Tray.counts_idle_time(self, was: Tray, report: Report, running: Program?) -> Bool {
+pub spec fn Tray.counts_stalling(self, was: Tray, report: Report, running: Program?) -> Bool {
   if was.is_done() { return true }
-  if @stage != was.stage or @earned != was.earned { return @unmet is none }
+  if @stage != was.stage or @earned != was.earned { return @stalling is none }
   if was.has_stalled() { return @has_stalled() }
 
-  run = @unmet else return not @accepts(running)
+  run = @stalling else return not @accepts(running)
   @accepts(running)
     and run.until == report.at
-    and run.since == min(was.unmet?.since else report.at, report.at)
+    and run.since == min(was.stalling?.since else report.at, report.at)
 }
 
 pub spec fn Tray.is_done(self) -> Bool {
   @stage + 1 == @stages.size and @earned >= @stages[@stage].hours * 1h
 }
 
-pub spec fn Tray.has_stalled(self) -> Bool { @unmet is some(run) and run.until - run.since >= 2h }
+pub spec fn Tray.has_stalled(self) -> Bool {
+  @stalling is some(run) and run.until - run.since >= 2h
+}
 
 pub spec fn Summary.describes(self, label: Str, tray: Tray) -> Bool {
   @label == label
@@ -217,7 +238,7 @@ pub fn Tray.summary(self, label: Str) -> Summary {
     label,
     needs: @needs(),
     is_finished: @is_finished(),
-    is_stalled: lapse.is_long(@unmet),
+    is_stalled: @is_stalled(),
     stalled_in: @stalled_in,
   }
 }

@@ -34,7 +34,7 @@ data ModelTray {
   earned_ticks: Int = 0,
   cabinet: Text? = none,
   met_at: Int? = none,
-  idle_since: Int? = none,
+  stalling_since: Int? = none,
   is_stalled: Bool = false,
 }
 
@@ -52,9 +52,9 @@ fn ModelTray.hear(edit self, celsius: Level, program: Level, now: Int) {
   }
 
   @met_at = if @band().has(celsius) { now } else { none }
-  is_idle = @band().has(program) and not earns
-  @idle_since = if is_idle { @idle_since else now } else { none }
-  @is_stalled = now - (@idle_since else now) >= 2 * ticks_in_hour
+  is_stalling = @band().has(program) and not earns
+  @stalling_since = if is_stalling { @stalling_since else now } else { none }
+  @is_stalled = now - (@stalling_since else now) >= 2 * ticks_in_hour
 }
 
 fn share_a_program(trays: [ModelTray]) -> Bool {
@@ -108,7 +108,7 @@ fn Model.move(edit self, at: Size, cabinet: Text?) {
     ..@trays[at],
     cabinet,
     met_at: none,
-    idle_since: none,
+    stalling_since: none,
     is_stalled: false,
   }
 }
