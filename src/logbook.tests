@@ -6,7 +6,7 @@ import random { Rng }
 import ./cabinet { Cabinet }
 import ./climate { Level, Range }
 import ./reading { Reading, Report }
-import ./record { Extremes, Pause }
+import ./record { Extremes, Interruption }
 import ./record_routes { RecordView, SpellView }
 import ./samples { any_climate, between, cold, one_of, stage }
 import ./state { State }
@@ -81,8 +81,8 @@ fn spells(log: [Event], stage_count: Int, now: Moment) -> List<SpellView> {
   found
 }
 
-fn interruptions(log: [Event], now: Moment) -> List<Pause> {
-  var found = List<Pause>()
+fn interruptions(log: [Event], now: Moment) -> List<Interruption> {
+  var found = List<Interruption>()
   for i, event in log {
     if event.earned == 0s or event.ends_stage { continue }
     later = log[i + 1..]
@@ -90,7 +90,7 @@ fn interruptions(log: [Event], now: Moment) -> List<Pause> {
     until = next.map(at => later[at].at)
     if (until else now) - event.at < 2h { continue }
     readings = extremes(later[..next else later.size])
-    found.push(Pause { stage: event.stage, from: event.at, until, readings })
+    found.push(Interruption { stage: event.stage, from: event.at, until, readings })
   }
 
   found

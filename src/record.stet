@@ -1,5 +1,6 @@
 // What a tray has been through.
 import json { Json }
+import server/store
 import ./climate { Level, Range }
 import ./reading { Reading }
 
@@ -46,11 +47,17 @@ pub fn Spell.touches(self, period: Period, now: Moment) -> Bool {
 const shortest_interruption = 2h
 
 // The time from one report that earns toward a stage to the next, with the readings between them.
-pub data Pause { stage: Size, from: Moment, until: Moment? = none, readings: Extremes? = none }
+// One starts at each report that earns, but it's shown and kept only if it lasts long enough.
+pub data Interruption {
+  stage: Size,
+  from: Moment,
+  until: Moment? = none,
+  readings: Extremes? = none,
+}
 
-pub Pause is Json { writes_null = true }
+pub Interruption is Json { writes_null = true }
 
-pub fn Pause.is_interruption(self, now: Moment) -> Bool {
+pub fn Interruption.is_long_enough(self, now: Moment) -> Bool {
   (@until else now) - @from >= shortest_interruption
 }
 
@@ -68,13 +75,18 @@ pub data OpenRecord {
   spell: Spell? = none,  // There's none before the record starts, or after it ends.
   closed_spells: Size = 0,
   heard_at: Moment? = none,  // The record's latest report, unless the tray has been moved since.
-  pause: Pause? = none,      // There's none until a stage starts to earn, or after its end.
+  // This runs from the latest report that earned, and may not be long enough yet. There's none
+  // until a stage starts to earn, or after its end.
+  pending_interruption: Interruption? = none,
   closed_interruptions: Size = 0,
   overstay: Overstay? = none,
 }
 
-pub fn OpenRecord.open_interruption(self, now: Moment) -> Pause? {
-  if @pause is some(pause) and pause.is_interruption(now) { pause } else { none }
+// This field is stored under the name that it first had.
+pub OpenRecord is store.Row { pending_interruption as "pause" }
+
+pub fn OpenRecord.open_interruption(self, now: Moment) -> Interruption? {
+  if @pending_interruption is some(open) and open.is_long_enough(now) { open } else { none }
 }
 
 pub fn OpenRecord.interruption_count(self, now: Moment) -> Int {
@@ -82,4 +94,4 @@ pub fn OpenRecord.interruption_count(self, now: Moment) -> Int {
 }
 
 // What a report or a move has closed, which the caller has to save.
-pub data Closed { spell: Spell? = none, interruption: Pause? = none }
+pub data Closed { spell: Spell? = none, interruption: Interruption? = none }

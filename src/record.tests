@@ -155,7 +155,7 @@ test "an interruption shows after two hours, even if no report has come" {
   expect state.spells_at("c", at(11, 30)) == ["0 in A, 08:55 to open, 1200/0/8100, 5.0 to 5.0 °C"]
 }
 
-test "a pause of under two hours isn't kept, and nor are its readings" {
+test "under two hours without earning is no interruption, and its readings aren't kept" {
   var state = holding([("c", [stage(1000, cold)])])
   run(edit state, "A", 3, at(9, 0), at(9, 10))
   report(edit state, "A", 30, at(9, 20))

@@ -3,7 +3,7 @@ import json { Json }
 import server/http { Request }
 import server/verbs { Verbs }
 import ./access { Staff }
-import ./record { Extremes, Pause, Spell }
+import ./record { Extremes, Interruption, Spell }
 import ./state { database, State }
 
 pub fn add_routes(edit router: http.Router<Text>) { router.read("GET /trays/:label/record", show) }
@@ -37,7 +37,7 @@ fn spell_view(spell: Spell, now: Moment) -> SpellView {
 pub data RecordView is Json {
   is_partial: Bool,
   spells: List<SpellView>,
-  interruptions: List<Pause>,
+  interruptions: List<Interruption>,
 }
 
 pub fn view(state: State, label: Str, now: Moment) -> RecordView {

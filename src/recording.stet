@@ -40,19 +40,19 @@ pub fn Tray.record_report(edit self, report: Report, running: Program?) -> Close
   earned = (if @stage == stage { @earned } else { @stages[stage].duration() }) - earned_before
   @add_to_spell(report, stage, earned)
   if earned == 0s {
-    if edit @record.pause is some(pause) {
-      pause.readings = record.widened(pause.readings, report.reading)
+    if edit @record.pending_interruption is some(pending) {
+      pending.readings = record.widened(pending.readings, report.reading)
     }
 
     return Closed {}
   }
 
-  interruption = @end_pause(report.at)
+  interruption = @end_interruption(report.at)
   if @stage != stage or @is_finished() {
     return Closed { spell: @next_spell(report.at), interruption }
   }
 
-  @record.pause = Pause { stage, from: report.at }
+  @record.pending_interruption = Interruption { stage, from: report.at }
   Closed { interruption }
 }
 
@@ -90,11 +90,11 @@ fn Tray.add_to_spell(edit self, report: Report, stage: Size, earned: Duration) {
   }
 }
 
-// Returns the pause that an earning report ends, if it was long enough to be an interruption.
-fn Tray.end_pause(edit self, now: Moment) -> Pause? {
-  closed = @record.open_interruption(now).map(open => Pause { ..open, until: now })
+// Returns the interruption that an earning report ends, if it was long enough to keep.
+fn Tray.end_interruption(edit self, now: Moment) -> Interruption? {
+  closed = @record.open_interruption(now).map(open => Interruption { ..open, until: now })
   if closed is not none { @record.closed_interruptions += 1 }
-  @record.pause = none
+  @record.pending_interruption = none
   closed
 }
 
@@ -121,8 +121,8 @@ pub fn Tray.resume_record(edit self, from: Moment, heard_at: Moment?) {
   @record.spell = Spell { stage: @stage, cabinet: @cabinet, from, lost, readings }
 
   // The last report that the record heard is the one that finished the tray, so it earned.
-  @record.pause =
-    @record.heard_at.map(earned_at => Pause { stage: @stage, from: earned_at, readings })
+  @record.pending_interruption =
+    @record.heard_at.map(earned_at => Interruption { stage: @stage, from: earned_at, readings })
   @record.heard_at = heard_at
 }
 

@@ -10,7 +10,7 @@ import ./climate { Program, Ranges }
 import ./lapse { Lapse }
 import ./planner { Move, Plan, Site }
 import ./reading { Report }
-import ./record { Closed, Pause, Period, Spell }
+import ./record { Closed, Interruption, Period, Spell }
 import ./room { Room }
 import ./tray { Hours, Summary, Tray, continues_record, resumes_record }
 
@@ -26,7 +26,7 @@ pub type State {
   pub reservations: store.Table<Text, Text, store.InMemory, ReservationIndexes> = store.Table(),
   // The closed part of each tray's record, by its label and a number that counts from 0.
   pub spells: store.Table<(Text, Int), Spell> = store.Table(),
-  pub interruptions: store.Table<(Text, Int), Pause> = store.Table(),
+  pub interruptions: store.Table<(Text, Int), Interruption> = store.Table(),
 }
 
 pub State is store.Tables
@@ -94,7 +94,7 @@ pub fn State.was_in(self, label: Str, tray: Tray, name: Str, period: Period, now
 }
 
 // Returns a tray's interruptions, oldest first.
-pub fn State.interruptions_of(self, label: Str, tray: Tray, now: Moment) -> List<Pause> {
+pub fn State.interruptions_of(self, label: Str, tray: Tray, now: Moment) -> List<Interruption> {
   var interruptions = @interruptions.all().under(label).values()
   if tray.record.open_interruption(now) is some(open) { interruptions.push(open) }
   interruptions
@@ -694,8 +694,8 @@ pub State is saved_state.Stored {
     records_last = spells.all_changes(before.spells, (key, old_spell, spell) => {
       old_spell is none or (spell is none and not trays.has(key.0))
     })
-      and interruptions.all_changes(before.interruptions, (key, old_pause, pause) => {
-        old_pause is none or (pause is none and not trays.has(key.0))
+      and interruptions.all_changes(before.interruptions, (key, was, interruption) => {
+        was is none or (interruption is none and not trays.has(key.0))
       })
 
     kept_records_last =

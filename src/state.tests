@@ -303,13 +303,13 @@ test "what's closed in a record stays as it is, until its tray goes" {
   var before = recording_bank()
   before.take_out("t1", now)
   key: (Text, Int) = ("t1", 0)
-  before.interruptions.insert(key, Pause { stage: 0, from: now - 3h, until: now })
+  before.interruptions.insert(key, Interruption { stage: 0, from: now - 3h, until: now })
   expect is_allowed(state => state.remove_tray("t1"), before)
   expect not is_allowed(before: before, make_edit: state => match each(0..4) {
     0 => state.spells.remove(key)
     1 => state.interruptions.remove(key)
     2 => _ = state.spells.update(key, spell => { spell.lost += 1us })
-    else => _ = state.interruptions.update(key, pause => { pause.from -= 1us })
+    else => _ = state.interruptions.update(key, closed => { closed.from -= 1us })
   })
 }
 

@@ -6,7 +6,7 @@ import server/store
 import ./climate { Program, Ranges }
 import ./lapse { Lapse }
 import ./reading { Phase, Reading, Report }
-import ./record { Closed, Extremes, OpenRecord, Overstay, Pause, Spell }
+import ./record { Closed, Extremes, Interruption, OpenRecord, Overstay, Spell }
 
 // Two reports that are further apart than this don't show what happened between them.
 pub const longest_gap = 15m
