@@ -2,9 +2,9 @@
 import json { Json }
 import server/store
 import ./climate { Program, Ranges }
+import ./description { Description }
 import ./lapse { Lapse }
-import ./reading { Report }
-import ./tray { Description, longest_gap }
+import ./reading { Report, longest_gap }
 
 const longest_silence = 30m
 const time_away_to_refuse_trays = 1h

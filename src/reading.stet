@@ -9,6 +9,9 @@ pub data Reading is Json { celsius: Level, humidity_percent: Percent, light_perc
 // `at` is when the reading arrived, by the server's clock.
 pub data Report is Json { at: Moment, reading: Reading }
 
+// Two reports that are further apart than this don't show what happened between them.
+pub const longest_gap = 15m
+
 // Every cabinet's day starts at this time in UTC, so a tray that's moved keeps its rhythm.
 const dawn = 6h
 

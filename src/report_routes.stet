@@ -5,10 +5,10 @@ import server/rules
 import server/verbs { Verbs }
 import ./access { OwnCabinet }
 import ./climate { Program }
+import ./description { Description, longest_description }
 import ./reading { Reading, Report }
 import ./rounding { nearest_level }
 import ./state { database }
-import ./tray { Description, longest_description }
 
 pub fn add_routes(edit router: http.Router<Text>) {
   router.write("POST /cabinets/:name/reports", report)

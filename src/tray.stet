@@ -4,20 +4,15 @@ part recording
 import json { Json }
 import server/store
 import ./climate { Program, Ranges }
+import ./description { Description }
 import ./lapse { Lapse }
-import ./reading { Phase, Reading, Report }
+import ./reading { Phase, Reading, Report, longest_gap }
 import ./record { Closed, Extremes, Interruption, OpenRecord, Overstay, Spell }
-
-// Two reports that are further apart than this don't show what happened between them.
-pub const longest_gap = 15m
 
 // Each is long enough for a door to be opened, or for a cabinet to reach a new temperature.
 const time_to_stall = 2h
 const time_to_hold_back = 2h
 
-pub const longest_description = 200
-
-pub type Description = Text where it.char_count() <= longest_description
 pub type Hours = Int where 1 <= it <= 100_000
 
 pub data Stage is Json { name: Description, hours: Hours, needs: Ranges }

@@ -4,10 +4,11 @@ import json { Json }
 import server/http { Created, Reply, Request, Response }
 import server/verbs { Verbs }
 import ./access { Botanist, Staff, Technician }
+import ./description { Description }
 import ./label { Label }
 import ./record { Period }
 import ./state { database, State }
-import ./tray { Description, Hours, Stage, Stages, Tray }
+import ./tray { Hours, Stage, Stages, Tray }
 
 pub fn add_routes(edit router: http.Router<Text>) {
   router.write("POST /trays", add)
