@@ -1,7 +1,7 @@
 // These tests break each rule in `State.rules` on purpose. The routes never do, so nothing else
 // would notice if a rule were weakened.
-import ./climate { Level, Ranges }
-import ./samples { any_climate, cold, stage, warm }
+import ../climate { Level, Ranges }
+import ../samples { any_climate, cold, stage, warm }
 
 fn tray_in(name: Str, needs: Ranges) -> Tray {
   Tray { sample: "", stages: [stage(1, needs)], cabinet: name }
