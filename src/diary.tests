@@ -130,7 +130,7 @@ test "a tray earns, and is listed, as a diary of its cabinet's reports shows" (s
     number = rng.between(diary.stage, 2)
     hours = one_of<Hours>(edit rng, if number == 2 { [9000, 100_000] } else { [1, 2, 6] })
     if rng.chance(0.2) and (number > diary.stage or hours * 60 > diary.minutes) {
-      bank.state.set_hours("t", number, hours)
+      bank.state.set_hours_and_resume("t", number, hours)
       diary.stages[number].hours = hours
     }
 

@@ -152,12 +152,12 @@ fn Bank.set_hours(edit self, number: Size, hours: Hours) {
   is_earned = number < was.stage or (number == was.stage and hours * 1h <= was.earned)
   would_leave_gap = was.is_finished() and was.cabinet is none and not @log.is_empty()
   if hours != was.stages[number].hours and (is_earned or would_leave_gap) {
-    expect @state.set_hours("t", number, hours) fails error.Error { status: 409, .. }
+    expect @state.set_hours_and_resume("t", number, hours) fails error.Error { status: 409, .. }
     expect @state.tray("t") == was
     return
   }
 
-  @state.set_hours("t", number, hours)
+  @state.set_hours_and_resume("t", number, hours)
   tray = @state.tray("t")
   var wanted = copy was.stages
   wanted[number].hours = hours

@@ -195,7 +195,7 @@ fn State.progress(self, label: Str) -> (Int, Duration) { (@tray(label).stage, @t
 test "a stage that's made longer ends at its new hours, and the change costs no time" {
   var state = holding([("t", [stage(1, between(4, 6)), stage(1, warm)])])
   run(edit state, "A", 5, at(9, 0), at(9, 30))
-  state.set_hours("t", 0, 2)
+  state.set_hours_and_resume("t", 0, 2)
   expect state.progress("t") == (0, 30m)
   run(edit state, "A", 5, at(9, 40), at(10, 0))
   expect state.progress("t") == (0, 1h)
@@ -210,7 +210,7 @@ test "a stage that's made longer ends at its new hours, and the change costs no 
 test "a stage that's made shorter finishes its tray sooner" {
   var state = holding([("c", [stage(1000, between(4, 6))])])
   run(edit state, "A", 5, at(9, 0), at(9, 30))
-  state.set_hours("c", 0, 1)
+  state.set_hours_and_resume("c", 0, 1)
   run(edit state, "A", 5, at(9, 40), at(10, 0))
   expect state.tray("c").is_finished() and state.progress("c") == (0, 1h)
   expect state.replan(at(10, 0)).take_out.map(job => job.tray) == ["c"]
@@ -220,7 +220,7 @@ test "a stage that's made shorter finishes its tray sooner" {
 test "setting a later stage's hours leaves the current one as it was" {
   var state = holding([("t", [stage(1, between(4, 6)), stage(1000, warm)])])
   run(edit state, "A", 5, at(9, 0), at(9, 30))
-  state.set_hours("t", 1, 1)
+  state.set_hours_and_resume("t", 1, 1)
   run(edit state, "A", 5, at(9, 40), at(10, 0))
   expect state.progress("t") == (1, 0s)
   run(edit state, "A", 20, at(10, 10), at(11, 0))
@@ -233,9 +233,9 @@ test "a stage can be cut to any hours that its tray has yet to earn" {
   var state = holding([("t", [stage(9, cold), stage(9, cold)][..each(1, 2)])])
   run(edit state, "A", 5, at(9, 0), at(9, 50))
   report(edit state, "A", 5, at(10, 0) - 1us)
-  for hours in [1, 9] { state.set_hours("t", 0, hours) }
+  for hours in [1, 9] { state.set_hours_and_resume("t", 0, hours) }
   report(edit state, "A", 5, at(10, 0))
-  expect state.set_hours("t", 0, 1) fails error.Error { status: 409, .. }
+  expect state.set_hours_and_resume("t", 0, 1) fails error.Error { status: 409, .. }
 }
 
 // The tray c finishes at 10:00, and is still in A.
@@ -248,7 +248,7 @@ fn finished() -> State {
 test "a finished tray that's given more hours goes on, with no gap in its record" {
   var state = finished()
   run(edit state, "A", 5, at(10, 10), at(13, 0))
-  state.set_hours("c", 0, 2)
+  state.set_hours_and_resume("c", 0, 2)
   expect state.progress("c") == (0, 1h) and not state.tray("c").is_finished()
   plan = state.replan(at(13, 5))
   expect (plan.moves + plan.stranded + plan.take_out).is_empty()
@@ -270,7 +270,7 @@ test "the heat that a finished tray went through is in its record once it goes o
   first = "0 in A, 08:55 to 10:00, 3600/0/300, 5.0 to 5.0 °C"
   expect state.spells_at("c", at(11, 45)) == [first]
 
-  state.set_hours("c", 0, 2)
+  state.set_hours_and_resume("c", 0, 2)
   run(edit state, "A", 5, at(11, 50), at(12, 40))
   expect state.tray("c").is_finished() and state.interruptions_at("c", at(12, 40)).is_empty()
   expect state.spells_at("c", at(12, 40))
@@ -280,7 +280,7 @@ test "the heat that a finished tray went through is in its record once it goes o
 test "a tray whose needs were missed while it was finished is listed as soon as it goes on" {
   var state = finished()
   run(edit state, "A", 6.5, at(10, 10), at(12, 10))
-  state.set_hours("c", 0, 2)
+  state.set_hours_and_resume("c", 0, 2)
   expect state.replan(at(12, 15)).stranded.map(move => move.reason) == [:needs_not_met]
   report(edit state, "A", 5, at(12, 20))
   expect state.spells_at("c", at(12, 20))[1] == "0 in A, 10:00 to open, 0/8400/0, 5.0 to 6.5 °C"
@@ -370,7 +370,7 @@ test "a stored tray that had finished can go on, and its record starts at its ne
   var state = stored_with(1h, [stage(1, cold)])
   is_taken_out = each(true, false)
   if is_taken_out { state.take_out("c", at(9, 32)) }
-  state.set_hours("c", 0, 2)
+  state.set_hours_and_resume("c", 0, 2)
   expect state.spells_at("c", at(9, 35)).is_empty()
 
   if is_taken_out {
@@ -386,7 +386,7 @@ test "a stored tray that had finished can go on, and its record starts at its ne
 test "a stored tray that had finished takes in the reports that were kept, when it goes on" {
   var state = stored_with(1h, [stage(1, cold)])
   run(edit state, "A", 40, at(9, 40), at(9, 50))
-  state.set_hours("c", 0, 2)
+  state.set_hours_and_resume("c", 0, 2)
   expect state.spells_at("c", at(9, 55)) == ["0 in A, 09:40 to open, 0/600/300, 40.0 to 40.0 °C"]
 }
 
@@ -395,6 +395,6 @@ test "reports that an earlier release didn't keep for a finished tray stay unkno
   run(edit state, "A", 40, at(10, 10), at(11, 0))
   _ = state.trays.update("c", tray => { tray.record.overstay = none })
   run(edit state, "A", 9, at(11, 10), at(11, 20))
-  state.set_hours("c", 0, 2)
+  state.set_hours_and_resume("c", 0, 2)
   expect state.spells_at("c", at(11, 20))[1] == "0 in A, 10:00 to open, 0/600/4200, 9.0 to 9.0 °C"
 }

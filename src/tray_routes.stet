@@ -135,7 +135,7 @@ fn set_hours(
   new: NewHours,
 ) -> Response {
   database.write(request, botanist.by, (state, tx) => {
-    state.set_hours(label, state.stage_number(label, number), new.hours)
+    state.set_hours_and_resume(label, state.stage_number(label, number), new.hours)
     http.json_of(200, view(label, state.tray(label), tx.now))
   })
 }

@@ -1,8 +1,9 @@
-// Setting a stage's hours, which may send a finished tray on again.
+// Setting a stage's hours, and resuming the record of a finished tray that's given more.
 part of state
 
-// Sets the whole length of one of a tray's stages.
-pub fn State.set_hours(edit self, label: Str, number: Size, hours: Hours) {
+// Sets the whole length of one of a tray's stages. If that gives a finished tray more hours, it
+// goes on, and its record resumes.
+pub fn State.set_hours_and_resume(edit self, label: Str, number: Size, hours: Hours) {
   claim if succeeds {
     (old @trays).row(label) is some(was)
       and @trays.row(label) is some(tray)
@@ -30,14 +31,8 @@ pub fn State.set_hours(edit self, label: Str, number: Size, hours: Hours) {
   }
 
   was_finished = tray.is_finished()
-  if was_finished and tray.record.spell is not none { panic("a finished tray has no open spell") }
   tray.stages[number].hours = hours
-  if was_finished and @resumes_from(label, tray) is some(from) {
-    // Nothing says when a finished tray was taken out, so its record would have a gap.
-    name = tray.cabinet else fail error.conflict(code: "tray_finished")
-    tray.resume_record(from, @cabinet(name).last_report?.at)
-  }
-
+  if was_finished { @resume_record_of(label, edit tray) }
   @trays.put(label, tray)
 }
 
@@ -45,6 +40,17 @@ spec fn has_new_hours(was: Tray, tray: Tray, number: Size, hours: Hours) -> Bool
   tray.stages.size == was.stages.size and every i, stage in tray.stages {
     stage.hours == if i == number { hours } else { was.stages[i].hours }
   }
+}
+
+// Opens a spell for a tray that had finished. If nothing has been kept about the tray, its record
+// starts at its next report or move instead.
+fn State.resume_record_of(self, label: Str, edit tray: Tray) {
+  if tray.record.spell is not none { panic("a finished tray has no open spell") }
+  from = @resumes_from(label, tray) else return
+
+  // Nothing says when a finished tray was taken out, so its record would have a gap.
+  name = tray.cabinet else fail error.conflict(code: "tray_finished")
+  tray.resume_record(from, @cabinet(name).last_report?.at)
 }
 
 // Returns when a finished tray's next spell would start, or none if nothing has been kept about it.

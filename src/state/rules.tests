@@ -211,7 +211,7 @@ test "a tray's stages change only in hours that it has yet to earn" {
   before.edit_t1(t1 => { t1 = Tray { ..t1, stages, stage: 1, earned: 1h } })
   slip = each(0..11)
   expect (slip == 0) == is_allowed(before: before, make_edit: state => {
-    state.set_hours("t1", 1, 3)
+    state.set_hours_and_resume("t1", 1, 3)
     state.edit_t1(t1 => match slip {
       1 => t1.stages[0].hours = 1
       2 => t1.stages[0].hours = 3
@@ -287,7 +287,7 @@ test "a finished tray that goes on leaves no gap in its record" {
   _ = before.take_report("A", Report { at: now + 1m, reading: samples.reading(40) })
   slip = each(0..6)
   expect (slip == 0) == is_allowed(before: before, make_edit: state => {
-    state.set_hours("t1", 0, 2)
+    state.set_hours_and_resume("t1", 0, 2)
     match slip {
       1 => state.edit_open_spell(spell => { spell.from += 1us })
       2 => state.edit_open_spell(spell => { spell.from -= 1us })
@@ -323,7 +323,7 @@ test "only botanists add or delete trays or set their hours, and only technician
   expect who_may(state => state.trays.insert("t2", Tray { sample: "", stages: [stage(1, cold)] }))
     == [:botanist]
   expect who_may(state => state.trays.remove("t1")) == [:botanist]
-  expect who_may(state => state.set_hours("t1", 0, 2)) == [:botanist]
+  expect who_may(state => state.set_hours_and_resume("t1", 0, 2)) == [:botanist]
   expect who_may(state => state.take_out("t1", now)) == [:technician, :named_like_a]
 }
 
