@@ -1,4 +1,8 @@
-// Decides which trays have to move, and where to.
+// Decides which trays have to move, and where to. Each of these layers calls the next:
+// - `plan` turns a draft into the four lists.
+// - `best_draft` weighs keeping the last list's places against rescuing more trays.
+// - `draft_without_needless_moves` drafts again while an old move has lost its cause.
+// - `draft_in_one_pass` finds the trays that have to move, and books each a place if it can.
 part planner/draft, planner/one_pass, planner/placing, planner/diverging, planner/give_way
 part planner/terms, planner/proofs
 
@@ -10,6 +14,13 @@ import ./tray { Summary }
 
 // A cabinet and the trays in it.
 pub data Site { name: Text, cabinet: Cabinet, trays: List<Summary> }
+
+// The places that the last list reserved: a cabinet's name for each tray's label.
+pub type Reservations = Map<Text, Text>
+
+// Where a draft tries to send each tray first: a site's position for each tray's label. These start
+// as the reservations, and differ once a move is dropped or gives way.
+type Preferences = Map<Text, Size>
 
 pub type Reason = cabinet_not_working | no_shared_program | needs_not_met | on_bench | finished
 
@@ -29,18 +40,18 @@ pub data Plan is Json {
 pub fn strands_no_more(
   sites: [Site],
   bench: [Summary],
-  earlier: Map<Text, Text>,
+  reserved: Reservations,
   now: Moment,
 ) -> ProofOnly<Bool> {
-  proved require sites.all_distinct(site => site.name) and not earlier.is_empty()
+  proved require sites.all_distinct(site => site.name) and not reserved.is_empty()
   claim result
 
-  (made, afresh) = (plan(sites, bench, earlier, now), plan(sites, bench, Map(), now))
+  (made, afresh) = (plan(sites, bench, reserved, now), plan(sites, bench, Map(), now))
   proof_only(made.unrescued() <= afresh.unrescued())
 }
 
-// `earlier` has the cabinet that the last plan sent each tray to.
-pub fn plan(sites: [Site], bench: [Summary], earlier: Map<Text, Text>, now: Moment) -> Plan {
+// Sorts the steps of the best draft into the lists that a technician gets.
+pub fn plan(sites: [Site], bench: [Summary], reserved: Reservations, now: Moment) -> Plan {
   proved require sites.all_distinct(site => site.name)
 
   // The trays that are leaving a cabinet are counted too, so the order of the moves doesn't matter.
@@ -58,7 +69,7 @@ pub fn plan(sites: [Site], bench: [Summary], earlier: Map<Text, Text>, now: Mome
   }
 
   claim every move in result.delayed {
-    earlier.get(move.tray) == move.to and any site in sites { move.to == site.name }
+    reserved.get(move.tray) == move.to and any site in sites { move.to == site.name }
   }
 
   // No tray that has to move is left off the list.
@@ -84,9 +95,9 @@ pub fn plan(sites: [Site], bench: [Summary], earlier: Map<Text, Text>, now: Mome
   }
 
   // `strands_no_more` rests on this.
-  claim result.unrescued() == choose(sites, bench, earlier, now).unrescued()
+  claim result.unrescued() == best_draft(sites, bench, reserved, now).unrescued()
 
-  draft = choose(sites, bench, earlier, now)
+  draft = best_draft(sites, bench, reserved, now)
   steps = draft.steps
   made = Plan {
     moves: described(
@@ -129,70 +140,108 @@ pub fn plan(sites: [Site], bench: [Summary], earlier: Map<Text, Text>, now: Mome
   made
 }
 
-const nothing_reserved = Map<Text, Text>()
-
-// Keeps the `earlier` destinations, unless that would strand more trays in cabinets that aren't
-// working than a first list would.
-fn choose(sites: [Site], bench: [Summary], earlier: Map<Text, Text>, now: Moment) -> Draft {
-  claim result.is_complete(sites, bench, now)
-  claim identical(result.reserved, earlier) or result.reserved.is_empty()
-  claim if earlier.is_empty() {
-    result.unrescued() == settle(sites, bench, earlier, earlier, now).unrescued()
-  } else {
-    result.unrescued() == 0
-      or result.unrescued() <= settle(sites, bench, Map(), Map(), now).unrescued()
-  }
-
-  kept = settle(sites, bench, earlier, earlier, now)
-  if earlier.is_empty() or kept.unrescued() == 0 { return kept }
-  fresh = settle(sites, bench, Map(), nothing_reserved, now)
-  if kept.unrescued() <= fresh.unrescued() { return kept }
-
-  // The proof doesn't follow `give_way`, so its proposal is checked.
-  revised = settle(sites, bench, give_way(kept, fresh, earlier), earlier, now)
-  if revised.unrescued() <= fresh.unrescued() { revised } else { fresh }
+fn described(sites: [Site], steps: [Step]) -> List<Move> {
+  steps.map(step => Move {
+    tray: step.leaver.tray.label,
+    from: step.leaver.site.map(at => copy sites[at].name),
+    to: step.to.map(at => copy sites[at].name),
+    reason: step.leaver.reason,
+  })
 }
 
-fn Step.is_rescue(self) -> Bool { @leaver.reason == :cabinet_not_working }
-
-fn Step.is_delayed(self, sites: [Site]) -> Bool {
-  @to is some(at) and sites[at].cabinet.is_an_hour_away()
-}
-
-fn Draft.unrescued(self) -> Int { @steps.count(step => step.is_rescue() and step.to is none) }
-
-// Keeps those of the `earlier` moves that still have a cause. `reserved` has all of the last list's
-// destinations, even those that have been dropped from `earlier` to be planned afresh.
-fn settle(
-  sites: [Site],
-  bench: [Summary],
-  earlier: Map<Text, Text>,
-  reserved: Map<Text, Text>,
-  now: Moment,
-) -> Draft {
-  from sites, bench, reserved
-  decreases earlier.size
-  claim result.is_complete(sites, bench, now) and identical(result.reserved, reserved)
-
-  draft = decide(sites, bench, earlier, reserved, now)
-  current = draft.without_outdated(earlier)
-
-  // allow(deep-input): each round drops a whole cabinet's moves, so there's one per cabinet at most.
-  if current.size < earlier.size { settle(sites, bench, current, reserved, now) } else { draft }
-}
-
-// A move can outlast its cause, as when an outage ends, or the tray that was in the way finishes.
-// Returns the `earlier` destinations, apart from those of any cabinet that has such a move.
-fn Draft.without_outdated(self, earlier: Map<Text, Text>) -> Map<Text, Text> {
-  var current = earlier
-  for from, steps in @steps.group_by(step => step.leaver.site) {
-    at = from else continue
-    if reason_to_leave(@rooms[at]) == :no_shared_program and has_needless_move(@sites[at], steps) {
-      for tray in @sites[at].trays { _ = current.swap_remove(tray.label) }
+fn finished(site: Site) -> List<Move> {
+  claim every tray in site.trays {
+    if tray.is_finished {
+      any job in result { job.tray == tray.label }
     }
   }
 
-  current
+  site.trays
+    .filter(tray => tray.is_finished)
+    .map(tray => Move { tray: tray.label, from: site.name, to: none, reason: :finished })
+}
+
+// ## Choosing a draft
+
+// Keeps the `reserved` places, unless that would strand more trays in cabinets that aren't working
+// than a fresh draft would. Some moves then give way.
+fn best_draft(sites: [Site], bench: [Summary], reserved: Reservations, now: Moment) -> Draft {
+  claim result.is_complete(sites, bench, now)
+  claim identical(result.reserved, reserved) or result.reserved.is_empty()
+  claim if reserved.is_empty() {
+    result.unrescued() == fresh_draft(sites, bench, now).unrescued()
+  } else {
+    result.unrescued() == 0 or result.unrescued() <= fresh_draft(sites, bench, now).unrescued()
+  }
+
+  if reserved.is_empty() { return fresh_draft(sites, bench, now) }
+  as_reserved = positions(sites, reserved)
+  kept = draft_without_needless_moves(sites, bench, reserved, as_reserved, now)
+  if kept.unrescued() == 0 { return kept }
+  fresh = fresh_draft(sites, bench, now)
+  if kept.unrescued() <= fresh.unrescued() { return kept }
+
+  // The proof doesn't follow `give_way`, so its proposal is checked.
+  revised =
+    draft_without_needless_moves(sites, bench, reserved, give_way(kept, fresh, as_reserved), now)
+  if revised.unrescued() <= fresh.unrescued() { revised } else { fresh }
+}
+
+// Replaces each cabinet's name with its position.
+fn positions(sites: [Site], reserved: Reservations) -> Preferences {
+  var by_name = Map<Text, Size>(), found = Map<Text, Size>()
+  for at, site in sites { by_name[site.name] = at }
+  for label, name in reserved {
+    found[label] = by_name.get(name) else panic("a reserved cabinet exists")
+  }
+
+  found
+}
+
+// A draft borrows its reservations, so a fresh one needs an empty map that outlives the call.
+const nothing_reserved = Map<Text, Text>()
+
+// Plans as if there had been no list before.
+fn fresh_draft(sites: [Site], bench: [Summary], now: Moment) -> Draft {
+  claim result.is_complete(sites, bench, now) and result.reserved.is_empty()
+
+  draft_in_one_pass(sites, bench, nothing_reserved, preferred: Map(), now: now)
+}
+
+// ## Dropping needless moves
+
+// A move can outlast its cause, as when an outage ends, or the tray that was in the way finishes.
+// This drafts again, without its preferences for any cabinet that has such a move.
+fn draft_without_needless_moves(
+  sites: [Site],
+  bench: [Summary],
+  reserved: Reservations,
+  preferred: Preferences,
+  now: Moment,
+) -> Draft {
+  from sites, bench, reserved
+  decreases preferred.size
+  claim result.is_complete(sites, bench, now) and identical(result.reserved, reserved)
+
+  draft = draft_in_one_pass(sites, bench, reserved, preferred, now)
+  needed = draft.without_needless(preferred)
+  if needed.size >= preferred.size { return draft }
+
+  // allow(deep-input): each round drops a whole cabinet's moves, so there's one per cabinet at most.
+  draft_without_needless_moves(sites, bench, reserved, needed, now)
+}
+
+// Returns `preferred`, without the trays of any cabinet that this draft gives a needless move.
+fn Draft.without_needless(self, preferred: Preferences) -> Preferences {
+  var needed = preferred
+  for from, steps in @steps.group_by(step => step.leaver.site) {
+    at = from else continue
+    if reason_to_leave(@rooms[at]) == :no_shared_program and has_needless_move(@sites[at], steps) {
+      for tray in @sites[at].trays { _ = needed.swap_remove(tray.label) }
+    }
+  }
+
+  needed
 }
 
 // Whether these steps move a tray that could stay with those that they leave in a diverged cabinet.
@@ -211,36 +260,4 @@ fn has_needless_move(site: Site, steps: [Step]) -> Bool {
       and shared.overlap(tray.needs) is not none
       and (site.cabinet.suits(tray.needs) or not may_keep_program)
   )
-}
-
-fn described(sites: [Site], steps: [Step]) -> List<Move> {
-  steps.map(step => Move {
-    tray: step.leaver.tray.label,
-    from: step.leaver.site.map(at => copy sites[at].name),
-    to: step.to.map(at => copy sites[at].name),
-    reason: step.leaver.reason,
-  })
-}
-
-// Replaces each cabinet's name with its position.
-fn positions(sites: [Site], destinations: Map<Text, Text>) -> Map<Text, Size> {
-  var by_name = Map<Text, Size>(), found = Map<Text, Size>()
-  for at, site in sites { by_name[site.name] = at }
-  for label, name in destinations {
-    found[label] = by_name.get(name) else panic("a reserved cabinet exists")
-  }
-
-  found
-}
-
-fn finished(site: Site) -> List<Move> {
-  claim every tray in site.trays {
-    if tray.is_finished {
-      any job in result { job.tray == tray.label }
-    }
-  }
-
-  site.trays
-    .filter(tray => tray.is_finished)
-    .map(tray => Move { tray: tray.label, from: site.name, to: none, reason: :finished })
 }

@@ -31,8 +31,8 @@ fn Site.an_hour_away(self) -> Site {
 }
 
 // Lists the moves as in "t1>B t2>? t3~C", where t2 is stranded and t3 is delayed.
-fn outline(sites: [Site], bench: [Summary] = [], earlier: [(Text, Text)] = []) -> Text {
-  made = plan(sites, bench, Map.of_pairs(earlier), now)
+fn outline(sites: [Site], bench: [Summary] = [], reserved: [(Text, Text)] = []) -> Text {
+  made = plan(sites, bench, Map.of_pairs(reserved), now)
   entries = (made.moves + made.stranded).map(move => "{move.tray}>{move.to else "?"}")
   (entries + made.delayed.map(move => "{move.tray}~{move.to else "?"}")).join(" ")
 }
@@ -84,13 +84,13 @@ test "a tray keeps the destination that it was given, unless that has become unf
   failed = site("A", 1, cold, [tray("c", cold)]).drifted()
   (b, c) = (site("B", 1, cold, []), site("C", 9, cold, []))
   expect outline([failed, b, c]) == "c>B"
-  expect outline([failed, b, c], earlier: [("c", "C")]) == "c>C"
-  expect outline([failed, b, c.drifted()], earlier: [("c", "C")]) == "c>B"
+  expect outline([failed, b, c], reserved: [("c", "C")]) == "c>C"
+  expect outline([failed, b, c.drifted()], reserved: [("c", "C")]) == "c>B"
 }
 
 test "a tray on the bench gives up its place to one in a failed cabinet" {
   sites = [site("A", 1, cold, [tray("c1", cold)]).drifted(), site("B", 1, cold, [])]
-  expect outline(sites, [tray("c2", cold)], earlier: [("c2", "B")]) == "c1>B c2>?"
+  expect outline(sites, [tray("c2", cold)], reserved: [("c2", "B")]) == "c1>B c2>?"
 }
 
 // ## Stages that diverge
@@ -155,16 +155,16 @@ test "an earlier move is dropped once it has no cause, and kept while it has one
   refuges = [site("B", 2, cold, []), site("C", 2, cold, [])]
   warm_to_b: List<(Text, Text)> = [("w1", "B"), ("w2", "B")]
   (diverged, stalled) = ([c, w1, w2], [Summary { ..c, is_stalled: true }, w1, w2])
-  expect outline([site("A", 3, cold, diverged)] + refuges, earlier: warm_to_b) == "w1>B w2>B"
-  expect outline([site("A", 3, cold, diverged)] + refuges, earlier: warm_to_b + [("c", "C")])
+  expect outline([site("A", 3, cold, diverged)] + refuges, reserved: warm_to_b) == "w1>B w2>B"
+  expect outline([site("A", 3, cold, diverged)] + refuges, reserved: warm_to_b + [("c", "C")])
     == "c>B"
-  expect outline([site("A", 3, cold, stalled)] + refuges, earlier: warm_to_b) == "c>B"
+  expect outline([site("A", 3, cold, stalled)] + refuges, reserved: warm_to_b) == "c>B"
 }
 
 // A has diverged, and D has failed.
-fn refuge_in(trays: List<Summary>, others: List<Site> = [], earlier: [(Text, Text)] = []) -> Text {
+fn refuge_in(trays: List<Summary>, others: List<Site> = [], reserved: [(Text, Text)] = []) -> Text {
   failed = site("D", 1, cold, [tray("d", between(3, 5))]).drifted()
-  outline([site("A", 9, cold, trays), failed] + others, earlier: earlier)
+  outline([site("A", 9, cold, trays), failed] + others, reserved: reserved)
 }
 
 test "a cabinet that has diverged is a refuge only while a tray that its program suits stays" {
@@ -174,20 +174,20 @@ test "a cabinet that has diverged is a refuge only while a tray that its program
 
   other = site("C", 2, cold, [tray("c1", between(6, 7))])
   (sites, bench) = ([site("A", 9, cold, [c, w]), other], [tray("d", between(3, 5))])
-  expect outline(sites, bench, earlier: [("c", "C")]) == "c>C d>?"
-  expect outline(sites, bench, earlier: [("d", "A"), ("c", "C")]) == "c>C d>?"
+  expect outline(sites, bench, reserved: [("c", "C")]) == "c>C d>?"
+  expect outline(sites, bench, reserved: [("d", "A"), ("c", "C")]) == "c>C d>?"
 
   // For a failed cabinet's tray, that move gives way, and c stays.
-  expect refuge_in([c, w], [other], earlier: [("c", "C")]) == "d>A w>?"
-  expect refuge_in([c, w], [other], earlier: [("d", "A"), ("c", "C")]) == "d>A w>?"
+  expect refuge_in([c, w], [other], reserved: [("c", "C")]) == "d>A w>?"
+  expect refuge_in([c, w], [other], reserved: [("d", "A"), ("c", "C")]) == "d>A w>?"
 
   with_second = [tray("c2", cold), w]
   stalled = Summary { ..c, is_stalled: true }
-  expect refuge_in([stalled] + with_second, [other], earlier: [("c", "C")]) == "c>C d>A w>?"
-  expect refuge_in([c] + with_second, [other], earlier: [("c", "C")]) == "d>A w>?"
+  expect refuge_in([stalled] + with_second, [other], reserved: [("c", "C")]) == "c>C d>A w>?"
+  expect refuge_in([c] + with_second, [other], reserved: [("c", "C")]) == "d>A w>?"
 
   // The earlier list no longer takes c away, since its refuge has failed.
-  expect refuge_in([c, w], [other.drifted()], earlier: [("c", "C")]) == "d>A c1>? w>?"
+  expect refuge_in([c, w], [other.drifted()], reserved: [("c", "C")]) == "d>A c1>? w>?"
 }
 
 test "nor is it one if it would change its program when only some of the trays have left" {
@@ -209,17 +209,17 @@ test "a move gives way to a failed cabinet's tray, and goes elsewhere if it can"
     site("D", 1, cold, [tray("d", cold)]).drifted(),
   ]
 
-  expect outline(sites, earlier: [("w", "B")]) == "d>B w>?"
+  expect outline(sites, reserved: [("w", "B")]) == "d>B w>?"
   warm_refuge = site("C", 2, warm, [tray("w1", warm)])
-  expect outline(sites + [warm_refuge], earlier: [("w", "B")]) == "d>B w>C"
+  expect outline(sites + [warm_refuge], reserved: [("w", "B")]) == "d>B w>C"
 }
 
 test "one failed cabinet's tray gives way to another's, if both then have a refuge" {
   failed = site("D", 2, cold, [tray("any", between(0, 30)), tray("c", cold)]).drifted()
   sites = [site("A", 2, cold, [tray("c1", cold)]), failed]
-  expect outline(sites, earlier: [("any", "A")]) == "any>A c>?"
+  expect outline(sites, reserved: [("any", "A")]) == "any>A c>?"
   warm_refuge = site("B", 2, warm, [tray("w", warm)])
-  expect outline(sites + [warm_refuge], earlier: [("any", "A")]) == "any>B c>A"
+  expect outline(sites + [warm_refuge], reserved: [("any", "A")]) == "any>B c>A"
 }
 
 test "only as many moves give way as it takes" {
@@ -230,11 +230,11 @@ test "only as many moves give way as it takes" {
     site("E", 1, cold, []),
   ]
 
-  earlier: List<(Text, Text)> = [("s1", "B"), ("s2", "B"), ("s3", "E"), ("d3", "B")]
-  made = plan(sites, [], Map.of_pairs(earlier), now)
+  reserved: List<(Text, Text)> = [("s1", "B"), ("s2", "B"), ("s3", "E"), ("d3", "B")]
+  made = plan(sites, [], Map.of_pairs(reserved), now)
   expect made.stranded.map(move => move.from) == ["A", "A"]
   expect made.moves.count(
-    move => earlier.any(((label, to)) => move.tray == label and move.to == to)
+    move => reserved.any(((label, to)) => move.tray == label and move.to == to)
   ) == 2
   expect made.moves.any(move => move.tray == "d3" and move.to == "B")
 }
@@ -252,7 +252,7 @@ test "a move that's in nobody's way keeps its destination while another gives wa
   ]
 
   expect outline(sites) == "d>B w>W1 h>H1 c>?"
-  expect outline(sites, earlier: [("c", "B"), ("h", "H2"), ("w", "W2")]) == "h>H2 d>B w>W2 c>?"
+  expect outline(sites, reserved: [("c", "B"), ("h", "H2"), ("w", "W2")]) == "h>H2 d>B w>W2 c>?"
 }
 
 // ## Delayed moves
@@ -260,23 +260,23 @@ test "a move that's in nobody's way keeps its destination while another gives wa
 test "a delayed tray waits though another refuge has room, and no other is given a place there" {
   failed = site("A", 2, cold, [tray("c1", cold), tray("c2", cold)]).drifted()
   (b, c) = (site("B", 9, cold, []).an_hour_away(), site("C", 9, cold, []))
-  expect outline([failed, b, c], earlier: [("c1", "B")]) == "c2>C c1~B"
-  expect outline([failed, b], earlier: [("c1", "B")]) == "c2>? c1~B"
-  expect outline([failed, b.drifted(), c], earlier: [("c1", "B")]) == "c1>C c2>C"
+  expect outline([failed, b, c], reserved: [("c1", "B")]) == "c2>C c1~B"
+  expect outline([failed, b], reserved: [("c1", "B")]) == "c2>? c1~B"
+  expect outline([failed, b.drifted(), c], reserved: [("c1", "B")]) == "c1>C c2>C"
 }
 
 test "a delayed move is dropped if its cabinet can no longer suit the tray" {
   sites = [site("B", 9, warm, [tray("w", warm)]).an_hour_away(), site("C", 1, cold, [])]
-  expect outline(sites, [tray("c", cold)], earlier: [("c", "B")]) == "c>C"
+  expect outline(sites, [tray("c", cold)], reserved: [("c", "B")]) == "c>C"
 }
 
 test "a delayed move that has a cause outlasts those from its cabinet that have none" {
   a = site("A", 3, cold, [tray("c1", cold), tray("c2", cold), tray("w", warm)])
   (b, c) = (site("B", 3, warm, []).an_hour_away(), site("C", 3, cold, []))
-  earlier: List<(Text, Text)> = [("c1", "C"), ("c2", "C"), ("w", "B")]
-  expect outline([a.drifted(), b, c], earlier: earlier) == "c1>C c2>C w~B"
-  expect outline([a, b, c], earlier: earlier) == "w~B"
-  expect outline([a, b, c.an_hour_away()], earlier: earlier) == "w~B"
+  reserved: List<(Text, Text)> = [("c1", "C"), ("c2", "C"), ("w", "B")]
+  expect outline([a.drifted(), b, c], reserved: reserved) == "c1>C c2>C w~B"
+  expect outline([a, b, c], reserved: reserved) == "w~B"
+  expect outline([a, b, c.an_hour_away()], reserved: reserved) == "w~B"
 }
 
 test "a delayed move keeps its place while another gives way" {
@@ -287,13 +287,13 @@ test "a delayed move keeps its place while another gives way" {
     site("D", 1, cold, [tray("d", cold)]).drifted(),
   ]
 
-  expect outline(sites, earlier: [("w1", "B"), ("w2", "C")]) == "d>C w2>? w1~B"
+  expect outline(sites, reserved: [("w1", "B"), ("w2", "C")]) == "d>C w2>? w1~B"
 }
 
 test "a diverged cabinet is no refuge while its program is for a delayed tray, unless that gives way" {
   (trays, b) = ([tray("c", cold), tray("w", warm)], site("B", 1, cold, []).an_hour_away())
-  expect refuge_in(trays, [b, site("C", 1, cold, [])], earlier: [("c", "B")]) == "d>C c~B"
-  expect refuge_in(trays, [b], earlier: [("c", "B")]) == "d>A w>?"
+  expect refuge_in(trays, [b, site("C", 1, cold, [])], reserved: [("c", "B")]) == "d>C c~B"
+  expect refuge_in(trays, [b], reserved: [("c", "B")]) == "d>A w>?"
 }
 
 test "a delayed move outlasts one that it clashed with, if that gives way" {
@@ -306,7 +306,7 @@ test "a delayed move outlasts one that it clashed with, if that gives way" {
     site("D", 2, cold, [tray("d", cold), tray("h", hot)]).drifted(),
   ]
 
-  expect outline(sites, earlier: [("c", "B"), ("h", "B")]) == "d>A w>? h~B"
+  expect outline(sites, reserved: [("c", "B"), ("h", "B")]) == "d>A w>? h~B"
 }
 
 // ## Generated banks
@@ -430,13 +430,13 @@ test "no tray is stranded while an untroubled cabinet could take it" (drawn: Dra
 
 // The last list may have been made for a different bank, so it can have sent a tray anywhere else.
 fn Bank.any_earlier_list(self, edit rng: random.Rng) -> Map<Text, Text> {
-  var earlier = Map<Text, Text>()
+  var reserved = Map<Text, Text>()
   for listed in @all_trays() {
     to = @sites[rng.below(@sites.size)]
-    if rng.below(3) == 0 and not to.trays.has(listed) { earlier[listed.label] = to.name }
+    if rng.below(3) == 0 and not to.trays.has(listed) { reserved[listed.label] = to.name }
   }
 
-  earlier
+  reserved
 }
 
 // Whether a cabinet will run a program that suits its newcomers, when it holds just `present`.
@@ -456,11 +456,11 @@ test "a refuge suits its newcomers, whichever trays have left it" (drawn: DrawnB
   var rng = random.new(seed)
   bank = drawn.build()
   for _ in 0..8 {
-    earlier = bank.any_earlier_list(edit rng)
-    made = plan(bank.sites, bank.bench, earlier, now)
+    reserved = bank.any_earlier_list(edit rng)
+    made = plan(bank.sites, bank.bench, reserved, now)
     listed = made.listed()
     expect Set.of(listed).size == listed.size
-    expect made.delayed.all(move => earlier.get(move.tray) == move.to)
+    expect made.delayed.all(move => reserved.get(move.tray) == move.to)
     for at in bank.sites {
       arriving = bank.arriving(made, at)
       if arriving.is_empty() { continue }
@@ -568,14 +568,14 @@ test "time away from a program changes no destination, unless a rescue needs it 
   bank = drawn.build()
   ready = bank.on_program()
   afresh = bank.left_in_failed(plan(bank.sites, bank.bench, Map(), now))
-  var earlier = bank.any_earlier_list(edit rng)
+  var reserved = bank.any_earlier_list(edit rng)
   for _ in 0..4 {
-    made = plan(ready.sites, ready.bench, earlier, now)
-    if made.destinations() == earlier and bank.left_in_failed(made) <= afresh {
-      expect plan(bank.sites, bank.bench, earlier, now).destinations() == earlier
+    made = plan(ready.sites, ready.bench, reserved, now)
+    if made.destinations() == reserved and bank.left_in_failed(made) <= afresh {
+      expect plan(bank.sites, bank.bench, reserved, now).destinations() == reserved
     }
 
-    earlier = made.destinations()
+    reserved = made.destinations()
   }
 }
 
@@ -586,11 +586,11 @@ test "a tray that has to move keeps its place in a cabinet that's an hour away, 
   var rng = random.new(seed)
   bank = drawn.build()
   for _ in 0..32 {
-    earlier = bank.any_earlier_list(edit rng)
-    made = plan(bank.sites, bank.bench, earlier, now)
+    reserved = bank.any_earlier_list(edit rng)
+    made = plan(bank.sites, bank.bench, reserved, now)
     leaving = (made.moves + made.stranded).map(move => move.tray)
     for at in bank.sites.filter(at => at.cabinet.outage is none and not at.takes_trays()) {
-      for other in bank.all_trays().filter(other => earlier.get(other.label) == at.name) {
+      for other in bank.all_trays().filter(other => reserved.get(other.label) == at.name) {
         together = at.trays + bank.arriving(made, at) + [other]
         fits = together.size <= at.cabinet.places and has_program(at, together)
         expect not (fits and leaving.has(other.label))

@@ -10,23 +10,23 @@ fn Site.shared_by(self, trays: [Summary]) -> Ranges? {
 
 // A cabinet whose trays have diverged offers only the program that it has now. So it can't be a
 // refuge if it might give that up partway through the list.
-fn Draft.close_unsettled(edit self, promised: Map<Text, Size>) {
+fn Draft.close_unsettled(edit self, preferred: Preferences) {
   claim @extends(old self)
 
   for at, site in @sites {
     if not @rooms[at].has_diverged { continue }
     staying =
-      site.trays.filter(tray => site.cabinet.suits(tray.needs) and not @may_leave(tray, promised))
+      site.trays.filter(tray => site.cabinet.suits(tray.needs) and not @may_leave(tray, preferred))
     if not holds_program(site, staying) { @close(at) }
   }
 }
 
 // Whether a tray may be listed, although its cabinet is working and its program suits the tray.
 // `separate` can list it too, but only by closing a room that has no bookings.
-fn Draft.may_leave(self, tray: Summary, promised: Map<Text, Size>) -> Bool {
+fn Draft.may_leave(self, tray: Summary, preferred: Preferences) -> Bool {
   tray.is_finished
     or tray.is_stalled
-    or (promised.get(tray.label) is some(to)
+    or (preferred.get(tray.label) is some(to)
       and @rooms[to].refusal(tray.needs, @is_reserved(tray, to)) is none)
 }
 

@@ -7,11 +7,17 @@ data Leaver { tray: Summary, site: Size?, reason: Reason }
 // `to` is the position of the tray's refuge, or none if it's stranded.
 data Step { leaver: Leaver, to: Size? }
 
+fn Step.is_rescue(self) -> Bool { @leaver.reason == :cabinet_not_working }
+
+fn Step.is_delayed(self, sites: [Site]) -> Bool {
+  @to is some(at) and sites[at].cabinet.is_an_hour_away()
+}
+
 // There's a room for each site. A trial starts with the bookings of the steps `before` it.
 type Draft {
   sites: [Site],
   bench: [Summary],
-  reserved: read Map<Text, Text>,  // The cabinet where the last plan reserved each tray a place.
+  reserved: read Reservations,
   now: Moment,
   rooms: List<Room>,
   steps: List<Step> = [],
@@ -70,7 +76,7 @@ spec fn suits_all(program: Program, site: Site) -> Bool {
 
 spec fn sent_to(steps: [Step], at: Int) -> Int { steps.count(step => step.to == at) }
 
-fn Draft.new(sites: [Site], bench: [Summary], reserved: Map<Text, Text>, now: Moment) -> Draft {
+fn Draft.new(sites: [Site], bench: [Summary], reserved: Reservations, now: Moment) -> Draft {
   rooms = sites.map(site => Room(site.cabinet, site.trays, now))
   prove every room in rooms {
     if room.window is some(window) { room.offers(window.middle()) }
@@ -119,3 +125,5 @@ fn Draft.trial(self) -> Draft {
     before: proof_only(@before + @steps),
   }
 }
+
+fn Draft.unrescued(self) -> Int { @steps.count(step => step.is_rescue() and step.to is none) }

@@ -1,17 +1,17 @@
 // Decides which of the last list's moves give way to a rescue, which is a move out of a cabinet
-// that isn't working. This only proposes destinations, so the planner's claims don't depend on it.
+// that isn't working. This only proposes preferences, so the planner's claims don't depend on it.
 part of planner
 
-// Returns destinations that rescue as many trays as the `fresh` draft does. It starts from that
-// draft's rescues, and restores each move that `kept` has from the `earlier` list, unless too few
+// Returns preferences that rescue as many trays as the `fresh` draft does. It starts from that
+// draft's rescues, and restores each move that `kept` has from the last list, unless too few
 // trays would then be rescued.
-fn give_way(kept: Draft, fresh: Draft, earlier: Map<Text, Text>) -> Map<Text, Text> {
+fn give_way(kept: Draft, fresh: Draft, as_reserved: Preferences) -> Preferences {
   // The bench comes last in any case, so it needn't give way here.
   on_bench = Set.of(kept.bench.map(tray => tray.label))
-  var revised = earlier
+  var revised = as_reserved
   revised.retain((label, _) => on_bench.has(label))
 
-  var layout = Layout(fresh), waiting = kept.moves_in(earlier), is_done = false
+  var layout = Layout(fresh), waiting = kept.reserved_moves(), is_done = false
   allowed = fresh.unrescued()
 
   // A rescue that's restored frees a place elsewhere, so the moves that are left are tried again.
@@ -27,7 +27,7 @@ fn give_way(kept: Draft, fresh: Draft, earlier: Map<Text, Text>) -> Map<Text, Te
       if count == 0 { continue }
 
       layout = layout.restoring(moves[..count], to, kept)
-      for move in moves[..count] { revised[move.leaver.tray.label] = kept.sites[to].name }
+      for move in moves[..count] { revised[move.leaver.tray.label] = to }
       moves.remove_range(0, count)
       is_done = false
     }
@@ -35,25 +35,25 @@ fn give_way(kept: Draft, fresh: Draft, earlier: Map<Text, Text>) -> Map<Text, Te
 
   for rescue in layout.rescues {
     tray = rescue.leaver.tray
-    if rescue.to is some(to) { revised[tray.label] = kept.sites[to].name }
+    if rescue.to is some(to) { revised[tray.label] = to }
 
     // `kept` may have given its reserved place to a tray whose move has now given way.
     if kept.awaited_refuge(tray) is some(to)
         and layout.filled[to].book(tray.needs, is_reserved: true) {
-      revised[tray.label] = kept.sites[to].name
+      revised[tray.label] = to
     }
   }
 
   revised
 }
 
-// Returns the moves out of cabinets that go where the `earlier` list said, by their destination.
+// Returns the moves out of cabinets that go to their reserved places, by their destination.
 // Rescues come first.
-fn Draft.moves_in(self, earlier: Map<Text, Text>) -> Map<Size, List<Step>> {
+fn Draft.reserved_moves(self) -> Map<Size, List<Step>> {
   var found = Map<Size, List<Step>>()
   for step in @steps.sorted_by(step => not step.is_rescue()) {
     to = step.to else continue
-    if step.leaver.site is not none and earlier.get(step.leaver.tray.label) == @sites[to].name {
+    if step.leaver.site is not none and @is_reserved(step.leaver.tray, to) {
       found.get_or_insert(to, []).push(step)
     }
   }

@@ -1,45 +1,31 @@
 // One pass over the bank, which lists each tray that has to move, the most urgent first.
 part of planner
 
-fn decide(
+fn draft_in_one_pass(
   sites: [Site],
   bench: [Summary],
-  earlier: Map<Text, Text>,
-  reserved: Map<Text, Text>,
+  reserved: Reservations,
+  preferred: Preferences,
   now: Moment,
 ) -> Draft {
   from sites, bench, reserved
-  claim identical(result.sites, sites) and identical(result.bench, bench)
-  claim identical(result.reserved, reserved) and result.now == now and result.before == []
-  claim every tray in bench { lists(result.steps, tray.label) }
-  claim every site in sites {
-    every tray in site.trays {
-      if is_in_trouble(tray, site, now) { lists(result.steps, tray.label) }
-    }
-  }
-
-  claim every at, site in sites {
-    any program: Program {
-      can_run(site.cabinet, program)
-        and suits_unlisted(program, site, result.steps)
-        and suits_sent(program, result.steps, at)
-    }
-  } by {
-    separated_has_program(result, at)
-  }
+  claim result.is_complete(sites, bench, now) and identical(result.reserved, reserved)
 
   var draft = Draft(sites, bench, reserved, now)
-  promised = positions(sites, earlier)
-  draft.close_unsettled(promised)
+  draft.close_unsettled(preferred)
 
-  undecided = draft.keep_promises(promised)
+  undecided = draft.send_preferred_from_cabinets(preferred)
   draft.place(draft.gather(undecided, :cabinet_not_working))
   left_behind = draft.separate_all(undecided)
   draft.place(draft.gather(undecided, :needs_not_met) + left_behind)
 
-  // The bench comes last, even for places that it was promised.
+  // The bench comes last, even for places that were reserved for it.
   waiting = bench.map(tray => Leaver { tray, site: none, reason: :on_bench })
-  draft.place(draft.keep(waiting, promised))
+  draft.place(draft.send_preferred(waiting, preferred))
+  prove every at in 0..sites.size { draft.leaves_a_program(at) } by {
+    separated_has_program(draft, at)
+  }
+
   draft
 }
 
@@ -54,9 +40,9 @@ fn reason_to_leave(room: Room) -> Reason {
   }
 }
 
-// Sends trays that may have to leave their cabinets where the last plan did. Returns the others,
-// site by site.
-fn Draft.keep_promises(edit self, promised: Map<Text, Size>) -> List<List<Leaver>> {
+// Sends trays that may have to leave their cabinets to their preferred refuges. Returns the
+// others, site by site.
+fn Draft.send_preferred_from_cabinets(edit self, preferred: Preferences) -> List<List<Leaver>> {
   claim @extends(old self) and result.size == @sites.size
   claim every at in 0..@sites.size { @accounts_for(at, result[at]) and @knows(result[at]) }
 
@@ -77,7 +63,7 @@ fn Draft.keep_promises(edit self, promised: Map<Text, Size>) -> List<List<Leaver
         reason: if tray.is_stalled { stalled_reason } else { reason },
       })
 
-    undecided.push(@keep(leavers, promised))
+    undecided.push(@send_preferred(leavers, preferred))
   }
 
   undecided
@@ -101,16 +87,16 @@ fn Draft.gather(self, undecided: [List<Leaver>], reason: Reason) -> List<Leaver>
   found
 }
 
-// Sends trays where the last plan did, if they can still go there, since someone may be working
-// from that list. Returns the others.
-fn Draft.keep(edit self, leavers: [Leaver], promised: Map<Text, Size>) -> List<Leaver> {
+// Sends trays to their preferred refuges, if they can still go there, since someone may be working
+// from the last list. Returns the others.
+fn Draft.send_preferred(edit self, leavers: [Leaver], preferred: Preferences) -> List<Leaver> {
   proved require @knows(leavers)
   claim @extends(old self) and @knows(result)
   claim every leaver in leavers { lists(@steps, leaver.tray.label) or result.has(leaver) }
 
   var others = List<Leaver>()
   for leaver in leavers {
-    if not (promised.get(leaver.tray.label) is some(to) and @send(leaver, to)) {
+    if not (preferred.get(leaver.tray.label) is some(to) and @send(leaver, to)) {
       others.push(leaver)
     }
   }

@@ -25,13 +25,18 @@ spec fn Draft.is_complete(self, sites: [Site], bench: [Summary], now: Moment) ->
         if is_in_trouble(tray, site, now) { lists(@steps, tray.label) }
       }
     })
-    and every at, site in sites {
-      any program: Program {
-        can_run(site.cabinet, program)
-          and suits_unlisted(program, site, @steps)
-          and suits_sent(program, @steps, at)
-      }
-    }
+    and every at in 0..sites.size { @leaves_a_program(at) }
+}
+
+// A cabinet can run a program that suits both the trays that stay and those that are sent there.
+spec fn Draft.leaves_a_program(self, at: Int) -> Bool {
+  require 0 <= at < @sites.size
+
+  any program: Program {
+    can_run(@sites[at].cabinet, program)
+      and suits_unlisted(program, @sites[at], @steps)
+      and suits_sent(program, @steps, at)
+  }
 }
 
 // A draft only grows: a tray stays listed, and a room stays closed.
@@ -100,11 +105,7 @@ spec fn Draft.is_separated(self, at: Int) -> Bool {
 
 proof fn separated_has_program(draft: Draft, at: Int) {
   require 0 <= at < draft.sites.size, draft.is_separated(at)
-  claim any program: Program {
-    can_run(draft.sites[at].cabinet, program)
-      and suits_unlisted(program, draft.sites[at], draft.steps)
-      and suits_sent(program, draft.steps, at)
-  }
+  claim draft.leaves_a_program(at)
 
   site = draft.sites[at]
   if draft.rooms[at].window is some(window) {
