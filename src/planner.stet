@@ -9,7 +9,7 @@ part planner/terms, planner/proofs
 import json { Json }
 import ./cabinet { Cabinet }
 import ./climate { is_within, Program, Ranges }
-import ./room { Room }
+import ./room { Condition, Room }
 import ./tray { Summary }
 
 // A cabinet and the trays in it.
@@ -236,7 +236,7 @@ fn Draft.without_needless(self, preferred: Preferences) -> Preferences {
   var needed = preferred
   for from, steps in @steps.group_by(step => step.leaver.site) {
     at = from else continue
-    if reason_to_leave(@rooms[at]) == :no_shared_program and has_needless_move(@sites[at], steps) {
+    if @rooms[at].condition() == :diverged and has_needless_move(@sites[at], steps) {
       for tray in @sites[at].trays { _ = needed.swap_remove(tray.label) }
     }
   }

@@ -7,6 +7,9 @@ import ./tray { Summary }
 // These are the codes that a refused move gets. `cabinet_off_program` means an hour away from it.
 pub type Refusal = cabinet_not_working | cabinet_off_program | cabinet_full | no_shared_program
 
+// The worst that's wrong with a cabinet, for the trays that are in it.
+pub type Condition = not_working | diverged | sound
+
 // A tray that's leaving counts as held, so the moves can be made in any order.
 pub type Room {
   pub readonly is_working: Bool,
@@ -57,6 +60,10 @@ fn kept_program(cabinet: Cabinet, held: [Summary]) -> Ranges? {
 
 pub spec fn Room.offers(self, program: Program) -> Bool {
   @window is some(window) and is_within(program, window)
+}
+
+pub fn Room.condition(self) -> Condition {
+  if not @is_working { :not_working } else if @has_diverged { :diverged } else { :sound }
 }
 
 pub fn Room.free_places(self) -> Int { @places - @held - @booked }

@@ -51,21 +51,17 @@ fn Draft.separate_all(edit self, undecided: [List<Leaver>]) -> List<Leaver> {
   }
 
   claim every at, leavers in undecided {
-    if reason_to_leave(@rooms[at]) == :no_shared_program { covers_stalled(@steps, result, leavers) }
+    if @rooms[at].condition() == :diverged { covers_stalled(@steps, result, leavers) }
   }
 
   var stalled = List<Leaver>()
   for at, leavers in undecided {
     invariant @extends(old self) and @knows(stalled)
     invariant every done in 0..at {
-      if reason_to_leave(@rooms[done]) == :no_shared_program {
-        covers_stalled(@steps, stalled, undecided[done])
-      }
+      if @rooms[done].condition() == :diverged { covers_stalled(@steps, stalled, undecided[done]) }
     }
 
-    if reason_to_leave(@rooms[at]) == :no_shared_program {
-      stalled.append(only_stalled(@separate(at, leavers)))
-    }
+    if @rooms[at].condition() == :diverged { stalled.append(only_stalled(@separate(at, leavers))) }
   }
 
   stalled
@@ -84,7 +80,7 @@ fn only_stalled(trays: [Leaver]) -> List<Leaver> {
 // those that stay.
 fn Draft.separate(edit self, at: Size, trays: [Leaver]) -> List<Leaver> {
   proved require at < @sites.size and @accounts_for(at, trays) and @knows(trays)
-  proved require reason_to_leave(@rooms[at]) == :no_shared_program
+  proved require @rooms[at].condition() == :diverged
   claim @extends(old self) and @knows(result) and @is_separated(at)
   claim every leaver in trays { lists(@steps, leaver.tray.label) or result.has(leaver) }
 

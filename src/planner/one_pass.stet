@@ -15,9 +15,11 @@ fn draft_in_one_pass(
   draft.close_unsettled(preferred)
 
   undecided = draft.send_preferred_from_cabinets(preferred)
-  draft.place(draft.gather(undecided, :cabinet_not_working))
+  draft.place(draft.gather(undecided, :not_working))
   left_behind = draft.separate_all(undecided)
-  draft.place(draft.gather(undecided, :needs_not_met) + left_behind)
+
+  // All of these have stalled.
+  draft.place(draft.gather(undecided, :sound) + left_behind)
 
   // The bench comes last, even for places that were reserved for it.
   waiting = bench.map(tray => Leaver { tray, site: none, reason: :on_bench })
@@ -29,15 +31,14 @@ fn draft_in_one_pass(
   draft
 }
 
-// Why a tray would have to leave this room.
-fn reason_to_leave(room: Room) -> Reason {
-  if not room.is_working {
-    :cabinet_not_working
-  } else if room.has_diverged {
-    :no_shared_program
-  } else {
-    :needs_not_met
-  }
+// Why a tray would leave its room, or none if it stays. Only some of a diverged room's trays will
+// have to, and `separate` decides which.
+fn reason_to_leave(tray: Summary, room: Room) -> Reason? {
+  if tray.is_finished { return none }
+  if not room.is_working { return :cabinet_not_working }
+  if tray.is_stalled { return :needs_not_met }
+  if room.has_diverged { return :no_shared_program }
+  none
 }
 
 // Sends trays that may have to leave their cabinets to their preferred refuges. Returns the
@@ -53,15 +54,9 @@ fn Draft.send_preferred_from_cabinets(edit self, preferred: Preferences) -> List
       @accounts_for(done, undecided[done]) and @knows(undecided[done])
     }
 
-    reason = reason_to_leave(@rooms[at])
-    stalled_reason = if reason == :no_shared_program { :needs_not_met } else { reason }
-    leavers = site.trays
-      .filter(tray => not tray.is_finished and (tray.is_stalled or reason != :needs_not_met))
-      .map(tray => Leaver {
-        tray,
-        site: at,
-        reason: if tray.is_stalled { stalled_reason } else { reason },
-      })
+    leavers = site.trays.filter_map(tray => {
+      reason_to_leave(tray, @rooms[at]).map(reason => Leaver { tray, site: at, reason })
+    })
 
     undecided.push(@send_preferred(leavers, preferred))
   }
@@ -69,19 +64,19 @@ fn Draft.send_preferred_from_cabinets(edit self, preferred: Preferences) -> List
   undecided
 }
 
-// Returns the undecided trays of the sites that have this reason.
-fn Draft.gather(self, undecided: [List<Leaver>], reason: Reason) -> List<Leaver> {
+// Returns the undecided trays of the sites that are in this condition.
+fn Draft.gather(self, undecided: [List<Leaver>], condition: Condition) -> List<Leaver> {
   proved require every leavers in undecided { @knows(leavers) }
   claim @knows(result)
   claim every at, leavers in undecided {
-    if at < @rooms.size and reason_to_leave(@rooms[at]) == reason {
+    if at < @rooms.size and @rooms[at].condition() == condition {
       every leaver in leavers { result.has(leaver) }
     }
   }
 
   var found = List<Leaver>()
   for at, leavers in undecided {
-    if reason_to_leave(@rooms[at]) == reason { found.extend(leavers) }
+    if @rooms[at].condition() == condition { found.extend(leavers) }
   }
 
   found

@@ -68,7 +68,7 @@ spec fn Draft.accounts_for(self, at: Int, undecided: [Leaver]) -> Bool {
   require 0 <= at < @sites.size
 
   every tray in @sites[at].trays {
-    if not tray.is_finished and (tray.is_stalled or reason_to_leave(@rooms[at]) != :needs_not_met) {
+    if not tray.is_finished and (tray.is_stalled or @rooms[at].condition() != :sound) {
       lists(@steps, tray.label) or includes(undecided, tray)
     }
   }
