@@ -4,7 +4,7 @@
 // - `draft_without_needless_moves` drafts again while an old move has lost its cause.
 // - `draft_in_one_pass` finds the trays that have to move, and books each a place if it can.
 part planner/draft, planner/one_pass, planner/placing, planner/diverging, planner/give_way
-part planner/terms, planner/proofs
+part planner/delays, planner/terms, planner/proofs
 
 import json { Json }
 import ./cabinet { Cabinet }

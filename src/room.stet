@@ -68,20 +68,28 @@ pub fn Room.condition(self) -> Condition {
 
 pub fn Room.free_places(self) -> Int { @places - @held - @booked }
 
-// Time away from its program closes a cabinet only to a tray whose place isn't reserved already.
-pub fn Room.refusal(self, needs: Ranges, is_reserved: Bool = false) -> Refusal? {
+fn Room.could_suit(self, needs: Ranges) -> Bool { @window?.overlap(needs) is not none }
+
+// Why a tray can't go in now, or be given a new place here.
+pub fn Room.refusal(self, needs: Ranges) -> Refusal? {
+  claim if @is_an_hour_away { result is not none }
+
   if not @is_working { return :cabinet_not_working }
-  if @is_an_hour_away and not is_reserved { return :cabinet_off_program }
+  if @is_an_hour_away { return :cabinet_off_program }
   if @free_places() <= 0 { return :cabinet_full }
-  if @window?.overlap(needs) is none { return :no_shared_program }
+  if not @could_suit(needs) { return :no_shared_program }
   none
 }
 
-// Books a place for a tray, unless it's refused.
-pub fn Room.book(edit self, needs: Ranges, is_reserved: Bool = false) -> Bool {
+// Whether a place can be kept for a tray, even if it can't go in yet.
+pub fn Room.has_place_for(self, needs: Ranges) -> Bool {
+  @is_working and @free_places() > 0 and @could_suit(needs)
+}
+
+// Keeps a place for a tray, if there's one for it. Ask `refusal` before booking a new one.
+pub fn Room.book(edit self, needs: Ranges) -> Bool {
   claim @places == old @places and @held == old @held and @is_working == old @is_working
   claim @is_an_hour_away == old @is_an_hour_away
-  claim if result and @is_an_hour_away { is_reserved }
   claim if result { @booked == old @booked + 1 and @window is not none } else { self == old self }
 
   // What's left on offer suits this tray, and all that it suited before.
@@ -93,12 +101,12 @@ pub fn Room.book(edit self, needs: Ranges, is_reserved: Bool = false) -> Bool {
 
   // A tray isn't turned away from a free place that could suit it.
   claim every program: Program {
-    if @is_working and (is_reserved or not @is_an_hour_away) and @held + old @booked < @places {
+    if @is_working and @held + old @booked < @places {
       if (old self).offers(program) and is_within(program, needs) { result }
     }
   }
 
-  if @refusal(needs, is_reserved) is not none { return false }
+  if not @has_place_for(needs) { return false }
   @window = @window?.overlap(needs)
   @booked += 1
   true

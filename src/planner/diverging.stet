@@ -26,8 +26,7 @@ fn Draft.close_unsettled(edit self, preferred: Preferences) {
 fn Draft.may_leave(self, tray: Summary, preferred: Preferences) -> Bool {
   tray.is_finished
     or tray.is_stalled
-    or (preferred.get(tray.label) is some(to)
-      and @rooms[to].refusal(tray.needs, @is_reserved(tray, to)) is none)
+    or (preferred.get(tray.label) is some(to) and @can_send(tray, to))
 }
 
 // Whether the trays that are `staying` leave a cabinet no new program to run, until the last tray

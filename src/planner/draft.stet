@@ -9,10 +9,6 @@ data Step { leaver: Leaver, to: Size? }
 
 fn Step.is_rescue(self) -> Bool { @leaver.reason == :cabinet_not_working }
 
-fn Step.is_delayed(self, sites: [Site]) -> Bool {
-  @to is some(at) and sites[at].cabinet.is_an_hour_away()
-}
-
 // There's a room for each site. A trial starts with the bookings of the steps `before` it.
 type Draft {
   sites: [Site],
@@ -89,13 +85,22 @@ fn Draft.is_reserved(self, tray: Summary, at: Size) -> Bool {
   @reserved.get(tray.label) == @sites[at].name
 }
 
+fn Draft.can_send(self, tray: Summary, to: Size) -> Bool {
+  not @is_shut_out(tray, to) and @rooms[to].has_place_for(tray.needs)
+}
+
 // Lists a tray and books its place, unless that's refused.
 fn Draft.send(edit self, leaver: Leaver, to: Size) -> Bool {
   proved require is_known(leaver.tray, @sites, @bench)
   claim @extends(old self)
   claim if result { lists(@steps, leaver.tray.label) }
 
-  if not @rooms[to].book(leaver.tray.needs, @is_reserved(leaver.tray, to)) { return false }
+  // An hour away turns away just the trays whose places aren't reserved there.
+  claim result
+    == ((old @rooms)[to].has_place_for(leaver.tray.needs)
+      and (not @rooms[to].is_an_hour_away or @reserved.get(leaver.tray.label) == @sites[to].name))
+
+  if @is_shut_out(leaver.tray, to) or not @rooms[to].book(leaver.tray.needs) { return false }
   @steps.push(Step { leaver, to })
   true
 }

@@ -19,9 +19,7 @@ fn give_way(kept: Draft, fresh: Draft, as_reserved: Preferences) -> Preferences 
     is_done = true
     for to, edit moves in waiting {
       // Those that displace nobody go first, so that one which has to give way can't block them.
-      moves.sort_by(
-        move => layout.filled[to].refusal(move.leaver.tray.needs, is_reserved: true) is not none
-      )
+      moves.sort_by(move => not layout.filled[to].has_place_for(move.leaver.tray.needs))
       count =
         longest_prefix(moves, first => layout.restoring(first, to, kept).unrescued() <= allowed)
       if count == 0 { continue }
@@ -38,8 +36,7 @@ fn give_way(kept: Draft, fresh: Draft, as_reserved: Preferences) -> Preferences 
     if rescue.to is some(to) { revised[tray.label] = to }
 
     // `kept` may have given its reserved place to a tray whose move has now given way.
-    if kept.awaited_refuge(tray) is some(to)
-        and layout.filled[to].book(tray.needs, is_reserved: true) {
+    if kept.delayed_place(tray) is some(to) and layout.filled[to].book(tray.needs) {
       revised[tray.label] = to
     }
   }
@@ -98,9 +95,7 @@ fn Layout.restoring(self, moves: [Step], to: Size, kept: Draft) -> Layout {
   for move in moves {
     Leaver { tray, site, .. } = move.leaver
     from = site else panic("a move that's restored is out of a cabinet")
-    if not layout.rooms[to].book(tray.needs, is_reserved: true) {
-      panic("one draft's moves fit together")
-    }
+    if not layout.rooms[to].book(tray.needs) { panic("one draft's moves fit together") }
 
     // A diverged cabinet may be a refuge only while this tray stays (see `close_unsettled`).
     keeps_program = not tray.is_stalled and kept.sites[from].cabinet.suits(tray.needs)
@@ -144,7 +139,7 @@ fn Layout.refit(edit self, sites: [Site], changed: [Size]) {
 
 fn Layout.place(edit self, i: Size, sites: [Site]) {
   edit rescue = @rescues[i]
-  refuge = best_refuge(rescue.leaver, sites, @filled)
+  refuge = best_new_refuge(rescue.leaver, sites, @filled)
   is_booked = refuge is some(to) and @filled[to].book(rescue.leaver.tray.needs)
   rescue.to = if is_booked { refuge } else { none }
 }

@@ -16,26 +16,21 @@ fn Draft.place(edit self, leavers: [Leaver]) {
     }
 
     leaver = leavers[i]
-    if @awaited_refuge(leaver.tray) is some(to) and @send(leaver, to) { continue }
-    if not (best_refuge(leaver, @sites, @rooms) is some(to) and @send(leaver, to)) {
-      @strand(leaver)
-    }
+    if not (@refuge_for(leaver) is some(to) and @send(leaver, to)) { @strand(leaver) }
   }
 }
 
-// Returns the cabinet where a tray's place is reserved, if that has been away from its program too
-// long to be chosen as a refuge. A tray that's planned afresh tries it first, or would lose its
-// place.
-fn Draft.awaited_refuge(self, tray: Summary) -> Size? {
-  name = try @reserved.get(tray.label)
-  @sites.find_where(site => site.name == name and site.cabinet.is_an_hour_away())
+// A delayed tray keeps its place while it fits, even when it's planned afresh.
+fn Draft.refuge_for(self, leaver: Leaver) -> Size? {
+  if @delayed_place(leaver.tray) is some(to) and @can_send(leaver.tray, to) { return to }
+  best_new_refuge(leaver, @sites, @rooms)
 }
 
 // A cabinet where the tray has stalled is a last resort. Those take turns, since one may have been
 // mended. An empty cabinet can run any program, so it's saved for a tray that nothing else suits.
 // After that, the best is one that needn't change its program, and then the fullest. Each newcomer
 // limits what a cabinet can run, so it's better to fill one than to spread over many.
-fn best_refuge(leaver: Leaver, sites: [Site], rooms: [Room]) -> Size? {
+fn best_new_refuge(leaver: Leaver, sites: [Site], rooms: [Room]) -> Size? {
   var best: ((Int, Bool, Bool, Bool, Int), Size)? = none
   for at, room in rooms {
     if at == leaver.site or room.refusal(leaver.tray.needs) is not none { continue }

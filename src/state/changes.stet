@@ -53,7 +53,7 @@ fn State.book_expected(edit self, name: Str, now: Moment) -> Room {
     invariant @reserved(name) == room.booked + expected.size - done
     invariant every i in done..expected.size { @reservations.row(expected[i]) == name }
 
-    if not room.book(@tray(label).needs(), is_reserved: true) { @reservations.remove(label) }
+    if not room.book(@tray(label).needs()) { @reservations.remove(label) }
   }
 
   room
