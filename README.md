@@ -1,41 +1,134 @@
 # Germination cabinet programs
 
-An HTTP service that assigns day and night programs to seed testing cabinets, and finds refuge for
-their trays when one drifts or fails. Botanists give each tray its stages. Cabinets report their
-conditions and collect a program. Technicians ask for a list of trays to move, and where to.
-Each tray has a record of what it went through.
+A seed bank checks that its stored seeds are alive by sprouting trays of them in climate cabinets.
+This HTTP service chooses each cabinet's program of days and nights, and finds refuge for the trays
+when a cabinet drifts or fails.
+
+Botanists give each tray its stages, such as weeks of chilling and then warm days. Cabinets report
+their conditions, and collect a program that suits every tray inside. Technicians ask for a plan,
+which lists the trays to move and where to put them. Each tray has a record of what it went through.
 
 ## Running it
+
+Build the service, name the staff, and start it:
 
     stet build
     export BOTANIST_TOKENS=bea:[REDACTED] TECHNICIAN_TOKENS=tom:[REDACTED]
     tmp/main
 
-Each of those settings is a comma-separated list of `name:token`. It listens on `HOST` and `PORT`
-(127.0.0.1:8080), and keeps its data in the folder `DATA` (data/). In another shell:
+Each of those settings is a comma-separated list of `name:token`. The service listens on `HOST` and
+`PORT` (127.0.0.1:8080), and keeps its data in the folder `DATA` (data/).
 
-    bea() { curl -s -H 'Authorization: Bearer [REDACTED]' "$@"; }
-    tom() { curl -s -H 'Authorization: Bearer [REDACTED]' "$@"; }
+The rest of this example starts from an empty bank. In another shell, define a command for each caller:
+
     url=http://127.0.0.1:8080
+    call() { token=$1; shift; curl -s -w '\n' -H "Authorization: Bearer $token" "$@"; }
+    bea() { call [REDACTED] "$@"; }
+    tom() { call [REDACTED] "$@"; }
 
-    # Add a cabinet. Its key is shown just this once.
-    key=$(tom $url/cabinets --json '{"name": "A", "places": 40, "limits":
-      {"day_celsius": {"min": 0, "max": 40}, "night_celsius": {"min": 0, "max": 40}}}' |
-      sed 's/.*"key":"\([^"]*\)".*/\1/')
+Tom, the technician, adds two cabinets that have no lamps. Each one's key is shown just this once. A
+cabinet is known to be working once it has reported.
 
-    # Eight weeks of dark chilling, and then four of warm days.
+    add_cabinet() {
+      tom $url/cabinets --json '{"name": "'$1'", "places": 40, "limits": {
+        "day_celsius": {"min": 0, "max": 40}, "night_celsius": {"min": 0, "max": 40},
+        "light_percent": {"min": 0, "max": 0}}}' | sed 's/.*"key":"\([^"]*\)".*/\1/'
+    }
+    key_a=$(add_cabinet A)
+    key_b=$(add_cabinet B)
+    reading='{"celsius": 20, "humidity_percent": 50, "light_percent": 0}'
+    call $key_a $url/cabinets/A/reports --json "$reading"
+    call $key_b $url/cabinets/B/reports --json "$reading"
+
+Bea, the botanist, adds a tray that needs eight weeks of dark chilling, and then four of warm days.
+
     bea $url/trays --json '{"label": "T-1", "sample": "Sorbus aucuparia", "stages": [
       {"name": "chilling", "hours": 1344, "needs": {"day_celsius": {"min": 3, "max": 6},
         "night_celsius": {"min": 3, "max": 6}, "light_percent": {"min": 0, "max": 0}}},
       {"name": "sprouting", "hours": 672, "needs": {"day_celsius": {"min": 23, "max": 27},
         "night_celsius": {"min": 13, "max": 17}, "day_hours": {"min": 8, "max": 12}}}]}'
 
-    report() { curl -s -H "Authorization: Bearer $key" $url/cabinets/A/reports \
-      --json '{"celsius": 4.8, "humidity_percent": 55, "light_percent": 0}'; }
-    report                  # A is now known to be working.
-    tom -X POST $url/plan   # T-1 should go to A.
+Tom asks for a plan, which sends T-1 to A, and records that move. At its next report, A gets a program
+of 4.5 °C.
+
+    tom -X POST $url/plan
     tom -X PUT $url/trays/T-1/cabinet --json '{"cabinet": "A"}'
-    report                  # The program is 4.5 °C, in the dark.
+    call $key_a $url/cabinets/A/reports --json "$reading"
+
+Now A reports a fault, while B goes on reporting as usual. Tom asks for a plan again.
+
+    call $key_a $url/cabinets/A/faults --json '{"description": "compressor"}'
+    call $key_b $url/cabinets/B/reports --json "$reading"
+    tom -X POST $url/plan
+
+Its `moves` are `[{"tray":"T-1","from":"A","to":"B","reason":"cabinet_not_working"}]`. B now expects the
+tray, so its next program is 4.5 °C too. Tom moves the tray, and its record shows both cabinets.
+
+    call $key_b $url/cabinets/B/reports --json "$reading"
+    tom -X PUT $url/trays/T-1/cabinet --json '{"cabinet": "B"}'
+    bea $url/trays/T-1/record
+
+## How it works
+
+### Trays
+
+A tray that isn't in a cabinet is **on the bench.** Each of its stages has a number of `hours`, and
+`needs`, which are the ranges that it accepts. The tray **earns** the time between two reports that
+both meet those needs, if they're at most 15 minutes apart and its cabinet's program suits it. It has
+**finished** once it has earned all of its stages.
+
+A tray has **stalled** once its cabinet's reports have earned it nothing for two hours, under a program
+that suits it. It then has to move, unless it earns again first.
+
+A tray is **held back** once reports have missed what it needs by day, or by night, for two hours. It
+then earns nothing until those needs are met again, or it's moved.
+
+### Cabinets
+
+A cabinet should report about every five minutes. It's **away from its program** while its reports
+differ from that by over 2 °C, or by over 10 points of humidity or light. Its **bad time** goes up by
+the time that it spends away, and down by the time that it spends on its program, as far as zero.
+
+| Status | What it means |
+|-|-|
+| `working` | None of the others applies. Only a working cabinet takes trays. |
+| `silent` | It's new, or hasn't reported for 30 minutes. Its next report ends that. |
+| `drifted` | It was away from its program for two unbroken hours, or its bad time reached four. |
+| `failed` | It reported a fault. |
+| `withdrawn` | A technician took it out of service. |
+
+Each of the last three is an **outage,** and lasts until a technician returns the cabinet to service.
+
+A cabinet has **diverged** when its trays have gone on to stages that no one program of its own can
+suit. It keeps the program that it has until enough of them have left.
+
+### Plans
+
+A plan is the technicians' list of what to move, in four parts:
+- `moves` has the trays to move now. Each has a place reserved in the cabinet that's its **refuge.**
+- `stranded` has the trays that have to move, and have nowhere to go.
+- `take_out` has the finished trays that are still in cabinets.
+- `delayed` has the moves that have to wait until their refuge is back on its program.
+
+Each entry has a `tray`, `from`, `to` and a `reason`. That's `cabinet_not_working`, `no_shared_program`
+if the cabinet has diverged, `needs_not_met` if the tray has stalled, `on_bench` or `finished`.
+
+A move out of a cabinet that isn't working is a **rescue.** A move that was listed earlier **gives way**
+when a later plan changes or cancels it, so that more trays can be rescued. Its tray is sent elsewhere
+or stranded, if it still has to move.
+
+The moves can be made in any order. One may be refused if a cabinet fails or a stage ends in the
+meantime, or if it has given way. Ask again afterward, since they may have made room for a stranded tray.
+
+A cabinet that has been away from its program for an unbroken hour takes no trays until a report
+follows its program. A move into it gets 409 `cabinet_off_program`, even if it's on a list.
+
+While it's working, such a cabinet keeps the places that earlier lists reserved, and gets no new ones.
+Those moves are in `delayed`, and in no other list. It still expects their trays, and its program
+allows for them. After a report that follows the program, the next plan has them in `moves` again. If
+the cabinet stops working, they're planned afresh. A delayed move is dropped if it has no cause, or the
+cabinet can no longer suit the tray. A technician may move the tray to another cabinet, which frees its
+place.
 
 ## Routes
 
@@ -63,27 +156,11 @@ A stage's `needs` and a cabinet's `limits` have a range for `day_celsius` and `n
 may have one for `humidity_percent`, `light_percent` (by day) and `day_hours`. All of these numbers
 have at most one decimal place. **The day starts at 06:00 UTC,** and nights are dark. A stage whose
 day and night temperatures differ, or whose light can't be 0, has to give `day_hours`, and not as 0
-to 24. A cabinet should report about every five minutes.
-
-A plan has four lists: `moves`, `stranded` for trays that have to move and have nowhere to go,
-`take_out` for finished ones, and `delayed` for moves that have to wait until their cabinet is back on
-its program. Each entry has a `tray`, `from`, `to` and a `reason`, which is
-`cabinet_not_working`, `no_shared_program`, `needs_not_met`, `on_bench` or `finished`. The moves can
-be made in any order, though one may be refused if a cabinet fails or a stage ends in the meantime,
-or if a later list has given its place to a tray from a cabinet that isn't working.
-Ask again afterward, since they may have made room for a stranded tray.
-
-A cabinet that has been away from its program for an unbroken hour takes no trays until a report
-follows its program. A move into it gets 409 `cabinet_off_program`, even if it's on a list. The cabinet
-has `drifted` after two such hours, or once its bad time has added up to four.
-
-While it's working, such a cabinet keeps the places that earlier lists reserved, and gets no new ones.
-Those moves are in `delayed`, and in no other list. It still expects their trays, and its program
-allows for them. After a report that follows the program, the next plan has them in `moves` again. If
-the cabinet stops working, they're planned afresh. A delayed move is dropped if it has no cause, or the
-cabinet can no longer suit the tray. A technician may move the tray elsewhere, which frees its place.
+to 24.
 
 ## Changing a stage's hours
+
+This gives the example's tray a fifth week of warm days:
 
     bea -X PUT $url/trays/T-1/stages/1/hours --json '{"hours": 840}'
 
