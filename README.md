@@ -207,35 +207,16 @@ A blank or malformed filter, a time without `was_in`, or a backward period gets 
 
 ## Limits
 
-- A stage can't be ended on the spot, or changed once it has ended. The soonest that it can be made to
-  end is at the next whole hour that its tray earns.
-- A finished tray that has been taken out can't be given more hours, unless it finished before there
-  were records. Such a tray's record then lacks the reports since it finished.
-- An interval in which the clock is set back is measured by the clock as it stands, so it can earn. Five
-  minutes with a step back of two earn three.
-- A tray whose days or nights are missed for two hours earns nothing until they're met again, or it's
-  moved. Days or nights that are missed for under two hours hold nothing back, so a stage that allows
-  a day of two hours or less can be finished on its nights.
-- A day that isn't reported isn't missed. So a cabinet that's silent every day and cold every night
-  still earns a tray its nights.
-- A cabinet that's away from its program for under half of the time may go unnoticed, since its good time
-  takes off as much as its bad time adds.
-- Trays that were stored without `day_hours` aren't marked. They never need day or night, so they can
-  finish without a warm day.
-- If a move starts the record of a tray that's older than records, it gets no spell in the cabinet
-  that it left. So `was_in` doesn't find it there.
-- A finished tray's record doesn't show the reports since it finished until it's given more hours. It
-  never shows those that an earlier release didn't keep.
-- A report gets 400 if one of its three values is missing, null, given twice or in quotes, such as
-  `"celsius": "5"`. So a cabinet with one broken sensor isn't heard. Any other fields are ignored.
-- A reading can be any three numbers. Each is rounded to the nearest tenth, with halves away from
-  zero, and one that's beyond its scale (-100 to 100 °C, or 0 to 100%) is taken as the nearer end.
-  That's what is judged and shown, so 7.04 °C is within a range that ends at 7.
-- Only the first 200 characters of a fault's description are kept.
-- A cabinet takes trays during its first hour away from its program, however far away it is, and again
-  after one good report. So does one where another tray has stalled or is stranded.
-- A cabinet that's returned to service takes trays at once. So one that's still at 60 °C can be sent
-  trays for another hour.
+The limits that a lab will meet in its daily work come first.
+
+### Finding refuge
+- A plan never moves trays out of an untroubled cabinet to make room, and doesn't try every arrangement.
+  So it can strand a tray, or cancel a move, that a technician could fit in by rearranging others. Asking
+  again may add a move.
+- A diverged cabinet takes no trays unless its old program suits an unfinished one that it holds. Even
+  then, it takes only those that the same program suits.
+- A plan doesn't swap trays between cabinets that are stuck. If two each hold a warm and a hot tray
+  under a cold program, all four stay stranded until a technician takes one out to the bench.
 - A delayed tray waits even if another refuge has room. If its refuge is really broken, it waits until
   that has drifted, unless a technician moves it.
 - Even a delayed move may give way to a rescue. That happens if its tray has to stay for its diverged
@@ -243,8 +224,67 @@ A blank or malformed filter, a time without `was_in`, or a backward period gets 
 - A second tray may stay stranded until a delay ends. Say that one failed cabinet's tray is delayed, and
   the only other place is reserved for a tray that has stalled. That move doesn't give way if a second
   tray then needs rescue, since a list made from scratch would strand one of the two as well.
-- A plan doesn't swap trays between cabinets that are stuck. If two each hold a warm and a hot tray
-  under a cold program, all four stay stranded until a technician takes one out to the bench.
+
+### Noticing a bad cabinet
+- A cabinet takes trays during its first hour away from its program, however far away it is, and again
+  after one good report. So does one where another tray has stalled or is stranded.
+- A cabinet that's returned to service takes trays at once. So one that's still at 60 °C can be sent
+  trays for another hour.
+- A cabinet that's away from its program for under half of the time may go unnoticed, since its good time
+  takes off as much as its bad time adds.
+- Days or nights that are missed for under two hours hold nothing back, so a stage that allows a day of
+  two hours or less can be finished on its nights.
+- A day that isn't reported isn't missed. So a cabinet that's silent every day and cold every night
+  still earns a tray its nights.
+
+### Changing trays and cabinets
+- A stage can't be ended on the spot, or changed once it has ended. The soonest that it can be made to
+  end is at the next whole hour that its tray earns.
+- A finished tray that has been taken out can't be given more hours, unless it finished before there
+  were records. Such a tray's record then lacks the reports since it finished.
+- More hours for a finished tray can't be taken back. Its old hours then get `hours_already_earned`.
+- An old list can have a tray taken out that has since been given more hours. The technician gets no
+  warning, and the next plan lists the tray to be put back.
+- To change more of a tray's stages than their hours, delete the tray and add it again. A cabinet's
+  places and limits can't be edited either.
+
+### Reading and searching records
+- Trouble before a stage has earned anything is no interruption, and shows only in its spell. So
+  `interrupted=true` doesn't find it.
+- `interrupted=false` says nothing of the time before a record began.
+- A misspelled filter is ignored, so `GET /trays?interupted=true` lists every tray.
+- A finished tray's record doesn't show the reports since it finished until it's given more hours. It
+  never shows those that an earlier release didn't keep.
+
+### What a cabinet can send
+- A report gets 400 if one of its three values is missing, null, given twice or in quotes, such as
+  `"celsius": "5"`. So a cabinet with one broken sensor isn't heard. Any other fields are ignored.
+- A reading can be any three numbers. Each is rounded to the nearest tenth, with halves away from
+  zero, and one that's beyond its scale (-100 to 100 °C, or 0 to 100%) is taken as the nearer end.
+  That's what is judged and shown, so 7.04 °C is within a range that ends at 7.
+- Only the first 200 characters of a fault's description are kept.
+
+### Sizes
+- A bank can have 200 cabinets of up to 500 places. A new tray is refused if 10,000 are already waiting
+  for a cabinet.
+- A tray can have 50 stages, each of up to 100,000 hours.
+- A cabinet's name or a tray's label has up to 64 letters, digits, hyphens and underscores, and case
+  matters. A tray's `sample` or a stage's `name` has up to 200 characters.
+- A request's body can be up to 64 KiB.
+
+### Changing the server's clock
+- Setting the clock back can make a silent cabinet `working`, though it hasn't reported. Its trays then
+  leave the list, and others may be sent to it.
+- A clock that was briefly fast spoils a record for good. The record can keep an interruption that never
+  happened, and spells with the wrong dates.
+- An interval in which the clock is set back is measured by the clock as it stands, so it can earn. Five
+  minutes with a step back of two earn three.
+
+### Data from earlier releases
+- Trays that were stored without `day_hours` aren't marked. They never need day or night, so they can
+  finish without a warm day.
+- If a move starts the record of a tray that's older than records, it gets no spell in the cabinet
+  that it left. So `was_in` doesn't find it there.
 
 ## What's proved, checked and tested
 
