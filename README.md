@@ -288,10 +288,16 @@ The limits that a lab will meet in its daily work come first.
 
 ## What's proved, checked and tested
 
-The numbers are those of the rules in NOTES.md. The proofs take the store's word for what it saves,
-and don't rule out a request that fails or panics, so tests show that good requests are accepted.
+The three promises in SPEC.md are proved. A cabinet's new program is within the ranges of every tray
+that it holds. A tray earns time only from reports that meet its needs. A plan never puts more trays in a
+cabinet than it has places. That a plan finds a refuge when one is free is only tested.
 
-**Proved:**
+What's proved holds for every input, and what's tested holds for the cases that were tried. The proofs
+take the store's word for what it saves, and don't rule out a request that fails or panics, so tests show
+that good requests are accepted. The numbers below are those of the rules in NOTES.md. To check it all,
+run `stet prove --thorough`, and then `stet test --thorough --scripts`.
+
+### Proved
 - **Programs (1).** The program that's chosen at a report is within the cabinet's limits and the
   current ranges of every tray in it, and is the one that's saved. None is chosen only if no program
   at all would do. No route saves a new one that's outside a tray's ranges.
@@ -320,7 +326,7 @@ and don't rule out a request that fails or panics, so tests show that good reque
   there and those that stay, though it may not be running that yet. That goes for delayed moves too. A
   stranded or delayed tray isn't counted as staying.
 - **Time away from a program (17).** Each report that's saved changes its cabinet's bad time and its
-  unbroken time away just as NOTES.md says. Nothing else changes them, except that ending an outage clears
+  unbroken time away just as this page and NOTES.md say. Nothing else changes them, except that ending an outage clears
   both. A report takes a cabinet out of service just when its bad time reaches four hours, or its unbroken
   time two, and never returns one to service.
 - **No refuge after an hour away (4).** A list's `moves` send no tray to a cabinet that has reached that
@@ -343,59 +349,75 @@ and don't rule out a request that fails or panics, so tests show that good reque
 - **Closed spells and interruptions (14).** No route changes one, or removes it and leaves its tray.
 - **Keys (8).** Viewing a cabinet gives away nothing about any stored key.
 
-**Where the proofs stop:**
+### Where the proofs stop
 - Earning, holds and stalls are proved one report at a time. The proofs would let another request,
   between two reports, cost a tray that interval, or restart the two hours toward a hold or a stall.
-  No route does so today, but the tests could miss such a restart too.
+  No route does so today. Tests show that for setting hours, and for putting a tray where it already is.
 - Readings are proved one report at a time too, so the proofs would let another request drop some. They
   would also let it count a cabinet's latest report again, which could end its unbroken time away.
 - The proofs about a list stop before its JSON is written. They would pass a list that called every
   tray stranded, dropped every delayed move, moved trays for nothing, or had unfinished ones taken
   out.
 
-**Checked on every change,** which is refused otherwise: that only a cabinet saves its own report,
-only botanists add or delete trays or set their hours, and only technicians move them (6); that only a
-technician ends an outage (17); that a list moves no tray twice; and the limits on cabinets and waiting
-trays. The rules that are proved for every route are checked then too.
+### Checked on every change
+The service checks these before it saves any change, and refuses a change that breaks one. It checks the
+rules that are proved for every route then too.
+- Only a cabinet saves its own report, only botanists add or delete trays or set their hours, and only
+  technicians move them (6).
+- Only a technician ends an outage (17).
+- A list moves no tray twice.
+- The bank stays within its limits on cabinets and waiting trays.
 
-**Only tested:**
-- That a list's moves are accepted in any order, and that a refuge suits its newcomers while the list
-  is half done or a stranded tray is still there (4, 7). Drawn days of work run through the server
-  and a plain model (src/scenes/model.tests), with lists left unfinished and the bank changed between them.
+### Only tested
+Several of these are tested on random cases against a plain model, which is a second, simpler version of
+the rule.
+
+**Plans**
+- A list's moves are accepted in any order, and a refuge suits its newcomers while the list is half done
+  or a stranded tray is still there (4, 7). Random days of work run through the server and a plain model
+  (src/scenes/model.tests), with lists left unfinished and the bank changed between them.
   src/any_order.tests does the same for cabinets that differ.
-- That the planner is given just the trays that are stored, and its list is passed on unchanged
-  (4, 10).
-- That a refuge is found when an untroubled cabinet has room, which one is chosen, and each entry's
-  `from` and `reason`.
-- That no tray is moved without cause or taken out before it has finished, and that one that has
-  stalled reaches a sound cabinet.
-- That moves keep their destinations unless they're in the way.
-- That a cabinet's hour away costs no tray its reserved place (11), and that its program allows for a
-  delayed tray. src/planner.tests plans drawn banks with and without that hour, after any earlier list.
-- Which moves are accepted that aren't on a list, apart from the limit on places.
-- What a tray earns, and when it's listed, over days of reports taken together (2, 5, 9).
-  src/diary.tests has a plain model.
-- That a new stage has to give `day_hours` if its days and nights differ.
-- Rounding a reading, and shortening a fault. The proofs start from the rounded reading.
-- Whether a reading is away from a program (4, 17). The proofs take the code's word for that.
-  src/cabinet.tests has a plain model of a cabinet's reports taken together.
-- That any fault marks its cabinet `failed` (18), that being withdrawn takes one out of service, and that
-  a report's other fields are ignored.
-- That a spell's `from` and `until` are the times of the moves and reports that opened and closed it.
-- A record taken whole, as it's read back (12, 13): which time is lost and which is unknown, that
-  readings are no wider than the reports, finding interruptions and their readings, `is_partial`,
-  starting a stored tray's record at a report, and the counts of a finished tray that goes on.
-  src/logbook.tests has a plain model.
-- Reading a stage's number and hours from the request, which finished trays can be given more hours,
-  and that sending the same hours changes nothing.
-- That a refused request changes nothing (16).
-- The filters on trays, and that deleting a tray deletes its record.
-- Signing in, who may call each route, and that no other reply gives away a key.
-- The JSON that's sent, and what survives a crash.
+- The planner is given just the trays that are stored, and its list is passed on unchanged (4, 10).
+- A refuge is found when an untroubled cabinet has room. Only tests cover which one is chosen, and each
+  entry's `from` and `reason`.
+- No tray is moved without cause or taken out before it has finished, and one that has stalled reaches a
+  sound cabinet.
+- Moves keep their destinations unless they're in the way.
+- A cabinet's hour away costs no tray its reserved place (11), and its program allows for a delayed tray.
+  src/planner.tests plans random banks with and without that hour, after any earlier list.
+- A move that isn't on a list is accepted or refused as NOTES.md says. Only the limit on places and the
+  hour away are proved for it.
 
+**Trays and cabinets**
+- Over days of reports taken together, a tray earns the right time and is listed when it should be
+  (2, 5, 9). src/diary.tests has a plain model.
+- A new stage has to give `day_hours` if its days and nights differ.
+- A stage's number and hours are read correctly from the request, the right finished trays can be given
+  more hours, and sending the same hours changes nothing.
+- A reading is rounded, its other fields are ignored, and a long fault is shortened. The proofs start from
+  the rounded reading.
+- A reading is rightly judged to be away from its program or not (4, 17). The proofs take the code's word
+  for that. src/cabinet.tests has a plain model of a cabinet's reports taken together.
+- Any fault marks its cabinet `failed` (18), and being withdrawn takes one out of service.
+
+**Records**
+- A spell's `from` and `until` are the times of the moves and reports that opened and closed it.
+- A whole record is right as it's read back (12, 13). That covers which time is lost and which is unknown,
+  that readings are no wider than the reports, interruptions and their readings, `is_partial`, starting a
+  stored tray's record at a report, and the counts of a finished tray that goes on. src/logbook.tests has
+  a plain model.
+- The filters find the right trays, and deleting a tray deletes its record.
+
+**The service**
+- A refused request changes nothing (16).
+- Callers have to sign in, each route is kept to its role, and no other reply gives away a key.
+- Replies have the right JSON, and what was saved survives a crash.
+
+### Speed
 The tests in src/ run on a simulated clock and disk. slow/full_bank.stet runs the built program with
-200 cabinets and 60,000 trays, where a plan takes about half a second. One in which 10,000 moves gave
-way took just over a second, when that was measured by hand. One with 49,900 delayed moves was no
-slower than the first, in a build whose hour was cut to a second. A search of every record there takes
-about 50 ms. Also by hand, a tray with 220,000 spells slowed no report or plan, and took 0.2 s to read
-and 0.6 s to delete.
+200 cabinets and 60,000 trays. A plan there takes under half a second, and a search of every record
+about 50 ms.
+
+Some harder cases were measured by hand. A plan in which 10,000 moves gave way took just over a second,
+and one with 49,900 delayed moves was no slower than an ordinary one. A tray with 220,000 spells slowed
+no report or plan, and took 0.2 s to read and 0.6 s to delete.
